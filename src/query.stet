@@ -1,0 +1,114 @@
+// What a search is, and which articles it finds. The claims of the other modules rest on `holds`.
+
+// One or more words in a row, each as `words.of` spells it.
+pub type Phrase = List<Text> where it.size > 0
+
+// The most words that may stand between two phrases.
+pub type Gap = Int where it >= 0
+
+pub type Test =
+  | phrase(Phrase)
+  | near(left: Phrase, right: Phrase, gap: Gap)  // The two may come in either order.
+  | subject(heading: Text)
+  | subject_tree(heading: Text, family: List<Text>)  // The family is the heading and all below it.
+
+pub type Query = test(Test) | without(Query) | all_of(List<Query>) | one_of(List<Query>)
+
+// All that a search can see of an article.
+pub data Article { words: List<Text>, subjects: List<Text> }
+
+pub spec fn starts_at(words: [Text], phrase: [Text], at: Int) -> Bool {
+  0 <= at <= words.size - phrase.size and every i in 0..phrase.size { words[at + i] == phrase[i] }
+}
+
+pub spec fn occurs(words: [Text], phrase: [Text]) -> Bool {
+  any at in 0..words.size { starts_at(words, phrase, at) }
+}
+
+// True if `second` comes after `first`, with at most `gap` words between them.
+pub spec fn follows(words: [Text], first: [Text], second: [Text], gap: Int) -> Bool {
+  any i in 0..words.size {
+    starts_at(words, first, i) and any j in 0..words.size {
+      0 <= j - i - first.size <= gap and starts_at(words, second, j)
+    }
+  }
+}
+
+pub spec fn passes(test: Test, article: Article) -> Bool {
+  match test {
+    :phrase(phrase) => occurs(article.words, phrase)
+    :near(left, right, gap) =>
+      follows(article.words, left, right, gap) or follows(article.words, right, left, gap)
+    :subject(heading) => article.subjects.has(heading)
+    :subject_tree(_, family) => any heading in family { article.subjects.has(heading) }
+  }
+}
+
+// True if the query finds the article.
+pub spec fn holds(query: Query, article: Article) -> Bool {
+  match query {
+    :test(test) => passes(test, article)
+    :without(excluded) => not holds(excluded, article)
+    :all_of(parts) => every part in parts { holds(part, article) }
+    :one_of(choices) => any choice in choices { holds(choice, article) }
+  }
+}
+
+pub fn Query.matches(self, article: Article) -> Bool {
+  claim result == holds(self, article)
+
+  match self {
+    :test(test) => test.matches(article)
+    :without(excluded) => not excluded.matches(article)
+    :all_of(parts) => parts.all(part => part.matches(article))
+    :one_of(choices) => choices.any(choice => choice.matches(article))
+  }
+}
+
+fn Test.matches(self, article: Article) -> Bool {
+  claim result == passes(self, article)
+
+  match self {
+    :phrase(phrase) => has_phrase(article.words, phrase)
+    :near(left, right, gap) =>
+      has_pair(article.words, left, right, gap) or has_pair(article.words, right, left, gap)
+    :subject(heading) => article.subjects.has(heading)
+    :subject_tree(_, family) => family.any(heading => article.subjects.has(heading))
+  }
+}
+
+fn has_phrase_at(words: [Text], phrase: Phrase, at: Size) -> Bool {
+  claim result == starts_at(words, phrase, at)
+
+  if at > words.size - phrase.size { return false }
+  for i, word in phrase {
+    if words[at + i] != word { return false }
+  }
+
+  true
+}
+
+fn has_phrase(words: [Text], phrase: Phrase) -> Bool {
+  claim result == occurs(words, phrase)
+
+  for at in 0..words.size {
+    if has_phrase_at(words, phrase, at) { return true }
+  }
+
+  false
+}
+
+fn has_pair(words: [Text], first: Phrase, second: Phrase, gap: Gap) -> Bool {
+  claim result == follows(words, first, second, gap)
+
+  for i in 0..words.size {
+    if not has_phrase_at(words, first, i) { continue }
+    end = i + first.size
+    for j in end..words.size {
+      if j - end > gap { break }
+      if has_phrase_at(words, second, j) { return true }
+    }
+  }
+
+  false
+}

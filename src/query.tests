@@ -1,0 +1,44 @@
+import ./words
+
+fn about(text: Str, subjects: [Text] = []) -> Article {
+  Article { words: words.of(text), subjects }
+}
+
+fn phrase(text: Str) -> Query { :test(:phrase(words.of(text))) }
+
+fn near(left: Str, right: Str, gap: Gap) -> Query {
+  :test(:near(words.of(left), words.of(right), gap))
+}
+
+test "a phrase needs its words side by side, in order" {
+  expect phrase("heart attack").matches(about("After a Heart-attack."))
+  expect not phrase("heart attack")
+    .matches(about(each("attack heart", "heart in attack", "heart", "")))
+  expect not phrase("heart").matches(about("hearts"))
+}
+
+test "NEAR counts the words between, in either order" {
+  expect near("a", "b c", 2)
+    .matches(about(each("a b c", "a x x b c", "b c x x a", "a x x x a b c")))
+  expect not near("a", "b c", 2).matches(about(each("a x x x b c", "b c x x x a", "a c b")))
+  expect near("a", "b", Int.max_value()).matches(about("a x b"))
+}
+
+test "the two sides of NEAR can't share a word" {
+  expect not near("a", "a", 1).matches(about("a"))
+  expect not near("a b", "b c", 1).matches(about("a b c"))
+  expect near("a", "a", 1).matches(about("a x a"))
+}
+
+test "a subject is found by its heading, and a tree by any of its family" {
+  article = about("heart", ["Angina"])
+  expect Query.test(:subject("Angina")).matches(article)
+  expect not Query.test(:subject("Heart")).matches(article)
+  expect Query.test(:subject_tree("Heart", ["Heart", "Angina"])).matches(article)
+}
+
+test "AND, OR and NOT" {
+  search = Query.all_of([:one_of([phrase("a"), phrase("b")]), :without(phrase("c"))])
+  expect search.matches(about(each("a", "b", "a b")))
+  expect not search.matches(about(each("", "c", "a c")))
+}

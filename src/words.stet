@@ -1,0 +1,28 @@
+// What counts as a word, in a search and in an abstract alike.
+import unicode
+
+pub fn is_word_char(c: Char) -> Bool {
+  unicode.category(c).label[0] is 'L' | 'M' | 'N'  // These are letters, their accents, and numbers.
+}
+
+// Returns the words of a text, with case folded away. Anything else only separates them.
+pub fn of(text: Str) -> List<Text> {
+  folded = unicode.nfc(unicode.fold_simple(unicode.nfd(text)))
+  unicode
+    .split_where(folded, c => not is_word_char(c))
+    .filter(word => not word.is_empty())
+    .map(word => copy word)
+}
+
+expect of("COVID-19, in  Sjögren's.") == ["covid", "19", "in", "sjögren", "s"]
+expect of("Sjo\u{308}gren") == of("SJÖGREN")
+expect of("5 \u{b5}g") == of("5 \u{3bc}g")  // The micro sign is a mu.
+expect of(" -- ").is_empty()
+
+// A word has to mean the same after it's printed in a search and read again.
+test "a word is its own spelling" {
+  for code in 0..0x20000 {
+    c = Char.of(u32(code)) else continue
+    for word in of("a{c}") { expect of(word) == [word] }
+  }
+}
