@@ -1,0 +1,77 @@
+// Builds queries with AND, OR and NOT, leaving out brackets and parts that add nothing.
+import ./query { Article, Query, holds }
+
+pub fn everything() -> Query { :all_of([]) }
+
+pub fn is_everything(query: Query) -> Bool { query is :all_of(parts) and parts.is_empty() }
+
+// Returns the parts that a query joins with AND. Any other query is its own single part.
+pub fn parts_of(query: Query) -> List<Query> {
+  claim every article: Article {
+    holds(query, article) == every part in result { holds(part, article) }
+  }
+
+  if query is :all_of(parts) { parts } else { [query] }
+}
+
+fn choices_of(query: Query) -> List<Query> {
+  claim every article: Article {
+    holds(query, article) == any choice in result { holds(choice, article) }
+  }
+
+  if query is :one_of(choices) { choices } else { [query] }
+}
+
+pub fn all_of(parts: [Query]) -> Query {
+  claim every article: Article {
+    holds(result, article) == every part in parts { holds(part, article) }
+  }
+
+  var flat = List<Query>()
+  for at, part in parts {
+    invariant every article: Article {
+      (every each in flat { holds(each, article) })
+        == every each in parts[..at] { holds(each, article) }
+    }
+
+    flat.append(parts_of(part))
+  }
+
+  if flat is [only] { only } else { :all_of(flat) }
+}
+
+pub fn one_of(choices: [Query]) -> Query {
+  claim every article: Article {
+    holds(result, article) == any choice in choices { holds(choice, article) }
+  }
+
+  var flat = List<Query>()
+  for at, choice in choices {
+    invariant every article: Article {
+      (any each in flat { holds(each, article) })
+        == any each in choices[..at] { holds(each, article) }
+    }
+
+    if is_everything(choice) { return everything() }
+    flat.append(choices_of(choice))
+  }
+
+  if flat is [only] { only } else { :one_of(flat) }
+}
+
+pub fn without(query: Query) -> Query {
+  claim every article: Article { holds(result, article) == not holds(query, article) }
+
+  if query is :without(excluded) { excluded } else { :without(query) }
+}
+
+// Like `without`, but moves the NOT inside an AND or an OR, by De Morgan's laws.
+pub fn opposite(query: Query) -> Query {
+  claim every article: Article { holds(result, article) == not holds(query, article) }
+
+  match query {
+    :test(_) | :without(_) => without(query)
+    :all_of(parts) => one_of(parts.map(without))
+    :one_of(choices) => all_of(choices.map(without))
+  }
+}
