@@ -1,0 +1,129 @@
+// Reads the query language, which README.md describes.
+import scan
+import ./logic
+import ./query { Phrase, Query, Test }
+import ./subjects { Hierarchy }
+import ./words
+
+// This keeps every later step within the stack.
+pub const max_nesting = 500
+
+pub fn parse(text: Str, hierarchy: Hierarchy, nesting: Int = max_nesting) -> Query {
+  var input = scan.new(text, scan.Comments { line: "//" })
+  query = if input.eat_token("*") {
+    logic.everything()
+  } else {
+    parse_group(edit input, hierarchy, nesting)
+  }
+
+  if input.skip_to_token() is not none { fail unexpected(input, "the end of the search") }
+  query
+}
+
+// Reads operands that are joined by OR, or else by AND and NOT. `nesting` is how many more
+// brackets may open.
+fn parse_group(edit input: scan.Scanner, hierarchy: Hierarchy, nesting: Int) -> Query {
+  var operands: List<Query> = [parse_operand(edit input, hierarchy, nesting)]
+  is_choice = next_word(edit input) == "or"
+  loop {
+    operator = next_word(edit input)
+    if operator is not "and" | "or" | "not" { break }
+    if (operator == "or") != is_choice {
+      fail input.error(
+        "use brackets to mix OR with AND or NOT, since catalogs read that differently"
+      )
+    }
+
+    // `a NOT b` is short for `a AND NOT b`, so a NOT is left for the operand to read.
+    if operator != "not" { _ = eat_bare_word(edit input) }
+    operands.push(parse_operand(edit input, hierarchy, nesting))
+  }
+
+  if is_choice { logic.one_of(operands) } else { logic.all_of(operands) }
+}
+
+fn parse_operand(edit input: scan.Scanner, hierarchy: Hierarchy, nesting: Int) -> Query {
+  var is_excluded = false
+  while next_word(edit input) == "not" {
+    _ = eat_bare_word(edit input)
+    is_excluded = not is_excluded
+  }
+
+  operand: Query = match input.peek() {
+    '(' => parse_brackets(edit input, hierarchy, nesting)
+    '[' => :test(parse_subject(edit input, hierarchy))
+    else => :test(parse_words(edit input))
+  }
+
+  if next_word(edit input) == "near" { fail input.error("NEAR joins just two words or phrases") }
+  if is_excluded { logic.without(operand) } else { operand }
+}
+
+fn parse_brackets(edit input: scan.Scanner, hierarchy: Hierarchy, nesting: Int) -> Query {
+  if nesting <= 0 { fail input.error("the brackets are nested too deeply") }
+  input.expect_token("(")
+  group = parse_group(edit input, hierarchy, nesting - 1)
+  if not input.eat_token(")") { fail unexpected(input, "`)`") }
+  group
+}
+
+fn parse_subject(edit input: scan.Scanner, hierarchy: Hierarchy) -> Test {
+  start = input.offset()
+  input.expect_token("[")
+  name = input.eat_until(']')
+  if not input.eat("]") { fail input.error_at(start, "this `[` is never closed") }
+  heading = hierarchy.find(name)
+    else fail input.error_at(start, "[{name}] isn't in the outline of subjects")
+  if input.eat("+") { :subject_tree(heading, hierarchy.family(heading)) } else { :subject(heading) }
+}
+
+// Reads a phrase, or two that are joined by NEAR.
+fn parse_words(edit input: scan.Scanner) -> Test {
+  left = parse_phrase(edit input)
+  if next_word(edit input) != "near" { return :phrase(left) }
+  start = input.offset()
+  _ = eat_bare_word(edit input)
+  number = if input.eat("/") { eat_bare_word(edit input) } else { "" }
+  gap = number.parse_digits(10)
+    else fail input.error_at(start, "NEAR needs the most words that may come between, as in NEAR/3")
+  :near(left, parse_phrase(edit input), gap)
+}
+
+fn parse_phrase(edit input: scan.Scanner) -> Phrase {
+  if next_word(edit input) is "and" | "or" | "not" {
+    fail input.error("expected a word, but found an operator; to search for it, put it in quotes")
+  }
+
+  start = input.offset()
+  is_quoted = input.eat("\"")
+  spelling = if is_quoted { input.eat_until('"') } else { eat_bare_word(edit input) }
+  if is_quoted and not input.eat("\"") { fail input.error_at(start, "this quote is never closed") }
+
+  // To read `vaccin*` as the word "vaccin" would lose articles without a sign.
+  if spelling.chars.any(is_wildcard) or (input.peek() is some(c) and is_wildcard(c)) {
+    fail input.error_at(start, "wildcards aren't supported, so list the words with OR")
+  }
+
+  found = words.of(spelling)
+  if found.is_empty() { fail input.error_at(start, "expected a word or a phrase") }
+  found
+}
+
+fn is_wildcard(c: Char) -> Bool { c is '*' | '?' | '$' | '#' }
+
+// A word may have hyphens and apostrophes, as covid-19 has, and then stands for a phrase.
+fn eat_bare_word(edit input: scan.Scanner) -> Str {
+  if not (input.peek() is some(first) and words.is_word_char(first)) { return "" }
+  input.eat_chars_while(c => words.is_word_char(c) or c is '-' | '\'' | '’')
+}
+
+// Skips to the next token. If that's a bare word, returns it in lower case, and leaves it unread.
+fn next_word(edit input: scan.Scanner) -> Text {
+  _ = input.skip_to_token()
+  var ahead = copy input
+  eat_bare_word(edit ahead).lower_ascii()
+}
+
+fn unexpected(input: scan.Scanner, ending: Str) -> scan.ParseError {
+  input.error("expected AND, OR, NOT or {ending}")
+}

@@ -1,0 +1,67 @@
+import ./printing
+import ./samples { Sample, search }
+
+fn reprinted(text: Str) -> Text { printing.text(search(text)) }
+
+fn refusal(text: Str) -> Text {
+  _ = search(text) catch e { return "{e.column}: {e.message}" }
+  "accepted"
+}
+
+test "each kind of test is read" {
+  expect search(`"Heart  attack"`) == :test(:phrase(["heart", "attack"]))
+  expect search("covid-19 near/12 lung") == :test(:near(["covid", "19"], ["lung"], 12))
+  expect search("[valve]") == :test(:subject("Valve"))
+  expect search("[valve]+") == :test(:subject_tree("Valve", ["Valve", "Mitral"]))
+  expect search("*") == logic.everything()
+}
+
+test "NOT applies to the next operand alone" {
+  expect reprinted("a not b and c") == "a AND NOT b AND c"
+  expect reprinted("NOT a OR b") == "NOT a OR b"
+  expect reprinted("NOT a NEAR/1 b") == "NOT (a NEAR/1 b)"
+  expect reprinted("a NOT NOT b") == "a AND b"
+}
+
+test "a word may look like an operator" {
+  expect reprinted(`notch OR "or" OR near OR not-for-profit // a comment`)
+    == `notch OR "or" OR near OR "not for profit"`
+}
+
+test "a search that could be read two ways is refused" {
+  expect refusal(each("a OR b AND c", "a OR b NOT c")).starts_with("8: use brackets")
+  expect refusal("a AND b OR c").starts_with("9: use brackets")
+  expect refusal("heart attack") == "7: expected AND, OR, NOT or the end of the search"
+  expect refusal(each("vaccin*", `"vaccin* trial"`, "wom?n")).starts_with("1: wildcards")
+  expect refusal("a AND -b") == "7: expected a word or a phrase"
+  expect refusal("a NEAR/1 b NEAR/1 c") == "12: NEAR joins just two words or phrases"
+}
+
+test "a mistake is reported where it is" {
+  expect refusal(each("", `""`, "()")).ends_with(": expected a word or a phrase")
+  expect refusal("(a OR b") == "8: expected AND, OR, NOT or `)`"
+  expect refusal(`a OR "b`) == "6: this quote is never closed"
+  expect refusal("a OR [Lung") == "6: this `[` is never closed"
+  expect refusal("a OR [Lungs]") == "6: [Lungs] isn't in the outline of subjects"
+  expect refusal("a OR AND b").starts_with("6: expected a word, but found an operator")
+  expect refusal(each("a NEAR b", "a NEAR/-1 b", "a NEAR/3b", "a NEAR/99999999999999999999 b"))
+    .starts_with("3: NEAR needs")
+}
+
+test "brackets may be nested 500 deep" {
+  expect refusal("(".repeat(500) + "a" + ")".repeat(500)) == "accepted"
+  expect refusal("(".repeat(501)) == "501: the brackets are nested too deeply"
+}
+
+test "a printed search reads back the same" (sample: Sample) {
+  query = search(sample.text())
+  expect search(printing.text(query)) == query
+}
+
+test "a damaged search is refused, or reads back the same" (position: u8, replacement: Char?) {
+  var chars = `(a OR "b c" NEAR/2 d) AND [Heart]+ NOT e-f`.char_list()
+  index = Int(position) % chars.size
+  if replacement is some(c) { chars[index] = c } else { chars.truncate(index) }
+  query = search(chars.map(c => "{c}").join("")) catch _ { return }
+  expect search(printing.text(query)) == query
+}

@@ -1,0 +1,44 @@
+// Searches for the other tests to use. They have few words and subjects, so that their parts
+// often overlap.
+import ./parsing
+import ./query { Query }
+import ./subjects { Hierarchy }
+
+pub fn hierarchy() -> Hierarchy {
+  subjects.parse("Heart\n Valve\n  Mitral\n Rhythm\nLung") catch _ { panic("it's a good outline") }
+}
+
+pub fn search(text: Str) -> Query { parsing.parse(text, hierarchy()) }
+
+pub table Words | text: Str {
+  a             | "a"
+  b             | "b"
+  long          | "electrocardiogram"
+  a_b           | "a b"
+  b_a           | "b a"
+  a_b_a         | "a b a"
+}
+
+pub type Heading = heart | valve | mitral | rhythm | lung
+pub type SmallGap = Int where 0 <= it <= 3
+
+pub type Sample =
+  | phrase(Words)
+  | near(Words, Words, SmallGap)
+  | subject(Heading)
+  | subject_tree(Heading)
+  | negation(Sample)
+  | both(Sample, Sample)
+  | either(Sample, Sample)
+
+pub fn Sample.text(self) -> Text {
+  match self {
+    :phrase(words) => `"` + words.text + `"`
+    :near(left, right, gap) => "\"{left.text}\" NEAR/{gap} \"{right.text}\""
+    :subject(heading) => "[{heading.name}]"
+    :subject_tree(heading) => "[{heading.name}]+"
+    :negation(inner) => "NOT ({inner.text()})"
+    :both(left, right) => "({left.text()}) AND ({right.text()})"
+    :either(left, right) => "({left.text()}) OR ({right.text()})"
+  }
+}
