@@ -1,0 +1,83 @@
+// What each catalog can do, as its profile says.
+import json { Json }
+import ./query { Gap, Phrase, Query, Test }
+
+pub type Name = Text where is_printable(it), "must be a line of text"
+pub type Length = Int where it >= 1
+
+pub type SubjectSupport =
+  | unindexed  // It can't search by subject.
+  | headings   // It finds [Heading], but not [Heading]+.
+  | hierarchy  // It finds both.
+
+// Every catalog has single words, AND, OR and brackets. It lacks whatever else its profile leaves
+// out.
+pub data Catalog {
+  name: Name,
+  phrases: Bool = false,
+  max_near: Gap? = none,
+  subjects: SubjectSupport = :unindexed,
+  exclusions: Bool = false,
+  max_length: Length? = none,  // the most characters in one search, if there's a limit
+}
+
+Catalog is Json
+
+pub data ProfileError { message: Text }
+
+ProfileError is Shown {
+  fn text(self) -> Text { @message }
+}
+
+fn is_printable(name: Str) -> Bool {
+  not name.is_blank() and not name.chars.any(c => c.is_unsafe_to_print())
+}
+
+pub fn parse(profiles: Str) -> List<Catalog> {
+  catalogs = json.decode_strict<List<Catalog>>(profiles) catch e {
+    fail ProfileError { message: "{e}" }
+  }
+
+  if catalogs.is_empty() { fail ProfileError { message: "it lists no catalogs" } }
+  var names = Set<Text>()
+  for catalog in catalogs {
+    if not names.add(catalog.name) {
+      fail ProfileError { message: "two catalogs are named {catalog.name}" }
+    }
+  }
+
+  catalogs
+}
+
+// True if the query uses nothing that the catalog lacks. Its length is another matter.
+pub spec fn can_run(catalog: Catalog, query: Query) -> Bool {
+  match query {
+    :test(test) => catalog.has_test(test)
+    :without(excluded) => catalog.exclusions and can_run(catalog, excluded)
+    :all_of(parts) => every part in parts { can_run(catalog, part) }
+    :one_of(choices) => every choice in choices { can_run(catalog, choice) }
+  }
+}
+
+pub fn Catalog.supports(self, query: Query) -> Bool {
+  claim result == can_run(self, query)
+
+  match query {
+    :test(test) => @has_test(test)
+    :without(excluded) => @exclusions and @supports(excluded)
+    :all_of(parts) => parts.all(part => @supports(part))
+    :one_of(choices) => choices.all(choice => @supports(choice))
+  }
+}
+
+pub fn Catalog.has_test(self, test: Test) -> Bool {
+  match test {
+    :phrase(phrase) => @has_phrase(phrase)
+    :near(left, right, gap) =>
+      @max_near is some(most) and gap <= most and @has_phrase(left) and @has_phrase(right)
+    :subject(_) => @subjects != :unindexed
+    :subject_tree(_, _) => @subjects == :hierarchy
+  }
+}
+
+pub fn Catalog.has_phrase(self, phrase: Phrase) -> Bool { @phrases or phrase.size == 1 }
