@@ -1,4 +1,5 @@
 // Builds queries with AND, OR and NOT, leaving out brackets and parts that add nothing.
+import ./catalogs { Catalog, can_run }
 import ./query { Article, Query, holds }
 
 pub fn everything() -> Query { :all_of([]) }
@@ -9,6 +10,10 @@ pub fn is_everything(query: Query) -> Bool { query is :all_of(parts) and parts.i
 pub fn parts_of(query: Query) -> List<Query> {
   claim every article: Article {
     holds(query, article) == every part in result { holds(part, article) }
+  }
+
+  claim every catalog: Catalog {
+    can_run(catalog, query) == every part in result { can_run(catalog, part) }
   }
 
   if query is :all_of(parts) { parts } else { [query] }
@@ -27,6 +32,10 @@ pub fn all_of(parts: [Query]) -> Query {
     holds(result, article) == every part in parts { holds(part, article) }
   }
 
+  claim every catalog: Catalog {
+    if every part in parts { can_run(catalog, part) } { can_run(catalog, result) }
+  }
+
   var flat = List<Query>()
   for at, part in parts {
     invariant every article: Article {
@@ -43,6 +52,10 @@ pub fn all_of(parts: [Query]) -> Query {
 pub fn one_of(choices: [Query]) -> Query {
   claim every article: Article {
     holds(result, article) == any choice in choices { holds(choice, article) }
+  }
+
+  claim every catalog: Catalog {
+    if every choice in choices { can_run(catalog, choice) } { can_run(catalog, result) }
   }
 
   var flat = List<Query>()
@@ -68,6 +81,9 @@ pub fn without(query: Query) -> Query {
 // Like `without`, but moves the NOT inside an AND or an OR, by De Morgan's laws.
 pub fn opposite(query: Query) -> Query {
   claim every article: Article { holds(result, article) == not holds(query, article) }
+  claim every catalog: Catalog {
+    if can_run(catalog, :without(query)) { can_run(catalog, result) }
+  }
 
   match query {
     :test(_) | :without(_) => without(query)

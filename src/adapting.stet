@@ -1,0 +1,101 @@
+// Rewrites a query so that it uses only what a catalog has.
+import ./catalogs { Catalog, can_run }
+import ./logic { all_of, everything, is_everything, one_of, opposite, without }
+import ./query { Article, Query, Test, holds }
+import ./stand_ins
+import ./widening { Reason, Widening, accounts_for }
+
+pub data Adapted { query: Query, widenings: List<Widening> = [] }
+
+// True if no article is lost, and a widening accounts for each one that's gained.
+pub spec fn is_faithful(adapted: Adapted, original: Query) -> Bool {
+  every article: Article {
+    if holds(original, article) {
+      holds(adapted.query, article)
+    } else {
+      not holds(adapted.query, article) or accounts_for(adapted.widenings, article)
+    }
+  }
+}
+
+pub fn adapt(query: Query, catalog: Catalog) -> Adapted {
+  claim is_faithful(result, query)
+  claim can_run(catalog, result.query)
+  claim if can_run(catalog, query) { result.query == query and result.widenings.is_empty() }
+
+  if catalog.supports(query) { return Adapted { query } }
+  match query {
+    :test(test) => adapt_test(test, catalog)
+    :without(:test(test)) => adapt_exclusion(test, catalog)
+    :without(group) => adapt(opposite(group), catalog)
+    :all_of(parts) => adapt_parts(parts, catalog)
+    :one_of(choices) => adapt_choices(choices, catalog)
+  }
+}
+
+fn adapt_parts(parts: List<Query>, catalog: Catalog) -> Adapted {
+  claim is_faithful(result, :all_of(parts))
+  claim can_run(catalog, result.query)
+
+  adapted = parts.map(part => adapt(part, catalog))
+  prove every i in 0..parts.size { is_faithful(adapted[i], parts[i]) }
+  Adapted { query: all_of(adapted.map(part => part.query)), widenings: widenings_of(adapted) }
+}
+
+fn adapt_choices(choices: List<Query>, catalog: Catalog) -> Adapted {
+  claim is_faithful(result, :one_of(choices))
+  claim can_run(catalog, result.query)
+
+  adapted = choices.map(choice => adapt(choice, catalog))
+  prove every i in 0..choices.size { is_faithful(adapted[i], choices[i]) }
+  query = one_of(adapted.map(choice => choice.query))
+  if not is_everything(query) { return Adapted { query, widenings: widenings_of(adapted) } }
+
+  // The loss of a whole OR costs the most, and is easy to miss among the widenings that caused it.
+  whole = Widening { original: :one_of(choices), replacement: query, reason: :open_choice }
+  Adapted { query, widenings: widenings_of(adapted) + [whole] }
+}
+
+fn adapt_test(test: Test, catalog: Catalog) -> Adapted {
+  claim is_faithful(result, :test(test))
+  claim can_run(catalog, result.query)
+
+  if stand_ins.equivalent(test, catalog) is some(same) { return Adapted { query: same } }
+  widened(:test(test), stand_ins.wider(test, catalog), shortfall(test, catalog))
+}
+
+fn adapt_exclusion(test: Test, catalog: Catalog) -> Adapted {
+  claim is_faithful(result, :without(:test(test)))
+  claim can_run(catalog, result.query)
+
+  original = Query.without(:test(test))
+  if not catalog.exclusions { return widened(original, everything(), :no_exclusions) }
+  if stand_ins.equivalent(test, catalog) is some(same) { return Adapted { query: without(same) } }
+  replacement = stand_ins.narrower(test, catalog).map(without) else everything()
+  widened(original, replacement, shortfall(test, catalog))
+}
+
+// Says why a catalog lacks a test.
+fn shortfall(test: Test, catalog: Catalog) -> Reason {
+  match test {
+    :phrase(_) => :no_phrases
+    :near(_, _, _) if catalog.max_near is none => :no_proximity
+    :near(left, right, _) if catalog.has_phrase(left) and catalog.has_phrase(right) => :gap_too_wide
+    :near(_, _, _) => :no_phrases
+    :subject(_) | :subject_tree(_, _) => :no_subjects
+  }
+}
+
+fn widened(original: Query, replacement: Query, reason: Reason) -> Adapted {
+  Adapted { query: replacement, widenings: [Widening { original, replacement, reason }] }
+}
+
+fn widenings_of(adapted: [Adapted]) -> List<Widening> {
+  claim every article: Article {
+    every each in adapted {
+      if accounts_for(each.widenings, article) { accounts_for(result, article) }
+    }
+  }
+
+  adapted.flat_map(each => each.widenings)
+}

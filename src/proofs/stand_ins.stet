@@ -1,0 +1,46 @@
+// What the place of a phrase in an abstract says about the places of its words.
+part of stand_ins
+
+proof fn word_occurs(words: [Text], phrase: [Text], i: Int) {
+  require occurs(words, phrase), 0 <= i < phrase.size
+  claim occurs(words, [phrase[i]])
+
+  prove every at in 0..words.size {
+    if starts_at(words, phrase, at) { starts_at(words, [phrase[i]], at + i) }
+  }
+}
+
+proof fn pair_occurs(words: [Text], phrase: [Text], i: Int) {
+  require occurs(words, phrase), 0 <= i < phrase.size - 1
+  claim follows(words, [phrase[i]], [phrase[i + 1]], 0)
+
+  prove every at in 0..words.size {
+    if starts_at(words, phrase, at) {
+      starts_at(words, [phrase[i]], at + i) and starts_at(words, [phrase[i + 1]], at + i + 1)
+    }
+  }
+}
+
+proof fn joined_starts(words: [Text], first: [Text], second: [Text], at: Int) {
+  claim starts_at(words, first + second, at)
+    == (starts_at(words, first, at) and starts_at(words, second, at + first.size))
+
+  if starts_at(words, first + second, at) {
+    prove every i in 0..first.size { words[at + i] == (first + second)[i] }
+    prove every i in 0..second.size {
+      words[at + (first.size + i)] == (first + second)[first.size + i]
+    }
+  }
+}
+
+proof fn joined_occurs(words: [Text], first: [Text], second: [Text]) {
+  require first.size > 0, second.size > 0
+  claim occurs(words, first + second) == follows(words, first, second, 0)
+
+  prove every at in 0..words.size {
+    starts_at(words, first + second, at)
+      == (starts_at(words, first, at) and starts_at(words, second, at + first.size))
+  } by {
+    joined_starts(words, first, second, at)
+  }
+}

@@ -1,0 +1,129 @@
+// What a catalog can run in place of a single test that it lacks. A test needs a wider stand-in,
+// but under a NOT it needs a narrower one, or the NOT would shut out too much.
+part proofs/stand_ins
+
+import ./catalogs { Catalog, can_run }
+import ./logic { all_of, everything, one_of }
+import ./query { Article, Phrase, Query, Test, follows, holds, occurs, passes, starts_at }
+
+// Returns another way to find just the same articles, if there is one.
+pub fn equivalent(test: Test, catalog: Catalog) -> Query? {
+  claim if result is some(stand_in) {
+    can_run(catalog, stand_in)
+      and every article: Article { holds(stand_in, article) == passes(test, article) }
+  }
+
+  match test {
+    :subject_tree(_, family) if catalog.subjects != :unindexed =>
+      one_of(family.map(heading => :test(:subject(heading))))
+    :near(left, right, 0) if catalog.phrases => side_by_side(left, right)
+    else => none
+  }
+}
+
+// Returns a query that finds all that the test does.
+pub fn wider(test: Test, catalog: Catalog) -> Query {
+  claim can_run(catalog, result)
+  claim every article: Article {
+    if passes(test, article) { holds(result, article) }
+  }
+
+  match test {
+    :phrase(phrase) => wider_phrase(phrase, catalog)
+    :near(left, right, _) => all_of([wider_phrase(left, catalog), wider_phrase(right, catalog)])
+
+    // An abstract needn't use the words of its heading, so they're no safe stand-in.
+    :subject(_) | :subject_tree(_, _) => everything()
+  }
+}
+
+// Returns a query that finds only what the test does, or none if the catalog has no such query.
+pub fn narrower(test: Test, catalog: Catalog) -> Query? {
+  claim if result is some(stand_in) {
+    can_run(catalog, stand_in) and every article: Article {
+      if holds(stand_in, article) { passes(test, article) }
+    }
+  }
+
+  :near(left, right, gap) = test else return none
+  if not (catalog.has_phrase(left) and catalog.has_phrase(right)) { return none }
+  if catalog.max_near is some(most) { return :test(:near(left, right, min(gap, most))) }
+  if catalog.phrases { side_by_side(left, right) } else { none }
+}
+
+fn wider_phrase(phrase: Phrase, catalog: Catalog) -> Query {
+  claim can_run(catalog, result)
+  claim every article: Article {
+    if occurs(article.words, phrase) { holds(result, article) }
+  }
+
+  if catalog.has_phrase(phrase) { return :test(:phrase(phrase)) }
+  if catalog.max_near is none { each_word(phrase) } else { each_pair(phrase) }
+}
+
+// Turns "a b c" into a AND b AND c.
+pub fn each_word(phrase: Phrase) -> Query {
+  claim every catalog: Catalog { can_run(catalog, result) }
+  claim every article: Article {
+    if occurs(article.words, phrase) { holds(result, article) }
+  }
+
+  parts: List<Query> = phrase.map(word => :test(:phrase([word])))
+  prove every article: Article {
+    if occurs(article.words, phrase) {
+      every part in parts { holds(part, article) }
+    }
+  } by {
+    prove every i in 0..parts.size { holds(parts[i], article) } by {
+      word_occurs(article.words, phrase, i)
+    }
+  }
+
+  all_of(parts)
+}
+
+// Turns "a b c" into (a NEAR/0 b) AND (b NEAR/0 c).
+fn each_pair(phrase: Phrase) -> Query {
+  claim every catalog: Catalog {
+    if catalog.max_near is not none { can_run(catalog, result) }
+  }
+
+  claim every article: Article {
+    if occurs(article.words, phrase) { holds(result, article) }
+  }
+
+  parts =
+    List.filled_by(phrase.size - 1, at => Query.test(:near([phrase[at]], [phrase[at + 1]], 0)))
+  prove every article: Article {
+    if occurs(article.words, phrase) {
+      every part in parts { holds(part, article) }
+    }
+  } by {
+    prove every i in 0..parts.size { holds(parts[i], article) } by {
+      pair_occurs(article.words, phrase, i)
+    }
+  }
+
+  all_of(parts)
+}
+
+// Spells out `left NEAR/0 right` as two phrases.
+fn side_by_side(left: Phrase, right: Phrase) -> Query {
+  claim every catalog: Catalog {
+    if catalog.phrases { can_run(catalog, result) }
+  }
+
+  claim every article: Article {
+    holds(result, article) == passes(:near(left, right, 0), article)
+  }
+
+  prove every article: Article {
+    occurs(article.words, left + right) == follows(article.words, left, right, 0)
+      and occurs(article.words, right + left) == follows(article.words, right, left, 0)
+  } by {
+    joined_occurs(article.words, left, right)
+    joined_occurs(article.words, right, left)
+  }
+
+  :one_of([:test(:phrase(left + right)), :test(:phrase(right + left))])
+}
