@@ -1,0 +1,170 @@
+// Shares one search's length among the parts of an AND. Each search has to hold a piece of every
+// part, so two parts that are split in 3 and in 4 take 12 searches.
+//
+// This only proposes. A poor choice here costs searches or widens them, but can't lose an article.
+import ./logic { is_everything }
+import ./printing { and_sign, brackets_length, or_sign }
+import ./query { Article, Query }
+import ./widening { Reason }
+
+pub data Limits { length: Int, max_combinations: Int }
+
+// A part's room is the most characters in each of its pieces, apart from brackets around them.
+pub type Share = room(Int) | left_out(Reason)
+
+// What a part needs. A width counts the brackets.
+data Demand {
+  index: Size,
+  whole: Int,          // its width if it isn't split
+  least: Int,          // the least width that it can be split into with nothing left out
+  choices: List<Int>,  // the widths of the things that it joins with OR
+}
+
+// True if parts that are split into this many pieces each may be multiplied out. One part may take
+// any number, since that grows only with the length of the query.
+pub fn Limits.allows(self, counts: [Int]) -> Bool {
+  counts.count(count => count > 1) <= 1 or (product(counts) is some(n) and n <= @max_combinations)
+}
+
+// Parts are kept in the order that they were written. Exclusions come last, as they seldom remove
+// much.
+pub fn shares(parts: [Query], limits: Limits) -> List<Share> {
+  var result = List.filled(parts.size, Share.room(limits.length))
+  if printing.length(logic.all_of(parts)) <= limits.length { return result }
+
+  var kept = List<Demand>(), first_too_long: Size? = none
+  for demand in ranked_demands(parts) {
+    kept.push(demand)
+    reason = refusal(kept, limits) else continue
+    _ = kept.pop()
+    result[demand.index] = :left_out(reason)
+    if reason == :too_long and first_too_long is none { first_too_long = demand.index }
+  }
+
+  widths = best_widths(kept, limits)
+  for at, demand in kept {
+    if widths[at] < demand.whole and kept.size > 1 {
+      result[demand.index] = :room(widths[at] - brackets_length)
+    }
+  }
+
+  // If there's room to spare, some of a part that's too long is better than none of it.
+  spare = limits.length - widths.sum() - kept.size * and_sign.size - brackets_length
+  if first_too_long is some(index) and (spare > 0 or kept.is_empty()) {
+    result[index] = :room(if kept.is_empty() { limits.length } else { spare })
+  }
+
+  result
+}
+
+fn ranked_demands(parts: [Query]) -> List<Demand> {
+  var demands = List<Demand>()
+  for index, part in parts {
+    if is_everything(part) { continue }
+
+    // An AND inside an AND loses its brackets.
+    whole = if part is :all_of(_) { printing.length(part) } else { printing.operand_length(part) }
+    choices: List<Int> = if part is :one_of(each) {
+      each.map(printing.operand_length)
+    } else {
+      [whole]
+    }
+
+    demands.push(Demand { index, whole, least: min(whole, least_width(part)), choices })
+  }
+
+  demands.sorted_by(demand => is_exclusion(parts[demand.index]))
+}
+
+fn is_exclusion(part: Query) -> Bool { part.matches(Article { words: [], subjects: [] }) }
+
+fn least_width(part: Query) -> Int {
+  match part {
+    :test(_) | :without(_) => printing.operand_length(part)
+    :all_of(_) | :one_of(_) => least_length(part) + brackets_length
+  }
+}
+
+fn least_length(query: Query) -> Int {
+  match query {
+    :test(_) | :without(_) => printing.length(query)
+    :all_of(parts) => parts.sum(part => least_width(part) + and_sign.size) - and_sign.size
+    :one_of(choices) => choices.map(least_length).max() else 0
+  }
+}
+
+// Says why these parts can't all be kept, if they can't.
+fn refusal(demands: [Demand], limits: Limits) -> Reason? {
+  if demands.sum(demand => demand.least) > total_width(demands, limits) { return :too_long }
+  if limits.allows(piece_counts(demands, best_widths(demands, limits))) {
+    none
+  } else {
+    :too_many_searches
+  }
+}
+
+fn total_width(demands: [Demand], limits: Limits) -> Int {
+  limits.length - max(demands.size - 1, 0) * and_sign.size
+}
+
+// Either splits just the longest part, or shares the width evenly, whichever takes fewer searches.
+fn best_widths(demands: [Demand], limits: Limits) -> List<Int> {
+  total = total_width(demands, limits)
+  var widths = demands.map(demand => demand.whole)
+  excess = widths.sum() - total
+  if excess <= 0 { return widths }
+
+  even = even_widths(demands, total)
+  longest = demands.find_max_by(demand => demand.whole) else return even
+  widths[longest] -= excess
+  if widths[longest] < demands[longest].least { return even }
+
+  even_counts = piece_counts(demands, even)
+  is_even_better = limits.allows(even_counts)
+    and product(even_counts) is some(searches)
+    and searches < piece_count(demands[longest], widths[longest])
+  if is_even_better { even } else { widths }
+}
+
+// Gives every part the same width, except that none gets less than it needs or more than it can
+// use.
+fn even_widths(demands: [Demand], total: Int) -> List<Int> {
+  var low = 0, high = total
+  while low < high {
+    middle = high - (high - low) / 2
+    if widths_at(demands, middle).sum() <= total { low = middle } else { high = middle - 1 }
+  }
+
+  widths_at(demands, low)
+}
+
+fn widths_at(demands: [Demand], level: Int) -> List<Int> {
+  demands.map(demand => level.clamp(demand.least, demand.whole))
+}
+
+fn piece_counts(demands: [Demand], widths: [Int]) -> List<Int> {
+  List.filled_by(demands.size, at => piece_count(demands[at], widths[at]))
+}
+
+// This is exact for an OR whose choices each fit, and otherwise an estimate.
+fn piece_count(demand: Demand, width: Int) -> Int {
+  if width >= demand.whole { return 1 }
+  room = width - brackets_length
+  var count = 0, used = room
+  for choice in demand.choices {
+    used += or_sign.size + choice
+    if used > room {
+      count += choice.ceil_div(room)
+      used = choice
+    }
+  }
+
+  count
+}
+
+// Returns none if the product is too large for an Int.
+fn product(counts: [Int]) -> Int? {
+  var total = 1
+  for count in counts { total = try total.checked_mul(count) }
+  total
+}
