@@ -1,0 +1,55 @@
+import ./samples { Sample, search }
+
+type ShortLength = Int where 1 <= it <= 90
+type FewCombinations = Int where 1 <= it <= 8
+
+fn pieces(text: Str, length: Int, max_combinations: Int = 100) -> (List<Text>, List<Text>) {
+  cover = split(search(text), Limits { length, max_combinations })
+  report = cover.widenings.map(
+    each => "{printing.text(each.original)} => {printing.text(each.replacement)}: {each.reason.name}"
+  )
+  (cover.searches.map(printing.text), report)
+}
+
+test "an OR is dealt out over several searches" {
+  expect pieces("a OR b OR c", 11) == (["a OR b OR c"], [])
+  expect pieces("a OR b OR c", 10) == (["a OR b", "c"], [])
+  expect pieces("(a AND b) OR c", 13) == (["a AND b", "c"], [])
+}
+
+test "the rest of an AND goes with each piece of an OR" {
+  expect pieces("x AND (a OR b OR c) NOT y", 24)
+    == (["x AND (a OR b) AND NOT y", "x AND c AND NOT y"], [])
+  expect pieces("(a OR b) AND (c OR d)", 11) == (["a AND c", "a AND d", "b AND c", "b AND d"], [])
+}
+
+test "an excluded OR is never dealt out, as each search would let in what another shut out" {
+  expect pieces("NOT (a OR b OR c)", 15) == (["NOT a AND NOT b"], ["NOT c => *: too_long"])
+  expect pieces("NOT (a AND b AND c)", 14) == (["NOT a OR NOT b", "NOT c"], [])
+}
+
+test "a test that's too long is widened" {
+  expect pieces("a NEAR/100 b", 7) == (["a AND b"], ["a NEAR/100 b => a AND b: too_long"])
+  expect pieces(`"heart attack"`, 5)
+    == (["heart"], [`"heart attack" => heart AND attack: too_long`, "attack => *: too_long"])
+  expect pieces(`NOT "heart attack"`, 9) == (["*"], [`NOT "heart attack" => *: too_long`])
+  expect pieces("a OR heart", 4) == (["*"], ["a OR heart => *: too_long"])
+}
+
+test "multiplying stops at the limit" {
+  expect pieces("(a OR b) AND (c OR d)", 11, max_combinations: 3)
+    == (["a OR b"], ["c OR d => *: too_many_searches"])
+
+  blocks = List.filled(40, "(a OR b OR c OR d OR e OR f)").join(" AND ")
+  expect pieces(blocks, 400).0.size <= 100
+}
+
+test "no search is too long" (
+  samples: List<Sample>,
+  length: ShortLength,
+  max_combinations: FewCombinations,
+) {
+  query = all_of(samples.map(sample => search(sample.text())))
+  cover = split(query, Limits { length, max_combinations })
+  expect cover.searches.all(each => printing.text(each).char_count() <= length)
+}
