@@ -1,0 +1,118 @@
+import ./catalogs { SubjectSupport }
+import ./printing
+import ./samples { Heading, Sample, SmallGap, search }
+
+const full = Catalog {
+  name: "Full",
+  phrases: true,
+  max_near: 3,
+  subjects: :hierarchy,
+  exclusions: true,
+}
+
+fn filter_for(text: Str, catalogs: [Catalog]) -> Text {
+  printing.text(plan(search(text), catalogs, 100).filter)
+}
+
+test "the filter has just the parts that some catalog can't enforce" {
+  text = `a AND "b c" AND [Heart]+ NOT d`
+  no_phrases = Catalog { ..full, phrases: false }
+  no_not = Catalog { ..full, exclusions: false }
+  expect filter_for(text, [full, Catalog { ..full, subjects: :headings }]) == "*"
+  expect filter_for(text, [full, no_phrases]) == `"b c"`
+  expect filter_for(text, [no_not, no_phrases]) == `"b c" AND NOT d`
+  expect filter_for(text, [Catalog { ..full, max_length: 11 }]) == "[Heart]+ AND NOT d"
+}
+
+test "a catalog that can run the search gets it as it is" (sample: Sample) {
+  original = search(sample.text())
+  made = plan(original, [Catalog { ..full, max_length: printing.length(original) }], 1)
+  expect made.translations[0].searches == [original]
+  expect made.translations[0].widenings.is_empty() and made.filter == logic.everything()
+}
+
+// The model reads a sample as README.md words it, and calls nothing of the program's.
+type Word = a | b | electrocardiogram | other
+data Paper { words: List<Word>, headings: List<Heading> }
+
+fn spans(paper: Paper, phrase: Str) -> List<(Int, Int)> {
+  var found = List<(Int, Int)>()
+  for start in 0..paper.words.size {
+    for end in start..=paper.words.size {
+      if paper.words[start..end].map(word => word.name).join(" ") == phrase {
+        found.push((start, end))
+      }
+    }
+  }
+
+  found
+}
+
+table is_below(heading: Heading, top: Heading) -> Bool {
+  :valve or :mitral or :rhythm | :heart => true
+  :mitral                      | :valve => true
+  _                            | _      => false
+}
+
+fn is_wanted(sample: Sample, paper: Paper) -> Bool {
+  match sample {
+    :phrase(words) => not spans(paper, words.text).is_empty()
+    :near(left, right, gap) => spans(paper, left.text).any(
+      one => spans(paper, right.text)
+        .any(other => 0 <= other.0 - one.1 <= gap or 0 <= one.0 - other.1 <= gap)
+    )
+    :subject(heading) => paper.headings.has(heading)
+    :subject_tree(top) => paper.headings.any(heading => heading == top or is_below(heading, top))
+    :negation(inner) => not is_wanted(inner, paper)
+    :both(left, right) => is_wanted(left, paper) and is_wanted(right, paper)
+    :either(left, right) => is_wanted(left, paper) or is_wanted(right, paper)
+  }
+}
+
+type ShortLength = Int where 1 <= it <= 90
+type FewCombinations = Int where 1 <= it <= 8
+
+data Abilities {
+  phrases: Bool,
+  max_near: SmallGap?,
+  subjects: SubjectSupport,
+  exclusions: Bool,
+  max_length: ShortLength?,
+}
+
+fn Abilities.catalog(self) -> Catalog {
+  Catalog {
+    name: "Any",
+    phrases: @phrases,
+    max_near: @max_near,
+    subjects: @subjects,
+    exclusions: @exclusions,
+    max_length: @max_length,
+  }
+}
+
+test "the printed searches fit, lose nothing, and give the model's answer once filtered" (
+  sample: Sample,
+  first: Abilities,
+  second: Abilities,
+  max_combinations: FewCombinations,
+  papers: List<Paper>,
+) {
+  made = plan(search(sample.text()), [first.catalog(), second.catalog()], max_combinations)
+  filter = search(printing.text(made.filter))
+  for translation in made.translations {
+    printed = translation.searches.map(printing.text)
+    if translation.catalog.max_length is some(most) {
+      expect printed.all(text => text.char_count() <= most)
+    }
+
+    searches = printed.map(text => search(text))
+    for paper in papers {
+      subjects = paper.headings.map(heading => heading.name[..1].upper_ascii() + heading.name[1..])
+      article = Article { words: paper.words.map(word => copy word.name), subjects }
+      is_fetched = searches.any(each => each.matches(article))
+      expect (is_fetched and filter.matches(article)) == is_wanted(sample, paper)
+      if translation.widenings.is_empty() { expect is_fetched == is_wanted(sample, paper) }
+    }
+  }
+}
