@@ -65,6 +65,9 @@ pub fn Query.matches(self, article: Article) -> Bool {
   }
 }
 
+// True if an article needs no word or subject to be found, so that most of a catalog will be.
+pub fn Query.only_excludes(self) -> Bool { @matches(Article { words: [], subjects: [] }) }
+
 fn Test.matches(self, article: Article) -> Bool {
   claim result == passes(self, article)
 

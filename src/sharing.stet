@@ -4,20 +4,27 @@
 // This only proposes. A poor choice here costs searches or widens them, but can't lose an article.
 import ./logic { is_everything }
 import ./printing { and_sign, brackets_length, or_sign }
-import ./query { Article, Query }
+import ./query { Query }
 import ./widening { Reason }
 
-pub data Limits { length: Int, max_combinations: Int }
+pub data Limits {
+  length: Int,
+  max_combinations: Int,
+  is_in_and: Bool = false,  // The pieces go into an AND, so any brackets around them count too.
+}
 
-// A part's room is the most characters in each of its pieces, apart from brackets around them.
-pub type Share = room(Int) | left_out(Reason)
+pub type Share = room(Limits) | left_out(Reason)
 
-// What a part needs. A width counts the brackets.
+// What a part needs. A width is a length inside an AND.
 data Demand {
   index: Size,
   whole: Int,          // its width if it isn't split
   least: Int,          // the least width that it can be split into with nothing left out
   choices: List<Int>,  // the widths of the things that it joins with OR
+}
+
+pub fn Limits.fits(self, query: Query) -> Bool {
+  (if @is_in_and { width_of(query) } else { printing.length(query) }) <= @length
 }
 
 // True if parts that are split into this many pieces each may be multiplied out. One part may take
@@ -29,8 +36,8 @@ pub fn Limits.allows(self, counts: [Int]) -> Bool {
 // Parts are kept in the order that they were written. Exclusions come last, as they seldom remove
 // much.
 pub fn shares(parts: [Query], limits: Limits) -> List<Share> {
-  var result = List.filled(parts.size, Share.room(limits.length))
-  if printing.length(logic.all_of(parts)) <= limits.length { return result }
+  var result = List.filled(parts.size, Share.room(limits))
+  if limits.fits(logic.all_of(parts)) { return result }
 
   var kept = List<Demand>(), first_too_long: Size? = none
   for demand in ranked_demands(parts) {
@@ -41,55 +48,50 @@ pub fn shares(parts: [Query], limits: Limits) -> List<Share> {
     if reason == :too_long and first_too_long is none { first_too_long = demand.index }
   }
 
+  // A part that's alone in its searches keeps the limits of the whole.
   widths = best_widths(kept, limits)
-  for at, demand in kept {
-    if widths[at] < demand.whole and kept.size > 1 {
-      result[demand.index] = :room(widths[at] - brackets_length)
-    }
+  if kept.size > 1 {
+    for at, demand in kept { result[demand.index] = :room(limits.for_part(widths[at])) }
   }
 
   // If there's room to spare, some of a part that's too long is better than none of it.
-  spare = limits.length - widths.sum() - kept.size * and_sign.size - brackets_length
-  if first_too_long is some(index) and (spare > 0 or kept.is_empty()) {
-    result[index] = :room(if kept.is_empty() { limits.length } else { spare })
+  spare = limits.length - widths.sum() - kept.size * and_sign.size
+  if first_too_long is some(index) and spare > 0 {
+    result[index] = :room(if kept.is_empty() { limits } else { limits.for_part(spare) })
   }
 
   result
+}
+
+fn Limits.for_part(self, width: Int) -> Limits { Limits { ..self, length: width, is_in_and: true } }
+
+// An AND inside an AND needs no brackets.
+fn width_of(part: Query) -> Int {
+  if part is :all_of(_) { printing.length(part) } else { printing.operand_length(part) }
 }
 
 fn ranked_demands(parts: [Query]) -> List<Demand> {
   var demands = List<Demand>()
   for index, part in parts {
     if is_everything(part) { continue }
-
-    // An AND inside an AND loses its brackets.
-    whole = if part is :all_of(_) { printing.length(part) } else { printing.operand_length(part) }
+    whole = width_of(part)
     choices: List<Int> = if part is :one_of(each) {
       each.map(printing.operand_length)
     } else {
       [whole]
     }
 
-    demands.push(Demand { index, whole, least: min(whole, least_width(part)), choices })
+    demands.push(Demand { index, whole, least: least_width(part), choices })
   }
 
-  demands.sorted_by(demand => is_exclusion(parts[demand.index]))
+  demands.sorted_by(demand => parts[demand.index].only_excludes())
 }
 
-fn is_exclusion(part: Query) -> Bool { part.matches(Article { words: [], subjects: [] }) }
-
-fn least_width(part: Query) -> Int {
-  match part {
-    :test(_) | :without(_) => printing.operand_length(part)
-    :all_of(_) | :one_of(_) => least_length(part) + brackets_length
-  }
-}
-
-fn least_length(query: Query) -> Int {
+fn least_width(query: Query) -> Int {
   match query {
-    :test(_) | :without(_) => printing.length(query)
+    :test(_) | :without(_) => width_of(query)
     :all_of(parts) => parts.sum(part => least_width(part) + and_sign.size) - and_sign.size
-    :one_of(choices) => choices.map(least_length).max() else 0
+    :one_of(choices) => choices.map(least_width).max() else width_of(query)
   }
 }
 
@@ -154,7 +156,7 @@ fn piece_count(demand: Demand, width: Int) -> Int {
   for choice in demand.choices {
     used += or_sign.size + choice
     if used > room {
-      count += choice.ceil_div(room)
+      count += choice.ceil_div(width)
       used = choice
     }
   }

@@ -38,9 +38,7 @@ pub spec fn needs_no_more(cover: Cover, original: Query) -> Bool {
 fn split(query: Query, limits: Limits) -> Cover {
   claim is_faithful(result, query) and needs_no_more(result, query)
 
-  if is_everything(query) or printing.length(query) <= limits.length {
-    return Cover { searches: [query] }
-  }
+  if is_everything(query) or limits.fits(query) { return Cover { searches: [query] } }
 
   cover = match query {
     :test(:phrase(phrase)) if phrase.size > 1 =>
@@ -90,7 +88,8 @@ fn split_choices(choices: List<Query>, limits: Limits) -> Cover {
     is_faithful(covers[i], choices[i]) and needs_no_more(covers[i], choices[i])
   }
 
-  Cover { searches: pack(searches_of(covers), limits.length), widenings: widenings_of(covers) }
+  length = limits.length - if limits.is_in_and { printing.brackets_length } else { 0 }
+  Cover { searches: pack(searches_of(covers), length), widenings: widenings_of(covers) }
 }
 
 // Joins neighboring pieces with OR, for as long as they fit.
@@ -116,7 +115,7 @@ fn pack(pieces: [Query], length: Int) -> List<Query> {
   searches
 }
 
-// The first piece always fits, since alone it needs no brackets.
+// The first piece was made to fit by itself.
 fn count_that_fit(pieces: [Query], length: Int) -> Size {
   require pieces.size > 0
   claim 1 <= result <= pieces.size
@@ -153,7 +152,7 @@ pub fn split_parts(parts: [Query], limits: Limits) -> List<Cover> {
     }
 
     var cover = match shares[at] {
-      :room(length) => split(part, Limits { ..limits, length })
+      :room(room) => split(part, room)
       :left_out(reason) => left_out(part, reason)
     }
 

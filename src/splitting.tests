@@ -23,6 +23,10 @@ test "the rest of an AND goes with each piece of an OR" {
   expect pieces("(a OR b) AND (c OR d)", 11) == (["a AND c", "a AND d", "b AND c", "b AND d"], [])
 }
 
+test "no room is kept for brackets that aren't needed" {
+  expect pieces("(a OR b) AND (c OR d)", 7) == (["a AND c", "a AND d", "b AND c", "b AND d"], [])
+}
+
 test "an excluded OR is never dealt out, as each search would let in what another shut out" {
   expect pieces("NOT (a OR b OR c)", 15) == (["NOT a AND NOT b"], ["NOT c => *: too_long"])
   expect pieces("NOT (a AND b AND c)", 14) == (["NOT a OR NOT b", "NOT c"], [])
