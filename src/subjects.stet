@@ -11,7 +11,7 @@ pub type Hierarchy {
 pub data OutlineError { line: Int, message: Text }
 
 OutlineError is Shown {
-  fn text(self) -> Text { "line {@line}: {@message}" }
+  fn text(self) -> Text { "{@message}, on line {@line}" }
 }
 
 // A heading that later lines of the outline may still be placed below.
