@@ -1,0 +1,103 @@
+// Makes up abstracts to try a translation on. Random text would hardly ever match a search, so each
+// abstract is built from the search, either to meet it or to miss it by a little.
+import random
+import ./query { Article, Gap, Phrase, Query, Test }
+import ./subjects { Hierarchy }
+import ./words
+
+pub data Abstract { id: Text, text: Text, subjects: List<Text> = [] }
+
+pub fn Abstract.article(self) -> Article { Article { words: words.of(@text), subjects: @subjects } }
+
+const fillers: List<Text> = [
+  "baseline", "cohort", "during", "findings", "measured", "observed", "reported", "several",
+  "the", "these", "weeks", "were",
+]
+
+// A NEAR that reaches further than this isn't tried at its edge.
+const longest_filling = 200
+
+// Returns abstracts that aim to meet the search and to miss it, by turns. An aim can fail, as when
+// two parts of the search share a word, so only the search itself says which ones it finds.
+pub fn invent(search: Query, hierarchy: Hierarchy, count: Size, seed: Int) -> List<Abstract> {
+  List.filled_by(count, index => {
+    var draft = Draft { rng: random.stream(seed, index) }
+    draft.fill(3)
+    draft.aim(search, index % 2 == 0, hierarchy)
+    Abstract { id: "A{index + 1}", text: draft.words.join(" "), subjects: draft.subjects }
+  })
+}
+
+type Draft { rng: random.Rng, words: List<Text> = [], subjects: List<Text> = [] }
+
+fn Draft.aim(edit self, query: Query, should_match: Bool, hierarchy: Hierarchy) {
+  match query {
+    :test(test) => {
+      if should_match { @meet(test) } else { @miss(test, hierarchy) }
+      @fill(@rng.between(1, 3))
+    }
+    :without(excluded) => @aim(excluded, not should_match, hierarchy)
+    :all_of(parts) => {
+      missed = if should_match or parts.is_empty() { -1 } else { @rng.below(parts.size) }
+      for at, part in parts { @aim(part, at != missed, hierarchy) }
+    }
+    :one_of(choices) => {
+      if choices.is_empty() { return }
+      chosen = @rng.below(choices.size)
+      for at, choice in choices {
+        // Most choices are missed just by saying nothing about them.
+        if at == chosen or choice.only_excludes() {
+          @aim(choice, should_match and at == chosen, hierarchy)
+        }
+      }
+    }
+  }
+}
+
+fn Draft.meet(edit self, test: Test) {
+  match test {
+    :phrase(phrase) => @words.extend(phrase)
+    :near(left, right, gap) => {
+      widest = min(gap, longest_filling)
+      @add_pair(left, right, if @rng.chance(0.5) { widest } else { @rng.below(widest + 1) })
+    }
+    :subject(heading) => _ = @subjects.push_unique(heading)
+    :subject_tree(_, family) => @add_one_subject(family)
+  }
+}
+
+fn Draft.miss(edit self, test: Test, hierarchy: Hierarchy) {
+  match test {
+    :phrase(phrase) => match @rng.below(3) {
+      0 if phrase.size > 1 => @words.extend(phrase.reversed())
+      1 if phrase.size > 1 => for word in phrase {
+        @words.push(word)
+        @fill(1)
+      }
+      else => @words.extend(phrase[1..])
+    }
+    :near(left, right, gap) => if gap <= longest_filling and @rng.chance(0.75) {
+      @add_pair(left, right, gap + 1)
+    } else {
+      @words.extend(left)
+    }
+    :subject(heading) => @add_one_subject(hierarchy.family(heading)[1..])
+    // It's mentioned, but not indexed.
+    :subject_tree(heading, _) => @words.extend(words.of(heading))
+  }
+}
+
+fn Draft.add_pair(edit self, left: Phrase, right: Phrase, gap: Gap) {
+  is_reversed = @rng.chance(0.5)
+  @words.extend(if is_reversed { right } else { left })
+  @fill(gap)
+  @words.extend(if is_reversed { left } else { right })
+}
+
+fn Draft.add_one_subject(edit self, headings: [Text]) {
+  if @rng.choice(headings) is some(heading) { _ = @subjects.push_unique(heading) }
+}
+
+fn Draft.fill(edit self, count: Int) {
+  for _ in 0..count { @words.push(fillers[@rng.below(fillers.size)]) }
+}
