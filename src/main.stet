@@ -2,27 +2,32 @@
 import cli
 import io
 import system
+import ./abstracts
 import ./catalogs
 import ./parsing
 import ./planning
 import ./report
 import ./subjects { Hierarchy }
+import ./trial
 
-type Positive = Int where it >= 1
+type Positive = Size where it >= 1
 
 // Rewrites a literature search for catalogs with different abilities.
 data Options {
-  search: cli.FileOrDash,  // the search, or - for standard input
-  catalogs: cli.File,      // what each catalog supports, in JSON
-  subjects: cli.File?,     // the outline of subject headings
-  // the most searches to make by splitting several parts of an AND
-  max_combinations: Positive = 50,
+  search: cli.FileOrDash,           // the search, or - for standard input
+  catalogs: cli.File,               // what each catalog supports, in JSON
+  subjects: cli.File?,              // the outline of subject headings
+  max_combinations: Positive = 50,  // the most searches for an AND with several split parts
+  count: Positive = 200,            // how many abstracts to make up
+  seed: Int = 1,                    // another seed makes up other abstracts
 }
 
 Options is cli.Cli { search as "SEARCH" }
 
+data Outcome { output: Text, has_passed: Bool }
 data BadInput { message: Text }
 
+const failed_trial_code: u8 = 1
 const bad_input_code: u8 = 2
 const lost_output_code: u8 = 3
 
@@ -33,7 +38,7 @@ fn load<T: Owned, E: Shown>(name: Str, path: Path?, parse: fn(Str) -> T fails E)
   parse(text.trim_prefix("\u{feff}")) catch e { fail BadInput { message: "{name}: {e}" } }
 }
 
-fn run(options: Options) -> Text {
+fn run(options: Options) -> Outcome {
   hierarchy = match options.subjects {
     some(file) => load(file.text(), file.path(), text => subjects.parse(text))
     none => Hierarchy.new()
@@ -42,7 +47,14 @@ fn run(options: Options) -> Text {
   profiles = load(options.catalogs.text(), options.catalogs.path(), text => catalogs.parse(text))
   original =
     load(options.search.text(), options.search.path(), text => parsing.parse(text, hierarchy))
-  report.plan_text(original, planning.plan(original, profiles, options.max_combinations))
+  samples = abstracts.invent(original, hierarchy, options.count, options.seed)
+
+  plan = planning.plan(original, profiles, options.max_combinations)
+  results = trial.run(original, plan, hierarchy, samples)
+  Outcome {
+    output: report.plan_text(original, plan) + report.trial_text(results),
+    has_passed: results.has_passed(),
+  }
 }
 
 fn complain(exit_code: u8, message: Str) -> u8 {
@@ -51,10 +63,10 @@ fn complain(exit_code: u8, message: Str) -> u8 {
 
 fn main() -> u8 {
   options = cli.read<Options>("widen") catch e { return cli.report(e) }
-  output = run(options) catch e { return complain(bad_input_code, e.message) }
-  io.with_stdout(add => add(output)) catch e {
+  outcome = run(options) catch e { return complain(bad_input_code, e.message) }
+  io.with_stdout(add => add(outcome.output)) catch e {
     return complain(lost_output_code, "the output is incomplete: {e.text()}")
   }
 
-  0
+  if outcome.has_passed { 0 } else { failed_trial_code }
 }

@@ -21,7 +21,7 @@ fn refused(message: Str) -> CommandResult {
   CommandResult { exit_code: 2, stderr: "widen: {message}\n" }
 }
 
-test "it prints each catalog's searches, the widenings and the filter" with scenarios {
+test "it prints each catalog's searches, the widenings, the filter and the trial" with scenarios {
   expected = `
     Original search
       [Heart]+ AND "low dose" AND NOT rats
@@ -40,6 +40,13 @@ test "it prints each catalog's searches, the widenings and the filter" with scen
 
     Local filter, for all the results together
       "low dose" AND NOT rats
+
+    Trial on 200 abstracts, of which the original search finds 100
+                    fetched  kept  lost  extra
+      Full              100   100     0      0
+      Short             161   100     0      0
+      All together      161   100     0      0
+      Passed: the filter keeps exactly what the original search finds.
 
     `
   with_tool(() => {

@@ -1,8 +1,10 @@
 // What the librarian reads.
+import unicode
 import ./logic { is_everything }
 import ./planning { Plan, Translation }
 import ./printing
 import ./query { Query }
+import ./trial { Fate, Trial }
 import ./widening { Reason, Widening }
 
 pub fn plan_text(original: Query, plan: Plan) -> Text {
@@ -39,4 +41,34 @@ fn widening_text(widening: Widening) -> Text {
   }
 
   "{printing.text(widening.original)}  ->  {replacement}"
+}
+
+pub fn trial_text(trial: Trial) -> Text {
+  var rows: List<List<Text>> = [["", "fetched", "kept", "lost", "extra"]]
+  for (name, fates) in trial.by_catalog { rows.push(score_row(name, fates)) }
+  rows.push(score_row("All together", trial.combined))
+
+  wanted = trial.combined.count(fate => fate.is_wanted)
+  var text = "\nTrial on {trial.combined.size.with_noun("abstract", "abstracts")}, "
+  text.add("of which the original search finds {wanted}\n")
+  for line in unicode.format_table(rows, [:left, :right, :right, :right, :right]).lines() {
+    text.add("  {line}\n")
+  }
+
+  for name in trial.misfits { text.add("  {name} can't run one of its searches.\n") }
+  if trial.has_passed() {
+    text + "  Passed: the filter keeps exactly what the original search finds.\n"
+  } else {
+    text + "  FAILED: don't use these searches. This is a bug in widen.\n"
+  }
+}
+
+fn score_row(name: Str, fates: [Fate]) -> List<Text> {
+  [
+    name,
+    "{fates.count(fate => fate.is_fetched)}",
+    "{fates.count(fate => fate.is_kept())}",
+    "{fates.count(fate => fate.is_lost())}",
+    "{fates.count(fate => fate.is_extra())}",
+  ]
 }

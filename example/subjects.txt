@@ -1,0 +1,10 @@
+Heart Diseases
+  Heart Arrest
+  Myocardial Ischemia
+    Angina Pectoris
+      Unstable Angina
+    Coronary Disease
+    Myocardial Infarction
+Necrosis
+  Myocardial Infarction
+    Cardiogenic Shock
