@@ -1,5 +1,5 @@
-// Makes up abstracts to try a translation on. Random text would hardly ever match a search, so each
-// abstract is built from the search, either to meet it or to miss it by a little.
+// The abstracts that a translation is tried on, which are made up or else read from a file.
+import json { Json }
 import random
 import ./query { Article, Gap, Phrase, Query, Test }
 import ./subjects { Hierarchy }
@@ -7,7 +7,18 @@ import ./words
 
 pub data Abstract { id: Text, text: Text, subjects: List<Text> = [] }
 
+Abstract is Json
+
 pub fn Abstract.article(self) -> Article { Article { words: words.of(@text), subjects: @subjects } }
+
+// A real record has headings that the outline leaves out. No search can name those, so they're kept
+// as they are.
+pub fn parse(text: Str, hierarchy: Hierarchy) -> List<Abstract> {
+  json.decode_strict<List<Abstract>>(text).map(each => Abstract {
+    ..each,
+    subjects: each.subjects.map(name => hierarchy.find(name) else name),
+  })
+}
 
 const fillers: List<Text> = [
   "baseline", "cohort", "during", "findings", "measured", "observed", "reported", "several",
@@ -17,8 +28,9 @@ const fillers: List<Text> = [
 // A NEAR that reaches further than this isn't tried at its edge.
 const longest_filling = 200
 
-// Returns abstracts that aim to meet the search and to miss it, by turns. An aim can fail, as when
-// two parts of the search share a word, so only the search itself says which ones it finds.
+// Random text would hardly ever match, so these abstracts aim by turns to meet the search and to
+// miss it by a little. An aim can fail, as when two parts of the search share a word, so only the
+// search itself says which ones it finds.
 pub fn invent(search: Query, hierarchy: Hierarchy, count: Size, seed: Int) -> List<Abstract> {
   List.filled_by(count, index => {
     var draft = Draft { rng: random.stream(seed, index) }

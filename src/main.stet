@@ -10,7 +10,7 @@ import ./report
 import ./subjects { Hierarchy }
 import ./trial
 
-type Positive = Size where it >= 1
+type Positive = Int where it >= 1
 
 // Rewrites a literature search for catalogs with different abilities.
 data Options {
@@ -20,6 +20,8 @@ data Options {
   max_combinations: Positive = 50,  // the most searches for an AND with several split parts
   count: Positive = 200,            // how many abstracts to make up
   seed: Int = 1,                    // another seed makes up other abstracts
+  abstracts: cli.File?,             // try these abstracts, in JSON, and make none up
+  list: Bool,                       // print each abstract, and what became of it
 }
 
 Options is cli.Cli { search as "SEARCH" }
@@ -47,14 +49,16 @@ fn run(options: Options) -> Outcome {
   profiles = load(options.catalogs.text(), options.catalogs.path(), text => catalogs.parse(text))
   original =
     load(options.search.text(), options.search.path(), text => parsing.parse(text, hierarchy))
-  samples = abstracts.invent(original, hierarchy, options.count, options.seed)
+  samples = match options.abstracts {
+    some(file) => load(file.text(), file.path(), text => abstracts.parse(text, hierarchy))
+    none => abstracts.invent(original, hierarchy, options.count, options.seed)
+  }
 
   plan = planning.plan(original, profiles, options.max_combinations)
   results = trial.run(original, plan, hierarchy, samples)
-  Outcome {
-    output: report.plan_text(original, plan) + report.trial_text(results),
-    has_passed: results.has_passed(),
-  }
+  var output = report.plan_text(original, plan) + report.trial_text(results)
+  if options.list { output.add(report.listing(samples, results)) }
+  Outcome { output, has_passed: results.has_passed() }
 }
 
 fn complain(exit_code: u8, message: Str) -> u8 {

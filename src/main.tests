@@ -62,6 +62,30 @@ test "it warns of a search that fetches a whole catalog" with scenarios {
   })
 }
 
+test "it filters the librarian's own abstracts, and lists them" with scenarios {
+  own = `
+    [{"id": "1", "text": "A Low-Dose\ntrial.", "subjects": ["VALVE", "Humans"]},
+     {"id": "2", "text": "The dose was low.", "subjects": ["Heart"]},
+     {"id": "3", "text": "Low dose\u001b"}]
+    `
+  expected = """
+    Abstracts
+      kept          1: A Low-Dose trial. [Valve] [Humans]
+      filtered out  2: The dose was low. [Heart]
+      not fetched   3: Low dose\u{fffd}
+
+    """
+  with_tool(() => {
+    write_file("own.json", own)
+    outcome = run_command("- {usual} --abstracts own.json --list", input: "[Heart]+ AND low-dose")
+    expect outcome.exit_code == 0 and outcome.stdout.ends_with(expected)
+
+    // To skip a misspelled field would lose the article.
+    write_file("own.json", `[{"id": "1", "text": "", "subject": ["Heart"]}]`)
+    expect run_command("search.txt {usual} --abstracts own.json").exit_code == 2
+  })
+}
+
 test "a file from Windows is read" with scenarios {
   with_tool(() => {
     write_file("subjects.txt", "\u{feff}Heart\r\n  Valve\r\n")

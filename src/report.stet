@@ -1,5 +1,7 @@
 // What the librarian reads.
+import printf
 import unicode
+import ./abstracts { Abstract }
 import ./logic { is_everything }
 import ./planning { Plan, Translation }
 import ./printing
@@ -71,4 +73,20 @@ fn score_row(name: Str, fates: [Fate]) -> List<Text> {
     "{fates.count(fate => fate.is_lost())}",
     "{fates.count(fate => fate.is_extra())}",
   ]
+}
+
+// Says what became of each abstract, once all the catalogs' results were put together.
+pub fn listing(abstracts: [Abstract], trial: Trial) -> Text {
+  var text = "\nAbstracts\n"
+  for at, each in abstracts {
+    subjects = each.subjects.map(heading => " [{heading}]").join("")
+    line = "{fate_text(trial.combined[at]).pad_end(12)}  {each.id}: {unicode.words(each.text).join(" ")}{subjects}"
+    text.add("  {printf.replace_control_chars(line)}\n")
+  }
+
+  text
+}
+
+fn fate_text(fate: Fate) -> Str {
+  if fate.is_kept() { "kept" } else if fate.is_fetched { "filtered out" } else { "not fetched" }
 }
