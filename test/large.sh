@@ -1,0 +1,45 @@
+#!/bin/sh
+# Runs the built program, $PROGRAM, on a hierarchy as large as MeSH and on very large searches.
+# It exits with 0 only if its trial passes.
+set -eu
+
+awk 'BEGIN {
+  print "Root"
+  for (i = 0; i < 30000; i++) print (i % 100 ? "  " : " ") "Heading " i
+}' > subjects.txt
+
+cat > catalogs.json <<'JSON'
+[{"name": "Full", "phrases": true, "max_near": 9, "subjects": "hierarchy", "exclusions": true},
+ {"name": "Flat", "max_near": 3, "subjects": "headings", "exclusions": true, "max_length": 1000},
+ {"name": "Bare", "max_length": 100}]
+JSON
+
+translate() {
+  "$PROGRAM" - --catalogs catalogs.json --subjects subjects.txt > out
+}
+
+# Every heading is searched for, once.
+echo '[Root]+ AND "low dose" NOT rats' | translate
+test "$(grep -o '\[Heading [0-9]*\]' out | wc -l)" -eq 30000
+
+echo 'trial NOT [Root]+' | translate
+
+# An OR of 10,000 phrases.
+awk 'BEGIN { for (i = 0; i < 10000; i++) printf "%s\"w%d v%d\"", (i ? " OR " : ""), i, i }' | translate
+
+# An AND of 50 ORs, which would take 200^50 searches if it were all multiplied out.
+awk 'BEGIN {
+  for (i = 0; i < 50; i++) {
+    printf "%s(", (i ? " AND " : "")
+    for (j = 0; j < 200; j++) printf "%sw%dx%d", (j ? " OR " : ""), i, j
+    printf ")"
+  }
+}' | translate
+test "$(grep -c '^  [0-9]*\. ' out)" -le 101
+
+# The deepest brackets that are allowed, with a NOT at each level.
+awk 'BEGIN {
+  for (i = 0; i < 500; i++) printf "a%d NEAR/5 b NOT (", i
+  printf "[Heading 0]+"
+  for (i = 0; i < 500; i++) printf ")"
+}' | translate
