@@ -6,6 +6,8 @@
   spelling, such as `ADJ3` or `[mh]`?
 - Catalogs are taken to agree with this program on what a word is, and on the subject hierarchy. One
   that stems words, or skips common ones, could lose articles under a NOT. Should a profile say so?
+- The filter is taken to see each result's full text and subject headings, even from a catalog that
+  can't search by subject. Is that so? A record that's exported without its headings has none.
 - "Combining the results" is taken to mean their union, so a catalog's searches can be run in any
   order and exported to one pile.
 
@@ -18,3 +20,23 @@
    report accounts for it.
 4. No catalog is sent a search that uses something it lacks, or is longer than it allows.
 5. What's printed means what was worked out, and a search that could be read two ways is refused.
+
+## Other rules
+- A subject is never replaced by the words of its heading, since an abstract needn't use them.
+- If one choice of an OR is left out, so is the whole OR. A search that's left with no word or
+  subject to require gets a warning, as it fetches nearly the whole catalog.
+- When an AND doesn't fit, its parts are kept in the order written, with exclusions last.
+- There's one filter for all the catalogs. It has those parts of the outermost AND that were widened
+  for any of them, and is `*` if there are none.
+- Expanding a subject, spelling `NEAR/0` as two phrases, and dealing out an OR change nothing, so
+  they aren't listed as widenings.
+- A word is a run of letters, accents and digits. Case doesn't count, but accents do. Phrases and
+  NEAR reach across the end of a sentence, and the two sides of a NEAR can't share a word.
+- Operators may be in any case, so to search for "and", "or" or "not", put it in quotes. Two words
+  with no operator between them are refused, and so is a NEAR beside a bracket or another NEAR.
+- A heading in a search has to be in the outline, whatever its case and spacing. One in an abstract
+  needn't be. In the outline, a line that begins with `//` is a comment, and a line has to be deeper
+  than the one above it or line up with a broader one.
+- Brackets may be nested 500 deep.
+- An unknown field in a profile or an abstract is refused, as are two catalogs with one name.
+- The trial acts as if every catalog held every abstract. The same seed makes the same abstracts.

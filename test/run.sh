@@ -23,6 +23,15 @@ echo '[{"name": "Bare"}]' > catalogs.json
 expect_exit 0 "$PROGRAM" search.txt --catalogs catalogs.json
 expect_text out '1. heart AND attack'
 
+# README.md's example.
+example=$(dirname "$0")/../example
+set -- "$example/search.txt" --catalogs "$example/catalogs.json" --subjects "$example/subjects.txt"
+expect_exit 0 "$PROGRAM" "$@"
+expect_text out '2. "acetylsalicylic acid" AND low AND dose'
+expect_text out 'All together      170   100     0      0'
+expect_exit 0 "$PROGRAM" "$@" --abstracts "$example/abstracts.json" --list
+expect_text out 'filtered out  2: Low-dose aspirin in an animal model.'
+
 expect_exit 2 "$PROGRAM" missing --catalogs catalogs.json
 expect_text err 'no such file or folder'
 
