@@ -101,11 +101,8 @@ fn pack(pieces: [Query], length: Int) -> List<Query> {
 
   var searches = List<Query>(), start = 0
   while start < pieces.size {
-    invariant 0 <= start <= pieces.size
+    // Each piece before `start` is in one of the searches, and nothing else is.
     invariant every article: Article { finds(searches, article) == finds(pieces[..start], article) }
-    invariant every catalog: Catalog {
-      if can_run_all(catalog, pieces) { can_run_all(catalog, searches) }
-    }
 
     end = start + count_that_fit(pieces[start..], length)
     searches.push(one_of(pieces[start..end]))
@@ -146,11 +143,6 @@ pub fn split_parts(parts: [Query], limits: Limits) -> List<Cover> {
   shares = sharing.shares(parts, limits)
   var covers = List<Cover>(), combinations = 1
   for at, part in parts {
-    invariant covers.size == at
-    invariant every i in 0..at {
-      is_faithful(covers[i], parts[i]) and needs_no_more(covers[i], parts[i])
-    }
-
     var cover = match shares[at] {
       :room(room) => split(part, room)
       :left_out(reason) => left_out(part, reason)

@@ -121,6 +121,7 @@ fn side_by_side(left: Phrase, right: Phrase) -> Query {
     occurs(article.words, left + right) == follows(article.words, left, right, 0)
       and occurs(article.words, right + left) == follows(article.words, right, left, 0)
   } by {
+    // NEAR takes the two in either order, so the lemma is needed both ways.
     joined_occurs(article.words, left, right)
     joined_occurs(article.words, right, left)
   }

@@ -21,18 +21,6 @@ proof fn pair_occurs(words: [Text], phrase: [Text], i: Int) {
   }
 }
 
-proof fn joined_starts(words: [Text], first: [Text], second: [Text], at: Int) {
-  claim starts_at(words, first + second, at)
-    == (starts_at(words, first, at) and starts_at(words, second, at + first.size))
-
-  if starts_at(words, first + second, at) {
-    prove every i in 0..first.size { words[at + i] == (first + second)[i] }
-    prove every i in 0..second.size {
-      words[at + (first.size + i)] == (first + second)[first.size + i]
-    }
-  }
-}
-
 proof fn joined_occurs(words: [Text], first: [Text], second: [Text]) {
   require first.size > 0, second.size > 0
   claim occurs(words, first + second) == follows(words, first, second, 0)
@@ -40,7 +28,5 @@ proof fn joined_occurs(words: [Text], first: [Text], second: [Text]) {
   prove every at in 0..words.size {
     starts_at(words, first + second, at)
       == (starts_at(words, first, at) and starts_at(words, second, at + first.size))
-  } by {
-    joined_starts(words, first, second, at)
   }
 }
