@@ -36,7 +36,7 @@
   with no operator between them are refused, and so is a NEAR beside a bracket or another NEAR.
 - A heading in a search has to be in the outline, whatever its case and spacing. One in an abstract
   needn't be. In the outline, a line that begins with `//` is a comment, and a line has to be deeper
-  than the one above it or line up with a broader one.
+  than the one above it, or line up with that one or with a heading that it comes under.
 - Brackets may be nested 500 deep.
 - An unknown field in a profile or an abstract is refused, as are two catalogs with one name.
 - The trial acts as if every catalog held every abstract. The same seed makes the same abstracts.
