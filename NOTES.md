@@ -4,6 +4,9 @@
 - SPEC.md gives no syntax for a catalog's searches. They're printed in the librarian's own query
   language, using only what the catalog's profile allows. Should a profile also give its vendor's
   spelling, such as `ADJ3` or `[mh]`?
+- In an AND, a NOT is taken to cover only the next operand, so `a AND NOT b AND c` is accepted and
+  printed with no brackets. A catalog that read it as `a AND NOT (b AND c)` would return articles
+  that weren't asked for. Does any of the librarian's catalogs?
 - Catalogs are taken to agree with this program on what a word is, and on the subject hierarchy. One
   that stems words, or skips common ones, could lose articles under a NOT. Should a profile say so?
 - The filter is taken to see each result's full text and subject headings, even from a catalog that

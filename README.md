@@ -39,8 +39,8 @@ output couldn't be written.
 | `low NEAR/3 "daily dose"` | two words or phrases, in either order, with at most 3 words between |
 | `[Heart Diseases]` | articles that are indexed with that subject heading |
 | `[Heart Diseases]+` | the same, or with any heading below it |
-| `a AND b`, `a OR b` | both, or either. To mix OR with AND or NOT, use brackets |
-| `a NOT b`, `NOT b` | articles without b |
+| `a AND b`, `a OR b` | both, or either. To mix OR with AND or NOT, use brackets, as in `(NOT a) OR b` |
+| `a NOT b`, `NOT b` | articles without b. `NOT b AND c` still requires c |
 | `*`, as the whole search | every article |
 
 `//` begins a comment. Wildcards such as `vaccin*` are refused.

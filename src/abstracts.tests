@@ -12,8 +12,8 @@ fn count_found(made_for: Str, other: Str) -> Int {
 
 test "half of the abstracts meet the search" {
   text = each(
-    `("a b" OR [Valve]+) AND c NEAR/2 d NOT (e OR NOT f)`,
-    "NOT a OR NOT b",
+    `("a b" OR [Valve]+) AND c NEAR/2 d NOT (e OR (NOT f))`,
+    "(NOT a) OR (NOT b)",
     "a NEAR/999999999999 b",
   )
   expect count_found(text, text) == 50

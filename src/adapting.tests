@@ -32,8 +32,8 @@ test "under a NOT, a test is narrowed or left out" {
 }
 
 test "under two NOTs, a test is widened again" {
-  expect adapted(`x NOT (y NOT "a b")`, with_not) == ("x AND (NOT y OR (a AND b))", [:no_phrases])
-  expect adapted("x NOT (y OR NOT z)", bare) == ("x AND z", [:no_exclusions])
+  expect adapted(`x NOT (y NOT "a b")`, with_not) == ("x AND ((NOT y) OR (a AND b))", [:no_phrases])
+  expect adapted("x NOT (y OR (NOT z))", bare) == ("x AND z", [:no_exclusions])
 }
 
 test "an exact rewriting is no widening" {

@@ -57,7 +57,7 @@ test "it prints each catalog's searches, the widenings, the filter and the trial
 
 test "it warns of a search that fetches a whole catalog" with scenarios {
   with_tool(() => {
-    expect run_command("- {usual}", input: "a OR NOT b").stdout
+    expect run_command("- {usual}", input: "a OR (NOT b)").stdout
       .contains("Short: 1 search\n  1. *\n  Warning: that fetches the whole catalog")
   })
 }

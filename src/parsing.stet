@@ -23,19 +23,17 @@ pub fn parse(text: Str, hierarchy: Hierarchy, nesting: Int = max_nesting) -> Que
 // Reads operands that are joined by OR, or else by AND and NOT. `nesting` is how many more
 // brackets may open.
 fn parse_group(edit input: scan.Scanner, hierarchy: Hierarchy, nesting: Int) -> Query {
+  begins_with_not = next_word(edit input) == "not"
   var operands: List<Query> = [parse_operand(edit input, hierarchy, nesting)]
-  is_choice = next_word(edit input) == "or"
+  is_choice = not begins_with_not and next_word(edit input) == "or"
   loop {
     operator = next_word(edit input)
     if operator is not "and" | "or" | "not" { break }
-    if (operator == "or") != is_choice {
-      fail input.error(
-        "use brackets to mix OR with AND or NOT, since catalogs read that differently"
-      )
-    }
+    if (operator == "or") != is_choice { fail needs_brackets(input) }
 
     // `a NOT b` is short for `a AND NOT b`, so a NOT is left for the operand to read.
     if operator != "not" { _ = eat_bare_word(edit input) }
+    if is_choice and next_word(edit input) == "not" { fail needs_brackets(input) }
     operands.push(parse_operand(edit input, hierarchy, nesting))
   }
 
@@ -122,6 +120,10 @@ fn next_word(edit input: scan.Scanner) -> Text {
   _ = input.skip_to_token()
   var ahead = copy input
   eat_bare_word(edit ahead).lower_ascii()
+}
+
+fn needs_brackets(input: scan.Scanner) -> scan.ParseError {
+  input.error("use brackets to mix OR with AND or NOT, since catalogs read that differently")
 }
 
 fn unexpected(input: scan.Scanner, ending: Str) -> scan.ParseError {

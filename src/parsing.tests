@@ -18,7 +18,8 @@ test "each kind of test is read" {
 
 test "NOT applies to the next operand alone" {
   expect reprinted("a not b and c") == "a AND NOT b AND c"
-  expect reprinted("NOT a OR b") == "NOT a OR b"
+  expect reprinted("(NOT a) OR b") == "(NOT a) OR b"
+  expect reprinted("NOT (a OR b)") == "NOT (a OR b)"
   expect reprinted("NOT a NEAR/1 b") == "NOT (a NEAR/1 b)"
   expect reprinted("a NOT NOT b") == "a AND b"
 }
@@ -35,6 +36,14 @@ test "a search that could be read two ways is refused" {
   expect refusal(each("vaccin*", `"vaccin* trial"`, "wom?n")).starts_with("1: wildcards")
   expect refusal("a AND -b") == "7: expected a word or a phrase"
   expect refusal("a NEAR/1 b NEAR/1 c") == "12: NEAR joins just two words or phrases"
+}
+
+test "a NOT needs brackets on either side of an OR" {
+  expect refusal("NOT rats OR mice").starts_with("10: use brackets")
+  expect refusal("mice OR NOT rats").starts_with("9: use brackets")
+  expect refusal("a OR b OR not c OR d").starts_with("11: use brackets")
+  expect refusal("x AND (NOT NOT a OR b)").starts_with("18: use brackets")
+  expect refusal("NOT (a) OR b").starts_with("9: use brackets")
 }
 
 test "a mistake is reported where it is" {

@@ -1,5 +1,5 @@
-// Writes a query in the query language. Catalogs disagree about precedence, so this never relies
-// on it.
+// Writes a query in the query language. Catalogs disagree about precedence, so brackets set an OR
+// apart from any other operator. It relies only on `NOT a AND b` leaving b outside the NOT.
 import ./query { Phrase, Query, Test }
 
 pub const and_sign = " AND "
@@ -14,7 +14,7 @@ pub fn text(query: Query) -> Text {
     :one_of(choices) => if choices.is_empty() {
       "NOT *"
     } else {
-      choices.map(operand_text).join(or_sign)
+      choices.map(choice_text).join(or_sign)
     }
   }
 }
@@ -22,8 +22,15 @@ pub fn text(query: Query) -> Text {
 // The characters that count toward a catalog's limit.
 pub fn length(query: Query) -> Int { text(query).char_count() }
 
-// The same, for a query that stands beside an operator.
+// The same, for a query that stands beside an AND or after a NOT.
 pub fn operand_length(query: Query) -> Int { operand_text(query).char_count() }
+
+// The same, for a query that stands beside an OR.
+pub fn choice_length(query: Query) -> Int { choice_text(query).char_count() }
+
+fn choice_text(query: Query) -> Text {
+  if query is :without(_) { "({text(query)})" } else { operand_text(query) }
+}
 
 fn operand_text(query: Query) -> Text {
   match query {

@@ -14,7 +14,7 @@ test "brackets appear only between different operators" {
   b = word("b")
   expect text(all_of([a, all_of([b, one_of([a, one_of([b, a])])])])) == "a AND b AND (a OR b OR a)"
   expect text(without(:test(:near(["a"], ["b"], 0)))) == "NOT (a NEAR/0 b)"
-  expect text(opposite(all_of([a, without(b)]))) == "NOT a OR b"
+  expect text(opposite(all_of([a, without(b)]))) == "(NOT a) OR b"
 }
 
 test "`*` vanishes from an AND, and swallows an OR" {

@@ -76,7 +76,7 @@ fn ranked_demands(parts: [Query]) -> List<Demand> {
     if is_everything(part) { continue }
     whole = width_of(part)
     choices: List<Int> = if part is :one_of(each) {
-      each.map(printing.operand_length)
+      each.map(printing.choice_length)
     } else {
       [whole]
     }

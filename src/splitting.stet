@@ -117,9 +117,9 @@ fn count_that_fit(pieces: [Query], length: Int) -> Size {
   require pieces.size > 0
   claim 1 <= result <= pieces.size
 
-  var used = printing.operand_length(pieces[0])
+  var used = printing.choice_length(pieces[0])
   for count in 1..pieces.size {
-    used += printing.or_sign.size + printing.operand_length(pieces[count])
+    used += printing.or_sign.size + printing.choice_length(pieces[count])
     if used > length { return count }
   }
 

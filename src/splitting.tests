@@ -29,7 +29,8 @@ test "no room is kept for brackets that aren't needed" {
 
 test "an excluded OR is never dealt out, as each search would let in what another shut out" {
   expect pieces("NOT (a OR b OR c)", 15) == (["NOT a AND NOT b"], ["NOT c => *: too_long"])
-  expect pieces("NOT (a AND b AND c)", 14) == (["NOT a OR NOT b", "NOT c"], [])
+  expect pieces("NOT (a AND b AND c)", 18) == (["(NOT a) OR (NOT b)", "NOT c"], [])
+  expect pieces("NOT (a AND b AND c)", 17) == (["NOT a", "NOT b", "NOT c"], [])
 }
 
 test "a test that's too long is widened" {
