@@ -49,10 +49,27 @@ pub fn parse(profiles: Str) -> List<Catalog> {
   catalogs
 }
 
+// These two follow README.md's table of profile fields. They call none of the code, so that a slip
+// in `has_test` or `has_phrase` can't change the claims along with it.
+pub spec fn needs_phrases(test: Test) -> Bool {
+  match test {
+    :phrase(phrase) => phrase.size > 1
+    :near(left, right, _) => left.size > 1 or right.size > 1
+    :subject(_) | :subject_tree(_, _) => false
+  }
+}
+
+pub spec fn lacks(catalog: Catalog, test: Test) -> Bool {
+  (needs_phrases(test) and not catalog.phrases)
+    or (test is :near(_, _, gap) and gap > (catalog.max_near else -1))
+    or (test is :subject(_) and catalog.subjects is not :headings | :hierarchy)
+    or (test is :subject_tree(_, _) and catalog.subjects is not :hierarchy)
+}
+
 // True if the query uses nothing that the catalog lacks. Its length is another matter.
 pub spec fn can_run(catalog: Catalog, query: Query) -> Bool {
   match query {
-    :test(test) => catalog.has_test(test)
+    :test(test) => not lacks(catalog, test)
     :without(excluded) => catalog.exclusions and can_run(catalog, excluded)
     :all_of(parts) => every part in parts { can_run(catalog, part) }
     :one_of(choices) => every choice in choices { can_run(catalog, choice) }
@@ -71,6 +88,8 @@ pub fn Catalog.supports(self, query: Query) -> Bool {
 }
 
 pub fn Catalog.has_test(self, test: Test) -> Bool {
+  claim result == not lacks(self, test)
+
   match test {
     :phrase(phrase) => @has_phrase(phrase)
     :near(left, right, gap) =>
