@@ -66,6 +66,9 @@ fn parse_brackets(edit input: scan.Scanner, hierarchy: Hierarchy, nesting: Int) 
 }
 
 fn parse_subject(edit input: scan.Scanner, hierarchy: Hierarchy) -> Test {
+  // The other claims take a family as they find it, and this is the only place where one is made.
+  claim if succeeds and result is :subject_tree(top, family) { hierarchy.is_family(top, family) }
+
   start = input.offset()
   input.expect_token("[")
   name = input.eat_until(']')

@@ -35,3 +35,63 @@ test "a doubtful line is refused" {
     ..,
   }
 }
+
+// With so few names, a heading is often in several places, and sometimes below itself.
+type Name = a | b | c | d | e | f | g | h
+type Filler = nothing | blank_line | comment
+type Depth = Int where 0 <= it <= 5
+type Step = Int where 1 <= it <= 4
+data Entry { name: Name, depth: Depth, is_capital: Bool, after: Filler }
+
+// Writes an outline, and notes each heading that a line is meant to be below, at any depth.
+fn outline_of(entries: [Entry], step: Step, line_end: Str) -> (Text, List<(Name, Name)>) {
+  var text = "", pairs = List<(Name, Name)>(), path = List<Name>()
+  for entry in entries {
+    path.truncate(entry.depth)
+    spelling = if entry.is_capital {
+      "X  " + entry.name.name.upper_ascii()
+    } else {
+      "x " + entry.name.name
+    }
+
+    text.add(" ".repeat(path.size * step) + spelling + line_end)
+    match entry.after {
+      :nothing => {}
+      :blank_line => text.add(" " + line_end)
+      :comment => text.add("// x a" + line_end)
+    }
+
+    for broader in path { pairs.push((broader, entry.name)) }
+    path.push(entry.name)
+  }
+
+  (text, pairs)
+}
+
+test "a family is just what any outline puts below its heading" (
+  entries: List<Entry>,
+  step: Step,
+  is_from_windows: Bool,
+) {
+  (text, pairs) = outline_of(entries, step, if is_from_windows { "\r\n" } else { "\n" })
+  hierarchy = parse(text)
+  for top in Name.all {
+    heading = hierarchy.find("x {top.name}")
+    expect (heading is not none) == entries.any(entry => entry.name == top)
+
+    var expected: List<Name> = [top]
+    for _ in Name.all {
+      for (broader, narrower) in pairs {
+        if expected.has(broader) { _ = expected.push_unique(narrower) }
+      }
+    }
+
+    family = hierarchy.family(heading else continue)
+    expect family.sorted() == expected.filter_map(name => hierarchy.find("x {name.name}")).sorted()
+  }
+}
+
+test "a family may be a thousand headings deep" {
+  hierarchy = parse(List.filled_by(1000, depth => " ".repeat(depth) + "H{depth}").join("\n"))
+  expect hierarchy.family("H0") == List.filled_by(1000, depth => "H{depth}")
+}
