@@ -1,38 +1,109 @@
 // Writes a query in the query language. Catalogs disagree about precedence, so brackets set an OR
 // apart from any other operator. It relies only on `NOT a AND b` leaving b outside the NOT.
+part proofs/printing
+
 import ./query { Phrase, Query, Test }
 
 pub const and_sign = " AND "
 pub const or_sign = " OR "
 pub const brackets_length = 2
 
+// How many characters a query is printed in. Sums of these stand for the text in the proofs that
+// a search fits.
+pub spec fn size(query: Query) -> Int {
+  claim result >= 0
+
+  match query {
+    :test(test) => test_size(test)
+    :without(excluded) => 4 + size(excluded) + operand_brackets(excluded)
+    :all_of(parts) => if parts.size == 0 {
+      1
+    } else {
+      parts.sum(part => size(part) + operand_brackets(part) + 5) - 5
+    }
+    :one_of(choices) => if choices.size == 0 {
+      5
+    } else {
+      choices.sum(choice => size(choice) + choice_brackets(choice) + 4) - 4
+    }
+  }
+}
+
+pub spec fn operand_brackets(query: Query) -> Int {
+  if query is :test(:near(_, _, _)) | :all_of(_) | :one_of(_) { 2 } else { 0 }
+}
+
+pub spec fn choice_brackets(query: Query) -> Int {
+  if query is :without(_) { 2 } else { operand_brackets(query) }
+}
+
+spec fn test_size(test: Test) -> Int {
+  claim result >= 0
+
+  match test {
+    :phrase(phrase) => phrase_size(phrase)
+    :near(left, right, gap) =>
+      phrase_size(left) + 7 + signed_decimal(gap).char_count() + phrase_size(right)
+    :subject(heading) => heading.char_count() + 2
+    :subject_tree(heading, _) => heading.char_count() + 3
+  }
+}
+
+spec fn phrase_size(phrase: Phrase) -> Int {
+  claim result >= 0
+
+  if phrase is [word] and word is not "and" | "or" | "not" {
+    word.char_count()
+  } else {
+    phrase.join(" ").char_count() + 2
+  }
+}
+
 pub fn text(query: Query) -> Text {
+  claim result.char_count() == size(query)
+
   match query {
     :test(test) => test_text(test)
     :without(excluded) => "NOT {operand_text(excluded)}"
-    :all_of(parts) => if parts.is_empty() { "*" } else { parts.map(operand_text).join(and_sign) }
+    :all_of(parts) => if parts.is_empty() { "*" } else { joined(parts.map(operand_text), and_sign) }
     :one_of(choices) => if choices.is_empty() {
       "NOT *"
     } else {
-      choices.map(choice_text).join(or_sign)
+      joined(choices.map(choice_text), or_sign)
     }
   }
 }
 
 // The characters that count toward a catalog's limit.
-pub fn length(query: Query) -> Int { text(query).char_count() }
+pub fn length(query: Query) -> Int {
+  claim result == size(query)
+
+  text(query).char_count()
+}
 
 // The same, for a query that stands beside an AND or after a NOT.
-pub fn operand_length(query: Query) -> Int { operand_text(query).char_count() }
+pub fn operand_length(query: Query) -> Int {
+  claim result == size(query) + operand_brackets(query)
+
+  operand_text(query).char_count()
+}
 
 // The same, for a query that stands beside an OR.
-pub fn choice_length(query: Query) -> Int { choice_text(query).char_count() }
+pub fn choice_length(query: Query) -> Int {
+  claim result == size(query) + choice_brackets(query)
+
+  choice_text(query).char_count()
+}
 
 fn choice_text(query: Query) -> Text {
+  claim result.char_count() == size(query) + choice_brackets(query)
+
   if query is :without(_) { "({text(query)})" } else { operand_text(query) }
 }
 
 fn operand_text(query: Query) -> Text {
+  claim result.char_count() == size(query) + operand_brackets(query)
+
   match query {
     :test(:near(_, _, _)) | :all_of(_) | :one_of(_) => "({text(query)})"
     :test(_) | :without(_) => text(query)
@@ -40,6 +111,8 @@ fn operand_text(query: Query) -> Text {
 }
 
 fn test_text(test: Test) -> Text {
+  claim result.char_count() == test_size(test)
+
   match test {
     :phrase(phrase) => phrase_text(phrase)
     :near(left, right, gap) => "{phrase_text(left)} NEAR/{gap} {phrase_text(right)}"
@@ -49,9 +122,21 @@ fn test_text(test: Test) -> Text {
 }
 
 fn phrase_text(phrase: Phrase) -> Text {
+  claim result.char_count() == phrase_size(phrase)
+
   if phrase is [word] and word is not "and" | "or" | "not" {
     word
   } else {
     "\"{phrase.join(" ")}\""
   }
+}
+
+fn joined(texts: [Text], sign: Str) -> Text {
+  claim if texts.size > 0 {
+    result.char_count()
+      == texts.sum(each => each.char_count() + sign.char_count()) - sign.char_count()
+  }
+
+  proof characters_of_join(texts, sign)
+  texts.join(sign)
 }
