@@ -1,5 +1,6 @@
 // Builds queries with AND, OR and NOT, leaving out brackets and parts that add nothing.
 import ./catalogs { Catalog, can_run }
+import ./printing { operand_brackets, size, span_in_and, span_in_or }
 import ./query { Article, Query, holds }
 
 pub fn everything() -> Query { :all_of([]) }
@@ -36,8 +37,20 @@ pub fn all_of(parts: [Query]) -> Query {
     if every part in parts { can_run(catalog, part) } { can_run(catalog, result) }
   }
 
+  claim span_in_and(result) <= parts.sum(span_in_and)
+
+  // Beside `*`, a part needs no brackets.
+  claim if parts is [left, right] {
+    (not is_everything(left) or size(result) <= size(right))
+      and (not is_everything(right) or size(result) <= size(left))
+  }
+
   var flat = List<Query>()
   for at, part in parts {
+    invariant flat.sum(each => size(each) + operand_brackets(each) + 5)
+      == parts[..at].sum(span_in_and)
+    invariant if at == 1 { flat == parts_of(parts[0]) }
+    invariant if at == 2 { flat == parts_of(parts[0]) + parts_of(parts[1]) }
     invariant every article: Article {
       (every each in flat { holds(each, article) })
         == every each in parts[..at] { holds(each, article) }
@@ -58,8 +71,23 @@ pub fn one_of(choices: [Query]) -> Query {
     if every choice in choices { can_run(catalog, choice) } { can_run(catalog, result) }
   }
 
+  claim if choices.size > 0 {
+    is_everything(result) or size(result) <= choices.sum(span_in_or) - 4
+  }
+
+  // A choice that's alone needs no brackets.
+  claim if choices is [only] {
+    size(result) <= size(only) and span_in_and(result) <= span_in_and(only)
+  }
+
   var flat = List<Query>()
   for at, choice in choices {
+    invariant flat.sum(span_in_or) <= choices[..at].sum(span_in_or)
+    invariant if at > 0 { choices[..at].sum(span_in_or) >= 9 or flat.size > 0 }
+    invariant if at == 1 {
+      flat == choices_of(choices[0]) and not is_everything(choices[0])
+    }
+
     invariant every article: Article {
       (any each in flat { holds(each, article) })
         == any each in choices[..at] { holds(each, article) }

@@ -2,6 +2,7 @@
 import ./adapting
 import ./catalogs { Catalog }
 import ./logic
+import ./printing
 import ./query { Article, Query, holds }
 import ./sharing { Limits }
 import ./splitting { can_run_all, finds }
@@ -21,6 +22,13 @@ pub fn plan(original: Query, catalogs: [Catalog], max_combinations: Int) -> Plan
   claim result.translations.map(translation => translation.catalog) == catalogs
   claim every translation in result.translations {
     can_run_all(translation.catalog, translation.searches)
+  }
+
+  // Each of them is short enough, as it's printed.
+  claim every translation in result.translations {
+    if translation.catalog.max_length is some(most) {
+      every search in translation.searches { printing.text(search).char_count() <= most }
+    }
   }
 
   // No article is lost.
@@ -66,6 +74,10 @@ spec fn enforces_the_rest(translation: Translation, parts: [Query]) -> Bool {
 
 fn translate(parts: [Query], catalog: Catalog, max_combinations: Int) -> Translation {
   claim result.catalog == catalog and can_run_all(catalog, result.searches)
+  claim if catalog.max_length is some(most) {
+    every search in result.searches { printing.size(search) <= most }
+  }
+
   claim enforces_the_rest(result, parts)
   claim every article: Article {
     if every part in parts { holds(part, article) } {
@@ -77,11 +89,12 @@ fn translate(parts: [Query], catalog: Catalog, max_combinations: Int) -> Transla
 
   limits = Limits { length: catalog.max_length else Int.max_value(), max_combinations }
   adapted = parts.map(part => adapting.adapt(part, catalog))
-  covers = splitting.split_parts(adapted.map(part => part.query), limits)
-  widenings_by_part = List.filled_by(parts.size, i => adapted[i].widenings + covers[i].widenings)
+  product = splitting.split_and(adapted.map(part => part.query), limits)
+  widenings_by_part =
+    List.filled_by(parts.size, i => adapted[i].widenings + product.widenings_by_part[i])
   Translation {
     catalog,
-    searches: splitting.multiply(covers),
+    searches: product.searches,
     widenings: widenings_by_part.flat_map(widenings => widenings),
     is_part_widened: widenings_by_part.map(widenings => not widenings.is_empty()),
   }

@@ -37,6 +37,20 @@ pub spec fn choice_brackets(query: Query) -> Int {
   if query is :without(_) { 2 } else { operand_brackets(query) }
 }
 
+// The characters that a query adds to an AND, with a sign for each of its parts. `*` adds none.
+pub spec fn span_in_and(query: Query) -> Int {
+  claim result >= 0
+
+  if query is :all_of(parts) {
+    parts.sum(part => size(part) + operand_brackets(part) + 5)
+  } else {
+    size(query) + operand_brackets(query) + 5
+  }
+}
+
+// The most characters that a query adds to an OR, with its sign.
+pub spec fn span_in_or(query: Query) -> Int { size(query) + choice_brackets(query) + 4 }
+
 spec fn test_size(test: Test) -> Int {
   claim result >= 0
 

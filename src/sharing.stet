@@ -1,9 +1,9 @@
 // Shares one search's length among the parts of an AND. Each search has to hold a piece of every
 // part, so two parts that are split in 3 and in 4 take 12 searches.
 //
-// This only proposes. A poor choice here costs searches or widens them, but can't lose an article.
+// A poor choice here costs searches or widens them, but can't lose an article.
 import ./logic { is_everything }
-import ./printing { and_sign, brackets_length, or_sign }
+import ./printing { and_sign, brackets_length, or_sign, size, span_in_and }
 import ./query { Query }
 import ./widening { Reason }
 
@@ -15,15 +15,43 @@ pub data Limits {
 
 pub type Share = room(Limits) | left_out(Reason)
 
-// What a part needs. A width is a length inside an AND.
+// A length inside an AND.
+type Width = Int where it >= 0
+
+// What a part needs.
 data Demand {
   index: Size,
-  whole: Int,          // its width if it isn't split
-  least: Int,          // the least width that it can be split into with nothing left out
+  whole: Width,        // its width if it isn't split
+  least: Width,        // the least width that it can be split into with nothing left out
   choices: List<Int>,  // the widths of the things that it joins with OR
 }
 
+// True if the query is short enough. There's always room for `*`, as no search is shorter.
+pub spec fn Limits.has_room_for(self, query: Query) -> Bool {
+  is_everything(query) or (if @is_in_and { span_in_and(query) - 5 } else { size(query) }) <= @length
+}
+
+// The most characters that a part may add to the AND, with its sign.
+pub spec fn Share.span(self) -> Int {
+  if self is :room(room) { max(room.length + 5, 0) } else { 0 }
+}
+
+// True if one part has all the room, or else the parts' rooms and the signs between them fit in it.
+pub spec fn are_within(shares: [Share], limits: Limits) -> Bool {
+  is_alone = shares.count(share => share is :room(_)) <= 1 and every share in shares {
+    if share is :room(room) { room == limits }
+  }
+
+  is_divided = shares.sum(share => share.span()) - 5 <= limits.length and every share in shares {
+    if share is :room(room) { room.is_in_and }
+  }
+
+  is_alone or is_divided
+}
+
 pub fn Limits.fits(self, query: Query) -> Bool {
+  claim is_everything(query) or result == @has_room_for(query)
+
   (if @is_in_and { width_of(query) } else { printing.length(query) }) <= @length
 }
 
@@ -34,13 +62,16 @@ pub fn Limits.allows(self, counts: [Int]) -> Bool {
 }
 
 // Parts are kept in the order that they were written. Exclusions come last, as they seldom remove
-// much.
+// much. `*` gets no room, as it needs none.
 pub fn shares(parts: [Query], limits: Limits) -> List<Share> {
-  var result = List.filled(parts.size, Share.room(limits))
-  if limits.fits(logic.all_of(parts)) { return result }
+  claim result.size == parts.size and are_within(result, limits)
 
+  var result = List.filled(parts.size, Share.left_out(:too_long))
   var kept = List<Demand>(), first_too_long: Size? = none
   for demand in ranked_demands(parts) {
+    invariant kept.is_empty() or kept.sum(each => each.least) <= total_width(kept, limits)
+    invariant every share in result { share is :left_out(_) }
+
     kept.push(demand)
     reason = refusal(kept, limits) else continue
     _ = kept.pop()
@@ -48,19 +79,40 @@ pub fn shares(parts: [Query], limits: Limits) -> List<Share> {
     if reason == :too_long and first_too_long is none { first_too_long = demand.index }
   }
 
-  // A part that's alone in its searches keeps the limits of the whole.
-  widths = best_widths(kept, limits)
-  if kept.size > 1 {
-    for at, demand in kept { result[demand.index] = :room(limits.for_part(widths[at])) }
-  }
+  var indexes = kept.map(demand => demand.index), widths = best_widths(kept, limits)
 
   // If there's room to spare, some of a part that's too long is better than none of it.
   spare = limits.length - widths.sum() - kept.size * and_sign.size
   if first_too_long is some(index) and spare > 0 {
-    result[index] = :room(if kept.is_empty() { limits } else { limits.for_part(spare) })
+    indexes.push(index)
+    widths.push(spare)
   }
 
+  give_room(edit result, indexes, widths, limits)
   result
+}
+
+// Gives the part at each index its width.
+fn give_room(edit shares: List<Share>, indexes: [Size], widths: [Int], limits: Limits) {
+  proved require every share in shares { share is :left_out(_) }
+  proved require widths.size == indexes.size and every width in widths { width >= 0 }
+  proved require widths.is_empty() or widths.sum() + 5 * (widths.size - 1) <= limits.length
+  claim shares.size == old shares.size and are_within(shares, limits)
+
+  // A part that's alone in its searches keeps the limits of the whole.
+  if indexes is [only] {
+    shares[only] = :room(limits)
+    return
+  }
+
+  for at, index in indexes {
+    invariant shares.sum(share => share.span()) <= widths[..at].sum() + 5 * at
+    invariant every share in shares {
+      if share is :room(room) { room.is_in_and and at > 0 }
+    }
+
+    shares[index] = :room(limits.for_part(widths[at]))
+  }
 }
 
 fn Limits.for_part(self, width: Int) -> Limits { Limits { ..self, length: width, is_in_and: true } }
@@ -87,9 +139,10 @@ fn ranked_demands(parts: [Query]) -> List<Demand> {
   demands.sorted_by(demand => parts[demand.index].only_excludes())
 }
 
-fn least_width(query: Query) -> Int {
+fn least_width(query: Query) -> Width {
   match query {
     :test(_) | :without(_) => width_of(query)
+    :all_of(_) if is_everything(query) => width_of(query)
     :all_of(parts) => parts.sum(part => least_width(part) + and_sign.size) - and_sign.size
     :one_of(choices) => choices.map(least_width).max() else width_of(query)
   }
@@ -97,6 +150,10 @@ fn least_width(query: Query) -> Int {
 
 // Says why these parts can't all be kept, if they can't.
 fn refusal(demands: [Demand], limits: Limits) -> Reason? {
+  claim if result is none {
+    demands.sum(demand => demand.least) <= total_width(demands, limits)
+  }
+
   if demands.sum(demand => demand.least) > total_width(demands, limits) { return :too_long }
   if limits.allows(piece_counts(demands, best_widths(demands, limits))) {
     none
@@ -111,8 +168,13 @@ fn total_width(demands: [Demand], limits: Limits) -> Int {
 
 // Either splits just the longest part, or shares the width evenly, whichever takes fewer searches.
 fn best_widths(demands: [Demand], limits: Limits) -> List<Int> {
+  claim result.size == demands.size and every width in result { width >= 0 }
+  claim if demands.sum(demand => demand.least) <= total_width(demands, limits) {
+    result.sum() <= total_width(demands, limits)
+  }
+
   total = total_width(demands, limits)
-  var widths = demands.map(demand => demand.whole)
+  var widths: List<Int> = demands.map(demand => demand.whole)
   excess = widths.sum() - total
   if excess <= 0 { return widths }
 
@@ -131,8 +193,13 @@ fn best_widths(demands: [Demand], limits: Limits) -> List<Int> {
 // Gives every part the same width, except that none gets less than it needs or more than it can
 // use.
 fn even_widths(demands: [Demand], total: Int) -> List<Int> {
+  claim result.size == demands.size and every width in result { width >= 0 }
+  claim if demands.sum(demand => demand.least) <= total { result.sum() <= total }
+
   var low = 0, high = total
   while low < high {
+    invariant low == 0 or demands.sum(demand => min(max(low, demand.least), demand.whole)) <= total
+
     middle = high - (high - low) / 2
     if widths_at(demands, middle).sum() <= total { low = middle } else { high = middle - 1 }
   }
@@ -141,6 +208,9 @@ fn even_widths(demands: [Demand], total: Int) -> List<Int> {
 }
 
 fn widths_at(demands: [Demand], level: Int) -> List<Int> {
+  claim result.size == demands.size and every width in result { width >= 0 }
+  claim result.sum() == demands.sum(demand => min(max(level, demand.least), demand.whole))
+
   demands.map(demand => level.clamp(demand.least, demand.whole))
 }
 

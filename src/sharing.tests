@@ -13,7 +13,7 @@ fn shared(text: Str, length: Int, max_combinations: Int = 100) -> List<Outcome> 
 const two_blocks = "(a OR b OR c OR d) AND (e OR f OR g OR h)"
 
 test "a search that just fits is left whole" {
-  expect shared(two_blocks, two_blocks.size) == [:room(41), :room(41)]
+  expect shared(two_blocks, two_blocks.size) == [:room(18), :room(18)]
 }
 
 test "one part is split if that's enough, and otherwise both are" {
@@ -32,7 +32,7 @@ test "exclusions are the first parts to be left out, and then the last ones" {
 }
 
 test "a part that's too long gets the room that's left" {
-  expect shared("x NOT (a OR b OR c OR d OR e)", 25) == [:room(25), :room(19)]
+  expect shared("x NOT (a OR b OR c OR d OR e)", 25) == [:room(1), :room(19)]
   expect shared(`"a b c d e f" AND "g h i j k l"`, 9) == [:room(9), :left_out(:too_long)]
 }
 

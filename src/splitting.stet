@@ -1,13 +1,18 @@
 // Splits a query that's too long into shorter searches, whose results are to be put together.
+part proofs/splitting
+
 import ./catalogs { Catalog, can_run }
 import ./logic { all_of, everything, is_everything, one_of, opposite }
-import ./printing
+import ./printing { size, span_in_and, span_in_or }
 import ./query { Article, Query, holds }
-import ./sharing { Limits }
+import ./sharing { Limits, Share, are_within }
 import ./stand_ins
 import ./widening { Reason, Widening, accounts_for }
 
 pub data Cover { searches: List<Query>, widenings: List<Widening> = [] }
+
+// The searches for an AND, and the widenings of each of its parts.
+pub data Product { searches: List<Query>, widenings_by_part: List<List<Widening>> }
 
 pub spec fn finds(searches: [Query], article: Article) -> Bool {
   any search in searches { holds(search, article) }
@@ -15,6 +20,10 @@ pub spec fn finds(searches: [Query], article: Article) -> Bool {
 
 pub spec fn can_run_all(catalog: Catalog, searches: [Query]) -> Bool {
   every search in searches { can_run(catalog, search) }
+}
+
+pub spec fn all_fit(searches: [Query], limits: Limits) -> Bool {
+  every search in searches { limits.has_room_for(search) }
 }
 
 // True if no article is lost, and a widening accounts for each one that's gained.
@@ -37,6 +46,7 @@ pub spec fn needs_no_more(cover: Cover, original: Query) -> Bool {
 
 fn split(query: Query, limits: Limits) -> Cover {
   claim is_faithful(result, query) and needs_no_more(result, query)
+  claim all_fit(result.searches, limits)
 
   if is_everything(query) or limits.fits(query) { return Cover { searches: [query] } }
 
@@ -57,6 +67,7 @@ fn split(query: Query, limits: Limits) -> Cover {
 
 fn left_out(query: Query, reason: Reason) -> Cover {
   claim is_faithful(result, query) and needs_no_more(result, query)
+  claim result.searches is [only] and is_everything(only)
 
   Cover {
     searches: [everything()],
@@ -72,6 +83,7 @@ fn split_wider(original: Query, replacement: Query, limits: Limits) -> Cover {
   }
 
   claim needs_no_more(result, replacement)
+  claim all_fit(result.searches, limits)
 
   cover = split(replacement, limits)
   Cover {
@@ -82,27 +94,31 @@ fn split_wider(original: Query, replacement: Query, limits: Limits) -> Cover {
 
 fn split_choices(choices: List<Query>, limits: Limits) -> Cover {
   claim is_faithful(result, :one_of(choices)) and needs_no_more(result, :one_of(choices))
+  claim all_fit(result.searches, limits)
 
   covers = choices.map(choice => split(choice, limits))
   prove every i in 0..choices.size {
     is_faithful(covers[i], choices[i]) and needs_no_more(covers[i], choices[i])
   }
 
-  length = limits.length - if limits.is_in_and { printing.brackets_length } else { 0 }
-  Cover { searches: pack(searches_of(covers), length), widenings: widenings_of(covers) }
+  Cover { searches: pack(searches_of(covers), limits), widenings: widenings_of(covers) }
 }
 
 // Joins neighboring pieces with OR, for as long as they fit.
-fn pack(pieces: [Query], length: Int) -> List<Query> {
+fn pack(pieces: [Query], limits: Limits) -> List<Query> {
   claim every article: Article { finds(result, article) == finds(pieces, article) }
   claim every catalog: Catalog {
     if can_run_all(catalog, pieces) { can_run_all(catalog, result) }
   }
 
+  claim if all_fit(pieces, limits) { all_fit(result, limits) }
+
+  length = limits.length - if limits.is_in_and { printing.brackets_length } else { 0 }
   var searches = List<Query>(), start = 0
   while start < pieces.size {
     // Each piece before `start` is in one of the searches, and nothing else is.
     invariant every article: Article { finds(searches, article) == finds(pieces[..start], article) }
+    invariant if all_fit(pieces, limits) { all_fit(searches, limits) }
 
     end = start + count_that_fit(pieces[start..], length)
     searches.push(one_of(pieces[start..end]))
@@ -116,9 +132,12 @@ fn pack(pieces: [Query], length: Int) -> List<Query> {
 fn count_that_fit(pieces: [Query], length: Int) -> Size {
   require pieces.size > 0
   claim 1 <= result <= pieces.size
+  claim result == 1 or pieces[..result].sum(span_in_or) - 4 <= length
 
   var used = printing.choice_length(pieces[0])
   for count in 1..pieces.size {
+    invariant used == pieces[..count].sum(span_in_or) - 4 and (count == 1 or used <= length)
+
     used += printing.or_sign.size + printing.choice_length(pieces[count])
     if used > length { return count }
   }
@@ -128,22 +147,56 @@ fn count_that_fit(pieces: [Query], length: Int) -> Size {
 
 fn split_all(parts: List<Query>, limits: Limits) -> Cover {
   claim is_faithful(result, :all_of(parts)) and needs_no_more(result, :all_of(parts))
+  claim all_fit(result.searches, limits)
+
+  product = split_and(parts, limits)
+  Cover { searches: product.searches, widenings: product.widenings_by_part.flat_map(each => each) }
+}
+
+pub fn split_and(parts: [Query], limits: Limits) -> Product {
+  claim result.widenings_by_part.size == parts.size and all_fit(result.searches, limits)
+  claim every catalog: Catalog {
+    if can_run_all(catalog, parts) { can_run_all(catalog, result.searches) }
+  }
+
+  // No article is lost, and a part's own widenings account for any that doesn't meet it.
+  claim every article: Article {
+    if every part in parts { holds(part, article) } { finds(result.searches, article) }
+  }
+
+  claim every article: Article {
+    every i in 0..parts.size {
+      if finds(result.searches, article) and not holds(parts[i], article) {
+        accounts_for(result.widenings_by_part[i], article)
+      }
+    }
+  }
+
+  whole = all_of(parts)
+  if limits.fits(whole) {
+    return Product { searches: [whole], widenings_by_part: parts.map(_ => List<Widening>()) }
+  }
 
   covers = split_parts(parts, limits)
-  Cover { searches: multiply(covers), widenings: widenings_of(covers) }
+  Product { searches: multiply(covers), widenings_by_part: covers.map(cover => cover.widenings) }
 }
 
 // Splits each part of an AND, so that a search with a piece of every part is short enough.
-pub fn split_parts(parts: [Query], limits: Limits) -> List<Cover> {
+fn split_parts(parts: [Query], limits: Limits) -> List<Cover> {
   claim result.size == parts.size
   claim every i in 0..parts.size {
     is_faithful(result[i], parts[i]) and needs_no_more(result[i], parts[i])
   }
 
+  claim fit_together(result, limits)
+
   shares = sharing.shares(parts, limits)
   var covers = List<Cover>(), combinations = 1
   for at, part in parts {
+    invariant covers.size == at and every i in 0..at { keeps_to(covers[i], shares[i]) }
+
     var cover = match shares[at] {
+      _ if is_everything(part) => Cover { searches: [part] }
       :room(room) => split(part, room)
       :left_out(reason) => left_out(part, reason)
     }
@@ -157,11 +210,12 @@ pub fn split_parts(parts: [Query], limits: Limits) -> List<Cover> {
     covers.push(cover)
   }
 
+  proof shares_add_up(covers, shares, limits)
   covers
 }
 
 // Returns an AND for every way to take one search from each cover.
-pub fn multiply(covers: [Cover]) -> List<Query> {
+fn multiply(covers: [Cover]) -> List<Query> {
   claim every article: Article {
     finds(result, article) == every cover in covers { finds(cover.searches, article) }
   }
@@ -170,6 +224,12 @@ pub fn multiply(covers: [Cover]) -> List<Query> {
     if every cover in covers { can_run_all(catalog, cover.searches) } {
       can_run_all(catalog, result)
     }
+  }
+
+  claim widest(result) <= covers.sum(cover => widest(cover.searches))
+  claim if covers.count(cover => widest(cover.searches) > 0) == 0 { widest(result) == 0 }
+  claim every limits: Limits {
+    if has_one_part(covers, limits) { all_fit(result, limits) }
   }
 
   match covers {
@@ -188,6 +248,14 @@ fn pair_up(lefts: [Query], rights: [Query]) -> List<Query> {
     if can_run_all(catalog, lefts) and can_run_all(catalog, rights) { can_run_all(catalog, result) }
   }
 
+  claim widest(result) <= widest(lefts) + widest(rights)
+  claim every limits: Limits {
+    if (widest(lefts) == 0 and all_fit(rights, limits))
+        or (widest(rights) == 0 and all_fit(lefts, limits)) {
+      all_fit(result, limits)
+    }
+  }
+
   lefts.flat_map(left => rights.map(right => all_of([copy left, right])))
 }
 
@@ -200,6 +268,10 @@ fn searches_of(covers: [Cover]) -> List<Query> {
     if every cover in covers { can_run_all(catalog, cover.searches) } {
       can_run_all(catalog, result)
     }
+  }
+
+  claim every limits: Limits {
+    if every cover in covers { all_fit(cover.searches, limits) } { all_fit(result, limits) }
   }
 
   covers.flat_map(cover => cover.searches)

@@ -1,0 +1,43 @@
+// Why an AND fits if each of its parts keeps to its share.
+part of splitting
+
+// The most that any of the searches adds to an AND. That's 0 if they're all `*`.
+spec fn widest(searches: [Query]) -> Int {
+  claim result >= 0 and every search in searches { span_in_and(search) <= result }
+  claim result == 0 or any search in searches { span_in_and(search) == result }
+
+  last = searches.last() else return 0
+  max(widest(searches[..searches.size - 1]), span_in_and(last))
+}
+
+spec fn keeps_to(cover: Cover, share: Share) -> Bool {
+  if share is :room(room) { all_fit(cover.searches, room) } else { widest(cover.searches) == 0 }
+}
+
+// True if all the covers but one are just `*`, and that one's searches fit.
+spec fn has_one_part(covers: [Cover], limits: Limits) -> Bool {
+  covers.count(cover => widest(cover.searches) > 0) <= 1
+    and every cover in covers { all_fit(cover.searches, limits) }
+}
+
+spec fn fit_together(covers: [Cover], limits: Limits) -> Bool {
+  has_one_part(covers, limits) or covers.sum(cover => widest(cover.searches)) - 5 <= limits.length
+}
+
+proof fn shares_add_up(covers: [Cover], shares: [Share], limits: Limits) {
+  require covers.size == shares.size and are_within(shares, limits)
+  require every i in 0..covers.size { keeps_to(covers[i], shares[i]) }
+  claim fit_together(covers, limits)
+
+  prove every n in 0..=covers.size {
+    covers[..n].count(cover => widest(cover.searches) > 0)
+      <= shares[..n].count(share => share is :room(_))
+  }
+
+  if every share in shares {
+    if share is :room(room) { room.is_in_and }
+  } {
+    prove every i in 0..covers.size { widest(covers[i].searches) <= shares[i].span() }
+    prove covers.sum(cover => widest(cover.searches)) <= shares.sum(share => share.span())
+  }
+}
