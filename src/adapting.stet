@@ -1,9 +1,9 @@
 // Rewrites a query so that it uses only what a catalog has.
-import ./catalogs { Catalog, can_run }
+import ./catalogs { Catalog, can_run, lacks }
 import ./logic { all_of, everything, is_everything, one_of, opposite, without }
 import ./query { Article, Query, Test, holds }
 import ./stand_ins
-import ./widening { Reason, Widening, accounts_for }
+import ./widening { Reason, Widening, accounts_for, all_loosen, asks_no_more }
 
 pub data Adapted { query: Query, widenings: List<Widening> = [] }
 
@@ -18,8 +18,15 @@ pub spec fn is_faithful(adapted: Adapted, original: Query) -> Bool {
   }
 }
 
+// True if the widenings are about the original, as any later ones of the adapted query will be.
+pub spec fn stays_on_topic(adapted: Adapted, original: Query, catalog: Catalog) -> Bool {
+  all_loosen(adapted.widenings, original, catalog)
+    and asks_no_more(adapted.query, original, catalog)
+}
+
 pub fn adapt(query: Query, catalog: Catalog) -> Adapted {
   claim is_faithful(result, query)
+  claim stays_on_topic(result, query, catalog)
   claim can_run(catalog, result.query)
   claim if can_run(catalog, query) { result.query == query and result.widenings.is_empty() }
 
@@ -35,19 +42,27 @@ pub fn adapt(query: Query, catalog: Catalog) -> Adapted {
 
 fn adapt_parts(parts: List<Query>, catalog: Catalog) -> Adapted {
   claim is_faithful(result, :all_of(parts))
+  claim stays_on_topic(result, :all_of(parts), catalog)
   claim can_run(catalog, result.query)
 
   adapted = parts.map(part => adapt(part, catalog))
-  prove every i in 0..parts.size { is_faithful(adapted[i], parts[i]) }
+  prove every i in 0..parts.size {
+    is_faithful(adapted[i], parts[i]) and stays_on_topic(adapted[i], parts[i], catalog)
+  }
+
   Adapted { query: all_of(adapted.map(part => part.query)), widenings: widenings_of(adapted) }
 }
 
 fn adapt_choices(choices: List<Query>, catalog: Catalog) -> Adapted {
   claim is_faithful(result, :one_of(choices))
+  claim stays_on_topic(result, :one_of(choices), catalog)
   claim can_run(catalog, result.query)
 
   adapted = choices.map(choice => adapt(choice, catalog))
-  prove every i in 0..choices.size { is_faithful(adapted[i], choices[i]) }
+  prove every i in 0..choices.size {
+    is_faithful(adapted[i], choices[i]) and stays_on_topic(adapted[i], choices[i], catalog)
+  }
+
   query = one_of(adapted.map(choice => choice.query))
   if not is_everything(query) { return Adapted { query, widenings: widenings_of(adapted) } }
 
@@ -57,7 +72,9 @@ fn adapt_choices(choices: List<Query>, catalog: Catalog) -> Adapted {
 }
 
 fn adapt_test(test: Test, catalog: Catalog) -> Adapted {
+  proved require lacks(catalog, test)
   claim is_faithful(result, :test(test))
+  claim stays_on_topic(result, :test(test), catalog)
   claim can_run(catalog, result.query)
 
   if stand_ins.equivalent(test, catalog) is some(same) { return Adapted { query: same } }
@@ -65,7 +82,9 @@ fn adapt_test(test: Test, catalog: Catalog) -> Adapted {
 }
 
 fn adapt_exclusion(test: Test, catalog: Catalog) -> Adapted {
+  proved require lacks(catalog, test) or not catalog.exclusions
   claim is_faithful(result, :without(:test(test)))
+  claim stays_on_topic(result, :without(:test(test)), catalog)
   claim can_run(catalog, result.query)
 
   original = Query.without(:test(test))
@@ -95,6 +114,10 @@ fn widenings_of(adapted: [Adapted]) -> List<Widening> {
     every each in adapted {
       if accounts_for(each.widenings, article) { accounts_for(result, article) }
     }
+  }
+
+  claim every widening in result {
+    any each in adapted { each.widenings.has(widening) }
   }
 
   adapted.flat_map(each => each.widenings)

@@ -2,6 +2,7 @@
 import ./catalogs { Catalog, can_run }
 import ./printing { operand_brackets, size, span_in_and, span_in_or }
 import ./query { Article, Query, holds }
+import ./widening { asks_for, asks_no_more, is_made_of }
 
 pub fn everything() -> Query { :all_of([]) }
 
@@ -28,6 +29,14 @@ fn choices_of(query: Query) -> List<Query> {
   if query is :one_of(choices) { choices } else { [query] }
 }
 
+spec fn is_piece_of(piece: Query, queries: [Query]) -> Bool {
+  any query in queries {
+    piece == query
+      or (query is :all_of(parts) and parts.has(piece))
+      or (query is :one_of(choices) and choices.has(piece))
+  }
+}
+
 pub fn all_of(parts: [Query]) -> Query {
   claim every article: Article {
     holds(result, article) == every part in parts { holds(part, article) }
@@ -37,6 +46,7 @@ pub fn all_of(parts: [Query]) -> Query {
     if every part in parts { can_run(catalog, part) } { can_run(catalog, result) }
   }
 
+  claim is_made_of(result, parts)
   claim span_in_and(result) <= parts.sum(span_in_and)
 
   // Beside `*`, a part needs no brackets.
@@ -56,6 +66,8 @@ pub fn all_of(parts: [Query]) -> Query {
         == every each in parts[..at] { holds(each, article) }
     }
 
+    invariant every each in flat { is_piece_of(each, parts) }
+
     flat.append(parts_of(part))
   }
 
@@ -71,6 +83,7 @@ pub fn one_of(choices: [Query]) -> Query {
     if every choice in choices { can_run(catalog, choice) } { can_run(catalog, result) }
   }
 
+  claim is_made_of(result, choices)
   claim if choices.size > 0 {
     is_everything(result) or size(result) <= choices.sum(span_in_or) - 4
   }
@@ -93,6 +106,8 @@ pub fn one_of(choices: [Query]) -> Query {
         == any each in choices[..at] { holds(each, article) }
     }
 
+    invariant every each in flat { is_piece_of(each, choices) }
+
     if is_everything(choice) { return everything() }
     flat.append(choices_of(choice))
   }
@@ -102,6 +117,11 @@ pub fn one_of(choices: [Query]) -> Query {
 
 pub fn without(query: Query) -> Query {
   claim every article: Article { holds(result, article) == not holds(query, article) }
+  claim every catalog: Catalog {
+    every demand: Query {
+      asks_for(result, true, demand, catalog) == asks_for(query, false, demand, catalog)
+    }
+  }
 
   if query is :without(excluded) { excluded } else { :without(query) }
 }
@@ -112,6 +132,8 @@ pub fn opposite(query: Query) -> Query {
   claim every catalog: Catalog {
     if can_run(catalog, :without(query)) { can_run(catalog, result) }
   }
+
+  claim every catalog: Catalog { asks_no_more(result, :without(query), catalog) }
 
   match query {
     :test(_) | :without(_) => without(query)

@@ -6,7 +6,7 @@ import ./printing
 import ./query { Article, Query, holds }
 import ./sharing { Limits }
 import ./splitting { can_run_all, finds }
-import ./widening { Widening, accounts_for }
+import ./widening { Widening, accounts_for, all_loosen }
 
 pub data Plan { translations: List<Translation>, filter: Query }
 
@@ -56,9 +56,26 @@ pub fn plan(original: Query, catalogs: [Catalog], max_combinations: Int) -> Plan
     }
   }
 
+  // What's reported is about this search. Each part of it that a fetched article doesn't meet has a
+  // widening of its own that lets the article through.
+  claim every translation in result.translations {
+    all_loosen(translation.widenings, original, translation.catalog)
+      and every part in logic.parts_of(original) { explains(translation, part) }
+  }
+
   parts = logic.parts_of(original)
   translations = catalogs.map(catalog => translate(parts, catalog, max_combinations))
   Plan { translations, filter: local_filter(parts, translations) }
+}
+
+spec fn explains(translation: Translation, part: Query) -> Bool {
+  every article: Article {
+    if finds(translation.searches, article) and not holds(part, article) {
+      any widening in translation.widenings {
+        widening.loosens(part, translation.catalog) and widening.lets_through(article)
+      }
+    }
+  }
 }
 
 // True if the searches find only articles that meet each part that isn't marked as widened.
@@ -87,11 +104,17 @@ fn translate(parts: [Query], catalog: Catalog, max_combinations: Int) -> Transla
     }
   }
 
+  claim every part in parts { explains(result, part) }
+  claim every widening in result.widenings {
+    any part in parts { widening.loosens(part, catalog) }
+  }
+
   limits = Limits { length: catalog.max_length else Int.max_value(), max_combinations }
   adapted = parts.map(part => adapting.adapt(part, catalog))
   product = splitting.split_and(adapted.map(part => part.query), limits)
   widenings_by_part =
     List.filled_by(parts.size, i => adapted[i].widenings + product.widenings_by_part[i])
+  prove every i in 0..parts.size { all_loosen(widenings_by_part[i], parts[i], catalog) }
   Translation {
     catalog,
     searches: product.searches,

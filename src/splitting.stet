@@ -7,7 +7,7 @@ import ./printing { size, span_in_and, span_in_or }
 import ./query { Article, Query, holds }
 import ./sharing { Limits, Share, are_within }
 import ./stand_ins
-import ./widening { Reason, Widening, accounts_for }
+import ./widening { Reason, Widening, accounts_for, all_loosen, asks_no_more, implies }
 
 pub data Cover { searches: List<Query>, widenings: List<Widening> = [] }
 
@@ -44,9 +44,15 @@ pub spec fn needs_no_more(cover: Cover, original: Query) -> Bool {
   }
 }
 
+// True if each widening is about the original.
+spec fn stays_on_topic(widenings: [Widening], original: Query) -> Bool {
+  every catalog: Catalog { all_loosen(widenings, original, catalog) }
+}
+
 fn split(query: Query, limits: Limits) -> Cover {
   claim is_faithful(result, query) and needs_no_more(result, query)
   claim all_fit(result.searches, limits)
+  claim stays_on_topic(result.widenings, query)
 
   if is_everything(query) or limits.fits(query) { return Cover { searches: [query] } }
 
@@ -68,6 +74,7 @@ fn split(query: Query, limits: Limits) -> Cover {
 fn left_out(query: Query, reason: Reason) -> Cover {
   claim is_faithful(result, query) and needs_no_more(result, query)
   claim result.searches is [only] and is_everything(only)
+  claim stays_on_topic(result.widenings, query)
 
   Cover {
     searches: [everything()],
@@ -84,6 +91,10 @@ fn split_wider(original: Query, replacement: Query, limits: Limits) -> Cover {
 
   claim needs_no_more(result, replacement)
   claim all_fit(result.searches, limits)
+  claim if implies(original, true, replacement)
+      and every catalog: Catalog { asks_no_more(replacement, original, catalog) } {
+    stays_on_topic(result.widenings, original)
+  }
 
   cover = split(replacement, limits)
   Cover {
@@ -95,10 +106,13 @@ fn split_wider(original: Query, replacement: Query, limits: Limits) -> Cover {
 fn split_choices(choices: List<Query>, limits: Limits) -> Cover {
   claim is_faithful(result, :one_of(choices)) and needs_no_more(result, :one_of(choices))
   claim all_fit(result.searches, limits)
+  claim stays_on_topic(result.widenings, :one_of(choices))
 
   covers = choices.map(choice => split(choice, limits))
   prove every i in 0..choices.size {
-    is_faithful(covers[i], choices[i]) and needs_no_more(covers[i], choices[i])
+    is_faithful(covers[i], choices[i])
+      and needs_no_more(covers[i], choices[i])
+      and stays_on_topic(covers[i].widenings, choices[i])
   }
 
   Cover { searches: pack(searches_of(covers), limits), widenings: widenings_of(covers) }
@@ -148,6 +162,7 @@ fn count_that_fit(pieces: [Query], length: Int) -> Size {
 fn split_all(parts: List<Query>, limits: Limits) -> Cover {
   claim is_faithful(result, :all_of(parts)) and needs_no_more(result, :all_of(parts))
   claim all_fit(result.searches, limits)
+  claim stays_on_topic(result.widenings, :all_of(parts))
 
   product = split_and(parts, limits)
   Cover { searches: product.searches, widenings: product.widenings_by_part.flat_map(each => each) }
@@ -172,6 +187,8 @@ pub fn split_and(parts: [Query], limits: Limits) -> Product {
     }
   }
 
+  claim every i in 0..parts.size { stays_on_topic(result.widenings_by_part[i], parts[i]) }
+
   whole = all_of(parts)
   if limits.fits(whole) {
     return Product { searches: [whole], widenings_by_part: parts.map(_ => List<Widening>()) }
@@ -188,6 +205,7 @@ fn split_parts(parts: [Query], limits: Limits) -> List<Cover> {
     is_faithful(result[i], parts[i]) and needs_no_more(result[i], parts[i])
   }
 
+  claim every i in 0..parts.size { stays_on_topic(result[i].widenings, parts[i]) }
   claim fit_together(result, limits)
 
   shares = sharing.shares(parts, limits)
@@ -282,6 +300,10 @@ fn widenings_of(covers: [Cover]) -> List<Widening> {
     every cover in covers {
       if accounts_for(cover.widenings, article) { accounts_for(result, article) }
     }
+  }
+
+  claim every widening in result {
+    any cover in covers { cover.widenings.has(widening) }
   }
 
   covers.flat_map(cover => cover.widenings)

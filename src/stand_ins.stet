@@ -2,15 +2,21 @@
 // but under a NOT it needs a narrower one, or the NOT would shut out too much.
 part proofs/stand_ins
 
-import ./catalogs { Catalog, can_run }
+import ./catalogs { Catalog, can_run, lacks }
 import ./logic { all_of, everything, one_of }
 import ./query { Article, Phrase, Query, Test, follows, holds, occurs, passes, starts_at }
+import ./widening { asks_no_more }
 
 // Returns another way to find just the same articles, if there is one.
 pub fn equivalent(test: Test, catalog: Catalog) -> Query? {
   claim if result is some(stand_in) {
     can_run(catalog, stand_in)
       and every article: Article { holds(stand_in, article) == passes(test, article) }
+  }
+
+  claim if result is some(stand_in) and lacks(catalog, test) {
+    asks_no_more(stand_in, :test(test), catalog)
+      and asks_no_more(:without(stand_in), :without(:test(test)), catalog)
   }
 
   match test {
@@ -27,6 +33,8 @@ pub fn wider(test: Test, catalog: Catalog) -> Query {
   claim every article: Article {
     if passes(test, article) { holds(result, article) }
   }
+
+  claim asks_no_more(result, :test(test), catalog)
 
   match test {
     :phrase(phrase) => wider_phrase(phrase, catalog)
@@ -45,6 +53,10 @@ pub fn narrower(test: Test, catalog: Catalog) -> Query? {
     }
   }
 
+  claim if result is some(stand_in) {
+    asks_no_more(:without(stand_in), :without(:test(test)), catalog)
+  }
+
   :near(left, right, gap) = test else return none
   if not (catalog.has_phrase(left) and catalog.has_phrase(right)) { return none }
   if catalog.max_near is some(most) { return :test(:near(left, right, min(gap, most))) }
@@ -57,6 +69,8 @@ fn wider_phrase(phrase: Phrase, catalog: Catalog) -> Query {
     if occurs(article.words, phrase) { holds(result, article) }
   }
 
+  claim asks_no_more(result, :test(:phrase(phrase)), catalog)
+
   if catalog.has_phrase(phrase) { return :test(:phrase(phrase)) }
   if catalog.max_near is none { each_word(phrase) } else { each_pair(phrase) }
 }
@@ -67,6 +81,8 @@ pub fn each_word(phrase: Phrase) -> Query {
   claim every article: Article {
     if occurs(article.words, phrase) { holds(result, article) }
   }
+
+  claim every catalog: Catalog { asks_no_more(result, :test(:phrase(phrase)), catalog) }
 
   parts: List<Query> = phrase.map(word => :test(:phrase([word])))
   prove every article: Article {
@@ -92,6 +108,10 @@ fn each_pair(phrase: Phrase) -> Query {
     if occurs(article.words, phrase) { holds(result, article) }
   }
 
+  claim every catalog: Catalog {
+    if catalog.max_near is not none { asks_no_more(result, :test(:phrase(phrase)), catalog) }
+  }
+
   parts =
     List.filled_by(phrase.size - 1, at => Query.test(:near([phrase[at]], [phrase[at + 1]], 0)))
   prove every article: Article {
@@ -115,6 +135,12 @@ fn side_by_side(left: Phrase, right: Phrase) -> Query {
 
   claim every article: Article {
     holds(result, article) == passes(:near(left, right, 0), article)
+  }
+
+  claim every article: Article {
+    result is :one_of([:test(:phrase(forward)), :test(:phrase(backward))])
+      and occurs(article.words, forward) == follows(article.words, left, right, 0)
+      and occurs(article.words, backward) == follows(article.words, right, left, 0)
   }
 
   prove every article: Article {
