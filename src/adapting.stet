@@ -1,5 +1,6 @@
 // Rewrites a query so that it uses only what a catalog has.
 import ./catalogs { Catalog, can_run, lacks }
+import ./fallbacks { is_fetched, needs_no_fallback }
 import ./logic { all_of, everything, is_everything, one_of, opposite, without }
 import ./query { Article, Query, Test, holds }
 import ./stand_ins
@@ -24,13 +25,28 @@ pub spec fn stays_on_topic(adapted: Adapted, original: Query, catalog: Catalog) 
     and asks_no_more(adapted.query, original, catalog)
 }
 
+// True if the query is widened just as far as the catalog's lacks call for, and for true reasons.
+pub spec fn is_forced(adapted: Adapted, original: Query, catalog: Catalog) -> Bool {
+  (every each in adapted.widenings {
+    each.reason.applies_to(catalog) and not each.reason.is_length()
+  })
+    and every article: Article {
+      holds(adapted.query, article) == is_fetched(catalog, original, true, article)
+    }
+}
+
 pub fn adapt(query: Query, catalog: Catalog) -> Adapted {
   claim is_faithful(result, query)
   claim stays_on_topic(result, query, catalog)
+  claim is_forced(result, query, catalog)
   claim can_run(catalog, result.query)
   claim if can_run(catalog, query) { result.query == query and result.widenings.is_empty() }
 
-  if catalog.supports(query) { return Adapted { query } }
+  if catalog.supports(query) {
+    proof needs_no_fallback(catalog, query, true)
+    return Adapted { query }
+  }
+
   match query {
     :test(test) => adapt_test(test, catalog)
     :without(:test(test)) => adapt_exclusion(test, catalog)
@@ -43,11 +59,14 @@ pub fn adapt(query: Query, catalog: Catalog) -> Adapted {
 fn adapt_parts(parts: List<Query>, catalog: Catalog) -> Adapted {
   claim is_faithful(result, :all_of(parts))
   claim stays_on_topic(result, :all_of(parts), catalog)
+  claim is_forced(result, :all_of(parts), catalog)
   claim can_run(catalog, result.query)
 
   adapted = parts.map(part => adapt(part, catalog))
   prove every i in 0..parts.size {
-    is_faithful(adapted[i], parts[i]) and stays_on_topic(adapted[i], parts[i], catalog)
+    is_faithful(adapted[i], parts[i])
+      and stays_on_topic(adapted[i], parts[i], catalog)
+      and is_forced(adapted[i], parts[i], catalog)
   }
 
   Adapted { query: all_of(adapted.map(part => part.query)), widenings: widenings_of(adapted) }
@@ -56,11 +75,14 @@ fn adapt_parts(parts: List<Query>, catalog: Catalog) -> Adapted {
 fn adapt_choices(choices: List<Query>, catalog: Catalog) -> Adapted {
   claim is_faithful(result, :one_of(choices))
   claim stays_on_topic(result, :one_of(choices), catalog)
+  claim is_forced(result, :one_of(choices), catalog)
   claim can_run(catalog, result.query)
 
   adapted = choices.map(choice => adapt(choice, catalog))
   prove every i in 0..choices.size {
-    is_faithful(adapted[i], choices[i]) and stays_on_topic(adapted[i], choices[i], catalog)
+    is_faithful(adapted[i], choices[i])
+      and stays_on_topic(adapted[i], choices[i], catalog)
+      and is_forced(adapted[i], choices[i], catalog)
   }
 
   query = one_of(adapted.map(choice => choice.query))
@@ -75,6 +97,7 @@ fn adapt_test(test: Test, catalog: Catalog) -> Adapted {
   proved require lacks(catalog, test)
   claim is_faithful(result, :test(test))
   claim stays_on_topic(result, :test(test), catalog)
+  claim is_forced(result, :test(test), catalog)
   claim can_run(catalog, result.query)
 
   if stand_ins.equivalent(test, catalog) is some(same) { return Adapted { query: same } }
@@ -85,6 +108,7 @@ fn adapt_exclusion(test: Test, catalog: Catalog) -> Adapted {
   proved require lacks(catalog, test) or not catalog.exclusions
   claim is_faithful(result, :without(:test(test)))
   claim stays_on_topic(result, :without(:test(test)), catalog)
+  claim is_forced(result, :without(:test(test)), catalog)
   claim can_run(catalog, result.query)
 
   original = Query.without(:test(test))

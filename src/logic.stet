@@ -1,5 +1,6 @@
 // Builds queries with AND, OR and NOT, leaving out brackets and parts that add nothing.
 import ./catalogs { Catalog, can_run }
+import ./fallbacks { is_fetched }
 import ./printing { operand_brackets, size, span_in_and, span_in_or }
 import ./query { Article, Query, holds }
 import ./widening { asks_for, asks_no_more, is_made_of }
@@ -18,12 +19,26 @@ pub fn parts_of(query: Query) -> List<Query> {
     can_run(catalog, query) == every part in result { can_run(catalog, part) }
   }
 
+  claim every catalog: Catalog {
+    every article: Article {
+      is_fetched(catalog, query, true, article)
+        == every part in result { is_fetched(catalog, part, true, article) }
+    }
+  }
+
   if query is :all_of(parts) { parts } else { [query] }
 }
 
 fn choices_of(query: Query) -> List<Query> {
   claim every article: Article {
     holds(query, article) == any choice in result { holds(choice, article) }
+  }
+
+  claim every catalog: Catalog {
+    every article: Article {
+      is_fetched(catalog, query, true, article)
+        == any choice in result { is_fetched(catalog, choice, true, article) }
+    }
   }
 
   if query is :one_of(choices) { choices } else { [query] }
@@ -46,8 +61,17 @@ pub fn all_of(parts: [Query]) -> Query {
     if every part in parts { can_run(catalog, part) } { can_run(catalog, result) }
   }
 
+  claim every catalog: Catalog {
+    every article: Article {
+      is_fetched(catalog, result, true, article)
+        == every part in parts { is_fetched(catalog, part, true, article) }
+    }
+  }
+
   claim is_made_of(result, parts)
   claim span_in_and(result) <= parts.sum(span_in_and)
+
+  claim if parts is [only] and only is not :all_of(_) { result == only }
 
   // Beside `*`, a part needs no brackets.
   claim if parts is [left, right] {
@@ -68,6 +92,13 @@ pub fn all_of(parts: [Query]) -> Query {
 
     invariant every each in flat { is_piece_of(each, parts) }
 
+    invariant every catalog: Catalog {
+      every article: Article {
+        (every each in flat { is_fetched(catalog, each, true, article) })
+          == every each in parts[..at] { is_fetched(catalog, each, true, article) }
+      }
+    }
+
     flat.append(parts_of(part))
   }
 
@@ -81,6 +112,13 @@ pub fn one_of(choices: [Query]) -> Query {
 
   claim every catalog: Catalog {
     if every choice in choices { can_run(catalog, choice) } { can_run(catalog, result) }
+  }
+
+  claim every catalog: Catalog {
+    every article: Article {
+      is_fetched(catalog, result, true, article)
+        == any choice in choices { is_fetched(catalog, choice, true, article) }
+    }
   }
 
   claim is_made_of(result, choices)
@@ -108,6 +146,13 @@ pub fn one_of(choices: [Query]) -> Query {
 
     invariant every each in flat { is_piece_of(each, choices) }
 
+    invariant every catalog: Catalog {
+      every article: Article {
+        (any each in flat { is_fetched(catalog, each, true, article) })
+          == any each in choices[..at] { is_fetched(catalog, each, true, article) }
+      }
+    }
+
     if is_everything(choice) { return everything() }
     flat.append(choices_of(choice))
   }
@@ -123,6 +168,12 @@ pub fn without(query: Query) -> Query {
     }
   }
 
+  claim every catalog: Catalog {
+    every article: Article {
+      is_fetched(catalog, result, true, article) == is_fetched(catalog, query, false, article)
+    }
+  }
+
   if query is :without(excluded) { excluded } else { :without(query) }
 }
 
@@ -135,9 +186,26 @@ pub fn opposite(query: Query) -> Query {
 
   claim every catalog: Catalog { asks_no_more(result, :without(query), catalog) }
 
+  claim every catalog: Catalog {
+    every article: Article {
+      is_fetched(catalog, result, true, article) == is_fetched(catalog, query, false, article)
+    }
+  }
+
   match query {
     :test(_) | :without(_) => without(query)
     :all_of(parts) => one_of(parts.map(without))
     :one_of(choices) => all_of(choices.map(without))
+  }
+}
+
+// Taking an AND apart and joining it again makes it no longer.
+pub proof fn rejoined_size(query: Query) {
+  claim if parts_of(query) returns parts {
+    if all_of(parts) returns whole { size(whole) <= size(query) }
+  }
+
+  if query is :all_of(parts) {
+    prove parts.sum(span_in_and) <= parts.sum(part => size(part) + operand_brackets(part) + 5)
   }
 }

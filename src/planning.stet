@@ -1,6 +1,7 @@
 // Works out each catalog's searches, and the one local filter for all of their results.
 import ./adapting
-import ./catalogs { Catalog }
+import ./catalogs { Catalog, can_run }
+import ./fallbacks { is_fetched }
 import ./logic
 import ./printing
 import ./query { Article, Query, holds }
@@ -63,9 +64,51 @@ pub fn plan(original: Query, catalogs: [Catalog], max_combinations: Int) -> Plan
       and every part in logic.parts_of(original) { explains(translation, part) }
   }
 
+  // Nothing is widened without need.
+  claim every translation in result.translations {
+    is_no_wider_than_needed(translation, logic.parts_of(original))
+  }
+
+  // Length is given as a reason only if the search is too long once its stand-ins are in place.
+  claim every translation in result.translations {
+    if fits_whole(logic.parts_of(original), translation.catalog) returns true {
+      translation.searches.size == 1 and not is_cut_short(translation.widenings)
+    }
+  }
+
+  // A catalog that can run the search gets it as one search, with no widening.
+  claim every translation in result.translations {
+    if can_run(translation.catalog, original)
+        and printing.size(original) <= (translation.catalog.max_length else Int.max_value()) {
+      translation.searches.size == 1 and translation.widenings.is_empty()
+    }
+  }
+
   parts = logic.parts_of(original)
+  proof logic.rejoined_size(original)
   translations = catalogs.map(catalog => translate(parts, catalog, max_combinations))
   Plan { translations, filter: local_filter(parts, translations) }
+}
+
+spec fn is_cut_short(widenings: [Widening]) -> Bool {
+  any widening in widenings { widening.reason.is_length() }
+}
+
+fn fits_whole(parts: [Query], catalog: Catalog) -> Bool {
+  adapted = parts.map(part => adapting.adapt(part, catalog))
+  printing.length(logic.all_of(adapted.map(part => part.query)))
+    <= (catalog.max_length else Int.max_value())
+}
+
+// True if every reason is so of the catalog, and unless one is its length limit, the searches find
+// just what README.md's table says.
+spec fn is_no_wider_than_needed(translation: Translation, parts: [Query]) -> Bool {
+  catalog = translation.catalog
+  (every widening in translation.widenings { widening.reason.applies_to(catalog) })
+    and (is_cut_short(translation.widenings) or every article: Article {
+      finds(translation.searches, article)
+        == every part in parts { is_fetched(catalog, part, true, article) }
+    })
 }
 
 spec fn explains(translation: Translation, part: Query) -> Bool {
@@ -109,17 +152,52 @@ fn translate(parts: [Query], catalog: Catalog, max_combinations: Int) -> Transla
     any part in parts { widening.loosens(part, catalog) }
   }
 
+  claim is_no_wider_than_needed(result, parts)
+  claim if can_run_all(catalog, parts)
+      and printing.size(logic.all_of(parts)) <= (catalog.max_length else Int.max_value()) {
+    result.searches.size == 1 and result.widenings.is_empty()
+  }
+
+  claim if fits_whole(parts, catalog) returns true {
+    result.searches.size == 1 and not is_cut_short(result.widenings)
+  }
+
   limits = Limits { length: catalog.max_length else Int.max_value(), max_combinations }
   adapted = parts.map(part => adapting.adapt(part, catalog))
-  product = splitting.split_and(adapted.map(part => part.query), limits)
+  queries = adapted.map(part => part.query)
+  product = splitting.split_and(queries, limits)
+  prove if can_run_all(catalog, parts) { queries == parts }
+  prove every i in 0..parts.size { adapting.is_forced(adapted[i], parts[i], catalog) }
+  prove every i in 0..parts.size {
+    every widening in product.widenings_by_part[i] {
+      widening.reason.is_length() and catalog.max_length is not none
+    }
+  }
+
   widenings_by_part =
     List.filled_by(parts.size, i => adapted[i].widenings + product.widenings_by_part[i])
+  widenings = widenings_by_part.flat_map(each => each)
   prove every i in 0..parts.size { all_loosen(widenings_by_part[i], parts[i], catalog) }
+  prove every i in 0..parts.size {
+    every widening in widenings_by_part[i] { widening.reason.applies_to(catalog) }
+  }
+
+  prove every i in 0..parts.size {
+    every widening in product.widenings_by_part[i] { widenings.has(widening) }
+  }
+
+  prove is_cut_short(widenings) == any each in product.widenings_by_part { not each.is_empty() }
+  prove if not is_cut_short(widenings) {
+    every article: Article {
+      finds(product.searches, article) == every each in queries { holds(each, article) }
+    }
+  }
+
   Translation {
     catalog,
     searches: product.searches,
-    widenings: widenings_by_part.flat_map(widenings => widenings),
-    is_part_widened: widenings_by_part.map(widenings => not widenings.is_empty()),
+    widenings,
+    is_part_widened: widenings_by_part.map(each => not each.is_empty()),
   }
 }
 

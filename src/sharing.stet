@@ -65,12 +65,15 @@ pub fn Limits.allows(self, counts: [Int]) -> Bool {
 // much. `*` gets no room, as it needs none.
 pub fn shares(parts: [Query], limits: Limits) -> List<Share> {
   claim result.size == parts.size and are_within(result, limits)
+  claim every share in result {
+    if share is :left_out(reason) { reason.is_length() }
+  }
 
   var result = List.filled(parts.size, Share.left_out(:too_long))
   var kept = List<Demand>(), first_too_long: Size? = none
   for demand in ranked_demands(parts) {
     invariant kept.is_empty() or kept.sum(each => each.least) <= total_width(kept, limits)
-    invariant every share in result { share is :left_out(_) }
+    invariant every share in result { share is :left_out(reason) and reason.is_length() }
 
     kept.push(demand)
     reason = refusal(kept, limits) else continue
@@ -98,6 +101,7 @@ fn give_room(edit shares: List<Share>, indexes: [Size], widths: [Int], limits: L
   proved require widths.size == indexes.size and every width in widths { width >= 0 }
   proved require widths.is_empty() or widths.sum() + 5 * (widths.size - 1) <= limits.length
   claim shares.size == old shares.size and are_within(shares, limits)
+  claim every i in 0..shares.size { shares[i] is :room(_) or shares[i] == (old shares)[i] }
 
   // A part that's alone in its searches keeps the limits of the whole.
   if indexes is [only] {

@@ -44,9 +44,10 @@ pub spec fn needs_no_more(cover: Cover, original: Query) -> Bool {
   }
 }
 
-// True if each widening is about the original.
+// True if each widening is about the original, and is put down to its length.
 spec fn stays_on_topic(widenings: [Widening], original: Query) -> Bool {
-  every catalog: Catalog { all_loosen(widenings, original, catalog) }
+  (every widening in widenings { widening.reason.is_length() })
+    and every catalog: Catalog { all_loosen(widenings, original, catalog) }
 }
 
 fn split(query: Query, limits: Limits) -> Cover {
@@ -72,6 +73,7 @@ fn split(query: Query, limits: Limits) -> Cover {
 }
 
 fn left_out(query: Query, reason: Reason) -> Cover {
+  proved require reason.is_length()
   claim is_faithful(result, query) and needs_no_more(result, query)
   claim result.searches is [only] and is_everything(only)
   claim stays_on_topic(result.widenings, query)
@@ -188,6 +190,13 @@ pub fn split_and(parts: [Query], limits: Limits) -> Product {
   }
 
   claim every i in 0..parts.size { stays_on_topic(result.widenings_by_part[i], parts[i]) }
+
+  // What fits is left as it is.
+  claim if limits.fits(all_of(parts)) {
+    result.searches is [only]
+      and only == all_of(parts)
+      and every each in result.widenings_by_part { each.is_empty() }
+  }
 
   whole = all_of(parts)
   if limits.fits(whole) {

@@ -3,6 +3,7 @@
 part proofs/stand_ins
 
 import ./catalogs { Catalog, can_run, lacks }
+import ./fallbacks { are_near, can_decide, may_occur, may_pass, surely_passes }
 import ./logic { all_of, everything, one_of }
 import ./query { Article, Phrase, Query, Test, follows, holds, occurs, passes, starts_at }
 import ./widening { asks_no_more }
@@ -18,6 +19,8 @@ pub fn equivalent(test: Test, catalog: Catalog) -> Query? {
     asks_no_more(stand_in, :test(test), catalog)
       and asks_no_more(:without(stand_in), :without(:test(test)), catalog)
   }
+
+  claim if lacks(catalog, test) { (result is not none) == can_decide(catalog, test) }
 
   match test {
     :subject_tree(_, family) if catalog.subjects != :unindexed =>
@@ -35,6 +38,9 @@ pub fn wider(test: Test, catalog: Catalog) -> Query {
   }
 
   claim asks_no_more(result, :test(test), catalog)
+  claim if not can_decide(catalog, test) {
+    every article: Article { holds(result, article) == may_pass(catalog, test, article) }
+  }
 
   match test {
     :phrase(phrase) => wider_phrase(phrase, catalog)
@@ -57,6 +63,13 @@ pub fn narrower(test: Test, catalog: Catalog) -> Query? {
     asks_no_more(:without(stand_in), :without(:test(test)), catalog)
   }
 
+  claim if not can_decide(catalog, test) {
+    every article: Article {
+      (result is some(stand_in) and holds(stand_in, article))
+        == surely_passes(catalog, test, article)
+    }
+  }
+
   :near(left, right, gap) = test else return none
   if not (catalog.has_phrase(left) and catalog.has_phrase(right)) { return none }
   if catalog.max_near is some(most) { return :test(:near(left, right, min(gap, most))) }
@@ -70,6 +83,9 @@ fn wider_phrase(phrase: Phrase, catalog: Catalog) -> Query {
   }
 
   claim asks_no_more(result, :test(:phrase(phrase)), catalog)
+  claim every article: Article {
+    holds(result, article) == may_occur(catalog, phrase, article.words)
+  }
 
   if catalog.has_phrase(phrase) { return :test(:phrase(phrase)) }
   if catalog.max_near is none { each_word(phrase) } else { each_pair(phrase) }
@@ -83,6 +99,9 @@ pub fn each_word(phrase: Phrase) -> Query {
   }
 
   claim every catalog: Catalog { asks_no_more(result, :test(:phrase(phrase)), catalog) }
+  claim every article: Article {
+    holds(result, article) == every word in phrase { occurs(article.words, [word]) }
+  }
 
   parts: List<Query> = phrase.map(word => :test(:phrase([word])))
   prove every article: Article {
@@ -110,6 +129,12 @@ fn each_pair(phrase: Phrase) -> Query {
 
   claim every catalog: Catalog {
     if catalog.max_near is not none { asks_no_more(result, :test(:phrase(phrase)), catalog) }
+  }
+
+  claim every article: Article {
+    holds(result, article) == every at in 0..phrase.size - 1 {
+      are_near(article.words, [phrase[at]], [phrase[at + 1]], 0)
+    }
   }
 
   parts =

@@ -20,6 +20,21 @@ pub spec fn Widening.lets_through(self, article: Article) -> Bool {
   holds(@replacement, article) and not holds(@original, article)
 }
 
+pub spec fn Reason.is_length(self) -> Bool { self is :too_long | :too_many_searches }
+
+// True if the reason that's given is so of the catalog.
+pub spec fn Reason.applies_to(self, catalog: Catalog) -> Bool {
+  match self {
+    :no_phrases => not catalog.phrases
+    :no_proximity => catalog.max_near is none
+    :gap_too_wide => catalog.max_near is not none
+    :no_subjects => catalog.subjects is :unindexed
+    :no_exclusions => not catalog.exclusions
+    :open_choice => true  // It comes of other widenings, which give their own reasons.
+    :too_long | :too_many_searches => catalog.max_length is not none
+  }
+}
+
 // This says nothing of what the widenings are about, so it goes with `all_loosen`.
 pub spec fn accounts_for(widenings: [Widening], article: Article) -> Bool {
   any widening in widenings { widening.lets_through(article) }

@@ -1,0 +1,80 @@
+// What README.md's table says is done without each ability. These limit how much a catalog is asked
+// for, since `*` would lose no article either. They call none of the code.
+import ./catalogs { Catalog, can_run, lacks, needs_phrases }
+import ./query { Article, Phrase, Query, Test, follows, holds, occurs, passes }
+
+// True if the catalog is to fetch the article, when length is no object. A query that isn't wanted
+// is one that's under a NOT.
+pub spec fn is_fetched(catalog: Catalog, query: Query, is_wanted: Bool, article: Article) -> Bool {
+  match query {
+    :test(test) if is_wanted => may_pass(catalog, test, article)
+    :test(test) => not (catalog.exclusions and surely_passes(catalog, test, article))
+    :without(excluded) => is_fetched(catalog, excluded, not is_wanted, article)
+    :all_of(parts) if is_wanted => every part in parts { is_fetched(catalog, part, true, article) }
+    :all_of(parts) => any part in parts { is_fetched(catalog, part, false, article) }
+    :one_of(choices) if is_wanted => any choice in choices {
+      is_fetched(catalog, choice, true, article)
+    }
+    :one_of(choices) => every choice in choices { is_fetched(catalog, choice, false, article) }
+  }
+}
+
+// True if the catalog has the test, or can spell it out.
+pub spec fn can_decide(catalog: Catalog, test: Test) -> Bool {
+  not lacks(catalog, test)
+    or (test is :subject_tree(_, _) and catalog.subjects is :headings)
+    or (test is :near(_, _, 0) and catalog.phrases)
+}
+
+// True if the catalog can't tell that the article fails the test.
+pub spec fn may_pass(catalog: Catalog, test: Test, article: Article) -> Bool {
+  if can_decide(catalog, test) { return passes(test, article) }
+  match test {
+    :phrase(phrase) => may_occur(catalog, phrase, article.words)
+    :near(left, right, _) =>
+      may_occur(catalog, left, article.words) and may_occur(catalog, right, article.words)
+    :subject(_) | :subject_tree(_, _) => true
+  }
+}
+
+// True if the catalog can tell that the article passes the test.
+pub spec fn surely_passes(catalog: Catalog, test: Test, article: Article) -> Bool {
+  if can_decide(catalog, test) { return passes(test, article) }
+  :near(left, right, _) = test else return false
+  if needs_phrases(test) and not catalog.phrases { return false }
+  if catalog.max_near is some(most) { return are_near(article.words, left, right, most) }
+  catalog.phrases and are_near(article.words, left, right, 0)
+}
+
+pub spec fn may_occur(catalog: Catalog, phrase: Phrase, words: [Text]) -> Bool {
+  if catalog.phrases or phrase.size == 1 { return occurs(words, phrase) }
+  if catalog.max_near is none {
+    return every word in phrase { occurs(words, [word]) }
+  }
+
+  every at in 0..phrase.size - 1 { are_near(words, [phrase[at]], [phrase[at + 1]], 0) }
+}
+
+pub spec fn are_near(words: [Text], left: [Text], right: [Text], gap: Int) -> Bool {
+  follows(words, left, right, gap) or follows(words, right, left, gap)
+}
+
+// A catalog that can run a query is to fetch just what that finds.
+pub proof fn needs_no_fallback(catalog: Catalog, query: Query, is_wanted: Bool) {
+  require can_run(catalog, query) and (is_wanted or catalog.exclusions)
+  claim every article: Article {
+    is_fetched(catalog, query, is_wanted, article) == (holds(query, article) == is_wanted)
+  }
+
+  match query {
+    :test(_) => {}
+    :without(excluded) => needs_no_fallback(catalog, excluded, not is_wanted)
+    :all_of(pieces) | :one_of(pieces) => prove every piece in pieces {
+      every article: Article {
+        is_fetched(catalog, piece, is_wanted, article) == (holds(piece, article) == is_wanted)
+      }
+    } by {
+      needs_no_fallback(catalog, piece, is_wanted)
+    }
+  }
+}
