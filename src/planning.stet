@@ -5,7 +5,7 @@ import ./fallbacks { is_fetched }
 import ./logic
 import ./printing
 import ./query { Article, Query, holds }
-import ./sharing { Limits }
+import ./sharing { Limits, can_be_dealt }
 import ./splitting { can_run_all, finds }
 import ./widening { Widening, accounts_for, all_loosen }
 
@@ -76,6 +76,11 @@ pub fn plan(original: Query, catalogs: [Catalog], max_combinations: Int) -> Plan
     }
   }
 
+  // However long the search is, it doesn't shrink to `*` while its first part can be dealt out.
+  claim every translation in result.translations {
+    keeps_first_part(translation, logic.parts_of(original))
+  }
+
   // A catalog that can run the search gets it as one search, with no widening.
   claim every translation in result.translations {
     if can_run(translation.catalog, original)
@@ -109,6 +114,18 @@ spec fn is_no_wider_than_needed(translation: Translation, parts: [Query]) -> Boo
       finds(translation.searches, article)
         == every part in parts { is_fetched(catalog, part, true, article) }
     })
+}
+
+spec fn keeps_first_part(translation: Translation, parts: [Query]) -> Bool {
+  first = parts.first() else return true
+  most = translation.catalog.max_length else return true
+  if can_run(translation.catalog, first) and can_be_dealt(first, most) {
+    every article: Article {
+      if finds(translation.searches, article) { holds(first, article) }
+    }
+  } else {
+    true
+  }
 }
 
 spec fn explains(translation: Translation, part: Query) -> Bool {
@@ -153,6 +170,7 @@ fn translate(parts: [Query], catalog: Catalog, max_combinations: Int) -> Transla
   }
 
   claim is_no_wider_than_needed(result, parts)
+  claim keeps_first_part(result, parts)
   claim if can_run_all(catalog, parts)
       and printing.size(logic.all_of(parts)) <= (catalog.max_length else Int.max_value()) {
     result.searches.size == 1 and result.widenings.is_empty()

@@ -3,7 +3,7 @@
 //
 // A poor choice here costs searches or widens them, but can't lose an article.
 import ./logic { is_everything }
-import ./printing { and_sign, brackets_length, or_sign, size, span_in_and }
+import ./printing { and_sign, brackets_length, operand_brackets, or_sign, size, span_in_and }
 import ./query { Query }
 import ./widening { Reason }
 
@@ -24,7 +24,7 @@ data Demand {
   whole: Width,        // its width if it isn't split
   least: Width,        // the least width that it can be split into with nothing left out
   choices: List<Int>,  // the widths of the things that it joins with OR
-}
+} where least <= whole
 
 // True if the query is short enough. There's always room for `*`, as no search is shorter.
 pub spec fn Limits.has_room_for(self, query: Query) -> Bool {
@@ -49,6 +49,19 @@ pub spec fn are_within(shares: [Share], limits: Limits) -> Bool {
   is_alone or is_divided
 }
 
+// True for a single test, or an OR of them, if each test fits in the width, with any brackets.
+pub spec fn can_be_dealt(query: Query, width: Int) -> Bool {
+  if query is :one_of(choices) {
+    choices.size > 0 and every choice in choices { is_test_within(choice, width) }
+  } else {
+    is_test_within(query, width)
+  }
+}
+
+spec fn is_test_within(query: Query, width: Int) -> Bool {
+  query is :test(_) and size(query) + operand_brackets(query) <= width
+}
+
 pub fn Limits.fits(self, query: Query) -> Bool {
   claim is_everything(query) or result == @has_room_for(query)
 
@@ -69,9 +82,22 @@ pub fn shares(parts: [Query], limits: Limits) -> List<Share> {
     if share is :left_out(reason) { reason.is_length() }
   }
 
+  // If the first part can be dealt out by itself, it's given the room for that.
+  claim if parts.size > 0 and can_be_dealt(parts[0], limits.length) {
+    result[0] is :room(room) and can_be_dealt(parts[0], room.length)
+  }
+
   var result = List.filled(parts.size, Share.left_out(:too_long))
   var kept = List<Demand>(), first_too_long: Size? = none
-  for demand in ranked_demands(parts) {
+  demands = ranked_demands(parts)
+  spec leads = parts.size > 0 and can_be_dealt(parts[0], limits.length)
+  for at, demand in demands {
+    invariant if leads {
+      first_too_long != 0
+        and (if at == 0 { kept.size == 0 } else { kept.size > 0 and kept[0] == demands[0] })
+        and every i in 1..kept.size { kept[i].index != 0 }
+    }
+
     invariant kept.is_empty() or kept.sum(each => each.least) <= total_width(kept, limits)
     invariant every share in result { share is :left_out(reason) and reason.is_length() }
 
@@ -103,6 +129,12 @@ fn give_room(edit shares: List<Share>, indexes: [Size], widths: [Int], limits: L
   claim shares.size == old shares.size and are_within(shares, limits)
   claim every i in 0..shares.size { shares[i] is :room(_) or shares[i] == (old shares)[i] }
 
+  claim if indexes.size > 0 and every i in 1..indexes.size { indexes[i] != indexes[0] } {
+    indexes[0] < shares.size
+      and shares[indexes[0]] is :room(room)
+      and (room == limits or room.length == widths[0])
+  }
+
   // A part that's alone in its searches keeps the limits of the whole.
   if indexes is [only] {
     shares[only] = :room(limits)
@@ -113,6 +145,10 @@ fn give_room(edit shares: List<Share>, indexes: [Size], widths: [Int], limits: L
     invariant shares.sum(share => share.span()) <= widths[..at].sum() + 5 * at
     invariant every share in shares {
       if share is :room(room) { room.is_in_and and at > 0 }
+    }
+
+    invariant if at > 0 and every i in 1..indexes.size { indexes[i] != indexes[0] } {
+      indexes[0] < shares.size and shares[indexes[0]] is :room(room) and room.length == widths[0]
     }
 
     shares[index] = :room(limits.for_part(widths[at]))
@@ -127,8 +163,30 @@ fn width_of(part: Query) -> Int {
 }
 
 fn ranked_demands(parts: [Query]) -> List<Demand> {
-  var demands = List<Demand>()
+  claim every width: Int {
+    if parts.size > 0 and can_be_dealt(parts[0], width) {
+      result.size > 0
+        and result[0].index == 0
+        and result[0].least <= width
+        and can_be_dealt(parts[0], result[0].least)
+        and every i in 1..result.size { result[i].index != 0 }
+    }
+  }
+
+  var demands = List<Demand>(), exclusions = List<Demand>()
   for index, part in parts {
+    invariant if index == 0 { demands.is_empty() and exclusions.is_empty() }
+    invariant every width: Int {
+      if index > 0 and can_be_dealt(parts[0], width) {
+        demands.size > 0
+          and demands[0].index == 0
+          and demands[0].least <= width
+          and can_be_dealt(parts[0], demands[0].least)
+          and (every i in 1..demands.size { demands[i].index != 0 })
+          and every each in exclusions { each.index != 0 }
+      }
+    }
+
     if is_everything(part) { continue }
     whole = width_of(part)
     choices: List<Int> = if part is :one_of(each) {
@@ -137,13 +195,19 @@ fn ranked_demands(parts: [Query]) -> List<Demand> {
       [whole]
     }
 
-    demands.push(Demand { index, whole, least: least_width(part), choices })
+    demand = Demand { index, whole, least: least_width(part), choices }
+    if part.only_excludes() { exclusions.push(demand) } else { demands.push(demand) }
   }
 
-  demands.sorted_by(demand => parts[demand.index].only_excludes())
+  demands + exclusions
 }
 
 fn least_width(query: Query) -> Width {
+  claim if query is :test(_) { result == size(query) + operand_brackets(query) }
+  claim every width: Int {
+    if can_be_dealt(query, width) { result <= width and can_be_dealt(query, result) }
+  }
+
   match query {
     :test(_) | :without(_) => width_of(query)
     :all_of(_) if is_everything(query) => width_of(query)
@@ -154,6 +218,7 @@ fn least_width(query: Query) -> Width {
 
 // Says why these parts can't all be kept, if they can't.
 fn refusal(demands: [Demand], limits: Limits) -> Reason? {
+  claim if demands is [only] and only.least <= limits.length { result is none }
   claim if result is none {
     demands.sum(demand => demand.least) <= total_width(demands, limits)
   }
@@ -172,7 +237,7 @@ fn total_width(demands: [Demand], limits: Limits) -> Int {
 
 // Either splits just the longest part, or shares the width evenly, whichever takes fewer searches.
 fn best_widths(demands: [Demand], limits: Limits) -> List<Int> {
-  claim result.size == demands.size and every width in result { width >= 0 }
+  claim result.size == demands.size and every i in 0..demands.size { result[i] >= demands[i].least }
   claim if demands.sum(demand => demand.least) <= total_width(demands, limits) {
     result.sum() <= total_width(demands, limits)
   }
@@ -197,7 +262,7 @@ fn best_widths(demands: [Demand], limits: Limits) -> List<Int> {
 // Gives every part the same width, except that none gets less than it needs or more than it can
 // use.
 fn even_widths(demands: [Demand], total: Int) -> List<Int> {
-  claim result.size == demands.size and every width in result { width >= 0 }
+  claim result.size == demands.size and every i in 0..demands.size { result[i] >= demands[i].least }
   claim if demands.sum(demand => demand.least) <= total { result.sum() <= total }
 
   var low = 0, high = total
@@ -212,7 +277,7 @@ fn even_widths(demands: [Demand], total: Int) -> List<Int> {
 }
 
 fn widths_at(demands: [Demand], level: Int) -> List<Int> {
-  claim result.size == demands.size and every width in result { width >= 0 }
+  claim result.size == demands.size and every i in 0..demands.size { result[i] >= demands[i].least }
   claim result.sum() == demands.sum(demand => min(max(level, demand.least), demand.whole))
 
   demands.map(demand => level.clamp(demand.least, demand.whole))

@@ -5,7 +5,7 @@ import ./catalogs { Catalog, can_run }
 import ./logic { all_of, everything, is_everything, one_of, opposite }
 import ./printing { size, span_in_and, span_in_or }
 import ./query { Article, Query, holds }
-import ./sharing { Limits, Share, are_within }
+import ./sharing { Limits, Share, are_within, can_be_dealt }
 import ./stand_ins
 import ./widening { Reason, Widening, accounts_for, all_loosen, asks_no_more, implies }
 
@@ -54,6 +54,7 @@ fn split(query: Query, limits: Limits) -> Cover {
   claim is_faithful(result, query) and needs_no_more(result, query)
   claim all_fit(result.searches, limits)
   claim stays_on_topic(result.widenings, query)
+  claim if can_be_dealt(query, limits.length) { result.widenings.is_empty() }
 
   if is_everything(query) or limits.fits(query) { return Cover { searches: [query] } }
 
@@ -66,6 +67,11 @@ fn split(query: Query, limits: Limits) -> Cover {
     :without(group) => split(opposite(group), limits)
     :all_of(parts) => split_all(parts, limits)
     :one_of(choices) => split_choices(choices, limits)
+  }
+
+  prove if can_be_dealt(query, limits.length) {
+    not holds(query, Article { words: [], subjects: [] })
+      and not finds(cover.searches, Article { words: [], subjects: [] })
   }
 
   // If nothing is left of the query, one line of the report can say so.
@@ -109,6 +115,7 @@ fn split_choices(choices: List<Query>, limits: Limits) -> Cover {
   claim is_faithful(result, :one_of(choices)) and needs_no_more(result, :one_of(choices))
   claim all_fit(result.searches, limits)
   claim stays_on_topic(result.widenings, :one_of(choices))
+  claim if can_be_dealt(:one_of(choices), limits.length) { result.widenings.is_empty() }
 
   covers = choices.map(choice => split(choice, limits))
   prove every i in 0..choices.size {
@@ -198,6 +205,10 @@ pub fn split_and(parts: [Query], limits: Limits) -> Product {
       and every each in result.widenings_by_part { each.is_empty() }
   }
 
+  claim if parts.size > 0 and can_be_dealt(parts[0], limits.length) {
+    result.widenings_by_part[0].is_empty()
+  }
+
   whole = all_of(parts)
   if limits.fits(whole) {
     return Product { searches: [whole], widenings_by_part: parts.map(_ => List<Widening>()) }
@@ -216,11 +227,20 @@ fn split_parts(parts: [Query], limits: Limits) -> List<Cover> {
 
   claim every i in 0..parts.size { stays_on_topic(result[i].widenings, parts[i]) }
   claim fit_together(result, limits)
+  claim if parts.size > 0 and can_be_dealt(parts[0], limits.length) {
+    result[0].widenings.is_empty()
+  }
 
   shares = sharing.shares(parts, limits)
   var covers = List<Cover>(), combinations = 1
   for at, part in parts {
     invariant covers.size == at and every i in 0..at { keeps_to(covers[i], shares[i]) }
+
+    invariant if at == 0 {
+      combinations == 1
+    } else {
+      not can_be_dealt(parts[0], limits.length) or covers[0].widenings.is_empty()
+    }
 
     var cover = match shares[at] {
       _ if is_everything(part) => Cover { searches: [part] }

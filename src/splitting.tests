@@ -58,3 +58,36 @@ test "no search is too long" (
   cover = split(query, Limits { length, max_combinations })
   expect cover.searches.all(each => printing.text(each).char_count() <= length)
 }
+
+type WordLength = Int where 1 <= it <= 9
+type Block = List<WordLength> where 1 <= it.size <= 5
+type Blocks = List<Block> where 1 <= it.size <= 4
+type Slack = Int where 0 <= it <= 30
+
+test "an AND of ORs loses nothing if its longest words fit together, in few enough ways" (
+  blocks: Blocks,
+  slack: Slack,
+) {
+  words = blocks.map(block => block.map(length => "w".repeat(length)))
+  text = words.map(block => "({block.join(" OR ")})").join(" AND ")
+  longest = words.map(block => copy (block.max() else "")).join(" AND ")
+  var ways = 1
+  for block in blocks { ways *= block.size }
+
+  // It takes two split parts to count against --max-combinations.
+  max_combinations = if blocks.count(block => block.size > 1) > 1 { ways } else { 1 }
+  (searches, report) = pieces(text, longest.size + slack, max_combinations)
+  expect report == [] and searches.size <= ways
+  expect not pieces(text, longest.size - 1, max_combinations).1.is_empty()
+}
+
+test "several split parts never take more searches than the limit" (
+  blocks: Blocks,
+  length: ShortLength,
+  max_combinations: FewCombinations,
+) {
+  words = blocks.map(block => block.map(letters => "w".repeat(letters)))
+  text = words.map(block => "({block.join(" OR ")})").join(" AND ")
+  largest_block = blocks.map(block => block.size).max() else 1
+  expect pieces(text, length, max_combinations).0.size <= max(max_combinations, largest_block)
+}
