@@ -1,6 +1,6 @@
-import ./catalogs { SubjectSupport }
+import ./model { Abilities, FewCombinations, Paper, is_wanted }
 import ./printing
-import ./samples { Heading, Sample, SmallGap, search }
+import ./samples { Sample, search }
 
 const full = Catalog {
   name: "Full",
@@ -29,66 +29,6 @@ test "a catalog that can run the search gets it as it is" (sample: Sample) {
   made = plan(original, [Catalog { ..full, max_length: printing.length(original) }], 1)
   expect made.translations[0].searches == [original]
   expect made.translations[0].widenings.is_empty() and made.filter == logic.everything()
-}
-
-// The model reads a sample as README.md words it, and calls nothing of the program's.
-type Word = a | b | electrocardiogram | other
-data Paper { words: List<Word>, headings: List<Heading> }
-
-fn spans(paper: Paper, phrase: Str) -> List<(Int, Int)> {
-  var found = List<(Int, Int)>()
-  for start in 0..paper.words.size {
-    for end in start..=paper.words.size {
-      if paper.words[start..end].map(word => word.name).join(" ") == phrase {
-        found.push((start, end))
-      }
-    }
-  }
-
-  found
-}
-
-table is_below(heading: Heading, top: Heading) -> Bool {
-  :valve or :mitral or :rhythm | :heart => true
-  :mitral                      | :valve => true
-  _                            | _      => false
-}
-
-fn is_wanted(sample: Sample, paper: Paper) -> Bool {
-  match sample {
-    :phrase(words) => not spans(paper, words.text).is_empty()
-    :near(left, right, gap) => spans(paper, left.text).any(
-      one => spans(paper, right.text)
-        .any(other => 0 <= other.0 - one.1 <= gap or 0 <= one.0 - other.1 <= gap)
-    )
-    :subject(heading) => paper.headings.has(heading)
-    :subject_tree(top) => paper.headings.any(heading => heading == top or is_below(heading, top))
-    :negation(inner) => not is_wanted(inner, paper)
-    :both(left, right) => is_wanted(left, paper) and is_wanted(right, paper)
-    :either(left, right) => is_wanted(left, paper) or is_wanted(right, paper)
-  }
-}
-
-type ShortLength = Int where 1 <= it <= 90
-type FewCombinations = Int where 1 <= it <= 8
-
-data Abilities {
-  phrases: Bool,
-  max_near: SmallGap?,
-  subjects: SubjectSupport,
-  exclusions: Bool,
-  max_length: ShortLength?,
-}
-
-fn Abilities.catalog(self) -> Catalog {
-  Catalog {
-    name: "Any",
-    phrases: @phrases,
-    max_near: @max_near,
-    subjects: @subjects,
-    exclusions: @exclusions,
-    max_length: @max_length,
-  }
 }
 
 test "the printed searches fit, lose nothing, and give the model's answer once filtered" (

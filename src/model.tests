@@ -1,0 +1,71 @@
+// The model reads a sample as README.md words it, and calls nothing of the program's.
+import ./catalogs { Catalog, SubjectSupport }
+import ./samples { Heading, Sample, SmallGap }
+
+pub type Word = a | b | electrocardiogram | other
+pub data Paper { words: List<Word>, headings: List<Heading> }
+
+fn spans(paper: Paper, phrase: Str) -> List<(Int, Int)> {
+  var found = List<(Int, Int)>()
+  for start in 0..paper.words.size {
+    for end in start..=paper.words.size {
+      if paper.words[start..end].map(word => word.name).join(" ") == phrase {
+        found.push((start, end))
+      }
+    }
+  }
+
+  found
+}
+
+pub table is_below(heading: Heading, top: Heading) -> Bool {
+  :valve or :mitral or :rhythm | :heart => true
+  :mitral                      | :valve => true
+  _                            | _      => false
+}
+
+pub fn Paper.has_phrase(self, phrase: Str) -> Bool { not spans(self, phrase).is_empty() }
+
+pub fn Paper.has_near(self, left: Str, right: Str, gap: Int) -> Bool {
+  others = spans(self, right)
+  spans(self, left)
+    .any(one => others.any(other => 0 <= other.0 - one.1 <= gap or 0 <= one.0 - other.1 <= gap))
+}
+
+pub fn Paper.has_tree(self, top: Heading) -> Bool {
+  @headings.any(heading => heading == top or is_below(heading, top))
+}
+
+pub fn is_wanted(sample: Sample, paper: Paper) -> Bool {
+  match sample {
+    :phrase(words) => paper.has_phrase(words.text)
+    :near(left, right, gap) => paper.has_near(left.text, right.text, gap)
+    :subject(heading) => paper.headings.has(heading)
+    :subject_tree(top) => paper.has_tree(top)
+    :negation(inner) => not is_wanted(inner, paper)
+    :both(left, right) => is_wanted(left, paper) and is_wanted(right, paper)
+    :either(left, right) => is_wanted(left, paper) or is_wanted(right, paper)
+  }
+}
+
+pub type ShortLength = Int where 1 <= it <= 90
+pub type FewCombinations = Int where 1 <= it <= 8
+
+pub data Abilities {
+  phrases: Bool,
+  max_near: SmallGap?,
+  subjects: SubjectSupport,
+  exclusions: Bool,
+  max_length: ShortLength?,
+}
+
+pub fn Abilities.catalog(self) -> Catalog {
+  Catalog {
+    name: "Any",
+    phrases: @phrases,
+    max_near: @max_near,
+    subjects: @subjects,
+    exclusions: @exclusions,
+    max_length: @max_length,
+  }
+}
