@@ -86,6 +86,46 @@ test "it filters the librarian's own abstracts, and lists them" with scenarios {
   })
 }
 
+test "each reason for a widening is given in words" with scenarios {
+  expected = `
+    Weak: 1 search
+      1. a AND b
+      Widened, because the catalog's NEAR doesn't reach that far:
+        a NEAR/2 b  ->  a AND b
+      Widened, because the catalog has no subjects:
+        [Valve]  ->  (left out)
+      Widened, because one of these choices can't be searched for, so any article might meet it:
+        c OR [Valve]  ->  (left out)
+      Widened, because it doesn't fit in the catalog's length limit:
+        electrocardiogram  ->  (left out)
+
+    `
+  with_tool(() => {
+    expect run_command("- {usual}", input: "a NEAR/2 b").stdout
+      .contains("because the catalog has no NEAR:\n    a NEAR/2 b  ->  a AND b\n")
+
+    write_file("catalogs.json", `[{"name": "Weak", "max_near": 1, "max_length": 11}]`)
+    expect run_command(
+      "- {usual}",
+      input: "a NEAR/2 b AND (c OR [Valve]) AND electrocardiogram",
+    ).stdout.contains(expected)
+  })
+}
+
+test "the options reach the plan and the trial" with scenarios {
+  blocks = "(a OR b OR c OR d) AND (e OR f OR g OR h)"
+  with_tool(() => {
+    write_file("catalogs.json", `[{"name": "Tiny", "max_length": 7}]`)
+    expect run_command("- {usual}", input: blocks).stdout.contains("Tiny: 16 searches\n")
+    expect run_command("- {usual} --max-combinations 15", input: blocks).stdout
+      .contains("than --max-combinations allows:\n    e OR f OR g OR h  ->  (left out)\n")
+
+    listed = run_command("search.txt {usual} --count 6 --list").stdout
+    expect listed.contains("Trial on 6 abstracts, of which the original search finds 3\n")
+    expect listed != run_command("search.txt {usual} --count 6 --list --seed 2").stdout
+  })
+}
+
 test "a file from Windows is read" with scenarios {
   with_tool(() => {
     write_file("subjects.txt", "\u{feff}Heart\r\n  Valve\r\n")

@@ -91,3 +91,10 @@ test "several split parts never take more searches than the limit" (
   largest_block = blocks.map(block => block.size).max() else 1
   expect pieces(text, length, max_combinations).0.size <= max(max_combinations, largest_block)
 }
+
+test "multiplying stops at the limit, even if a nested AND takes more searches than it seemed to" {
+  nested = "x OR ((a OR b OR c OR d) AND (e OR f OR g OR h))"
+  (searches, report) = pieces("({nested}) AND (y OR z)", 13, max_combinations: 33)
+  expect searches.size == 17 and report == ["y OR z => *: too_many_searches"]
+  expect pieces("({nested}) AND (y OR z)", 13, max_combinations: 34).0.size == 34
+}

@@ -40,3 +40,11 @@ test "a search that its catalog can't run is caught" {
   expect trial.misfits == ["Other"] and not trial.has_passed()
   expect report.trial_text(trial).contains("Other can't run one of its searches")
 }
+
+test "a search may be as long as its catalog allows, and no longer" {
+  var plan = good_plan()
+  plan.translations[1].searches = [search("x OR {"é".repeat(25)}")]
+  expect tried(plan).has_passed()
+  plan.translations[1].searches.push(search("x OR {"é".repeat(26)}"))
+  expect tried(plan).misfits == ["Other"]
+}

@@ -35,5 +35,11 @@ expect_text out 'filtered out  2: Low-dose aspirin in an animal model.'
 expect_exit 2 "$PROGRAM" missing --catalogs catalogs.json
 expect_text err 'no such file or folder'
 
+# A report that's cut short could lack a search, so that mustn't look like a success.
+if [ -w /dev/full ]; then
+  expect_exit 3 sh -c '"$PROGRAM" search.txt --catalogs catalogs.json > /dev/full'
+  expect_text err 'the output is incomplete'
+fi
+
 expect_exit 0 "$PROGRAM" --help
 expect_text out usage
