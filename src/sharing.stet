@@ -267,6 +267,7 @@ fn even_widths(demands: [Demand], total: Int) -> List<Int> {
 
   var low = 0, high = total
   while low < high {
+    // `low` only rises to a level whose widths fit.
     invariant low == 0 or demands.sum(demand => min(max(low, demand.least), demand.whole)) <= total
 
     middle = high - (high - low) / 2

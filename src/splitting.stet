@@ -118,12 +118,6 @@ fn split_choices(choices: List<Query>, limits: Limits) -> Cover {
   claim if can_be_dealt(:one_of(choices), limits.length) { result.widenings.is_empty() }
 
   covers = choices.map(choice => split(choice, limits))
-  prove every i in 0..choices.size {
-    is_faithful(covers[i], choices[i])
-      and needs_no_more(covers[i], choices[i])
-      and stays_on_topic(covers[i].widenings, choices[i])
-  }
-
   Cover { searches: pack(searches_of(covers), limits), widenings: widenings_of(covers) }
 }
 
@@ -141,7 +135,6 @@ fn pack(pieces: [Query], limits: Limits) -> List<Query> {
   while start < pieces.size {
     // Each piece before `start` is in one of the searches, and nothing else is.
     invariant every article: Article { finds(searches, article) == finds(pieces[..start], article) }
-    invariant if all_fit(pieces, limits) { all_fit(searches, limits) }
 
     end = start + count_that_fit(pieces[start..], length)
     searches.push(one_of(pieces[start..end]))

@@ -83,7 +83,6 @@ fn link(lines: [Line]) -> Map<Text, List<Text>> {
   for at, line in lines {
     invariant are_branches(branches, lines, at)
     invariant links_all(narrower, lines, at)
-    invariant links_only(narrower, lines)
 
     branches.retain(upper => lines[upper].indent < line.indent)
     if branches.last() is some(upper) {

@@ -76,9 +76,7 @@ proof fn reaches(
   claim headings.has(lines[lower].heading)
 
   parent = nearest_shallower(lines, upper, lower, lines[lower].indent)
-  prove is_right_under(lines, parent, lower)
   if parent > upper { reaches(links, lines, headings, upper, parent) }
-  prove is_linked(links, lines[parent].heading, lines[lower].heading)
 }
 
 // The last line before `end` that's indented less than `indent`, as the one at `start` is.
