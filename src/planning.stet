@@ -81,6 +81,13 @@ pub fn plan(original: Query, catalogs: [Catalog], max_combinations: Int) -> Plan
     keeps_first_part(translation, logic.parts_of(original))
   }
 
+  // The same goes for a first part's stand-in, such as the headings of an expanded subject.
+  claim every translation in result.translations {
+    if first_stand_in(logic.parts_of(original), translation.catalog) returns some(stand_in) {
+      keeps_if_dealt(translation, stand_in)
+    }
+  }
+
   // A catalog that can run the search gets it as one search, with no widening.
   claim every translation in result.translations {
     if can_run(translation.catalog, original)
@@ -99,10 +106,15 @@ spec fn is_cut_short(widenings: [Widening]) -> Bool {
   any widening in widenings { widening.reason.is_length() }
 }
 
+// Only claims call this and `first_stand_in`. The claims of `adapt` say what a stand-in finds.
 fn fits_whole(parts: [Query], catalog: Catalog) -> Bool {
   adapted = parts.map(part => adapting.adapt(part, catalog))
   printing.length(logic.all_of(adapted.map(part => part.query)))
     <= (catalog.max_length else Int.max_value())
+}
+
+fn first_stand_in(parts: [Query], catalog: Catalog) -> Query? {
+  adapting.adapt(try parts.first(), catalog).query
 }
 
 // True if every reason is so of the catalog, and unless one is its length limit, the searches find
@@ -118,16 +130,18 @@ spec fn is_no_wider_than_needed(translation: Translation, parts: [Query]) -> Boo
 
 spec fn keeps_first_part(translation: Translation, parts: [Query]) -> Bool {
   first = parts.first() else return true
+  not can_run(translation.catalog, first) or keeps_if_dealt(translation, first)
+}
+
+// True if the searches find only what meets the part, or else it can't be dealt out to fit.
+spec fn keeps_if_dealt(translation: Translation, part: Query) -> Bool {
   most = translation.catalog.max_length else return true
-  if can_run(translation.catalog, first) and can_be_dealt(first, most) {
-    every article: Article {
-      if finds(translation.searches, article) { holds(first, article) }
-    }
-  } else {
-    true
+  not can_be_dealt(part, most) or every article: Article {
+    if finds(translation.searches, article) { holds(part, article) }
   }
 }
 
+// True if each fetched article that misses the part is let through by a widening of that part.
 spec fn explains(translation: Translation, part: Query) -> Bool {
   every article: Article {
     if finds(translation.searches, article) and not holds(part, article) {
@@ -171,6 +185,10 @@ fn translate(parts: [Query], catalog: Catalog, max_combinations: Int) -> Transla
 
   claim is_no_wider_than_needed(result, parts)
   claim keeps_first_part(result, parts)
+  claim if first_stand_in(parts, catalog) returns some(stand_in) {
+    keeps_if_dealt(result, stand_in)
+  }
+
   claim if can_run_all(catalog, parts)
       and printing.size(logic.all_of(parts)) <= (catalog.max_length else Int.max_value()) {
     result.searches.size == 1 and result.widenings.is_empty()

@@ -9,7 +9,7 @@ pub const or_sign = " OR "
 pub const brackets_length = 2
 
 // How many characters a query is printed in. Sums of these stand for the text in the proofs that
-// a search fits.
+// a search fits. There, 5 is the size of " AND ", and 4 is that of " OR " or "NOT ".
 pub spec fn size(query: Query) -> Int {
   claim result >= 0
 
