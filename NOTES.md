@@ -20,11 +20,14 @@
 2. When I combine the results and apply the local filter, I have exactly the articles that my search
    would find.
 3. Every widening is reported: if a catalog returns an article that I didn't ask for, a line of the
-   report accounts for it.
+   report accounts for it, and each line is about my search.
 4. No catalog is sent a search that uses something it lacks, or is longer than it allows.
 5. What's printed means what was worked out, and a search that could be read two ways is refused.
+6. A catalog isn't asked for more than its lacks and its length limit call for.
 
 ## Other rules
+- A NOT needs brackets on either side of an OR, so `a OR NOT b` is refused too. They count toward a
+  catalog's length.
 - A subject is never replaced by the words of its heading, since an abstract needn't use them.
 - If one choice of an OR is left out, so is the whole OR. A search that's left with no word or
   subject to require gets a warning, as it fetches nearly the whole catalog.

@@ -72,14 +72,36 @@ Proved, for every search, profile and article, once the search has been read (sr
 - Each catalog's searches find every article that the original does, whatever is under a NOT.
 - An article is found by a catalog's searches and passes the filter exactly when the original finds
   it. So the combined results are exact, whichever catalogs hold which articles.
-- If a catalog's searches find an article that the original doesn't, one of that catalog's listed
-  widenings lets the article through.
-- No search uses an ability that its catalog lacks. Which abilities a single phrase, NEAR or subject
-  needs is only tested.
+- No search uses an ability that its catalog lacks, or is printed in more characters than it allows.
+- Each widening replaces something that follows from the search, or from a piece of it, with
+  something that finds at least as much. If it names an ability or a length limit as its reason,
+  the catalog does lack that ability, or does have a limit.
+- If a catalog's searches find an article that misses a part of the search's outermost AND, a
+  widening of that same part lets the article through.
+- A catalog that can run the search gets one search, with no widening.
+- If the search fits once the table above has been applied, the catalog gets one search, which finds
+  just what the table says (src/fallbacks.stet). So do the pieces of a longer one, unless a widening
+  gives the length or `--max-combinations` as its reason.
+- However long the search is, its first part isn't widened for length if, once the table has been
+  applied, that's a word, a phrase, a NEAR, a subject or an OR of those, and each would fit alone.
+  A NEAR's brackets count here.
 
-Checked on every run, and tested on generated searches, but not proved: each search fits its
-catalog's length, and the printed searches and filter, read back, keep just the right abstracts.
+Proved, once the outline has been cut into lines (src/subjects.stet): `[Heading]+` stands for that
+heading and every one that's indented below it, at any depth and in any of its places, and no others.
 
-Only tested: reading the files, finding the headings below a subject, cutting text into words,
-printing the widenings, and that a search isn't widened when the catalog can run it. The searches
-aren't always the fewest or the narrowest possible.
+The proofs stop at the searches and widenings that were worked out. They don't say that the printed
+text means the same, or that the program always finishes.
+
+Checked on every run, on that run's abstracts: the printed searches and filter, read back, keep just
+the right ones. That trial shares the program's parser, and takes each subject's headings as given.
+
+Tested on generated input, but not proved:
+- The printed searches, widenings and filter mean what was worked out, and have brackets wherever
+  OR meets another operator. A separate reader and model check that (src/report.tests).
+- Reading a search, and reading an outline's lines.
+- An AND of ORs of words loses nothing if its longest words fit together, and the choices multiply
+  out to no more than `--max-combinations`. Multiplying stops at that limit.
+
+Only tested on examples: reading the profiles and abstracts, refusing a search that could be read two
+ways, cutting text into words, which other parts of a long search are left out, keeping the filter
+short, and the exit codes 0, 2 and 3. The searches aren't always the fewest or the narrowest possible.
