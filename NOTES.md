@@ -23,7 +23,7 @@
    report accounts for it, and each line is about my search.
 4. No catalog is sent a search that uses something it lacks, or is longer than it allows.
 5. What's printed means what was worked out, and a search that could be read two ways is refused.
-6. A catalog isn't asked for more than its lacks and its length limit call for.
+6. My search is widened only for something that a catalog lacks, or because it's too long for it.
 
 ## Other rules
 - A NOT needs brackets on either side of an OR, so `a OR NOT b` is refused too. They count toward a

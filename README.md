@@ -80,14 +80,14 @@ Proved, for every search, profile and article, once the search has been read (sr
   widening of that same part lets the article through.
 - A catalog that can run the search gets one search, with no widening.
 - If the search fits once the table above has been applied, the catalog gets one search, which finds
-  just what the table says (src/fallbacks.stet). So do the pieces of a longer one, unless a widening
-  gives the length or `--max-combinations` as its reason.
+  just what the table says (src/fallbacks.stet). The searches for a longer one together find just
+  that too, unless a widening gives the length or `--max-combinations` as its reason.
 - However long the search is, its first part isn't widened for length if, once the table has been
   applied, that's a word, a phrase, a NEAR, a subject or an OR of those, and each would fit alone.
   A NEAR's brackets count here.
 
 Proved, once the outline has been cut into lines (src/subjects.stet): `[Heading]+` stands for that
-heading and every one that's indented below it, at any depth and in any of its places, and no others.
+heading and all that are indented below it, at any depth and in any of its places, and no others.
 
 The proofs stop at the searches and widenings that were worked out. They don't say that the printed
 text means the same, or that the program always finishes.
@@ -102,6 +102,7 @@ Tested on generated input, but not proved:
 - An AND of ORs of words loses nothing if its longest words fit together, and the choices multiply
   out to no more than `--max-combinations`. Multiplying stops at that limit.
 
-Only tested on examples: reading the profiles and abstracts, refusing a search that could be read two
-ways, cutting text into words, which other parts of a long search are left out, keeping the filter
-short, and the exit codes 0, 2 and 3. The searches aren't always the fewest or the narrowest possible.
+Only tested on examples: reading the profiles and abstracts, refusing a search that could be read
+two ways, cutting text into words, which other parts of a long search are left out, packing several
+choices into one search, keeping the filter short, and the exit codes 0, 2 and 3. The searches
+aren't always the fewest or the narrowest possible.
