@@ -118,6 +118,15 @@ fn split_choices(choices: List<Query>, limits: Limits) -> Cover {
   claim if can_be_dealt(:one_of(choices), limits.length) { result.widenings.is_empty() }
 
   covers = choices.map(choice => split(choice, limits))
+
+  // What's claimed of the whole OR holds of each choice. Without this, the proof takes a long
+  // search.
+  prove every i in 0..choices.size {
+    is_faithful(covers[i], choices[i])
+      and needs_no_more(covers[i], choices[i])
+      and stays_on_topic(covers[i].widenings, choices[i])
+  }
+
   Cover { searches: pack(searches_of(covers), limits), widenings: widenings_of(covers) }
 }
 
