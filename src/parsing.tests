@@ -29,6 +29,10 @@ test "a word may look like an operator" {
     == `notch OR "or" OR near OR "not for profit"`
 }
 
+test "a comment ends with its line, in a file whose lines end in CR" {
+  expect reprinted("aspirin // the drug\rOR ibuprofen\r") == "aspirin OR ibuprofen"
+}
+
 test "a search that could be read two ways is refused" {
   expect refusal(each("a OR b AND c", "a OR b NOT c")).starts_with("8: use brackets")
   expect refusal("a AND b OR c").starts_with("9: use brackets")

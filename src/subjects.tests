@@ -27,6 +27,10 @@ test "a heading that's below itself is in its family once" {
   expect parse("A\n B\n  A\n   C").family("B") == ["B", "A", "C"]
 }
 
+test "a word processor's line break comes between two headings" {
+  expect parse("Heart\n  Valve\u{2028}  Rhythm\n").family("Heart") == ["Heart", "Valve", "Rhythm"]
+}
+
 test "a doubtful line is refused" {
   expect parse("A\n    B\n  C") fails OutlineError { line: 3, .. }
   expect parse("  A\nB") fails OutlineError { line: 2, .. }
