@@ -1,5 +1,5 @@
 import ./printing
-import ./samples { Sample, search }
+import ./samples { LineEnd, Sample, search }
 
 fn reprinted(text: Str) -> Text { printing.text(search(text)) }
 
@@ -69,6 +69,25 @@ test "brackets may be nested 500 deep" {
 test "a printed search reads back the same" (sample: Sample) {
   query = search(sample.text())
   expect search(printing.text(query)) == query
+}
+
+data Row { choice: Sample, comment: Sample?, end: LineEnd }
+
+test "every line of a search is read, and no comment is, however the lines end" (rows: List<Row>) {
+  var text = "x "
+  for row in rows {
+    text.add("OR ({row.choice.text()})")
+    if row.comment is some(comment) { text.add(" // {comment.text()}") }
+    text.add(row.end.text)
+  }
+
+  expect search(text) == logic.one_of([search("x")] + rows.map(row => search(row.choice.text())))
+  _ = search(text + ")") catch e {
+    expect e.line == rows.size + 1
+    return
+  }
+
+  panic("a stray bracket was accepted")
 }
 
 test "a damaged search is refused, or reads back the same" (position: u8, replacement: Char?) {

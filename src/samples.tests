@@ -42,3 +42,15 @@ pub fn Sample.text(self) -> Text {
     :either(left, right) => "({left.text()}) OR ({right.text()})"
   }
 }
+
+// These are all that Unicode says must end a line.
+pub table LineEnd     | text: Str {
+  lf                  | "\n"
+  cr_lf               | "\r\n"
+  cr                  | "\r"
+  vertical_tab        | "\u{b}"
+  form_feed           | "\u{c}"
+  next_line           | "\u{85}"
+  line_separator      | "\u{2028}"
+  paragraph_separator | "\u{2029}"
+}

@@ -1,3 +1,5 @@
+import ./samples { LineEnd }
+
 const outline = """
   // Infarction has two broader headings.
   Heart Diseases
@@ -45,10 +47,10 @@ type Name = a | b | c | d | e | f | g | h
 type Filler = nothing | blank_line | comment
 type Depth = Int where 0 <= it <= 5
 type Step = Int where 1 <= it <= 4
-data Entry { name: Name, depth: Depth, is_capital: Bool, after: Filler }
+data Entry { name: Name, depth: Depth, is_capital: Bool, end: LineEnd, after: Filler }
 
 // Writes an outline, and notes each heading that a line is meant to be below, at any depth.
-fn outline_of(entries: [Entry], step: Step, line_end: Str) -> (Text, List<(Name, Name)>) {
+fn outline_of(entries: [Entry], step: Step) -> (Text, List<(Name, Name)>) {
   var text = "", pairs = List<(Name, Name)>(), path = List<Name>()
   for entry in entries {
     path.truncate(entry.depth)
@@ -58,11 +60,11 @@ fn outline_of(entries: [Entry], step: Step, line_end: Str) -> (Text, List<(Name,
       "x " + entry.name.name
     }
 
-    text.add(" ".repeat(path.size * step) + spelling + line_end)
+    text.add(" ".repeat(path.size * step) + spelling + entry.end.text)
     match entry.after {
       :nothing => {}
-      :blank_line => text.add(" " + line_end)
-      :comment => text.add("// x a" + line_end)
+      :blank_line => text.add(" " + entry.end.text)
+      :comment => text.add("// x a" + entry.end.text)
     }
 
     for broader in path { pairs.push((broader, entry.name)) }
@@ -72,12 +74,8 @@ fn outline_of(entries: [Entry], step: Step, line_end: Str) -> (Text, List<(Name,
   (text, pairs)
 }
 
-test "a family is just what any outline puts below its heading" (
-  entries: List<Entry>,
-  step: Step,
-  is_from_windows: Bool,
-) {
-  (text, pairs) = outline_of(entries, step, if is_from_windows { "\r\n" } else { "\n" })
+test "a family is just what any outline puts below its heading" (entries: List<Entry>, step: Step) {
+  (text, pairs) = outline_of(entries, step)
   hierarchy = parse(text)
   for top in Name.all {
     heading = hierarchy.find("x {top.name}")
