@@ -43,6 +43,7 @@
 - A heading in a search has to be in the outline, whatever its case and spacing. One in an abstract
   needn't be. In the outline, a line that begins with `//` is a comment, and a line has to be deeper
   than the one above it, or line up with that one or with a heading that it comes under.
+- In a search or an outline, a line ends at LF, CR LF, CR, or any other of Unicode's line breaks.
 - Brackets may be nested 500 deep.
 - An unknown field in a profile or an abstract is refused, as are two catalogs with one name.
 - The trial acts as if every catalog held every abstract. The same seed makes the same abstracts.

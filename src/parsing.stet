@@ -1,5 +1,6 @@
 // Reads the query language, which README.md describes.
 import scan
+import ./line_ends
 import ./logic
 import ./query { Phrase, Query, Test }
 import ./subjects { Hierarchy }
@@ -9,7 +10,8 @@ import ./words
 pub const max_nesting = 500
 
 pub fn parse(text: Str, hierarchy: Hierarchy, nesting: Int = max_nesting) -> Query {
-  var input = scan.new(text, scan.Comments { line: "//" })
+  source = line_ends.to_lf(text)
+  var input = scan.new(source, scan.Comments { line: "//" })
   query = if input.eat_token("*") {
     logic.everything()
   } else {

@@ -4,6 +4,7 @@ part proofs/subjects
 
 import graph
 import unicode
+import ./line_ends
 
 pub data Line { indent: Int, heading: Text }
 
@@ -56,7 +57,7 @@ pub fn Hierarchy.new() -> Hierarchy { Hierarchy {} }
 
 pub fn parse(outline: Str) -> Hierarchy {
   var lines = List<Line>(), spellings = Map<Text, Text>(), indents = List<Int>()
-  for index, line in outline.lines() {
+  for index, line in line_ends.to_lf(outline).lines() {
     name = unicode.words(line).join(" ")
     if name.is_empty() or name.starts_with("//") { continue }
     unindented = line.trim_start_chars(" ")
