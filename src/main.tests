@@ -134,6 +134,24 @@ test "a file from Windows is read" with scenarios {
   })
 }
 
+test "two outlines from Windows in one file don't lose a heading unnoticed" with scenarios {
+  with_tool(() => {
+    write_file("subjects.txt", "\u{feff}Heart\r\n  Valve\r\n\u{feff}Heart\r\n  Rhythm\r\n")
+    expect run_command("- {usual}", input: "[Heart]+")
+      == refused("subjects.txt: take out the invisible character U+FEFF, on line 3")
+  })
+}
+
+test "a soft hyphen doesn't hide a word or a heading" with scenarios {
+  with_tool(() => {
+    expect run_command("- {usual}", input: "\"as\u{ad}pirin\"").stdout.contains("1. aspirin\n")
+
+    write_file("own.json", `[{"id": "1", "text": "As\u00adpirin", "subjects": ["Val\u00adve"]}]`)
+    expect run_command("- {usual} --abstracts own.json --list", input: "aspirin AND [Valve]").stdout
+      .contains("  kept          1: ")
+  })
+}
+
 test "bad input is named, and ends the tool with 2" with scenarios {
   with_tool(() => {
     expect run_command("missing {usual}") == refused("missing: no such file or folder")
