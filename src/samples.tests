@@ -1,5 +1,6 @@
 // Searches for the other tests to use. They have few words and subjects, so that their parts
 // often overlap.
+import unicode
 import ./parsing
 import ./query { Query }
 import ./subjects { Hierarchy }
@@ -53,4 +54,22 @@ pub table LineEnd     | text: Str {
   next_line           | "\u{85}"
   line_separator      | "\u{2028}"
   paragraph_separator | "\u{2029}"
+}
+
+// These are all that Unicode has assigned and says aren't shown.
+pub fn invisible_chars() -> List<Char> {
+  var found = List<Char>()
+  for code in 0..0xe1000 {
+    c = Char.of(u32(code)) else continue
+    if unicode.is_default_ignorable(c) and unicode.category(c).label != "Cn" { found.push(c) }
+  }
+
+  found
+}
+
+// Returns a copy of the text for each place where the character could be put in.
+pub fn with_anywhere(text: Str, c: Char) -> List<Text> {
+  var copies: List<Text> = ["{text}{c}"]
+  for (at, _) in unicode.char_indices(text) { copies.push("{text[..at]}{c}{text[at..]}") }
+  copies
 }

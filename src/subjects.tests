@@ -1,4 +1,4 @@
-import ./samples { LineEnd }
+import ./samples { LineEnd, invisible_chars, with_anywhere }
 
 const outline = """
   // Infarction has two broader headings.
@@ -40,6 +40,30 @@ test "a doubtful line is refused" {
     line: 2,
     ..,
   }
+}
+
+test "an outline with an invisible character is refused, or else means what it looks like" {
+  for c in invisible_chars() {
+    for text in with_anywhere("É\n B c\n\n// x\n D\nÉ\n F", c) {
+      hierarchy = parse(text) catch _ { continue }
+      seen = ["É", "B c", "D", "F"].filter_map(name => hierarchy.find(name))
+      expect seen.size == 4 and hierarchy.family(seen[0]) == seen
+    }
+  }
+}
+
+test "a heading is found whatever invisible characters are in its name" {
+  hierarchy = parse("Café au Lait")
+  for c in invisible_chars() {
+    for name in with_anywhere(" cafe\u{301} au  lait", c) {
+      expect hierarchy.find(name) == "Café au Lait"
+    }
+  }
+}
+
+test "a joiner that's part of a heading's spelling is kept" {
+  diseases = "بیماری\u{200c}ها"
+  expect parse(diseases).find(diseases) == diseases
 }
 
 // With so few names, a heading is often in several places, and sometimes below itself.
