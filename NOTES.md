@@ -43,6 +43,9 @@
 - A heading in a search has to be in the outline, whatever its case and spacing. One in an abstract
   needn't be. In the outline, a line that begins with `//` is a comment, and a line has to be deeper
   than the one above it, or line up with that one or with a heading that it comes under.
+- An invisible character, such as a soft hyphen, is skipped in an abstract, a quoted phrase or a
+  `[Heading]`, except that a zero-width space or non-joiner ends a word. A heading in the outline
+  that has one is refused, unless it's a joiner or non-joiner after a character that isn't ASCII.
 - In a search or an outline, a line ends at LF, CR LF, CR, or any other of Unicode's line breaks.
 - Brackets may be nested 500 deep.
 - An unknown field in a profile or an abstract is refused, as are two catalogs with one name.

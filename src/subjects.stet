@@ -105,6 +105,10 @@ fn problem_with(name: Str, unindented: Str, indent: Int, indents: [Int]) -> Text
     return "a heading can't hold a square bracket or a control character"
   }
 
+  if stray_invisible(name) is some(c) {
+    return "take out the invisible character U+{Int(c).hex(4).upper_ascii()}"
+  }
+
   is_deeper = indents.all(above => above < indent)
   if not is_deeper and not indents.has(indent) {
     return "this heading doesn't line up with any above it"
@@ -113,9 +117,25 @@ fn problem_with(name: Str, unindented: Str, indent: Int, indents: [Int]) -> Text
   none
 }
 
-fn key(name: Str) -> Text { unicode.name_key(unicode.words(name).join(" ")) }
+// Such a character could hide an indent, or be sent to a catalog. Only a joiner is allowed, and
+// not after ASCII, since scripts such as Persian spell with one.
+fn stray_invisible(name: Str) -> Char? {
+  var previous = ' '
+  for c in name.chars {
+    is_spelling = c is '\u{200c}' | '\u{200d}' and previous.utf8_size() > 1
+    if unicode.is_default_ignorable(c) and not is_spelling { return c }
+    previous = c
+  }
 
-// Returns the hierarchy's own spelling of a heading, whatever its case and spacing.
+  none
+}
+
+fn key(name: Str) -> Text {
+  seen = unicode.split_where(name, unicode.is_default_ignorable).join("")
+  unicode.name_key(unicode.words(seen).join(" "))
+}
+
+// Returns the outline's spelling of a heading, whatever its case, spacing and invisible characters.
 pub fn Hierarchy.find(self, name: Str) -> Text? { @spellings.get(key(name)) }
 
 // Returns a heading and all that are below it, each once, nearest first.

@@ -5,9 +5,16 @@ pub fn is_word_char(c: Char) -> Bool {
   unicode.category(c).label[0] is 'L' | 'M' | 'N'  // These are letters, their accents, and numbers.
 }
 
+// A soft hyphen and the like can't be seen, so they mustn't change a word. But the zero-width space
+// and non-joiner are how some scripts end one.
+fn is_skipped(c: Char) -> Bool {
+  unicode.is_default_ignorable(c) and c is not '\u{200b}' | '\u{200c}'
+}
+
 // Returns the words of a text, with case folded away. Anything else only separates them.
 pub fn of(text: Str) -> List<Text> {
-  folded = unicode.nfc(unicode.fold_simple(unicode.nfd(text)))
+  seen = unicode.split_where(text, is_skipped).join("")
+  folded = unicode.nfc(unicode.fold_simple(unicode.nfd(seen)))
   unicode
     .split_where(folded, c => not is_word_char(c))
     .filter(word => not word.is_empty())
