@@ -152,6 +152,15 @@ test "a soft hyphen doesn't hide a word or a heading" with scenarios {
   })
 }
 
+test "a word that's copied from a PDF with a ligature is still that word" with scenarios {
+  with_tool(() => {
+    write_file("own.json", `[{"id": "1", "text": "Atrial \ufb01brillation"}]`)
+    listed = run_command("- {usual} --abstracts own.json --list", input: "fibrillation").stdout
+    expect listed.lines().last() == "  kept          1: Atrial \u{fb01}brillation"
+    expect run_command("- {usual}", input: "in\u{fb02}uenza").stdout.contains("1. influenza\n")
+  })
+}
+
 test "bad input is named, and ends the tool with 2" with scenarios {
   with_tool(() => {
     expect run_command("missing {usual}") == refused("missing: no such file or folder")
