@@ -67,6 +67,19 @@ pub fn invisible_chars() -> List<Char> {
   found
 }
 
+// These are the ligatures, and the wide, bold and italic forms of letters and digits.
+pub fn typeset_letters() -> List<Char> {
+  var found = List<Char>()
+  for (first, last) in [(0xfb00, 0xfb06), (0xff10, 0xff5a), (0x1d400, 0x1d7ff)] {
+    for code in first..=last {
+      c = Char.of(u32(code)) else continue
+      if unicode.is_letter(c) or unicode.is_digit(c) { found.push(c) }
+    }
+  }
+
+  found
+}
+
 // Returns a copy of the text for each place where the character could be put in.
 pub fn with_anywhere(text: Str, c: Char) -> List<Text> {
   var copies: List<Text> = ["{text}{c}"]

@@ -1,4 +1,4 @@
-import ./samples { LineEnd, invisible_chars, with_anywhere }
+import ./samples { LineEnd, invisible_chars, typeset_letters, with_anywhere }
 
 const outline = """
   // Infarction has two broader headings.
@@ -64,6 +64,14 @@ test "a heading is found whatever invisible characters are in its name" {
 test "a joiner that's part of a heading's spelling is kept" {
   diseases = "بیماری\u{200c}ها"
   expect parse(diseases).find(diseases) == diseases
+}
+
+test "a heading is spelled in plain letters, however they were typeset" {
+  for c in typeset_letters() {
+    plain = unicode.nfkc("A{c}b")
+    expect parse("A{c}b").find(plain) == plain
+    expect parse(plain).find("A{c}b") == plain
+  }
 }
 
 // With so few names, a heading is often in several places, and sometimes below itself.

@@ -1,4 +1,5 @@
-import ./samples { invisible_chars, with_anywhere }
+import unicode
+import ./samples { invisible_chars, typeset_letters, with_anywhere }
 
 test "no invisible character changes a word, but for the two that are meant to end one" {
   for c in invisible_chars() {
@@ -10,4 +11,12 @@ test "no invisible character changes a word, but for the two that are meant to e
       }
     }
   }
+}
+
+test "a word is the same however its letters and digits are typeset" {
+  for c in typeset_letters() { expect of("a{c}b") == of(unicode.nfkc("a{c}b")) }
+}
+
+test "a raised sign isn't taken for a part of the word" {
+  expect of("Aspirin™ 10²") == ["aspirin", "10²"]
 }
