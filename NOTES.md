@@ -43,6 +43,8 @@
 - A heading in a search has to be in the outline, whatever its case and spacing. One in an abstract
   needn't be. In the outline, a line that begins with `//` is a comment, and a line has to be deeper
   than the one above it, or line up with that one or with a heading that it comes under.
+- A ligature such as ﬁ, or a wide, bold or italic letter or digit, is read as its plain form, in a
+  word or a heading.
 - An invisible character, such as a soft hyphen, is skipped in an abstract, a quoted phrase or a
   `[Heading]`, except that a zero-width space or non-joiner ends a word. A heading in the outline
   that has one is refused, unless it's a joiner or non-joiner after a character that isn't ASCII.

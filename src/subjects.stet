@@ -5,6 +5,7 @@ part proofs/subjects
 import graph
 import unicode
 import ./line_ends
+import ./words
 
 pub data Line { indent: Int, heading: Text }
 
@@ -58,7 +59,7 @@ pub fn Hierarchy.new() -> Hierarchy { Hierarchy {} }
 pub fn parse(outline: Str) -> Hierarchy {
   var lines = List<Line>(), spellings = Map<Text, Text>(), indents = List<Int>()
   for index, line in line_ends.to_lf(outline).lines() {
-    name = unicode.words(line).join(" ")
+    name = tidied(line)
     if name.is_empty() or name.starts_with("//") { continue }
     unindented = line.trim_start_chars(" ")
     indent = line.size - unindented.size
@@ -130,9 +131,11 @@ fn stray_invisible(name: Str) -> Char? {
   none
 }
 
+fn tidied(name: Str) -> Text { unicode.words(words.in_plain_letters(name)).join(" ") }
+
 fn key(name: Str) -> Text {
   seen = unicode.split_where(name, unicode.is_default_ignorable).join("")
-  unicode.name_key(unicode.words(seen).join(" "))
+  unicode.name_key(tidied(seen))
 }
 
 // Returns the outline's spelling of a heading, whatever its case, spacing and invisible characters.

@@ -11,10 +11,25 @@ fn is_skipped(c: Char) -> Bool {
   unicode.is_default_ignorable(c) and c is not '\u{200b}' | '\u{200c}'
 }
 
+// Spells out ligatures, and makes wide, bold and italic letters and digits plain. To do that to
+// every character would turn "Aspirin™" into "AspirinTM", and 10² into 102.
+pub fn in_plain_letters(text: Str) -> Text {
+  var plain = ""
+  for c in text.chars {
+    if c.utf8_size() > 1 and unicode.category(c).label is "Lu" | "Ll" | "Lt" | "Nd" {
+      plain.add(unicode.nfkc("{c}"))
+    } else {
+      plain.push_char(c)
+    }
+  }
+
+  plain
+}
+
 // Returns the words of a text, with case folded away. Anything else only separates them.
 pub fn of(text: Str) -> List<Text> {
   seen = unicode.split_where(text, is_skipped).join("")
-  folded = unicode.nfc(unicode.fold_simple(unicode.nfd(seen)))
+  folded = unicode.nfc(unicode.fold_simple(unicode.nfd(in_plain_letters(seen))))
   unicode
     .split_where(folded, c => not is_word_char(c))
     .filter(word => not word.is_empty())
