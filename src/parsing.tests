@@ -42,6 +42,15 @@ test "a search that could be read two ways is refused" {
   expect refusal("a NEAR/1 b NEAR/1 c") == "12: NEAR joins just two words or phrases"
 }
 
+test "a journal's asterisk is a wildcard too" {
+  expect refusal(`"vaccin∗ trial"`).starts_with("1: wildcards")
+}
+
+test "curly quotes don't join two phrases into one" {
+  expect refusal(`"heart attack” OR “stroke"`)
+    == "1: this phrase has a curly quote in it, so use straight ones"
+}
+
 test "a NOT needs brackets on either side of an OR" {
   expect refusal("NOT rats OR mice").starts_with("10: use brackets")
   expect refusal("mice OR NOT rats").starts_with("9: use brackets")
