@@ -1,5 +1,5 @@
 import ./printing
-import ./samples { LineEnd, Sample, search }
+import ./samples { LineEnd, Sample, search, with_anywhere }
 
 fn reprinted(text: Str) -> Text { printing.text(search(text)) }
 
@@ -97,6 +97,39 @@ test "every line of a search is read, and no comment is, however the lines end" 
   }
 
   panic("a stray bracket was accepted")
+}
+
+test "a wildcard of any shape is refused, wherever it is" {
+  for wildcard in "*?$#＊？＄＃﹡﹖﹩﹟∗⁎✱✲✳⋆★".chars {
+    for text in with_anywhere(`(ab OR "cd e" NEAR/2 "f") AND [Heart]+ NOT g-h`, wildcard) {
+      expect refusal(text) != "accepted"
+    }
+  }
+}
+
+table Quote   | text: Str {
+  straight    | `"`
+  left        | "“"
+  right       | "”"
+  low         | "„"
+  reversed    | "\u{201f}"
+  left_angle  | "«"
+  right_angle | "»"
+  wide        | "\u{ff02}"
+}
+
+test "a search with quotes of any shapes is refused, or means what it would with straight ones" (
+  sample: Sample,
+  quotes: List<Quote>,
+) {
+  var text = ""
+  for at, piece in sample.text().split('"').list() {
+    if at > 0 { text.add((quotes.get(at - 1) else Quote.straight).text) }
+    text.add(piece)
+  }
+
+  query = search(text) catch _ { return }
+  expect query == search(sample.text())
 }
 
 test "a damaged search is refused, or reads back the same" (position: u8, replacement: Char?) {
