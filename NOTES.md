@@ -40,6 +40,8 @@
   NEAR reach across the end of a sentence, and the two sides of a NEAR can't share a word.
 - Operators may be in any case, so to search for "and", "or" or "not", put it in quotes. Two words
   with no operator between them are refused, and so is a NEAR beside a bracket or another NEAR.
+- A phrase that holds a curly or angled double quote is refused, as is one with a typeset wildcard,
+  such as ∗ or ＊.
 - A heading in a search has to be in the outline, whatever its case and spacing. One in an abstract
   needn't be. In the outline, a line that begins with `//` is a comment, and a line has to be deeper
   than the one above it, or line up with that one or with a heading that it comes under.

@@ -1,5 +1,6 @@
 // Reads the query language, which README.md describes.
 import scan
+import unicode
 import ./line_ends
 import ./logic
 import ./query { Phrase, Query, Test }
@@ -107,12 +108,22 @@ fn parse_phrase(edit input: scan.Scanner) -> Phrase {
     fail input.error_at(start, "wildcards aren't supported, so list the words with OR")
   }
 
+  // It may be meant to end the phrase, and then all that follows would be taken for more words.
+  if spelling.chars.any(is_curly_quote) {
+    fail input.error_at(start, "this phrase has a curly quote in it, so use straight ones")
+  }
+
   found = words.of(spelling)
   if found.is_empty() { fail input.error_at(start, "expected a word or a phrase") }
   found
 }
 
-fn is_wildcard(c: Char) -> Bool { c is '*' | '?' | '$' | '#' }
+// Each has a wide and a small form, and a journal may set a star in place of the asterisk.
+fn is_wildcard(c: Char) -> Bool {
+  unicode.nfkc("{c}") is "*" | "?" | "$" | "#" or c is '∗' | '⁎' | '✱' | '✲' | '✳' | '⋆' | '★'
+}
+
+fn is_curly_quote(c: Char) -> Bool { c is '“' | '”' | '„' | '\u{201f}' | '«' | '»' | '\u{ff02}' }
 
 // A word may have hyphens and apostrophes, as covid-19 has, and then stands for a phrase.
 fn eat_bare_word(edit input: scan.Scanner) -> Str {
