@@ -42,6 +42,10 @@ test "a doubtful line is refused" {
   }
 }
 
+test "a comment after a heading isn't taken for a part of it" {
+  expect parse("Heart\n  Valve // added in 2024") fails OutlineError { line: 2, .. }
+}
+
 test "an outline with an invisible character is refused, or else means what it looks like" {
   for c in invisible_chars() {
     for text in with_anywhere("É\n B c\n\n// x\n D\nÉ\n F", c) {
