@@ -129,6 +129,22 @@ test "a family is just what any outline puts below its heading" (entries: List<E
   }
 }
 
+test "a comment at the end of any line is refused, or changes nothing" (
+  entries: List<Entry>,
+  step: Step,
+) {
+  (text, _) = outline_of(entries.first_items(8), step)
+  lines = line_ends.to_lf(text).lines().map(line => copy line)
+  for at, line in lines {
+    for comment in ["// x b", " // x b", "\t//"] {
+      var changed = copy lines
+      changed[at] = line + comment
+      hierarchy = parse(changed.join("\n")) catch _ { continue }
+      expect hierarchy.lines == parse(text).lines
+    }
+  }
+}
+
 test "a family may be a thousand headings deep" {
   hierarchy = parse(List.filled_by(1000, depth => " ".repeat(depth) + "H{depth}").join("\n"))
   expect hierarchy.family("H0") == List.filled_by(1000, depth => "H{depth}")
