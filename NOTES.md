@@ -43,8 +43,9 @@
 - A phrase that holds a curly or angled double quote is refused, as is one with a typeset wildcard,
   such as ∗ or ＊.
 - A heading in a search has to be in the outline, whatever its case and spacing. One in an abstract
-  needn't be. In the outline, a line that begins with `//` is a comment, and a line has to be deeper
-  than the one above it, or line up with that one or with a heading that it comes under.
+  needn't be. In the outline, a line has to be deeper than the one above it, or line up with that
+  one or with a heading that it comes under.
+- In the outline, a line that begins with `//` is a comment, and a `//` anywhere else is refused.
 - A ligature such as ﬁ, or a wide, bold or italic letter or digit, is read as its plain form, in a
   word or a heading.
 - An invisible character, such as a soft hyphen, is skipped in an abstract, a quoted phrase or a

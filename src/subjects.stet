@@ -106,6 +106,7 @@ fn problem_with(name: Str, unindented: Str, indent: Int, indents: [Int]) -> Text
     return "a heading can't hold a square bracket or a control character"
   }
 
+  if name.contains("//") { return "a comment needs a line of its own" }
   if stray_invisible(name) is some(c) {
     return "take out the invisible character U+{Int(c).hex(4).upper_ascii()}"
   }
