@@ -8,9 +8,25 @@
   printed with no brackets. A catalog that read it as `a AND NOT (b AND c)` would return articles
   that weren't asked for. Does any of the librarian's catalogs?
 - Catalogs are taken to agree with this program on what a word is, and on the subject hierarchy. One
-  that stems words, or skips common ones, could lose articles under a NOT. Should a profile say so?
+  that stems words, or skips common ones, could lose articles under a NOT. One that keeps Crohn's or
+  2.5 as a single word may not find `"crohn s"` or `"2 5"`. Should a profile say so?
+- A sign is no part of a word, so `"HER2+" NOT "HER2-"` is read as `her2 AND NOT her2`. That finds
+  nothing, with no warning. Should a + or - that ends a word be refused? `"CD4+ cells"` would be too.
+- CO₂ isn't the word CO2, and Meißner isn't Meissner. The filter drops such an article even if a
+  catalog found it. Should they be the same?
+- Every catalog is taken to accept `*`, `near` as a plain word, and `"not"` in quotes even if it has
+  no phrases. One with exclusions is taken to accept a NOT with nothing before it, as in
+  `NOT a AND b`. Should a profile be able to rule these out?
+- When an AND doesn't fit, one overlong choice can cost a whole OR, even the first, while later parts
+  are kept. And `electrocardiogram AND "heart attack"` becomes `*` in 10 characters, though `heart`
+  fits. Both are reported, and lose no article. Are any real limits short enough for this to matter?
 - The filter is taken to see each result's full text and subject headings, even from a catalog that
-  can't search by subject. Is that so? A record that's exported without its headings has none.
+  can't search by subject. Is that so? A record that's exported without its headings has none,
+  and MEDLINE's `*Heart/surgery` isn't the heading Heart. `--list` calls such a record "not fetched"
+  by `[Heart]`, with no warning. Should stars and subheadings be taken off?
+- Two abstracts with one id are judged apart, so a copy that has no headings can be kept while the
+  other is shut out by a NOT. Should they be merged, or refused?
+- A trial passes even if it has no abstracts, or the search finds none of them. Should it warn?
 - "Combining the results" is taken to mean their union, so a catalog's searches can be run in any
   order and exported to one pile.
 
@@ -31,7 +47,8 @@
 - A subject is never replaced by the words of its heading, since an abstract needn't use them.
 - If one choice of an OR is left out, so is the whole OR. A search that's left with no word or
   subject to require gets a warning, as it fetches nearly the whole catalog.
-- When an AND doesn't fit, its parts are kept in the order written, with exclusions last.
+- When an AND doesn't fit, its parts are kept in the order written, with exclusions last. One that
+  can't be dealt out whole is passed over, and the first such part gets any room that's left.
 - There's one filter for all the catalogs. It has those parts of the outermost AND that were widened
   for any of them, and is `*` if there are none.
 - Expanding a subject, spelling `NEAR/0` as two phrases, and dealing out an OR change nothing, so
