@@ -56,7 +56,7 @@ lacks any other ability that its profile leaves out.
 | Field | Value | Without it |
 |-|-|-|
 | `name` | any line of text | It's required. |
-| `phrases` | `true` | A phrase becomes `NEAR/0` pairs, or else its words. Under NOT, it's left out. |
+| `phrases` | `true` | A phrase becomes `NEAR/0` pairs, or else its words, and a NEAR beside it becomes AND. Under NOT, both are left out. |
 | `max_near` | the largest n in `NEAR/n` | NEAR becomes AND. Under NOT, it becomes the widest NEAR that there is, or two phrases, or is left out. |
 | `subjects` | `"hierarchy"`, or `"headings"` to have `[…]+` expanded | Subjects are left out. |
 | `exclusions` | `true` | What's under NOT is left out. |
@@ -72,13 +72,14 @@ Proved, for every search, profile and article, once the search has been read (sr
 - Each catalog's searches find every article that the original does, whatever is under a NOT.
 - An article is found by a catalog's searches and passes the filter exactly when the original finds
   it. So the combined results are exact, whichever catalogs hold which articles.
-- No search uses an ability that its catalog lacks, or is printed in more characters than it allows.
+- No search uses an ability in the table that its catalog lacks, or is printed in more characters
+  than it allows. Any catalog may be sent `*`.
 - Each widening replaces something that follows from the search, or from a piece of it, with
-  something that finds at least as much. If it names an ability or a length limit as its reason,
-  the catalog does lack that ability, or does have a limit.
+  something that finds at least as much. If its reason is that the catalog lacks an ability or has
+  a limit, the catalog does.
 - If a catalog's searches find an article that misses a part of the search's outermost AND, a
   widening of that same part lets the article through.
-- A catalog that can run the search gets one search, with no widening.
+- A catalog that has the abilities and the room for the search gets one search, with no widening.
 - If the search fits once the table above has been applied, the catalog gets one search, which finds
   just what the table says (src/fallbacks.stet). The searches for a longer one together find just
   that too, unless a widening gives the length or `--max-combinations` as its reason.
@@ -86,8 +87,9 @@ Proved, for every search, profile and article, once the search has been read (sr
   applied, that's a word, a phrase, a NEAR, a subject or an OR of those, and each would fit alone.
   A NEAR's brackets count here.
 
-Proved, once the outline has been cut into lines (src/subjects.stet): `[Heading]+` stands for that
-heading and all that are indented below it, at any depth and in any of its places, and no others.
+Proved, once each line of the outline has been read as an indent and a heading (src/subjects.stet):
+`[Heading]+` stands for that heading and all that are indented below it, at any depth and in any of
+its places, and no others.
 
 The proofs stop at the searches and widenings that were worked out. They don't say that the printed
 text means the same, or that the program always finishes.
@@ -98,11 +100,14 @@ the right ones. That trial shares the program's parser, and takes each subject's
 Tested on generated input, but not proved:
 - The printed searches, widenings and filter mean what was worked out, and have brackets wherever
   OR meets another operator. A separate reader and model check that (src/report.tests).
-- Reading a search, and reading an outline's lines.
+- Reading a search and an outline's lines, and telling which spellings are the same heading.
+- Text with odd line endings, invisible characters, ligatures or curly quotes is read as it looks,
+  or is refused. NOTES.md has the exact rules.
 - An AND of ORs of words loses nothing if its longest words fit together, and the choices multiply
   out to no more than `--max-combinations`. Multiplying stops at that limit.
 
 Only tested on examples: reading the profiles and abstracts, refusing a search that could be read
-two ways, cutting text into words, which other parts of a long search are left out, packing several
+two ways, cutting text into words, that a widening names the lack or limit that caused it and shows
+just what was sent in its place, which other parts of a long search are left out, packing several
 choices into one search, keeping the filter short, and the exit codes 0, 2 and 3. The searches
 aren't always the fewest or the narrowest possible.
