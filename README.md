@@ -66,6 +66,12 @@ What's left out of a catalog's searches is left to the filter. A long OR is deal
 searches as it takes. Splitting several parts of one AND multiplies their searches, so that stops at
 `--max-combinations`, 50 by default, and the other parts are left out.
 
+## Limits
+
+- Catalogs are taken to read words as this program does. One that stems words, or skips common ones,
+  could lose articles under a NOT. One that keeps Crohn's or 2.5 as a single word may not find
+  `"crohn s"` or `"2 5"`. The trial can't show either.
+
 ## What's proved, and what's tested
 
 Proved, for every search, profile and article, once the search has been read (src/planning.stet):
