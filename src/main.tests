@@ -161,6 +161,15 @@ test "a word that's copied from a PDF with a ligature is still that word" with s
   })
 }
 
+test "a sign that ends a word is refused, and not dropped" with scenarios {
+  message = "-: a plus or minus sign can't be searched for, so leave it out, on line 1"
+  with_tool(() => {
+    expect run_command("- {usual}", input: `"breast cancer" NOT "HER2-"`)
+      == refused("{message}, column 26")
+    expect run_command("- {usual}", input: `"CD4⁺ cells"`) == refused("{message}, column 5")
+  })
+}
+
 test "bad input is named, and ends the tool with 2" with scenarios {
   with_tool(() => {
     expect run_command("missing {usual}") == refused("missing: no such file or folder")
