@@ -1,5 +1,5 @@
 import ./printing
-import ./samples { LineEnd, Sample, search, with_anywhere }
+import ./samples { LineEnd, Sample, invisible_chars, search, with_anywhere }
 
 fn reprinted(text: Str) -> Text { printing.text(search(text)) }
 
@@ -105,6 +105,70 @@ test "a wildcard of any shape is refused, wherever it is" {
       expect refusal(text) != "accepted"
     }
   }
+}
+
+const pluses = "+⁺₊＋﹢\u{fb29}˖➕±∓"
+const minuses = "-−⁻₋－﹣‐‑‒–—―﹘⸺˗⁃⁒➖"
+
+fn sign_refusal(column: Int) -> Text {
+  "{column}: a plus or minus sign can't be searched for, so leave it out"
+}
+
+test "a sign of any shape is refused at the end of any word, quoted or bare" {
+  pieces = `(ab| OR "cd| é|"| NEAR/2 f4|) AND [Heart]+ AND i| NEAR/1 j| NOT g-h|`.split('|').list()
+  for sign in "{pluses}{minuses}".chars {
+    for at in 1..pieces.size {
+      head = pieces[..at].join("")
+      expect refusal("{head}{sign}{pieces[at..].join("")}") == sign_refusal(head.char_count() + 1)
+    }
+  }
+}
+
+test "a minus of any shape may join two words, but a plus may not" {
+  for sign in minuses.chars { expect reprinted("\"covid{sign}19\"") == `"covid 19"` }
+  for sign in pluses.chars {
+    expect refusal("\"cd4{sign}cd25\"") == sign_refusal(5)
+    expect refusal("cd4{sign}cd25") == sign_refusal(4)
+  }
+}
+
+test "no invisible character hides a sign, or makes one of a hyphen" {
+  for c in invisible_chars() {
+    expect refusal("\"a{c}+\"") == sign_refusal(4)
+    expect refusal("\"a-{c}\"") == sign_refusal(3)
+    expect refusal("a-{c}") == sign_refusal(2)
+    expect reprinted("\"a{c}-{c}b\"") == `"a b"`
+  }
+}
+
+test "a heading or a comment may have a sign" {
+  expect parse("[CD4+ Cells]+ // not CD8+", subjects.parse("CD4+ Cells\n HER2-"))
+    == :test(:subject_tree("CD4+ Cells", ["CD4+ Cells", "HER2-"]))
+  expect reprinted("a// b+ c-") == "a"
+}
+
+table Keystroke | text: Str {
+  letter        | "é"
+  digit         | "4"
+  plus          | "+"
+  minus         | "–"
+  space         | " "
+  slash         | "/"
+}
+
+test "a phrase is refused at the first sign that ends a word, and only then" (
+  rest: List<Keystroke>,
+) {
+  keys: List<Keystroke> = [Keystroke.letter] + rest
+  var expected = "accepted"
+  for at in reverse 1..keys.size {
+    is_hyphen = keys[at] is :minus and keys.get(at + 1) is some(:letter | :digit)
+    if keys[at - 1] is :letter | :digit and keys[at] is :plus | :minus and not is_hyphen {
+      expected = sign_refusal(at + 2)
+    }
+  }
+
+  expect refusal("\"{keys.map(key => key.text).join("")}\"") == expected
 }
 
 table Quote   | text: Str {
