@@ -1,7 +1,8 @@
 # Notes
 
 ## Open questions
-None.
+- A sign that isn't straight after a word is still only punctuation, so `"HER2(-)"` and `"HER2 -"`
+  are read as her2, with no warning. Should those be refused too?
 
 ## Rules that must always hold
 1. No article that my search would find is lost by a catalog's searches, even when the catalog can't
@@ -13,6 +14,7 @@ None.
 4. No catalog is sent a search that uses something it lacks, or is longer than it allows.
 5. What's printed means what was worked out, and a search that could be read two ways is refused.
 6. My search is widened only for something that a catalog lacks, or because it's too long for it.
+7. A plus or minus that ends a word of my search is never silently dropped.
 
 ## Other rules
 - Searches are printed in the librarian's own language, with no vendor's spellings. A NOT covers the
@@ -38,6 +40,8 @@ None.
   with no operator between them are refused, and so is a NEAR beside a bracket or another NEAR.
 - A phrase that holds a curly or angled double quote is refused, as is one with a typeset wildcard,
   such as ∗ or ＊.
+- Typeset signs such as ⁺, − and – are refused as plain ones are, and ± counts as a plus. A closing
+  quote or an invisible character between the word and its sign doesn't hide it.
 - A heading in a search has to be in the outline, whatever its case and spacing. One in an abstract
   needn't be. In the outline, a line has to be deeper than the one above it, or line up with that
   one or with a heading that it comes under.

@@ -43,7 +43,9 @@ output couldn't be written.
 | `a NOT b`, `NOT b` | articles without b. `NOT b AND c` still requires c |
 | `*`, as the whole search | every article |
 
-`//` begins a comment. Wildcards such as `vaccin*` are refused.
+`//` begins a comment. Wildcards such as `vaccin*` are refused. So is a plus straight after a word,
+and a minus, hyphen or dash there unless another word follows at once. A sign can't be searched for,
+so for `"CD4+ cells"` write `"CD4 cells"`.
 
 The subjects file is an outline, with each heading indented by spaces below a broader one. A heading
 may appear in several places.

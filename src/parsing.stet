@@ -113,6 +113,11 @@ fn parse_phrase(edit input: scan.Scanner) -> Phrase {
     fail input.error_at(start, "this phrase has a curly quote in it, so use straight ones")
   }
 
+  // A sign is no part of a word, so HER2+ and HER2- would both be read as her2.
+  if find_sign_after_word(input, start) is some(at) {
+    fail input.error_at(at, "a plus or minus sign can't be searched for, so leave it out")
+  }
+
   found = words.of(spelling)
   if found.is_empty() { fail input.error_at(start, "expected a word or a phrase") }
   found
@@ -124,6 +129,42 @@ fn is_wildcard(c: Char) -> Bool {
 }
 
 fn is_curly_quote(c: Char) -> Bool { c is '“' | '”' | '„' | '\u{201f}' | '«' | '»' | '\u{ff02}' }
+
+// Looks through the phrase that has been read since `start`, and the character after it. A minus
+// that joins two words is a hyphen, and doesn't count.
+fn find_sign_after_word(input: scan.Scanner, start: Size) -> Size? {
+  var is_after_word = false
+  for (offset, c) in unicode.char_indices(input.text[start..]) {
+    at = start + offset
+    if at > input.offset() { break }
+    if c == '"' or unicode.is_default_ignorable(c) { continue }
+    if is_after_word {
+      rest = input.text[at + c.utf8_size()..]
+      if is_plus(c) or (is_minus(c) and not begins_with_word(rest)) { return at }
+    }
+
+    is_after_word = words.is_word_char(c)
+  }
+
+  none
+}
+
+fn begins_with_word(text: Str) -> Bool {
+  for c in text.chars {
+    if not unicode.is_default_ignorable(c) { return words.is_word_char(c) }
+  }
+
+  false
+}
+
+fn is_plus(c: Char) -> Bool {
+  c is '+' | '⁺' | '₊' | '＋' | '﹢' | '\u{fb29}' | '˖' | '➕' | '±' | '∓'
+}
+
+// The category Pd has the hyphens and dashes.
+fn is_minus(c: Char) -> Bool {
+  unicode.category(c).label == "Pd" or c is '−' | '⁻' | '₋' | '˗' | '⁃' | '⁒' | '➖'
+}
 
 // A word may have hyphens and apostrophes, as covid-19 has, and then stands for a phrase.
 fn eat_bare_word(edit input: scan.Scanner) -> Str {
