@@ -21,6 +21,17 @@ fn refused(message: Str) -> CommandResult {
   CommandResult { exit_code: 2, stderr: "widen: {message}\n" }
 }
 
+// Lists the librarian's own abstracts, for a catalog that has only phrases. Returns what's printed
+// from the trial on.
+fn trial_of(search: Str, own: Str) -> Text {
+  write_file("catalogs.json", `[{"name": "Plain", "phrases": true}]`)
+  write_file("subjects.txt", "Heart\n  Heart Valves\nAnimals\n  Mice\nHumans\nHIV\nHIV/AIDS\n")
+  write_file("own.json", own)
+  outcome = run_command("- {usual} --abstracts own.json --list", input: search)
+  expect outcome.exit_code == 0
+  outcome.stdout[(outcome.stdout.find_bytes("Trial on") else panic("there's no trial"))..]
+}
+
 test "it prints each catalog's searches, the widenings, the filter and the trial" with scenarios {
   expected = `
     Original search
@@ -168,6 +179,28 @@ test "a sign that ends a word is refused, and not dropped" with scenarios {
       == refused("{message}, column 26")
     expect run_command("- {usual}", input: `"CD4⁺ cells"`) == refused("{message}, column 5")
   })
+}
+
+test "a heading as MEDLINE exports it meets the search" with scenarios {
+  own = `
+    [{"id": "1", "text": "Valve repair.", "subjects": ["*Heart/surgery", "Humans", "Heart/pathology"]},
+     {"id": "2", "text": "Mitral repair.", "subjects": ["Heart Valves/pathology/*surgery"]},
+     {"id": "3", "text": "Hernia repair.", "subjects": ["*Hernia/surgery", "HIV/AIDS/*complications"]}]
+    `
+  expected = `
+    Trial on 3 abstracts, of which the original search finds 2
+                    fetched  kept  lost  extra
+      Plain               3     2     0      0
+      All together        3     2     0      0
+      Passed: the filter keeps exactly what the original search finds.
+
+    Abstracts
+      kept          1: Valve repair. [Heart] [Humans]
+      kept          2: Mitral repair. [Heart Valves]
+      filtered out  3: Hernia repair. [*Hernia/surgery] [HIV/AIDS]
+
+    `
+  with_tool(() => { expect trial_of("[Heart]+ AND repair", own) == expected })
 }
 
 test "bad input is named, and ends the tool with 2" with scenarios {
