@@ -33,3 +33,58 @@ test "a seed repeats its abstracts" {
   expect invented("a OR b", 7) == invented("a OR b", 7)
   expect invented("a OR b", 7) != invented("a OR b", 8)
 }
+
+fn imported(records: List<Abstract>, outline: Hierarchy) -> List<Abstract> {
+  parse(json.encode(records), outline)
+}
+
+fn heading_of(name: Str) -> Text {
+  outline = subjects.parse("Heart\n Heart Valves\nHIV\nHIV/AIDS\nPET/CT\nHLA-B*57\n*Core\nCore")
+  imported([Abstract { id: "1", text: "", subjects: [name] }], outline)[0].subjects[0]
+}
+
+table Indexed | text: Str      | is_in_outline: Bool {
+  heart       | "Heart"        | true
+  valves      | "Heart Valves" | true
+  hiv         | "HIV"          | true
+  hiv_aids    | "HIV/AIDS"     | true
+  pet_ct      | "PET/CT"       | true
+  allele      | "HLA-B*57"     | true
+  pet         | "PET"          | false
+  hearts      | "Hearts"       | false
+  blank       | ""             | false
+}
+
+type Star = unstarred | leading | trailing
+type Subheading = surgery | pathology | heart
+
+fn starred(name: Str, star: Star) -> Text {
+  match star {
+    :unstarred => name
+    :leading => "*{name}"
+    :trailing => "{name}*"
+  }
+}
+
+test "no stars or subheadings change which heading of the outline a record has" (
+  heading: Indexed,
+  star: Star,
+  subheadings: List<(Subheading, Star)>,
+  is_spaced: Bool,
+) {
+  var name = starred(heading.text.lower_ascii(), star)
+  for (subheading, its_star) in subheadings.first_items(6) {
+    name.add(if is_spaced { " / " } else { "/" })
+    name.add(starred(subheading.name, its_star))
+  }
+
+  expect heading_of(name) == if heading.is_in_outline { heading.text } else { name[..] }
+}
+
+test heading_of {
+  "*Core"             => "*Core"
+  "*Core/surgery"     => "Core"
+  "*HIV/*AIDS"        => "HIV/AIDS"
+  "HIV/AIDS vaccines" => "HIV"
+  "**Heart//"         => "Heart"
+}
