@@ -3,6 +3,8 @@
 ## Open questions
 - A sign that isn't straight after a word is still only punctuation, so `"HER2(-)"` and `"HER2 -"`
   are read as her2, with no warning. Should those be refused too?
+- If `*HLA-B*57/genetics` lost every star, it would miss the outline's `HLA-B*57`, against rule 8.
+  So a star inside a name is kept where the outline has it too. Is that what was meant?
 
 ## Rules that must always hold
 1. No article that my search would find is lost by a catalog's searches, even when the catalog can't
@@ -15,6 +17,8 @@
 5. What's printed means what was worked out, and a search that could be read two ways is refused.
 6. My search is widened only for something that a catalog lacks, or because it's too long for it.
 7. A plus or minus that ends a word of my search is never silently dropped.
+8. Stars and subheadings never change whether an article is kept, unless the outline itself has that
+   longer heading.
 
 ## Other rules
 - Searches are printed in the librarian's own language, with no vendor's spellings. A NOT covers the

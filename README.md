@@ -68,11 +68,20 @@ What's left out of a catalog's searches is left to the filter. A long OR is deal
 searches as it takes. Splitting several parts of one AND multiplies their searches, so that stops at
 `--max-combinations`, 50 by default, and the other parts are left out.
 
+## Your own abstracts
+
+The abstracts file is a JSON list of records, each with an `id`, a `text` and any `subjects`.
+
+A heading may be as MEDLINE exports it, such as `*Heart/surgery`. If it isn't in the outline as
+written, it loses its stars, and then one `/subheading` at a time from its end, until it is. If it
+never is, it stays as written.
+
 ## Limits
 
 - Catalogs are taken to read words as this program does. One that stems words, or skips common ones,
   could lose articles under a NOT. One that keeps Crohn's or 2.5 as a single word may not find
   `"crohn s"` or `"2 5"`. The trial can't show either.
+- A record's heading such as HIV/AIDS is taken for HIV if only HIV is in the outline.
 
 ## What's proved, and what's tested
 

@@ -16,7 +16,7 @@ pub fn Abstract.article(self) -> Article { Article { words: words.of(@text), sub
 pub fn parse(text: Str, hierarchy: Hierarchy) -> List<Abstract> {
   json.decode_strict<List<Abstract>>(text).map(each => Abstract {
     ..each,
-    subjects: each.subjects.map(name => hierarchy.find(name) else name),
+    subjects: Set.of(each.subjects.map(name => hierarchy.find_exported(name) else name)).keys(),
   })
 }
 

@@ -142,6 +142,21 @@ fn key(name: Str) -> Text {
 // Returns the outline's spelling of a heading, whatever its case, spacing and invisible characters.
 pub fn Hierarchy.find(self, name: Str) -> Text? { @spellings.get(key(name)) }
 
+// The same for a record's heading, which may have stars and subheadings, as in `*Heart/surgery`.
+// The outline's own headings may hold a slash or a star too, as HIV/AIDS and HLA-B*57 do.
+pub fn Hierarchy.find_exported(self, name: Str) -> Text? {
+  if @find(name) is some(heading) { return heading }
+  var rest = name
+  loop {
+    if @find(rest.trim_chars(star_or_space)) is some(heading) { return heading }
+    if rest.has('*') and @find(rest.replace("*", "")) is some(heading) { return heading }
+    (shorter, some(_)) = rest.cut_last('/') else return none
+    rest = shorter
+  }
+}
+
+const star_or_space = ascii_set("* ")
+
 // Returns a heading and all that are below it, each once, nearest first.
 pub fn Hierarchy.family(self, heading: Text) -> List<Text> {
   claim @is_family(heading, result)
