@@ -203,6 +203,30 @@ test "a heading as MEDLINE exports it meets the search" with scenarios {
   with_tool(() => { expect trial_of("[Heart]+ AND repair", own) == expected })
 }
 
+test "a copy without headings doesn't bring back an article that's shut out" with scenarios {
+  own = `
+    [{"id": "1", "text": "Valve repair."},
+     {"id": "2", "text": "Mitral repair.", "subjects": ["Humans"]},
+     {"id": "1", "text": "VALVE REPAIR", "subjects": ["Mice"]},
+     {"id": "2", "text": "Tendon repair.", "subjects": ["Mice"]},
+     {"id": "1", "text": "Valve repair.", "subjects": ["Heart", "mice"]}]
+    `
+  expected = `
+    Trial on 3 abstracts, of which the original search finds 1
+                    fetched  kept  lost  extra
+      Plain               3     1     0      0
+      All together        3     1     0      0
+      Passed: the filter keeps exactly what the original search finds.
+
+    Abstracts
+      filtered out  1: Valve repair. [Mice] [Heart]
+      kept          2: Mitral repair. [Humans]
+      filtered out  2: Tendon repair. [Mice]
+
+    `
+  with_tool(() => { expect trial_of("repair NOT [Animals]+", own) == expected })
+}
+
 test "bad input is named, and ends the tool with 2" with scenarios {
   with_tool(() => {
     expect run_command("missing {usual}") == refused("missing: no such file or folder")
