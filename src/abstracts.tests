@@ -1,4 +1,5 @@
-import ./samples { hierarchy, search }
+import ./model { Paper, Word, is_wanted }
+import ./samples { Heading, Sample, hierarchy, search }
 
 fn invented(text: Str, seed: Int = 1) -> List<Abstract> {
   invent(search(text), hierarchy(), 100, seed)
@@ -87,4 +88,77 @@ test heading_of {
   "*HIV/*AIDS"        => "HIV/AIDS"
   "HIV/AIDS vaccines" => "HIV"
   "**Heart//"         => "Heart"
+}
+
+// Only ids that are exactly the same are one.
+table Id | text: Str {
+  lower  | "p1"
+  upper  | "P1"
+  spaced | "p1 "
+}
+
+table Wording | text: Str | plain: Str {
+  a_b         | "a b"     | "a b"
+  punctuated  | "A, B."   | "a b"
+  wide        | "ａ-ｂ"   | "a b"
+  b_a         | "b a"     | "b a"
+  a_b_a       | "a b a"   | "a b a"
+  blank       | ""        | ""
+  dots        | "..."     | ""
+}
+
+data Record { id: Id, wording: Wording, headings: List<Heading>, is_from_medline: Bool }
+
+fn Record.exported(self) -> Abstract {
+  names =
+    @headings.map(each => if @is_from_medline { "*{each.name}/surgery" } else { "{each.name}" })
+  Abstract { id: @id.text, text: @wording.text, subjects: names }
+}
+
+fn Record.is_copy_of(self, other: Record) -> Bool {
+  @id == other.id and @wording.plain == other.wording.plain
+}
+
+// Returns each first copy, with the headings of all its copies.
+fn model_articles(records: [Record]) -> List<Record> {
+  var articles = List<Record>()
+  for at, record in records {
+    if records[..at].any(earlier => earlier.is_copy_of(record)) { continue }
+    var headings = List<Heading>()
+    for other in records.filter(each => each.is_copy_of(record)) {
+      for heading in other.headings { _ = headings.push_unique(heading) }
+    }
+
+    articles.push(Record { ..record, headings, is_from_medline: false })
+  }
+
+  articles
+}
+
+test "an article has its first copy's place and text, and each heading of any copy once" (
+  records: List<Record>,
+) {
+  articles = imported(records.map(record => record.exported()), hierarchy())
+  expect articles.map(each => Abstract {
+    ..each,
+    subjects: each.subjects.map(name => name.lower_ascii()),
+  }) == model_articles(records).map(article => article.exported())
+}
+
+test "the order of the records never changes which articles a search finds" (
+  records: List<Record>,
+  sample: Sample,
+  seed: Int,
+) {
+  wanted = model_articles(records).filter(article => {
+    spelled = article.wording.plain.words().filter_map(word => Word.from_name(word))
+    is_wanted(sample, Paper { words: spelled, headings: article.headings })
+  })
+
+  var shuffled = records.map(record => record.exported()), rng = random.new(seed)
+  rng.shuffle(edit shuffled)
+  query = search(sample.text())
+  found = imported(shuffled, hierarchy()).filter(each => query.matches(each.article()))
+  expect found.map(each => "{each.id}: {each.article().words.join(" ")}").sorted()
+    == wanted.map(each => "{each.id.text}: {each.wording.plain}").sorted()
 }
