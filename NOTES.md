@@ -17,8 +17,8 @@
 5. What's printed means what was worked out, and a search that could be read two ways is refused.
 6. My search is widened only for something that a catalog lacks, or because it's too long for it.
 7. A plus or minus that ends a word of my search is never silently dropped.
-8. Stars and subheadings never change whether an article is kept, unless the outline itself has that
-   longer heading.
+8. Stars, subheadings and the order of an article's copies never change whether it's kept, unless the
+   outline itself has that longer heading.
 
 ## Other rules
 - Searches are printed in the librarian's own language, with no vendor's spellings. A NOT covers the
@@ -49,6 +49,7 @@
 - A heading in a search has to be in the outline, whatever its case and spacing. One in an abstract
   needn't be. In the outline, a line has to be deeper than the one above it, or line up with that
   one or with a heading that it comes under.
+- A heading that isn't in the outline is listed once for each way that an article's records write it.
 - In the outline, a line that begins with `//` is a comment, and a `//` anywhere else is refused.
 - A ligature such as ﬁ, or a wide, bold or italic letter or digit, is read as its plain form, in a
   word or a heading.

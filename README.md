@@ -76,12 +76,18 @@ A heading may be as MEDLINE exports it, such as `*Heart/surgery`. If it isn't in
 written, it loses its stars, and then one `/subheading` at a time from its end, until it is. If it
 never is, it stays as written.
 
+Records with exactly the same id, and the same words in the same order, are one article. It has the
+first copy's place and text, and the headings of all, and is counted and listed once. `--list` shows
+each of its headings once, in the order first met.
+
 ## Limits
 
 - Catalogs are taken to read words as this program does. One that stems words, or skips common ones,
   could lose articles under a NOT. One that keeps Crohn's or 2.5 as a single word may not find
   `"crohn s"` or `"2 5"`. The trial can't show either.
 - A record's heading such as HIV/AIDS is taken for HIV if only HIV is in the outline.
+- Copies whose words differ, even by a title or a copyright line, stay separate. So a NOT may shut
+  out one of them, while another that lacks its headings is kept.
 
 ## What's proved, and what's tested
 

@@ -11,12 +11,36 @@ Abstract is Json
 
 pub fn Abstract.article(self) -> Article { Article { words: words.of(@text), subjects: @subjects } }
 
-// A real record has headings that the outline leaves out. No search can name those, so they're kept
-// as they are.
+// Returns one abstract for each article. A real record has headings that the outline leaves out. No
+// search can name those, so they're kept as they are.
 pub fn parse(text: Str, hierarchy: Hierarchy) -> List<Abstract> {
-  json.decode_strict<List<Abstract>>(text).map(each => Abstract {
+  records = json.decode_strict<List<Abstract>>(text).map(each => Abstract {
     ..each,
-    subjects: Set.of(each.subjects.map(name => hierarchy.find_exported(name) else name)).keys(),
+    subjects: each.subjects.map(name => hierarchy.find_exported(name) else name),
+  })
+
+  merge_copies(records)
+}
+
+data Copies { first: Size, headings: Set<Text> = Set() }
+
+// Records with the same id and the same words are one article. It has the first one's place and
+// text, and each heading of any of them once.
+fn merge_copies(records: [Abstract]) -> List<Abstract> {
+  var id_counts = Map<Text, Int>()
+  for record in records { id_counts.increment(record.id) }
+
+  var articles = Map<(Text, List<Text>), Copies>()
+  for at, record in records {
+    // Finding a text's words is slow, and a record that has its id to itself needs no comparing.
+    wording: List<Text> = if id_counts[record.id] > 1 { words.of(record.text) } else { [] }
+    articles.get_or_insert((record.id, wording), Copies { first: at }).headings
+      .extend(record.subjects)
+  }
+
+  articles.map((_, copies) => Abstract {
+    ..records[copies.first],
+    subjects: copies.headings.keys(),
   })
 }
 
