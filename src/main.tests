@@ -227,6 +227,32 @@ test "a copy without headings doesn't bring back an article that's shut out" wit
   with_tool(() => { expect trial_of("repair NOT [Animals]+", own) == expected })
 }
 
+test "a subscript digit is the plain digit, and a superscript isn't" with scenarios {
+  own = `
+    [{"id": "1", "text": "CO₂ and H2O in COVID-19."},
+     {"id": "2", "text": "CO2 and H₂O in COVID-19+ adults."},
+     {"id": "3", "text": "CO² and H2O in COVID-19."}]
+    `
+  expected = `
+    Trial on 3 abstracts, of which the original search finds 2
+                    fetched  kept  lost  extra
+      Plain               2     2     0      0
+      All together        2     2     0      0
+      Passed: the filter keeps exactly what the original search finds.
+
+    Abstracts
+      kept          1: CO₂ and H2O in COVID-19.
+      kept          2: CO2 and H₂O in COVID-19+ adults.
+      not fetched   3: CO² and H2O in COVID-19.
+
+    `
+  search = "CO2 AND H₂O AND covid-19 // not just CD4+"
+  with_tool(() => {
+    expect trial_of(search, own) == expected
+    expect run_command("- {usual}", input: search).stdout.contains(`1. co2 AND h2o AND "covid 19"`)
+  })
+}
+
 test "bad input is named, and ends the tool with 2" with scenarios {
   with_tool(() => {
     expect run_command("missing {usual}") == refused("missing: no such file or folder")
