@@ -67,9 +67,9 @@ pub fn invisible_chars() -> List<Char> {
   found
 }
 
-// These are the ligatures, and the wide, bold and italic forms of letters and digits.
+// These are the ligatures, the subscript digits, and the wide, bold and italic letters and digits.
 pub fn typeset_letters() -> List<Char> {
-  var found = List<Char>()
+  var found = "₀₁₂₃₄₅₆₇₈₉".char_list()
   for (first, last) in [(0xfb00, 0xfb06), (0xff10, 0xff5a), (0x1d400, 0x1d7ff)] {
     for code in first..=last {
       c = Char.of(u32(code)) else continue

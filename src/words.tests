@@ -20,3 +20,7 @@ test "a word is the same however its letters and digits are typeset" {
 test "a raised sign isn't taken for a part of the word" {
   expect of("Aspirin™ 10²") == ["aspirin", "10²"]
 }
+
+test "superscripts, subscript letters and ß are spellings of their own" {
+  for c in "⁰¹²³⁴⁵⁶⁷⁸⁹ₐₓß".chars { expect of("a{c}") == ["a{c}"] }
+}
