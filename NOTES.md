@@ -51,8 +51,8 @@
   one or with a heading that it comes under.
 - A heading that isn't in the outline is listed once for each way that an article's records write it.
 - In the outline, a line that begins with `//` is a comment, and a `//` anywhere else is refused.
-- A ligature such as ﬁ, or a wide, bold or italic letter or digit, is read as its plain form, in a
-  word or a heading.
+- A ligature such as ﬁ, a subscript digit, or a wide, bold or italic letter or digit, is read as its
+  plain form, in a word or a heading.
 - An invisible character, such as a soft hyphen, is skipped in an abstract, a quoted phrase or a
   `[Heading]`, except that a zero-width space or non-joiner ends a word. A heading in the outline
   that has one is refused, unless it's a joiner or non-joiner after a character that isn't ASCII.

@@ -85,6 +85,9 @@ each of its headings once, in the order first met.
 - Catalogs are taken to read words as this program does. One that stems words, or skips common ones,
   could lose articles under a NOT. One that keeps Crohn's or 2.5 as a single word may not find
   `"crohn s"` or `"2 5"`. The trial can't show either.
+- CO₂ is CO2, but some spellings stay different. CO² isn't CO2, Meißner isn't Meissner, Sjögren isn't
+  Sjogren, and Crohn's isn't Crohns. The filter drops the other spelling even if a catalog finds it,
+  so list both with OR.
 - A record's heading such as HIV/AIDS is taken for HIV if only HIV is in the outline.
 - Copies whose words differ, even by a title or a copyright line, stay separate. So a NOT may shut
   out one of them, while another that lacks its headings is kept.

@@ -11,12 +11,12 @@ fn is_skipped(c: Char) -> Bool {
   unicode.is_default_ignorable(c) and c is not '\u{200b}' | '\u{200c}'
 }
 
-// Spells out ligatures, and makes wide, bold and italic letters and digits plain. To do that to
-// every character would turn "Aspirin™" into "AspirinTM", and 10² into 102.
+// Spells out ligatures, and makes subscript digits and wide, bold and italic letters and digits
+// plain. To do that to every character would turn "Aspirin™" into "AspirinTM", and 10² into 102.
 pub fn in_plain_letters(text: Str) -> Text {
   var plain = ""
   for c in text.chars {
-    if c.utf8_size() > 1 and unicode.category(c).label is "Lu" | "Ll" | "Lt" | "Nd" {
+    if c.utf8_size() > 1 and is_read_as_plain(c) {
       plain.add(unicode.nfkc("{c}"))
     } else {
       plain.push_char(c)
@@ -24,6 +24,10 @@ pub fn in_plain_letters(text: Str) -> Text {
   }
 
   plain
+}
+
+fn is_read_as_plain(c: Char) -> Bool {
+  unicode.category(c).label is "Lu" | "Ll" | "Lt" | "Nd" or c is '₀'..='₉'
 }
 
 // Returns the words of a text, with case folded away. Anything else only separates them.
