@@ -253,6 +253,45 @@ test "a subscript digit is the plain digit, and a superscript isn't" with scenar
   })
 }
 
+test "it warns of records that have no headings, and then that none was found" with scenarios {
+  own = `
+    [{"id": "1", "text": "Valve repair."},
+     {"id": "2", "text": "Mitral repair.", "subjects": []},
+     {"id": "3", "text": "Hernia repair.", "subjects": ["Hernia"]}]
+    `
+  expected = `
+    Trial on 3 abstracts, of which the original search finds 0
+                    fetched  kept  lost  extra
+      Plain               3     0     0      0
+      All together        3     0     0      0
+      Passed: the filter keeps exactly what the original search finds.
+      Warning: no subject headings on 2 of these abstracts.
+      Warning: the search finds none of these abstracts.
+
+    Abstracts
+      filtered out  1: Valve repair.
+      filtered out  2: Mitral repair.
+      filtered out  3: Hernia repair. [Hernia]
+
+    `
+  with_tool(() => { expect trial_of("[Heart]+ AND repair", own) == expected })
+}
+
+test "it warns of a trial on no abstracts" with scenarios {
+  expected = `
+    Trial on 0 abstracts, of which the original search finds 0
+                    fetched  kept  lost  extra
+      Plain               0     0     0      0
+      All together        0     0     0      0
+      Passed: the filter keeps exactly what the original search finds.
+      Warning: the search finds none of these abstracts.
+
+    Abstracts
+
+    `
+  with_tool(() => { expect trial_of("repair", "[]") == expected })
+}
+
 test "bad input is named, and ends the tool with 2" with scenarios {
   with_tool(() => {
     expect run_command("missing {usual}") == refused("missing: no such file or folder")
