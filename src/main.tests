@@ -1,5 +1,9 @@
 // These tests run the real main on a simulated machine.
+import json
 import server/scenarios { CommandResult, run_command, start_command, write_file }
+import ./abstracts { Abstract }
+import ./model { Paper, is_wanted }
+import ./samples { Sample }
 
 const profiles = `
   [{"name": "Full", "phrases": true, "max_near": 9, "subjects": "hierarchy", "exclusions": true},
@@ -290,6 +294,47 @@ test "it warns of a trial on no abstracts" with scenarios {
 
     `
   with_tool(() => { expect trial_of("repair", "[]") == expected })
+}
+
+fn lines_after_verdict(output: Str) -> List<Text> {
+  (_, some(rest)) = output.cut_text("  Passed: ") else panic("there's no verdict")
+  rest.cut_text("\n\n").0.lines()[1..].map(line => copy line)
+}
+
+const none_found = "  Warning: the search finds none of these abstracts."
+
+type Export = List<(Paper, Bool)> where it.size <= 5
+
+test "each warning is given just when it's true" (sample: Sample, export: Export) with scenarios {
+  var records = List<Abstract>()
+  for at, (paper, has_bare_copy) in export {
+    bare = Abstract { id: "{at}", text: paper.words.map(word => word.name).join(" ") }
+    if has_bare_copy { records.push(bare) }
+    records.push(Abstract { ..bare, subjects: paper.headings.map(heading => copy heading.name) })
+  }
+
+  var expected = List<Text>()
+  unindexed = export.count(((paper, _)) => paper.headings.is_empty())
+  if sample.text().has('[') and unindexed > 0 {
+    expected.push("  Warning: no subject headings on {unindexed} of these abstracts.")
+  }
+
+  if not export.any(((paper, _)) => is_wanted(sample, paper)) { expected.push(none_found) }
+  with_tool(() => {
+    write_file("subjects.txt", "Heart\n Valve\n  Mitral\n Rhythm\nLung")
+    write_file("own.json", json.encode(records))
+    outcome = run_command("- {usual} --abstracts own.json", input: sample.text())
+    expect outcome.exit_code == 0
+    expect lines_after_verdict(outcome.stdout) == expected
+  })
+}
+
+test "made-up abstracts get a warning if none is found, but never for headings" with scenarios {
+  with_tool(() => {
+    expect lines_after_verdict(run_command("- {usual}", input: "[Valve]").stdout).is_empty()
+    expect lines_after_verdict(run_command("- {usual}", input: "[Valve] AND a NOT a").stdout)
+      == [none_found]
+  })
 }
 
 test "bad input is named, and ends the tool with 2" with scenarios {
