@@ -30,6 +30,12 @@ To filter abstracts of your own, add `--abstracts example/abstracts.json --list`
 other options. The exit code is 0 if the trial passes, 1 if it fails, 2 for bad input, and 3 if the
 output couldn't be written.
 
+Two warnings may follow the trial's verdict. Neither changes the exit code.
+- `no subject headings on N of these abstracts`: the search names a subject, and N of your own
+  articles have no headings in any copy. They're judged as having none.
+- `the search finds none of these abstracts`, whether they're yours or made up, or if there are none.
+  Such a trial can't show that nothing is lost.
+
 ## The search
 
 | Write | To find |

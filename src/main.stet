@@ -57,6 +57,8 @@ fn run(options: Options) -> Outcome {
   plan = planning.plan(original, profiles, options.max_combinations)
   results = trial.run(original, plan, hierarchy, samples)
   var output = report.plan_text(original, plan) + report.trial_text(results)
+  own: [abstracts.Abstract] = if options.abstracts is none { [] } else { samples }
+  output.add(report.trial_warnings(original, own, results))
   if options.list { output.add(report.listing(samples, results)) }
   Outcome { output, has_passed: results.has_passed() }
 }

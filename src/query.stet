@@ -68,6 +68,14 @@ pub fn Query.matches(self, article: Article) -> Bool {
 // True if an article needs no word or subject to be found, so that most of a catalog will be.
 pub fn Query.only_excludes(self) -> Bool { @matches(Article { words: [], subjects: [] }) }
 
+pub fn Query.names_subject(self) -> Bool {
+  match self {
+    :test(test) => test is :subject(_) | :subject_tree(_, _)
+    :without(excluded) => excluded.names_subject()
+    :all_of(operands) | :one_of(operands) => operands.any(operand => operand.names_subject())
+  }
+}
+
 fn Test.matches(self, article: Article) -> Bool {
   claim result == passes(self, article)
 

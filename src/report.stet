@@ -65,6 +65,22 @@ pub fn trial_text(trial: Trial) -> Text {
   }
 }
 
+// These follow the verdict, and say why a trial may show less than it seems to. `own` is empty if
+// the abstracts were made up, since some of those lack headings on purpose.
+pub fn trial_warnings(original: Query, own: [Abstract], trial: Trial) -> Text {
+  var text = ""
+  unindexed = own.count(each => each.subjects.is_empty())
+  if unindexed > 0 and original.names_subject() {
+    text.add("  Warning: no subject headings on {unindexed} of these abstracts.\n")
+  }
+
+  if not trial.combined.any(fate => fate.is_wanted) {
+    text.add("  Warning: the search finds none of these abstracts.\n")
+  }
+
+  text
+}
+
 fn score_row(name: Str, fates: [Fate]) -> List<Text> {
   [
     name,
