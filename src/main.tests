@@ -337,6 +337,14 @@ test "made-up abstracts get a warning if none is found, but never for headings" 
   })
 }
 
+test "a count above a million is refused" with scenarios {
+  count = each(9223372036854775807, 1_000_001)
+  with_tool(() => {
+    expect run_command("search.txt {usual} --count {count}")
+      == refused("--count must be from 1 to 1000000 (see --help)")
+  })
+}
+
 test "bad input is named, and ends the tool with 2" with scenarios {
   with_tool(() => {
     expect run_command("missing {usual}") == refused("missing: no such file or folder")
