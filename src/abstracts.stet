@@ -52,10 +52,13 @@ const fillers: List<Text> = [
 // A NEAR that reaches further than this isn't tried at its edge.
 const longest_filling = 200
 
+// How many abstracts may be made up.
+pub type Count = Int where 1 <= it <= 1_000_000
+
 // Random text would hardly ever match, so these abstracts aim by turns to meet the search and to
 // miss it by a little. An aim can fail, as when two parts of the search share a word, so only the
 // search itself says which ones it finds.
-pub fn invent(search: Query, hierarchy: Hierarchy, count: Size, seed: Int) -> List<Abstract> {
+pub fn invent(search: Query, hierarchy: Hierarchy, count: Count, seed: Int) -> List<Abstract> {
   List.filled_by(count, index => {
     var draft = Draft { rng: random.stream(seed, index) }
     draft.fill(3)
