@@ -27,8 +27,8 @@ Part of what that prints:
 
 Run every search in its catalog, put all the results together, and keep those that meet the filter.
 To filter abstracts of your own, add `--abstracts example/abstracts.json --list`. `--help` has the
-other options. The exit code is 0 if the trial passes, 1 if it fails, 2 for bad input, and 3 if the
-output couldn't be written.
+other options, such as `--count`, which makes up as many as 1,000,000 abstracts. The exit code is 0 if
+the trial passes, 1 if it fails, 2 for bad input, and 3 if the output couldn't be written.
 
 Two warnings may follow the trial's verdict. Neither changes the exit code.
 - `no subject headings on N of these abstracts`: the search names a subject, and N of your own

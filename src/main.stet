@@ -18,7 +18,7 @@ data Options {
   catalogs: cli.File,               // what each catalog supports, in JSON
   subjects: cli.File?,              // the outline of subject headings
   max_combinations: Positive = 50,  // the most searches for an AND with several split parts
-  count: Positive = 200,            // how many abstracts to make up
+  count: abstracts.Count = 200,     // how many abstracts to make up
   seed: Int = 1,                    // another seed makes up other abstracts
   abstracts: cli.File?,             // try these abstracts, in JSON, and make none up
   list: Bool,                       // print each abstract, and what became of it

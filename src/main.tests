@@ -341,7 +341,7 @@ test "a count above a million is refused" with scenarios {
   count = each(9223372036854775807, 1_000_001)
   with_tool(() => {
     expect run_command("search.txt {usual} --count {count}")
-      == refused("--count must be from 1 to 1000000 (see --help)")
+      == refused("--count must be 1 to 1000000 (see --help)")
   })
 }
 

@@ -15,7 +15,7 @@ cat > catalogs.json <<'JSON'
 JSON
 
 translate() {
-  "$PROGRAM" - --catalogs catalogs.json --subjects subjects.txt > out
+  "$PROGRAM" - --catalogs catalogs.json --subjects subjects.txt "$@" > out
 }
 
 # Every heading is searched for, once.
@@ -43,3 +43,7 @@ awk 'BEGIN {
   printf "[Heading 0]+"
   for (i = 0; i < 500; i++) printf ")"
 }' | translate
+
+# The most abstracts that may be made up.
+echo aspirin | translate --count 1000000
+grep -q '^Trial on 1,000,000 abstracts' out
