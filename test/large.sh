@@ -1,6 +1,6 @@
 #!/bin/sh
-# Runs the built program, $PROGRAM, on a hierarchy as large as MeSH and on very large searches.
-# It exits with 0 only if its trial passes.
+# Runs the built program, $PROGRAM, on a hierarchy as large as MeSH, and on very large searches and
+# exports. It exits with 0 only if its trial passes.
 set -eu
 
 awk 'BEGIN {
@@ -47,3 +47,15 @@ awk 'BEGIN {
 # The most abstracts that may be made up.
 echo aspirin | translate --count 1000000
 grep -q '^Trial on 1,000,000 abstracts' out
+
+# 100,000 records that all have one id. Each article has a copy with no headings.
+awk 'BEGIN {
+  for (i = 0; i < 100000; i++) {
+    printf "%s{\"id\": \"1\", \"text\": \"trial %d\"", (i ? "," : "["), i % 50000
+    if (i >= 50000) printf ", \"subjects\": [\"*Heading %d/surgery\"]", i % 50000
+    printf "}"
+  }
+  print "]"
+}' > abstracts.json
+echo 'trial NOT [Heading 0]+' | translate --abstracts abstracts.json
+grep -q '^Trial on 50,000 abstracts, of which the original search finds 49900$' out
