@@ -46,6 +46,7 @@
   such as ∗ or ＊.
 - Typeset signs such as ⁺, − and – are refused as plain ones are, and ± counts as a plus. A closing
   quote or an invisible character between the word and its sign doesn't hide it.
+- Words that are joined by a typeset dash, as in `"covid–19"`, need their quotes.
 - A heading in a search has to be in the outline, whatever its case and spacing. One in an abstract
   needn't be. In the outline, a line has to be deeper than the one above it, or line up with that
   one or with a heading that it comes under.

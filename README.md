@@ -135,6 +135,11 @@ Tested on generated input, but not proved:
 - Reading a search and an outline's lines, and telling which spellings are the same heading.
 - Text with odd line endings, invisible characters, ligatures or curly quotes is read as it looks,
   or is refused. NOTES.md has the exact rules.
+- A plus or minus that ends a word is refused, at its place. The typeset forms are Unicode's dashes
+  and a list of other signs.
+- Stars, subheadings and the order of an article's copies don't change whether it's found. The proofs
+  take an article's words and headings as given.
+- Each of the trial's two warnings is given just when it's true.
 - An AND of ORs of words loses nothing if its longest words fit together, and the choices multiply
   out to no more than `--max-combinations`. Multiplying stops at that limit.
 
