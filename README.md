@@ -80,7 +80,7 @@ The abstracts file is a JSON list of records, each with an `id`, a `text` and an
 
 A heading may be as MEDLINE exports it, such as `*Heart/surgery`. If it isn't in the outline as
 written, it loses its stars, and then one `/subheading` at a time from its end, until it is. If it
-never is, it stays as written.
+never is, it stays as written. A star that's inside a name in the outline, as in `HLA-B*57`, is kept.
 
 Records with exactly the same id, and the same words in the same order, are one article. It has the
 first copy's place and text, and the headings of all, and is counted and listed once. `--list` shows
@@ -94,6 +94,7 @@ each of its headings once, in the order first met.
 - CO₂ is CO2, but some spellings stay different. CO² isn't CO2, Meißner isn't Meissner, Sjögren isn't
   Sjogren, and Crohn's isn't Crohns. The filter drops the other spelling even if a catalog finds it,
   so list both with OR.
+- A sign that isn't straight after a word is only punctuation, so `"HER2(-)"` is read as her2.
 - A record's heading such as HIV/AIDS is taken for HIV if only HIV is in the outline.
 - Copies whose words differ, even by a title or a copyright line, stay separate. So a NOT may shut
   out one of them, while another that lacks its headings is kept.
