@@ -1,24 +1,33 @@
 # Notes
 
 ## Open questions
-- A sign that isn't straight after a word is still only punctuation, so `"HER2(-)"` and `"HER2 -"`
-  are read as her2, with no warning. Should those be refused too?
-- If `*HLA-B*57/genetics` lost every star, it would miss the outline's `HLA-B*57`, against rule 8.
-  So a star inside a name is kept where the outline has it too. Is that what was meant?
+- A catalog with phrases but no NEAR gets `a NEAR/0 b` exactly, as two phrases. The AND of two groups
+  would fetch more there than their pairs do, against rule 9. So for `(a OR b) NEAR/0 c` it gets the
+  pairs as phrases, though it has no reach. Is that what was meant?
+- Under NOT, a catalog that can take a NEAR between groups whole still gets it as written, and not
+  as pairs. Both fetch the same articles. Is that what was meant?
+- `"near_groups": false` is accepted beside `max_near`, as `"phrases": false` is. Should it be bad
+  input?
+- The signs in `"HER2(+/-)"` and `"HER2 (++)"` aren't alone in their brackets, so they're still only
+  punctuation. Should those be refused too?
 
 ## Rules that must always hold
 1. No article that my search would find is lost by a catalog's searches, even when the catalog can't
-   do something that I put under a NOT.
+   do something that I put under a NOT, and whatever ending a truncated word has in it.
 2. When I combine the results and apply the local filter, I have exactly the articles that my search
    would find.
 3. Every widening is reported: if a catalog returns an article that I didn't ask for, a line of the
    report accounts for it, and each line is about my search.
-4. No catalog is sent a search that uses something it lacks, or is longer than it allows.
+4. No catalog is sent a search that uses something it lacks, such as a star or a group that it can't
+   take, or is longer than it allows.
 5. What's printed means what was worked out, and a search that could be read two ways is refused.
 6. My search is widened only for something that a catalog lacks, or because it's too long for it.
-7. A plus or minus that ends a word of my search is never silently dropped.
+7. A plus or minus that ends a word of my search, follows its star, or is alone in round brackets
+   after it, is never silently dropped.
 8. Stars, subheadings and the order of an article's copies never change whether it's kept, unless the
    outline itself has that longer heading.
+9. Length aside, every catalog fetches just the same articles for a NEAR between groups as for its
+   pairs written out.
 
 ## Other rules
 - Searches are printed in the librarian's own language, with no vendor's spellings. A NOT covers the
@@ -36,16 +45,28 @@
   So one overlong choice may cost a whole OR, which is reported.
 - There's one filter for all the catalogs. It has those parts of the outermost AND that were widened
   for any of them, and is `*` if there are none.
-- Expanding a subject, spelling `NEAR/0` as two phrases, and dealing out an OR change nothing, so
-  they aren't listed as widenings.
+- Expanding a subject, spelling `NEAR/0` as two phrases, writing out pairs, and dealing out an OR or
+  groups change nothing, so they aren't listed as widenings.
+- A word, a phrase or a NEAR that's widened for several lacks gets one line, with what was sent in
+  the end. A star's reason comes before the others, except for a lack of NOT, and for groups that
+  are out of reach.
+- Groups that are too long are dealt out as smaller groups, the longer side first, and down to
+  single pairs if need be. That's one split part for `--max-combinations`. Under NOT, as many of
+  their pairs are excluded as fit.
+- A stem is the one word before its star, so that of `covid-19*` is 19. Its characters are counted
+  as it's printed. `anti*-viral` is the phrase `"anti* viral"`, and `not*` is a word, with no quotes.
+- A group may have more brackets inside it, or just one choice. A choice that's written twice counts
+  twice toward the 2,500 pairs.
 - A word is a run of letters, accents and digits. Case doesn't count, but accents do. Phrases and
   NEAR reach across the end of a sentence, and the two sides of a NEAR can't share a word.
 - Operators may be in any case, so to search for "and", "or" or "not", put it in quotes. Two words
-  with no operator between them are refused, and so is a NEAR beside a bracket or another NEAR.
+  with no operator between them are refused.
 - A phrase that holds a curly or angled double quote is refused, as is one with a typeset wildcard,
   such as ∗ or ＊.
 - Typeset signs such as ⁺, − and – are refused as plain ones are, and ± counts as a plus. A closing
   quote or an invisible character between the word and its sign doesn't hide it.
+- A sign that's alone in round brackets is refused anywhere after a phrase's first word, with or
+  without spaces around it, and in wide, small, raised or lowered brackets too.
 - Words that are joined by a typeset dash, as in `"covid–19"`, need their quotes.
 - A heading in a search has to be in the outline, whatever its case and spacing. One in an abstract
   needn't be. In the outline, a line has to be deeper than the one above it, or line up with that
@@ -59,5 +80,6 @@
   that has one is refused, unless it's a joiner or non-joiner after a character that isn't ASCII.
 - In a search or an outline, a line ends at LF, CR LF, CR, or any other of Unicode's line breaks.
 - Brackets may be nested 500 deep.
-- An unknown field in a profile or an abstract is refused, as are two catalogs with one name.
+- An unknown field in a profile or an abstract is refused, as are two catalogs with one name. So is
+  a null for `truncation`, `min_stem` or `near_groups`.
 - The trial acts as if every catalog held every abstract. The same seed makes the same abstracts.
