@@ -50,8 +50,9 @@ Two warnings may follow the trial's verdict. Neither changes the exit code.
 | `*`, as the whole search | every article |
 
 `//` begins a comment. Wildcards such as `vaccin*` are refused. So is a plus straight after a word,
-and a minus, hyphen or dash there unless another word follows at once. A sign can't be searched for,
-so for `"CD4+ cells"` write `"CD4 cells"`.
+and a minus, hyphen or dash there unless another word follows at once, and a sign that's alone in
+round brackets after a word, as in `"HER2(-)"`. A sign can't be searched for, so for `"CD4+ cells"`
+write `"CD4 cells"`.
 
 The subjects file is an outline, with each heading indented by spaces below a broader one. A heading
 may appear in several places.
@@ -94,7 +95,8 @@ each of its headings once, in the order first met.
 - CO₂ is CO2, but some spellings stay different. CO² isn't CO2, Meißner isn't Meissner, Sjögren isn't
   Sjogren, and Crohn's isn't Crohns. The filter drops the other spelling even if a catalog finds it,
   so list both with OR.
-- A sign that isn't straight after a word is only punctuation, so `"HER2(-)"` is read as her2.
+- A sign that's neither straight after a word nor alone in round brackets after one is only
+  punctuation, so `"HER2 -"` and `"HER2(+/-)"` are read as her2.
 - A record's heading such as HIV/AIDS is taken for HIV if only HIV is in the outline.
 - Copies whose words differ, even by a title or a copyright line, stay separate. So a NOT may shut
   out one of them, while another that lacks its headings is kept.

@@ -182,6 +182,7 @@ test "a sign that ends a word is refused, and not dropped" with scenarios {
     expect run_command("- {usual}", input: `"breast cancer" NOT "HER2-"`)
       == refused("{message}, column 26")
     expect run_command("- {usual}", input: `"CD4⁺ cells"`) == refused("{message}, column 5")
+    expect run_command("- {usual}", input: `"HER2 (+)"`) == refused("{message}, column 8")
   })
 }
 

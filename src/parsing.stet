@@ -133,7 +133,7 @@ fn is_curly_quote(c: Char) -> Bool { c is '“' | '”' | '„' | '\u{201f}' | '
 // Looks through the phrase that has been read since `start`, and the character after it. A minus
 // that joins two words is a hyphen, and doesn't count.
 fn find_sign_after_word(input: scan.Scanner, start: Size) -> Size? {
-  var is_after_word = false
+  var is_after_word = false, has_word = false
   for (offset, c) in unicode.char_indices(input.text[start..]) {
     at = start + offset
     if at > input.offset() { break }
@@ -143,11 +143,30 @@ fn find_sign_after_word(input: scan.Scanner, start: Size) -> Size? {
       if is_plus(c) or (is_minus(c) and not begins_with_word(rest)) { return at }
     }
 
+    if has_word and is_opening_bracket(c) {
+      if find_lone_sign(input.text, at + c.utf8_size()) is some(sign) { return sign }
+    }
+
     is_after_word = words.is_word_char(c)
+    has_word = has_word or is_after_word
   }
 
   none
 }
+
+// Finds a sign that's all there is to see between `start` and a closing bracket.
+fn find_lone_sign(text: Str, start: Size) -> Size? {
+  var ahead = scan.new(text[start..])
+  at = start + ahead.eat_chars_while(is_unseen).size
+  sign = try ahead.next()
+  _ = ahead.eat_chars_while(is_unseen)
+  if (is_plus(sign) or is_minus(sign)) and is_closing_bracket(try ahead.next()) { at } else { none }
+}
+
+fn is_unseen(c: Char) -> Bool { c.is_space() or unicode.is_default_ignorable(c) }
+
+fn is_opening_bracket(c: Char) -> Bool { c is '(' | '（' | '﹙' | '⁽' | '₍' }
+fn is_closing_bracket(c: Char) -> Bool { c is ')' | '）' | '﹚' | '⁾' | '₎' }
 
 fn begins_with_word(text: Str) -> Bool {
   for c in text.chars {

@@ -137,8 +137,25 @@ test "no invisible character hides a sign, or makes one of a hyphen" {
     expect refusal("\"a{c}+\"") == sign_refusal(4)
     expect refusal("\"a-{c}\"") == sign_refusal(3)
     expect refusal("a-{c}") == sign_refusal(2)
+    expect refusal("\"a{c}({c}-{c})\"") == sign_refusal(6)
     expect reprinted("\"a{c}-{c}b\"") == `"a b"`
   }
+}
+
+test "a sign of any shape is refused if it's alone in round brackets after a word" {
+  for sign in "{pluses}{minuses}".chars {
+    expect refusal("\"HER2({sign})\"") == sign_refusal(7)
+    expect refusal("\"HER2 ({sign}) cells\"") == sign_refusal(8)
+    expect refusal("\"(HER2)\u{a0}(\u{a0}{sign} )\"") == sign_refusal(11)
+    expect refusal("\"HER2⁽{sign}⁾\"") == sign_refusal(7)
+    expect refusal("\"HER2（{sign}）\"") == sign_refusal(7)
+    expect refusal("HER2({sign})") == sign_refusal(6)
+  }
+}
+
+test "any other sign is punctuation" {
+  expect reprinted(each(`"HER2 -"`, `"(+)-HER2"`, `"HER2 (+/-)"`, `("HER2 (-")`)) == "her2"
+  expect reprinted(`"score (-2)"`) == `"score 2"`
 }
 
 test "a heading or a comment may have a sign" {
