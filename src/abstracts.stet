@@ -1,7 +1,7 @@
 // The abstracts that a translation is tried on, which are made up or else read from a file.
 import json { Json }
 import random
-import ./query { Article, Gap, Phrase, Query, Test }
+import ./query { Article, Gap, Phrase, Query, Term, Test }
 import ./subjects { Hierarchy }
 import ./words
 
@@ -95,7 +95,7 @@ fn Draft.aim(edit self, query: Query, should_match: Bool, hierarchy: Hierarchy) 
 
 fn Draft.meet(edit self, test: Test) {
   match test {
-    :phrase(phrase) => @words.extend(phrase)
+    :phrase(phrase) => @write(phrase)
     :near(left, right, gap) => {
       widest = min(gap, longest_filling)
       @add_pair(left, right, if @rng.chance(0.5) { widest } else { @rng.below(widest + 1) })
@@ -108,17 +108,17 @@ fn Draft.meet(edit self, test: Test) {
 fn Draft.miss(edit self, test: Test, hierarchy: Hierarchy) {
   match test {
     :phrase(phrase) => match @rng.below(3) {
-      0 if phrase.size > 1 => @words.extend(phrase.reversed())
-      1 if phrase.size > 1 => for word in phrase {
-        @words.push(word)
+      0 if phrase.size > 1 => @write(phrase.reversed())
+      1 if phrase.size > 1 => for term in phrase {
+        @write([term])
         @fill(1)
       }
-      else => @words.extend(phrase[1..])
+      else => @write(phrase[1..])
     }
     :near(left, right, gap) => if gap <= longest_filling and @rng.chance(0.75) {
       @add_pair(left, right, gap + 1)
     } else {
-      @words.extend(left)
+      @write(left)
     }
     :subject(heading) => @add_one_subject(hierarchy.family(heading)[1..])
     // It's mentioned, but not indexed.
@@ -128,9 +128,13 @@ fn Draft.miss(edit self, test: Test, hierarchy: Hierarchy) {
 
 fn Draft.add_pair(edit self, left: Phrase, right: Phrase, gap: Gap) {
   is_reversed = @rng.chance(0.5)
-  @words.extend(if is_reversed { right } else { left })
+  @write(if is_reversed { right } else { left })
   @fill(gap)
-  @words.extend(if is_reversed { left } else { right })
+  @write(if is_reversed { left } else { right })
+}
+
+fn Draft.write(edit self, terms: [Term]) {
+  for term in terms { @words.push(term.word) }
 }
 
 fn Draft.add_one_subject(edit self, headings: [Text]) {

@@ -1,7 +1,7 @@
 // What README.md's table says is done without each ability. These limit how much a catalog is asked
 // for, since `*` would lose no article either. They call none of the code.
 import ./catalogs { Catalog, can_run, lacks, needs_phrases }
-import ./query { Article, Phrase, Query, Test, follows, holds, occurs, passes }
+import ./query { Article, Phrase, Query, Term, Test, follows, holds, occurs, passes }
 
 // True if the catalog is to fetch the article, when length is no object. A query that isn't wanted
 // is one that's under a NOT.
@@ -49,13 +49,13 @@ pub spec fn surely_passes(catalog: Catalog, test: Test, article: Article) -> Boo
 pub spec fn may_occur(catalog: Catalog, phrase: Phrase, words: [Text]) -> Bool {
   if catalog.phrases or phrase.size == 1 { return occurs(words, phrase) }
   if catalog.max_near is none {
-    return every word in phrase { occurs(words, [word]) }
+    return every term in phrase { occurs(words, [term]) }
   }
 
   every at in 0..phrase.size - 1 { are_near(words, [phrase[at]], [phrase[at + 1]], 0) }
 }
 
-pub spec fn are_near(words: [Text], left: [Text], right: [Text], gap: Int) -> Bool {
+pub spec fn are_near(words: [Text], left: [Term], right: [Term], gap: Int) -> Bool {
   follows(words, left, right, gap) or follows(words, right, left, gap)
 }
 

@@ -3,7 +3,7 @@ import scan
 import unicode
 import ./line_ends
 import ./logic
-import ./query { Phrase, Query, Test }
+import ./query { Phrase, Query, Term, Test }
 import ./subjects { Hierarchy }
 import ./words
 
@@ -14,6 +14,7 @@ pub fn parse(text: Str, hierarchy: Hierarchy, nesting: Int = max_nesting) -> Que
   source = line_ends.to_lf(text)
   var input = scan.new(source, scan.Comments { line: "//" })
   query = if input.eat_token("*") {
+    if begins_with_word(source[input.offset()..]) { fail bad_wildcard(input, input.offset() - 1) }
     logic.everything()
   } else {
     parse_group(edit input, hierarchy, nesting)
@@ -103,9 +104,11 @@ fn parse_phrase(edit input: scan.Scanner) -> Phrase {
   spelling = if is_quoted { input.eat_until('"') } else { eat_bare_word(edit input) }
   if is_quoted and not input.eat("\"") { fail input.error_at(start, "this quote is never closed") }
 
-  // To read `vaccin*` as the word "vaccin" would lose articles without a sign.
-  if spelling.chars.any(is_wildcard) or (input.peek() is some(c) and is_wildcard(c)) {
-    fail input.error_at(start, "wildcards aren't supported, so list the words with OR")
+  // To read `wom?n` as "wom n" would lose articles without a sign.
+  terms = words.with_stars(spelling).map(word => term_of(word) else fail bad_wildcard(input, start))
+  if spelling.chars.any(c => c != '*' and is_wildcard(c))
+      or (input.peek() is some(c) and is_wildcard(c)) {
+    fail bad_wildcard(input, start)
   }
 
   // It may be meant to end the phrase, and then all that follows would be taken for more words.
@@ -118,9 +121,14 @@ fn parse_phrase(edit input: scan.Scanner) -> Phrase {
     fail input.error_at(at, "a plus or minus sign can't be searched for, so leave it out")
   }
 
-  found = words.of(spelling)
-  if found.is_empty() { fail input.error_at(start, "expected a word or a phrase") }
-  found
+  if terms.is_empty() { fail input.error_at(start, "expected a word or a phrase") }
+  terms
+}
+
+// Returns none if there's a star that doesn't end a word.
+fn term_of(spelling: Str) -> Term? {
+  (word, some(rest)) = spelling.cut('*') else return Term { word: spelling }
+  if rest.is_empty() and not word.is_empty() { Term { word, is_stem: true } } else { none }
 }
 
 // Each has a wide and a small form, and a journal may set a star in place of the asterisk.
@@ -137,7 +145,7 @@ fn find_sign_after_word(input: scan.Scanner, start: Size) -> Size? {
   for (offset, c) in unicode.char_indices(input.text[start..]) {
     at = start + offset
     if at > input.offset() { break }
-    if c == '"' or unicode.is_default_ignorable(c) { continue }
+    if c is '"' | '*' or unicode.is_default_ignorable(c) { continue }
     if is_after_word {
       rest = input.text[at + c.utf8_size()..]
       if is_plus(c) or (is_minus(c) and not begins_with_word(rest)) { return at }
@@ -185,10 +193,11 @@ fn is_minus(c: Char) -> Bool {
   unicode.category(c).label == "Pd" or c is '−' | '⁻' | '₋' | '˗' | '⁃' | '⁒' | '➖'
 }
 
-// A word may have hyphens and apostrophes, as covid-19 has, and then stands for a phrase.
+// A word may have hyphens and apostrophes, as covid-19 has, and then stands for a phrase. Its stars
+// are read with it, so `not*` is no operator.
 fn eat_bare_word(edit input: scan.Scanner) -> Str {
   if not (input.peek() is some(first) and words.is_word_char(first)) { return "" }
-  input.eat_chars_while(c => words.is_word_char(c) or c is '-' | '\'' | '’')
+  input.eat_chars_while(c => words.is_word_char(c) or c is '-' | '\'' | '’' | '*')
 }
 
 // Skips to the next token. If that's a bare word, returns it in lower case, and leaves it unread.
@@ -196,6 +205,10 @@ fn next_word(edit input: scan.Scanner) -> Text {
   _ = input.skip_to_token()
   var ahead = copy input
   eat_bare_word(edit ahead).lower_ascii()
+}
+
+fn bad_wildcard(input: scan.Scanner, at: Size) -> scan.ParseError {
+  input.error_at(at, "wildcards aren't supported, except for one plain * at the end of a word")
 }
 
 fn needs_brackets(input: scan.Scanner) -> scan.ParseError {

@@ -8,9 +8,13 @@ fn refusal(text: Str) -> Text {
   "accepted"
 }
 
+fn plain(spellings: [Text]) -> Phrase { spellings.map(word => Term { word }) }
+
 test "each kind of test is read" {
-  expect search(`"Heart  attack"`) == :test(:phrase(["heart", "attack"]))
-  expect search("covid-19 near/12 lung") == :test(:near(["covid", "19"], ["lung"], 12))
+  expect search("Vaccin*") == :test(:phrase([Term { word: "vaccin", is_stem: true }]))
+  expect search(`"Heart  attack"`) == :test(:phrase(plain(["heart", "attack"])))
+  expect search("covid-19 near/12 lung")
+    == :test(:near(plain(["covid", "19"]), plain(["lung"]), 12))
   expect search("[valve]") == :test(:subject("Valve"))
   expect search("[valve]+") == :test(:subject_tree("Valve", ["Valve", "Mitral"]))
   expect search("*") == logic.everything()
@@ -22,6 +26,13 @@ test "NOT applies to the next operand alone" {
   expect reprinted("NOT (a OR b)") == "NOT (a OR b)"
   expect reprinted("NOT a NEAR/1 b") == "NOT (a NEAR/1 b)"
   expect reprinted("a NOT NOT b") == "a AND b"
+}
+
+test "a star may end any word, and is printed with it" {
+  expect reprinted(`"Vaccin* trial*" OR low* near/2 "dos*"`)
+    == `"vaccin* trial*" OR (low* NEAR/2 dos*)`
+  expect reprinted("covid-19* AND anti*-viral") == `"covid 19*" AND "anti* viral"`
+  expect reprinted(`NOT* AND "or*" AND near*`) == "not* AND or* AND near*"
 }
 
 test "a word may look like an operator" {
@@ -37,7 +48,8 @@ test "a search that could be read two ways is refused" {
   expect refusal(each("a OR b AND c", "a OR b NOT c")).starts_with("8: use brackets")
   expect refusal("a AND b OR c").starts_with("9: use brackets")
   expect refusal("heart attack") == "7: expected AND, OR, NOT or the end of the search"
-  expect refusal(each("vaccin*", `"vaccin* trial"`, "wom?n")).starts_with("1: wildcards")
+  expect refusal(each("*itis", "h*art", "a**", `"a b"*`, `"a * b"`, `"a-*"`, "a*?", "wom?n"))
+    .starts_with("1: wildcards")
   expect refusal("a AND -b") == "7: expected a word or a phrase"
   expect refusal("a NEAR/1 b NEAR/1 c") == "12: NEAR joins just two words or phrases"
 }
@@ -99,8 +111,17 @@ test "every line of a search is read, and no comment is, however the lines end" 
   panic("a stray bracket was accepted")
 }
 
-test "a wildcard of any shape is refused, wherever it is" {
-  for wildcard in "*?$#＊？＄＃﹡﹖﹩﹟∗⁎✱✲✳⋆★".chars {
+test "a star is refused everywhere but at the end of a word" {
+  pieces = `(ab| OR "cd| e|" NEAR/2 "f|") AND [Heart]+ NOT g|-h|`.split('|').list()
+  allowed =
+    List.filled_by(pieces.size - 1, at => "{pieces[..at + 1].join("")}*{pieces[at + 1..].join("")}")
+  for text in with_anywhere(pieces.join(""), '*') {
+    expect (refusal(text) == "accepted") == allowed.has(text)
+  }
+}
+
+test "a wildcard of any other shape is refused, wherever it is" {
+  for wildcard in "?$#＊？＄＃﹡﹖﹩﹟∗⁎✱✲✳⋆★".chars {
     for text in with_anywhere(`(ab OR "cd e" NEAR/2 "f") AND [Heart]+ NOT g-h`, wildcard) {
       expect refusal(text) != "accepted"
     }
@@ -121,6 +142,14 @@ test "a sign of any shape is refused at the end of any word, quoted or bare" {
       head = pieces[..at].join("")
       expect refusal("{head}{sign}{pieces[at..].join("")}") == sign_refusal(head.char_count() + 1)
     }
+  }
+}
+
+test "a sign after a star counts as straight after the word" {
+  for sign in "{pluses}{minuses}".chars {
+    expect refusal("her*{sign}") == sign_refusal(5)
+    expect refusal("\"her*{sign} cells\"") == sign_refusal(6)
+    expect refusal("\"her*({sign})\"") == sign_refusal(7)
   }
 }
 

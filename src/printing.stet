@@ -2,7 +2,7 @@
 // apart from any other operator. It relies only on `NOT a AND b` leaving b outside the NOT.
 part proofs/printing
 
-import ./query { Phrase, Query, Test }
+import ./query { Phrase, Query, Term, Test }
 
 pub const and_sign = " AND "
 pub const or_sign = " OR "
@@ -66,11 +66,15 @@ spec fn test_size(test: Test) -> Int {
 spec fn phrase_size(phrase: Phrase) -> Int {
   claim result >= 0
 
-  if phrase is [word] and word is not "and" | "or" | "not" {
-    word.char_count()
+  if phrase is [term] and (term.is_stem or term.word is not "and" | "or" | "not") {
+    term_size(term)
   } else {
-    phrase.join(" ").char_count() + 2
+    phrase.sum(term => term_size(term) + 1) + 1
   }
+}
+
+spec fn term_size(term: Term) -> Int {
+  term.word.char_count() + if term.is_stem { 1 } else { 0 }
 }
 
 pub fn text(query: Query) -> Text {
@@ -138,11 +142,17 @@ fn test_text(test: Test) -> Text {
 fn phrase_text(phrase: Phrase) -> Text {
   claim result.char_count() == phrase_size(phrase)
 
-  if phrase is [word] and word is not "and" | "or" | "not" {
-    word
+  if phrase is [term] and (term.is_stem or term.word is not "and" | "or" | "not") {
+    term_text(term)
   } else {
-    "\"{phrase.join(" ")}\""
+    "\"{joined(phrase.map(term_text), " ")}\""
   }
+}
+
+fn term_text(term: Term) -> Text {
+  claim result.char_count() == term_size(term)
+
+  if term.is_stem { "{term.word}*" } else { term.word }
 }
 
 fn joined(texts: [Text], sign: Str) -> Text {

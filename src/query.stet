@@ -1,7 +1,11 @@
 // What a search is, and which articles it finds. The claims of the other modules rest on `holds`.
 
-// One or more words in a row, each as `words.of` spells it.
-pub type Phrase = List<Text> where it.size > 0
+// A word of a search, as `words.of` spells it. A stem is one that's written with a star, and it
+// finds any word that begins with it.
+pub data Term { word: Text, is_stem: Bool = false }
+
+// One or more words in a row.
+pub type Phrase = List<Term> where it.size > 0
 
 // The most words that may stand between two phrases.
 pub type Gap = Int where it >= 0
@@ -17,16 +21,21 @@ pub type Query = test(Test) | without(Query) | all_of(List<Query>) | one_of(List
 // All that a search can see of an article.
 pub data Article { words: List<Text>, subjects: List<Text> }
 
-pub spec fn starts_at(words: [Text], phrase: [Text], at: Int) -> Bool {
-  0 <= at <= words.size - phrase.size and every i in 0..phrase.size { words[at + i] == phrase[i] }
+pub spec fn is_form_of(word: Text, term: Term) -> Bool {
+  word == term.word or (term.is_stem and word.starts_with(term.word))
 }
 
-pub spec fn occurs(words: [Text], phrase: [Text]) -> Bool {
+pub spec fn starts_at(words: [Text], phrase: [Term], at: Int) -> Bool {
+  0 <= at <= words.size - phrase.size
+    and every i in 0..phrase.size { is_form_of(words[at + i], phrase[i]) }
+}
+
+pub spec fn occurs(words: [Text], phrase: [Term]) -> Bool {
   any at in 0..words.size { starts_at(words, phrase, at) }
 }
 
 // True if `second` comes after `first`, with at most `gap` words between them.
-pub spec fn follows(words: [Text], first: [Text], second: [Text], gap: Int) -> Bool {
+pub spec fn follows(words: [Text], first: [Term], second: [Term], gap: Int) -> Bool {
   any i in 0..words.size {
     starts_at(words, first, i) and any j in 0..words.size {
       0 <= j - i - first.size <= gap and starts_at(words, second, j)
@@ -88,12 +97,18 @@ fn Test.matches(self, article: Article) -> Bool {
   }
 }
 
+fn Term.matches(self, word: Text) -> Bool {
+  claim result == is_form_of(word, self)
+
+  if @is_stem { word.starts_with(@word) } else { word == @word }
+}
+
 fn has_phrase_at(words: [Text], phrase: Phrase, at: Size) -> Bool {
   claim result == starts_at(words, phrase, at)
 
   if at > words.size - phrase.size { return false }
-  for i, word in phrase {
-    if words[at + i] != word { return false }
+  for i, term in phrase {
+    if not term.matches(words[at + i]) { return false }
   }
 
   true

@@ -4,17 +4,26 @@ fn about(text: Str, subjects: [Text] = []) -> Article {
   Article { words: words.of(text), subjects }
 }
 
-fn phrase(text: Str) -> Query { :test(:phrase(words.of(text))) }
-
-fn near(left: Str, right: Str, gap: Gap) -> Query {
-  :test(:near(words.of(left), words.of(right), gap))
+fn terms(text: Str) -> Phrase {
+  text.words().map(word => Term { word: word.trim_suffix("*"), is_stem: word.ends_with("*") })
 }
+
+fn phrase(text: Str) -> Query { :test(:phrase(terms(text))) }
+
+fn near(left: Str, right: Str, gap: Gap) -> Query { :test(:near(terms(left), terms(right), gap)) }
 
 test "a phrase needs its words side by side, in order" {
   expect phrase("heart attack").matches(about("After a Heart-attack."))
   expect not phrase("heart attack")
     .matches(about(each("attack heart", "heart in attack", "heart", "")))
   expect not phrase("heart").matches(about("hearts"))
+}
+
+test "a stem finds any word that begins with it, itself included" {
+  expect phrase("vaccin*").matches(about(each("vaccin", "Vaccination", "anti-vaccine")))
+  expect not phrase("vaccin*").matches(about(each("unvaccinated", "vacci", "vacci nation")))
+  expect phrase("heart* attack").matches(about("hearts attack"))
+  expect not phrase("heart* attack").matches(about("heart attacks"))
 }
 
 test "NEAR counts the words between, in either order" {
@@ -27,6 +36,7 @@ test "NEAR counts the words between, in either order" {
 test "the two sides of NEAR can't share a word" {
   expect not near("a", "a", 1).matches(about("a"))
   expect not near("a b", "b c", 1).matches(about("a b c"))
+  expect not near("a*", "ab*", 1).matches(about("abc"))
   expect near("a", "a", 1).matches(about("a x a"))
 }
 

@@ -5,7 +5,7 @@ part proofs/stand_ins
 import ./catalogs { Catalog, can_run, lacks }
 import ./fallbacks { are_near, can_decide, may_occur, may_pass, surely_passes }
 import ./logic { all_of, everything, one_of }
-import ./query { Article, Phrase, Query, Test, follows, holds, occurs, passes, starts_at }
+import ./query { Article, Phrase, Query, Term, Test, follows, holds, occurs, passes, starts_at }
 import ./widening { asks_no_more }
 
 // Returns another way to find just the same articles, if there is one.
@@ -100,10 +100,10 @@ pub fn each_word(phrase: Phrase) -> Query {
 
   claim every catalog: Catalog { asks_no_more(result, :test(:phrase(phrase)), catalog) }
   claim every article: Article {
-    holds(result, article) == every word in phrase { occurs(article.words, [word]) }
+    holds(result, article) == every term in phrase { occurs(article.words, [term]) }
   }
 
-  parts: List<Query> = phrase.map(word => :test(:phrase([word])))
+  parts: List<Query> = phrase.map(term => :test(:phrase([term])))
   prove every article: Article {
     if occurs(article.words, phrase) {
       every part in parts { holds(part, article) }

@@ -31,11 +31,16 @@ fn is_read_as_plain(c: Char) -> Bool {
 }
 
 // Returns the words of a text, with case folded away. Anything else only separates them.
-pub fn of(text: Str) -> List<Text> {
+pub fn of(text: Str) -> List<Text> { folded_runs(text, is_word_char) }
+
+// The same, except that each star is kept, as if it were a letter.
+pub fn with_stars(text: Str) -> List<Text> { folded_runs(text, c => c == '*' or is_word_char(c)) }
+
+fn folded_runs(text: Str, is_kept: fn(Char) -> Bool) -> List<Text> {
   seen = unicode.split_where(text, is_skipped).join("")
   folded = unicode.nfc(unicode.fold_simple(unicode.nfd(in_plain_letters(seen))))
   unicode
-    .split_where(folded, c => not is_word_char(c))
+    .split_where(folded, c => not is_kept(c))
     .filter(word => not word.is_empty())
     .map(word => copy word)
 }
@@ -44,6 +49,7 @@ expect of("COVID-19, in  Sjögren's.") == ["covid", "19", "in", "sjögren", "s"]
 expect of("Sjo\u{308}gren") == of("SJÖGREN")
 expect of("5 \u{b5}g") == of("5 \u{3bc}g")  // The micro sign is a mu.
 expect of(" -- ").is_empty()
+expect with_stars("Anti*-viral * h*art") == ["anti*", "viral", "*", "h*art"]
 
 // A word has to mean the same after it's printed in a search and read again.
 test "a word is its own spelling" {

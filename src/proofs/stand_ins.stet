@@ -1,7 +1,7 @@
 // What the place of a phrase in an abstract says about the places of its words.
 part of stand_ins
 
-proof fn word_occurs(words: [Text], phrase: [Text], i: Int) {
+proof fn word_occurs(words: [Text], phrase: [Term], i: Int) {
   require occurs(words, phrase), 0 <= i < phrase.size
   claim occurs(words, [phrase[i]])
 
@@ -10,7 +10,7 @@ proof fn word_occurs(words: [Text], phrase: [Text], i: Int) {
   }
 }
 
-proof fn pair_occurs(words: [Text], phrase: [Text], i: Int) {
+proof fn pair_occurs(words: [Text], phrase: [Term], i: Int) {
   require occurs(words, phrase), 0 <= i < phrase.size - 1
   claim follows(words, [phrase[i]], [phrase[i + 1]], 0)
 
@@ -21,7 +21,7 @@ proof fn pair_occurs(words: [Text], phrase: [Text], i: Int) {
   }
 }
 
-proof fn joined_occurs(words: [Text], first: [Text], second: [Text]) {
+proof fn joined_occurs(words: [Text], first: [Term], second: [Term]) {
   require first.size > 0, second.size > 0
   claim occurs(words, first + second) == follows(words, first, second, 0)
 
