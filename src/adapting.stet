@@ -113,6 +113,11 @@ fn adapt_exclusion(test: Test, catalog: Catalog) -> Adapted {
 
   original = Query.without(:test(test))
   if not catalog.exclusions { return widened(original, everything(), :no_exclusions) }
+  if not catalog.takes_stars(test) {
+    plainer = adapt(:without(:test(stand_ins.drop_stars(test, catalog))), catalog)
+    return widened(original, plainer.query, shortfall(test, catalog))
+  }
+
   if stand_ins.equivalent(test, catalog) is some(same) { return Adapted { query: without(same) } }
   replacement = stand_ins.narrower(test, catalog).map(without) else everything()
   widened(original, replacement, shortfall(test, catalog))
@@ -120,12 +125,23 @@ fn adapt_exclusion(test: Test, catalog: Catalog) -> Adapted {
 
 // Says why a catalog lacks a test.
 fn shortfall(test: Test, catalog: Catalog) -> Reason {
+  if not catalog.takes_stars(test) { return star_shortfall(test, catalog) }
   match test {
     :phrase(_) => :no_phrases
     :near(_, _, _) if catalog.max_near is none => :no_proximity
     :near(left, right, _) if catalog.has_phrase(left) and catalog.has_phrase(right) => :gap_too_wide
     :near(_, _, _) => :no_phrases
     :subject(_) | :subject_tree(_, _) => :no_subjects
+  }
+}
+
+fn star_shortfall(test: Test, catalog: Catalog) -> Reason {
+  match test {
+    _ if catalog.truncation is none => :no_truncation
+    :phrase(phrase) if phrase.any(term => catalog.is_too_short(term)) => :stem_too_short
+    :near(left, right, _) if (left + right).any(term => catalog.is_too_short(term)) =>
+      :stem_too_short
+    else => :star_not_alone
   }
 }
 

@@ -46,3 +46,45 @@ test "an exact rewriting is no widening" {
 test "a choice that can't be searched for takes its whole OR with it" {
   expect adapted("x AND (lung OR [Lung])", bare) == ("x", [:no_subjects, :open_choice])
 }
+
+const lone_stars = Catalog { ..with_phrases, max_near: 2, truncation: :words, min_stem: 2 }
+const any_stars = Catalog { ..lone_stars, truncation: :anywhere }
+
+test "a lone word is left out if its star can't be taken" {
+  expect adapted("x AND a*", bare) == ("x", [:no_truncation])
+  expect adapted("xy* AND a*", each(lone_stars, any_stars)) == ("xy*", [:stem_too_short])
+  expect adapted("x AND (a* OR b)", bare) == ("x", [:no_truncation, :open_choice])
+}
+
+test "a phrase is cut at each star that can't be taken, and each piece is treated by itself" {
+  text = `"a b cd* e f g* hi* j"`
+  expect adapted(text, any_stars) == (`"a b cd* e f" AND "hi* j"`, [:stem_too_short])
+  expect adapted(text, lone_stars) == (`"a b" AND cd* AND "e f" AND hi* AND j`, [:stem_too_short])
+  expect adapted(text, with_near) == ("(a NEAR/0 b) AND (e NEAR/0 f) AND j", [:no_truncation])
+  expect adapted(`"a* b*"`, with_phrases) == ("*", [:no_truncation])
+}
+
+test "a NEAR with a star that can't be taken becomes the AND of its sides" {
+  expect adapted(`"a b" NEAR/1 "c de*"`, lone_stars) == (`"a b" AND c AND de*`, [:star_not_alone])
+  expect adapted(`a* NEAR/1 "c de*"`, any_stars) == (`"c de*"`, [:stem_too_short])
+}
+
+test "NEAR/0 is spelled as two phrases only if they can hold its stars" {
+  expect adapted("a NEAR/0 bc*", Catalog { ..any_stars, max_near: none })
+    == (`"a bc*" OR "bc* a"`, [])
+  expect adapted("a NEAR/0 bc*", Catalog { ..lone_stars, max_near: none })
+    == ("a AND bc*", [:star_not_alone])
+}
+
+test "under a NOT, just the star is dropped, and the other rules go on from there" {
+  expect adapted("x NOT rat*", with_not) == ("x AND NOT rat", [:no_truncation])
+  expect adapted(`NOT "a* bc*"`, any_stars) == (`NOT "a bc*"`, [:stem_too_short])
+  expect adapted("NOT ab* NEAR/3 c", lone_stars) == ("NOT (ab NEAR/2 c)", [:star_not_alone])
+  expect adapted("NOT a* NEAR/0 b", with_phrases) == (`NOT ("a b" OR "b a")`, [:no_truncation])
+  expect adapted(`x NOT "a b*"`, with_not) == ("x", [:no_truncation])
+  expect adapted("x NOT rat*", bare) == ("x", [:no_exclusions])
+}
+
+test "under two NOTs, a star isn't dropped" {
+  expect adapted("NOT (x OR (NOT rat*))", with_not) == ("NOT x", [:no_truncation])
+}

@@ -1,6 +1,6 @@
 // What each catalog can do, as its profile says.
 import json { Json }
-import ./query { Gap, Phrase, Query, Test }
+import ./query { Gap, Phrase, Query, Term, Test }
 
 pub type Name = Text where is_printable(it), "must be a line of text"
 pub type Length = Int where it >= 1
@@ -10,6 +10,10 @@ pub type SubjectSupport =
   | headings   // It finds [Heading], but not [Heading]+.
   | hierarchy  // It finds both.
 
+pub type Truncation =
+  | words  // It takes a star only outside phrases and NEAR.
+  | anywhere
+
 // Every catalog has single words, AND, OR and brackets. It lacks whatever else its profile leaves
 // out.
 pub data Catalog {
@@ -18,6 +22,8 @@ pub data Catalog {
   max_near: Gap? = none,
   subjects: SubjectSupport = :unindexed,
   exclusions: Bool = false,
+  truncation: Truncation? = none,
+  min_stem: Length = 1,        // the fewest characters before a star
   max_length: Length? = none,  // the most characters in one search, if there's a limit
 }
 
@@ -34,10 +40,7 @@ fn is_printable(name: Str) -> Bool {
 }
 
 pub fn parse(profiles: Str) -> List<Catalog> {
-  catalogs = json.decode_strict<List<Catalog>>(profiles) catch e {
-    fail ProfileError { message: "{e}" }
-  }
-
+  catalogs = decode(profiles) catch e { fail ProfileError { message: "{e}" } }
   if catalogs.is_empty() { fail ProfileError { message: "it lists no catalogs" } }
   var names = Set<Text>()
   for catalog in catalogs {
@@ -49,8 +52,24 @@ pub fn parse(profiles: Str) -> List<Catalog> {
   catalogs
 }
 
-// These two follow README.md's table of profile fields. They call none of the code, so that a slip
-// in `has_test` or `has_phrase` can't change the claims along with it.
+// A Catalog can't show whether a field was written or left to its default, so this looks at the
+// JSON too.
+fn decode(profiles: Str) -> List<Catalog> {
+  catalogs = json.decode_strict<List<Catalog>>(profiles)
+  document = json.parse(profiles)
+  for profile in document.root().items() {
+    if profile.get("truncation") is some(field) {
+      if not field.has_value() { fail field.error("can't be null") }
+    } else if profile.get("min_stem") is some(field) {
+      fail field.error("needs truncation")
+    }
+  }
+
+  catalogs
+}
+
+// These follow README.md's table of profile fields. They call none of the code, so that a slip
+// in `has_test` or its helpers can't change the claims along with it.
 pub spec fn needs_phrases(test: Test) -> Bool {
   match test {
     :phrase(phrase) => phrase.size > 1
@@ -59,8 +78,27 @@ pub spec fn needs_phrases(test: Test) -> Bool {
   }
 }
 
+// A term is alone if it's outside any phrase or NEAR.
+pub spec fn refuses_star(catalog: Catalog, term: Term, is_alone: Bool) -> Bool {
+  term.is_stem and match catalog.truncation {
+    none => true
+    some(:words) => term.word.char_count() < catalog.min_stem or not is_alone
+    some(:anywhere) => term.word.char_count() < catalog.min_stem
+  }
+}
+
+pub spec fn refuses_a_star(catalog: Catalog, test: Test) -> Bool {
+  match test {
+    :phrase(phrase) => any term in phrase { refuses_star(catalog, term, phrase.size == 1) }
+    :near(left, right, _) => (any term in left { refuses_star(catalog, term, false) })
+      or any term in right { refuses_star(catalog, term, false) }
+    :subject(_) | :subject_tree(_, _) => false
+  }
+}
+
 pub spec fn lacks(catalog: Catalog, test: Test) -> Bool {
   (needs_phrases(test) and not catalog.phrases)
+    or refuses_a_star(catalog, test)
     or (test is :near(_, _, gap) and gap > (catalog.max_near else -1))
     or (test is :subject(_) and catalog.subjects is not :headings | :hierarchy)
     or (test is :subject_tree(_, _) and catalog.subjects is not :hierarchy)
@@ -90,7 +128,7 @@ pub fn Catalog.supports(self, query: Query) -> Bool {
 pub fn Catalog.has_test(self, test: Test) -> Bool {
   claim result == not lacks(self, test)
 
-  match test {
+  @takes_stars(test) and match test {
     :phrase(phrase) => @has_phrase(phrase)
     :near(left, right, gap) =>
       @max_near is some(most) and gap <= most and @has_phrase(left) and @has_phrase(right)
@@ -100,3 +138,26 @@ pub fn Catalog.has_test(self, test: Test) -> Bool {
 }
 
 pub fn Catalog.has_phrase(self, phrase: Phrase) -> Bool { @phrases or phrase.size == 1 }
+
+pub fn Catalog.takes_stars(self, test: Test) -> Bool {
+  claim result == not refuses_a_star(self, test)
+
+  match test {
+    :phrase(phrase) => phrase.all(term => @takes(term, is_alone: phrase.size == 1))
+    :near(left, right, _) => left.all(term => @takes(term, is_alone: false))
+      and right.all(term => @takes(term, is_alone: false))
+    :subject(_) | :subject_tree(_, _) => true
+  }
+}
+
+pub fn Catalog.takes(self, term: Term, is_alone: Bool) -> Bool {
+  claim result == not refuses_star(self, term, is_alone)
+
+  if not term.is_stem { return true }
+  truncation = @truncation else return false
+  not @is_too_short(term) and (is_alone or truncation == :anywhere)
+}
+
+pub fn Catalog.is_too_short(self, term: Term) -> Bool {
+  term.is_stem and term.word.char_count() < @min_stem
+}

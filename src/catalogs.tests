@@ -40,6 +40,30 @@ test "a mistake in a profile is refused" {
   expect refusal(each(`[{"name": " "}]`, `[{"name": "A\nB"}]`)).contains("must be a line of text")
 }
 
+test "truncation has two values, and min_stem needs it" {
+  expect parse(`[{"name": "A", "truncation": "words"}]`)
+    == [Catalog { name: "A", truncation: :words, min_stem: 1 }]
+  expect parse(`[{"name": "A", "truncation": "anywhere", "min_stem": 4}]`)
+    == [Catalog { name: "A", truncation: :anywhere, min_stem: 4 }]
+  expect refusal(`[{"name": "A", "min_stem": 1}]`) == `"[0].min_stem": needs truncation`
+
+  value = each(`"none"`, "true", "0", "1.5", "null")
+  expect refusal(`[{"name": "A", "truncation": ` + value + `}]`).contains("truncation")
+  expect refusal(`[{"name": "A", "truncation": "words", "min_stem": ` + value + `}]`)
+    .contains("min_stem")
+}
+
+test "a catalog takes a star just where its profile says, after enough characters" {
+  lone = Catalog { name: "Lone", phrases: true, max_near: 1, truncation: :words, min_stem: 2 }
+  anywhere = Catalog { ..lone, truncation: :anywhere }
+  expect not Catalog { name: "Bare" }.supports(search("ab*"))
+  expect lone.supports(search("ab* AND a")) and not lone.supports(search("é*"))
+  expect not anywhere.supports(search("covid-1*"))
+
+  inside = search(each(`"ab* c"`, "ab* NEAR/1 c", "c NEAR/1 ab*"))
+  expect anywhere.supports(inside) and not lone.supports(inside)
+}
+
 test "a catalog supports just what its profile lists" {
   bare = Catalog { name: "Bare" }
   expect bare.supports(search("a AND (b OR c)"))

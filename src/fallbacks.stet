@@ -1,6 +1,6 @@
 // What README.md's table says is done without each ability. These limit how much a catalog is asked
 // for, since `*` would lose no article either. They call none of the code.
-import ./catalogs { Catalog, can_run, lacks, needs_phrases }
+import ./catalogs { Catalog, can_run, lacks, needs_phrases, refuses_a_star, refuses_star }
 import ./query { Article, Phrase, Query, Term, Test, follows, holds, occurs, passes }
 
 // True if the catalog is to fetch the article, when length is no object. A query that isn't wanted
@@ -8,7 +8,8 @@ import ./query { Article, Phrase, Query, Term, Test, follows, holds, occurs, pas
 pub spec fn is_fetched(catalog: Catalog, query: Query, is_wanted: Bool, article: Article) -> Bool {
   match query {
     :test(test) if is_wanted => may_pass(catalog, test, article)
-    :test(test) => not (catalog.exclusions and surely_passes(catalog, test, article))
+    :test(test) =>
+      not (catalog.exclusions and surely_passes(catalog, unstarred(catalog, test), article))
     :without(excluded) => is_fetched(catalog, excluded, not is_wanted, article)
     :all_of(parts) if is_wanted => every part in parts { is_fetched(catalog, part, true, article) }
     :all_of(parts) => any part in parts { is_fetched(catalog, part, false, article) }
@@ -23,7 +24,7 @@ pub spec fn is_fetched(catalog: Catalog, query: Query, is_wanted: Bool, article:
 pub spec fn can_decide(catalog: Catalog, test: Test) -> Bool {
   not lacks(catalog, test)
     or (test is :subject_tree(_, _) and catalog.subjects is :headings)
-    or (test is :near(_, _, 0) and catalog.phrases)
+    or (test is :near(_, _, 0) and catalog.phrases and not refuses_a_star(catalog, test))
 }
 
 // True if the catalog can't tell that the article fails the test.
@@ -37,7 +38,26 @@ pub spec fn may_pass(catalog: Catalog, test: Test, article: Article) -> Bool {
   }
 }
 
-// True if the catalog can tell that the article passes the test.
+// The test without the stars that the catalog refuses.
+pub spec fn unstarred(catalog: Catalog, test: Test) -> Test {
+  if not refuses_a_star(catalog, test) { return test }
+  match test {
+    :phrase(phrase) => :phrase(unstarred_terms(catalog, phrase, phrase.size == 1))
+    :near(left, right, gap) =>
+      :near(unstarred_terms(catalog, left, false), unstarred_terms(catalog, right, false), gap)
+    :subject(_) | :subject_tree(_, _) => test
+  }
+}
+
+pub spec fn unstarred_terms(catalog: Catalog, phrase: Phrase, is_alone: Bool) -> Phrase {
+  phrase.map(term => if refuses_star(catalog, term, is_alone) {
+    Term { word: term.word }
+  } else {
+    term
+  })
+}
+
+// True if the catalog can tell that the article passes a test whose stars it takes.
 pub spec fn surely_passes(catalog: Catalog, test: Test, article: Article) -> Bool {
   if can_decide(catalog, test) { return passes(test, article) }
   :near(left, right, _) = test else return false
@@ -46,7 +66,17 @@ pub spec fn surely_passes(catalog: Catalog, test: Test, article: Article) -> Boo
   catalog.phrases and are_near(article.words, left, right, 0)
 }
 
-pub spec fn may_occur(catalog: Catalog, phrase: Phrase, words: [Text]) -> Bool {
+// A phrase is cut on both sides of each star that the catalog refuses there.
+pub spec fn may_occur(catalog: Catalog, phrase: [Term], words: [Text]) -> Bool {
+  at = phrase.find_where(term => refuses_star(catalog, term, false))
+    else return piece_may_occur(catalog, phrase, words)
+  piece_may_occur(catalog, phrase[..at], words)
+    and (refuses_star(catalog, phrase[at], true) or occurs(words, [phrase[at]]))
+    and may_occur(catalog, phrase[at + 1..], words)
+}
+
+pub spec fn piece_may_occur(catalog: Catalog, phrase: [Term], words: [Text]) -> Bool {
+  if phrase.size == 0 { return true }
   if catalog.phrases or phrase.size == 1 { return occurs(words, phrase) }
   if catalog.max_near is none {
     return every term in phrase { occurs(words, [term]) }

@@ -2,7 +2,7 @@
 
 // A word of a search, as `words.of` spells it. A stem is one that's written with a star, and it
 // finds any word that begins with it.
-pub data Term { word: Text, is_stem: Bool = false }
+pub data Term { word: Text, is_stem: Bool = false } where not word.is_empty()
 
 // One or more words in a row.
 pub type Phrase = List<Term> where it.size > 0

@@ -2,8 +2,11 @@
 // but under a NOT it needs a narrower one, or the NOT would shut out too much.
 part proofs/stand_ins
 
-import ./catalogs { Catalog, can_run, lacks }
-import ./fallbacks { are_near, can_decide, may_occur, may_pass, surely_passes }
+import ./catalogs { Catalog, can_run, lacks, refuses_a_star, refuses_star }
+import ./fallbacks {
+  are_near, can_decide, may_occur, may_pass, piece_may_occur, surely_passes, unstarred,
+  unstarred_terms,
+}
 import ./logic { all_of, everything, one_of }
 import ./query { Article, Phrase, Query, Term, Test, follows, holds, occurs, passes, starts_at }
 import ./widening { asks_no_more }
@@ -25,7 +28,8 @@ pub fn equivalent(test: Test, catalog: Catalog) -> Query? {
   match test {
     :subject_tree(_, family) if catalog.subjects != :unindexed =>
       one_of(family.map(heading => :test(:subject(heading))))
-    :near(left, right, 0) if catalog.phrases => side_by_side(left, right)
+    :near(left, right, 0) if catalog.phrases and catalog.takes_stars(test) =>
+      side_by_side(left, right)
     else => none
   }
 }
@@ -53,6 +57,7 @@ pub fn wider(test: Test, catalog: Catalog) -> Query {
 
 // Returns a query that finds only what the test does, or none if the catalog has no such query.
 pub fn narrower(test: Test, catalog: Catalog) -> Query? {
+  proved require not refuses_a_star(catalog, test)
   claim if result is some(stand_in) {
     can_run(catalog, stand_in) and every article: Article {
       if holds(stand_in, article) { passes(test, article) }
@@ -76,6 +81,33 @@ pub fn narrower(test: Test, catalog: Catalog) -> Query? {
   if catalog.phrases { side_by_side(left, right) } else { none }
 }
 
+// Drops each star that the catalog can't take. What's left finds only what the test does.
+pub fn drop_stars(test: Test, catalog: Catalog) -> Test {
+  proved require refuses_a_star(catalog, test)
+  claim result == unstarred(catalog, test) and not refuses_a_star(catalog, result)
+  claim every article: Article {
+    if passes(result, article) { passes(test, article) }
+  }
+
+  match test {
+    :phrase(phrase) => :phrase(drop_stars_in(phrase, catalog, is_alone: phrase.size == 1))
+    :near(left, right, gap) => :near(
+      drop_stars_in(left, catalog, is_alone: false),
+      drop_stars_in(right, catalog, is_alone: false),
+      gap,
+    )
+    :subject(_) | :subject_tree(_, _) => test
+  }
+}
+
+fn drop_stars_in(phrase: Phrase, catalog: Catalog, is_alone: Bool) -> Phrase {
+  claim result == unstarred_terms(catalog, phrase, is_alone)
+
+  phrase.map(term => if catalog.takes(term, is_alone) { term } else { Term { word: term.word } })
+}
+
+// Cuts the phrase on both sides of each star that the catalog can't take in one, and treats each
+// piece by itself.
 fn wider_phrase(phrase: Phrase, catalog: Catalog) -> Query {
   claim can_run(catalog, result)
   claim every article: Article {
@@ -87,13 +119,37 @@ fn wider_phrase(phrase: Phrase, catalog: Catalog) -> Query {
     holds(result, article) == may_occur(catalog, phrase, article.words)
   }
 
-  if catalog.has_phrase(phrase) { return :test(:phrase(phrase)) }
-  if catalog.max_near is none { each_word(phrase) } else { each_pair(phrase) }
+  var pieces = List<Query>(), start = 0
+  while phrase[start..].find_where(term => not catalog.takes(term, is_alone: false))
+      is some(offset) {
+    at = start + offset
+    pieces.push(wider_piece(copy phrase[start..at], catalog))
+    if catalog.takes(phrase[at], is_alone: true) { pieces.push(:test(:phrase([phrase[at]]))) }
+    start = at + 1
+  }
+
+  pieces.push(wider_piece(copy phrase[start..], catalog))
+  all_of(pieces)
+}
+
+fn wider_piece(piece: List<Term>, catalog: Catalog) -> Query {
+  proved require every term in piece { not refuses_star(catalog, term, false) }
+  claim can_run(catalog, result)
+  claim every article: Article {
+    holds(result, article) == piece_may_occur(catalog, piece, article.words)
+  }
+
+  if piece.is_empty() { return everything() }
+  if catalog.has_phrase(piece) { return :test(:phrase(piece)) }
+  if catalog.max_near is none { each_word(piece) } else { each_pair(piece) }
 }
 
 // Turns "a b c" into a AND b AND c.
 pub fn each_word(phrase: Phrase) -> Query {
-  claim every catalog: Catalog { can_run(catalog, result) }
+  claim every catalog: Catalog {
+    if not refuses_a_star(catalog, :phrase(phrase)) { can_run(catalog, result) }
+  }
+
   claim every article: Article {
     if occurs(article.words, phrase) { holds(result, article) }
   }
@@ -120,7 +176,9 @@ pub fn each_word(phrase: Phrase) -> Query {
 // Turns "a b c" into (a NEAR/0 b) AND (b NEAR/0 c).
 fn each_pair(phrase: Phrase) -> Query {
   claim every catalog: Catalog {
-    if catalog.max_near is not none { can_run(catalog, result) }
+    if catalog.max_near is not none and not refuses_a_star(catalog, :phrase(phrase)) {
+      can_run(catalog, result)
+    }
   }
 
   claim every article: Article {
@@ -155,7 +213,9 @@ fn each_pair(phrase: Phrase) -> Query {
 // Spells out `left NEAR/0 right` as two phrases.
 fn side_by_side(left: Phrase, right: Phrase) -> Query {
   claim every catalog: Catalog {
-    if catalog.phrases { can_run(catalog, result) }
+    if catalog.phrases and not refuses_a_star(catalog, :near(left, right, 0)) {
+      can_run(catalog, result)
+    }
   }
 
   claim every article: Article {

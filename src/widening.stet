@@ -8,6 +8,9 @@ pub table Reason    | explanation: Str {
   gap_too_wide      | "the catalog's NEAR doesn't reach that far"
   no_subjects       | "the catalog has no subjects"
   no_exclusions     | "the catalog has no NOT"
+  no_truncation     | "the catalog has no truncation"
+  stem_too_short    | "the stem is too short for the catalog"
+  star_not_alone    | "the catalog can't truncate in a phrase or NEAR"
   open_choice       | "one of these choices can't be searched for, so any article might meet it"
   too_long          | "it doesn't fit in the catalog's length limit"
   too_many_searches | "splitting it too would take more searches than --max-combinations allows"
@@ -30,6 +33,9 @@ pub spec fn Reason.applies_to(self, catalog: Catalog) -> Bool {
     :gap_too_wide => catalog.max_near is not none
     :no_subjects => catalog.subjects is :unindexed
     :no_exclusions => not catalog.exclusions
+    :no_truncation => catalog.truncation is none
+    :stem_too_short => catalog.truncation is not none and catalog.min_stem > 1
+    :star_not_alone => catalog.truncation is some(:words)
     :open_choice => true  // It comes of other widenings, which give their own reasons.
     :too_long | :too_many_searches => catalog.max_length is not none
   }
