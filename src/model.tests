@@ -1,21 +1,27 @@
 // The model reads a sample as README.md words it, and calls nothing of the program's.
-import ./catalogs { Catalog, SubjectSupport }
+import ./catalogs { Catalog, SubjectSupport, Truncation }
 import ./samples { Heading, Sample, SmallGap }
 
-pub type Word = a | b | electrocardiogram | other
+pub type Word = a | b | ab | ba | electro | electrocardiogram | other
 pub data Paper { words: List<Word>, headings: List<Heading> }
 
 fn spans(paper: Paper, phrase: Str) -> List<(Int, Int)> {
   var found = List<(Int, Int)>()
-  for start in 0..paper.words.size {
-    for end in start..=paper.words.size {
-      if paper.words[start..end].map(word => word.name).join(" ") == phrase {
-        found.push((start, end))
-      }
-    }
+  terms = phrase.words().list()
+  for start in 0..=paper.words.size - terms.size {
+    are_met = List.filled_by(terms.size, at => forms(terms[at]).has(paper.words[start + at]))
+    if not are_met.has(false) { found.push((start, start + terms.size)) }
   }
 
   found
+}
+
+fn forms(term: Str) -> List<Word> {
+  match term {
+    "a*" => [:a, :ab]
+    "electro*" => [:electro, :electrocardiogram]
+    else => [Word.from_name(term) else panic("no sample has {term}")]
+  }
 }
 
 pub table is_below(heading: Heading, top: Heading) -> Bool {
@@ -50,12 +56,15 @@ pub fn is_wanted(sample: Sample, paper: Paper) -> Bool {
 
 pub type ShortLength = Int where 1 <= it <= 90
 pub type FewCombinations = Int where 1 <= it <= 8
+pub type StemLength = Int where 1 <= it <= 8
 
 pub data Abilities {
   phrases: Bool,
   max_near: SmallGap?,
   subjects: SubjectSupport,
   exclusions: Bool,
+  truncation: Truncation?,
+  min_stem: StemLength,
   max_length: ShortLength?,
 }
 
@@ -66,6 +75,8 @@ pub fn Abilities.catalog(self) -> Catalog {
     max_near: @max_near,
     subjects: @subjects,
     exclusions: @exclusions,
+    truncation: @truncation,
+    min_stem: @min_stem,
     max_length: @max_length,
   }
 }

@@ -8,6 +8,7 @@ const full = Catalog {
   max_near: 3,
   subjects: :hierarchy,
   exclusions: true,
+  truncation: :anywhere,
 }
 
 fn filter_for(text: Str, catalogs: [Catalog]) -> Text {

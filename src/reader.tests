@@ -44,7 +44,7 @@ fn operand(text: Str) -> Reading {
 
 fn phrase(text: Str) -> Text {
   words = inside(text, `"`, `"`) else text
-  is_plain = words.bytes.all(byte => byte is 'a'..='z' or (byte == ' ' and words != text))
+  is_plain = words.bytes.all(byte => byte is 'a'..='z' | '*' or (byte == ' ' and words != text))
   if not is_plain { panic("not a word or a phrase: {text}") }
   words
 }
@@ -84,7 +84,7 @@ pub fn Reading.finds(self, paper: Paper) -> Bool {
   }
 }
 
-// Goes by the signs in the text alone. No sample has a single word that needs quotes.
+// Goes by the text alone. No sample has a single word that needs quotes.
 pub fn is_accepted(text: Str, abilities: Abilities) -> Bool {
   gaps = text.words().filter_map(word => (try word.strip_prefix("NEAR/")).to_int())
   text.char_count() <= (abilities.max_length else Int.max_value())
@@ -93,4 +93,23 @@ pub fn is_accepted(text: Str, abilities: Abilities) -> Bool {
     and (abilities.subjects != :unindexed or not text.contains("["))
     and (abilities.subjects == :hierarchy or not text.contains("]+"))
     and gaps.all(gap => abilities.max_near is some(most) and gap <= most)
+    and takes_stars(reading_of(text), abilities)
+}
+
+fn takes_stars(reading: Reading, abilities: Abilities) -> Bool {
+  match reading {
+    :phrase(words) => takes_stars_in(words, abilities)
+    :near(left, right, _) => takes_stars_in("{left} {right}", abilities)
+    :subject(_) | :subject_tree(_) => true
+    :negation(inner) => takes_stars(inner, abilities)
+    :each_of(operands) | :any_of(operands) => operands.all(each => takes_stars(each, abilities))
+  }
+}
+
+fn takes_stars_in(words: Str, abilities: Abilities) -> Bool {
+  is_allowed =
+    abilities.truncation == :anywhere or (abilities.truncation == :words and not words.has(' '))
+  words.words()
+    .filter_map(word => word.strip_suffix("*"))
+    .all(stem => is_allowed and stem.size >= abilities.min_stem)
 }

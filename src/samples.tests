@@ -18,6 +18,10 @@ pub table Words | text: Str {
   a_b           | "a b"
   b_a           | "b a"
   a_b_a         | "a b a"
+  short_stem    | "a*"
+  long_stem     | "electro*"
+  last_stem     | "b a*"
+  two_stems     | "electro* b a*"
 }
 
 pub type Heading = heart | valve | mitral | rhythm | lung
