@@ -49,6 +49,8 @@ const fillers: List<Text> = [
   "the", "these", "weeks", "were",
 ]
 
+const endings: List<Text> = ["s", "ed", "ing", "ated", "ation"]
+
 // A NEAR that reaches further than this isn't tried at its edge.
 const longest_filling = 200
 
@@ -107,6 +109,11 @@ fn Draft.meet(edit self, test: Test) {
 
 fn Draft.miss(edit self, test: Test, hierarchy: Hierarchy) {
   match test {
+    :phrase(phrase) if has_stem(phrase) and @rng.chance(0.5) => @write(@spoil_a_stem(phrase))
+    :near(left, right, gap) if (has_stem(left) or has_stem(right)) and @rng.chance(0.5) => {
+      terms = @spoil_a_stem(left + right)
+      @meet(:near(copy terms[..left.size], copy terms[left.size..], gap))
+    }
     :phrase(phrase) => match @rng.below(3) {
       0 if phrase.size > 1 => @write(phrase.reversed())
       1 if phrase.size > 1 => for term in phrase {
@@ -134,7 +141,30 @@ fn Draft.add_pair(edit self, left: Phrase, right: Phrase, gap: Gap) {
 }
 
 fn Draft.write(edit self, terms: [Term]) {
-  for term in terms { @words.push(term.word) }
+  for term in terms {
+    @words.push(if term.is_stem { @form_of(term.word) } else { term.word })
+  }
+}
+
+// Returns the stem, with or without an ending.
+fn Draft.form_of(edit self, stem: Text) -> Text {
+  if @rng.chance(0.3) { stem } else { stem + endings[@rng.below(endings.size)] }
+}
+
+fn has_stem(terms: [Term]) -> Bool { terms.any(term => term.is_stem) }
+
+// Replaces one stem with a word that it just misses, as vaccin* does "unvaccinated" and "vacci".
+fn Draft.spoil_a_stem(edit self, terms: Phrase) -> Phrase {
+  places = List.filled_by(terms.size, at => at).filter(at => terms[at].is_stem)
+  place = places[@rng.below(places.size)]
+  var word = terms[place].word
+  if word.char_count() > 1 and @rng.chance(0.3) {
+    _ = word.pop()
+  } else {
+    word = "un{@form_of(word)}"
+  }
+
+  terms[..place] + [Term { word }] + terms[place + 1..]
 }
 
 fn Draft.add_one_subject(edit self, headings: [Text]) {

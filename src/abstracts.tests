@@ -30,6 +30,21 @@ test "some abstracts are at each side of every edge" {
   expect count_found("[Lung]+", "lung NOT [Lung]") > 0
 }
 
+test "a stem is tried with and without an ending, and is just missed at either end" {
+  text = each("vaccin*", `"a vaccin* trial"`, "child NEAR/2 vaccin*", "child NOT vaccin*")
+  expect count_found(text, text) == 50
+  expect count_found(text, each("vaccin", "vaccin* NOT vaccin", "unvaccin* NOT unvaccin", "vacci"))
+    > 0
+}
+
+test "a stem is just missed where the rest of its phrase or NEAR is met" {
+  expect count_found(`"a vaccin* b"`, `"a unvaccin* b"`) > 0
+  expect count_found(
+    "child* NEAR/2 vaccin*",
+    each("unchild* NEAR/2 vaccin*", "child* NEAR/2 unvaccin*"),
+  ) > 0
+}
+
 test "a seed repeats its abstracts" {
   expect invented("a OR b", 7) == invented("a OR b", 7)
   expect invented("a OR b", 7) != invented("a OR b", 8)
