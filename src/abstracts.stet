@@ -77,6 +77,11 @@ fn Draft.aim(edit self, query: Query, should_match: Bool, hierarchy: Hierarchy) 
       if should_match { @meet(test) } else { @miss(test, hierarchy) }
       @fill(@rng.between(1, 3))
     }
+    :near_groups(groups) => {
+      left = groups.lefts[@rng.below(groups.lefts.size)]
+      right = groups.rights[@rng.below(groups.rights.size)]
+      @aim(:test(:near(left, right, groups.gap)), should_match, hierarchy)
+    }
     :without(excluded) => @aim(excluded, not should_match, hierarchy)
     :all_of(parts) => {
       missed = if should_match or parts.is_empty() { -1 } else { @rng.below(parts.size) }

@@ -45,6 +45,15 @@ test "a stem is just missed where the rest of its phrase or NEAR is met" {
   ) > 0
 }
 
+test "each pair of two groups is tried at each side of the edge" {
+  text = "(heart OR cardi*) NEAR/2 (fail* OR arrest)"
+  left = each("heart", "cardi*")
+  right = each("fail*", "arrest")
+  expect count_found(text, text) == 50
+  expect count_found(text, "{left} NEAR/2 {right} NOT {left} NEAR/1 {right}") > 0
+  expect count_found(text, "{left} NEAR/3 {right} NOT {left} NEAR/2 {right}") > 0
+}
+
 test "a seed repeats its abstracts" {
   expect invented("a OR b", 7) == invented("a OR b", 7)
   expect invented("a OR b", 7) != invented("a OR b", 8)

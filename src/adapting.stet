@@ -1,7 +1,7 @@
 // Rewrites a query so that it uses only what a catalog has.
 import ./catalogs { Catalog, can_run, lacks }
 import ./fallbacks { is_fetched, needs_no_fallback }
-import ./logic { all_of, everything, is_everything, one_of, opposite, without }
+import ./logic { all_of, everything, is_everything, one_of, opposite, pairs_of, without }
 import ./query { Article, Query, Test, holds }
 import ./stand_ins
 import ./widening { Reason, Widening, accounts_for, all_loosen, asks_no_more }
@@ -49,7 +49,9 @@ pub fn adapt(query: Query, catalog: Catalog) -> Adapted {
 
   match query {
     :test(test) => adapt_test(test, catalog)
+    :near_groups(groups) => adapt(:one_of(pairs_of(groups)), catalog)
     :without(:test(test)) => adapt_exclusion(test, catalog)
+    :without(:near_groups(groups)) => adapt(:without(:one_of(pairs_of(groups))), catalog)
     :without(group) => adapt(opposite(group), catalog)
     :all_of(parts) => adapt_parts(parts, catalog)
     :one_of(choices) => adapt_choices(choices, catalog)

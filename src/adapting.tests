@@ -88,3 +88,14 @@ test "under a NOT, just the star is dropped, and the other rules go on from ther
 test "under two NOTs, a star isn't dropped" {
   expect adapted("NOT (x OR (NOT rat*))", with_not) == ("NOT x", [:no_truncation])
 }
+
+test "a catalog with just the reach gets the pairs of two groups, which is no widening" {
+  expect adapted("(a OR b) NEAR/2 (c OR d)", with_near)
+    == ("(a NEAR/2 c) OR (a NEAR/2 d) OR (b NEAR/2 c) OR (b NEAR/2 d)", [])
+  expect adapted("NOT (a OR b) NEAR/2 c", with_near) == ("NOT ((a NEAR/2 c) OR (b NEAR/2 c))", [])
+}
+
+test "under a NOT, each pair follows the rules for a single NEAR" {
+  expect adapted(`NOT (a OR b* OR "c d") NEAR/3 e`, with_near)
+    == ("NOT (a NEAR/2 e) AND NOT (b NEAR/2 e)", [:gap_too_wide, :no_truncation, :no_phrases])
+}

@@ -108,6 +108,7 @@ pub spec fn lacks(catalog: Catalog, test: Test) -> Bool {
 pub spec fn can_run(catalog: Catalog, query: Query) -> Bool {
   match query {
     :test(test) => not lacks(catalog, test)
+    :near_groups(_) => false
     :without(excluded) => catalog.exclusions and can_run(catalog, excluded)
     :all_of(parts) => every part in parts { can_run(catalog, part) }
     :one_of(choices) => every choice in choices { can_run(catalog, choice) }
@@ -119,6 +120,7 @@ pub fn Catalog.supports(self, query: Query) -> Bool {
 
   match query {
     :test(test) => @has_test(test)
+    :near_groups(_) => false
     :without(excluded) => @exclusions and @supports(excluded)
     :all_of(parts) => parts.all(part => @supports(part))
     :one_of(choices) => choices.all(choice => @supports(choice))

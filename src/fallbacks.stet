@@ -8,8 +8,11 @@ import ./query { Article, Phrase, Query, Term, Test, follows, holds, occurs, pas
 pub spec fn is_fetched(catalog: Catalog, query: Query, is_wanted: Bool, article: Article) -> Bool {
   match query {
     :test(test) if is_wanted => may_pass(catalog, test, article)
-    :test(test) =>
-      not (catalog.exclusions and surely_passes(catalog, unstarred(catalog, test), article))
+    :test(test) => may_fail(catalog, test, article)
+    :near_groups(groups) if is_wanted => any pair in groups.pairs() {
+      may_pass(catalog, pair, article)
+    }
+    :near_groups(groups) => every pair in groups.pairs() { may_fail(catalog, pair, article) }
     :without(excluded) => is_fetched(catalog, excluded, not is_wanted, article)
     :all_of(parts) if is_wanted => every part in parts { is_fetched(catalog, part, true, article) }
     :all_of(parts) => any part in parts { is_fetched(catalog, part, false, article) }
@@ -36,6 +39,11 @@ pub spec fn may_pass(catalog: Catalog, test: Test, article: Article) -> Bool {
       may_occur(catalog, left, article.words) and may_occur(catalog, right, article.words)
     :subject(_) | :subject_tree(_, _) => true
   }
+}
+
+// True if the catalog can't shut the article out for passing the test.
+pub spec fn may_fail(catalog: Catalog, test: Test, article: Article) -> Bool {
+  not (catalog.exclusions and surely_passes(catalog, unstarred(catalog, test), article))
 }
 
 // The test without the stars that the catalog refuses.
@@ -97,7 +105,7 @@ pub proof fn needs_no_fallback(catalog: Catalog, query: Query, is_wanted: Bool) 
   }
 
   match query {
-    :test(_) => {}
+    :test(_) | :near_groups(_) => {}
     :without(excluded) => needs_no_fallback(catalog, excluded, not is_wanted)
     :all_of(pieces) | :one_of(pieces) => prove every piece in pieces {
       every article: Article {

@@ -2,7 +2,7 @@
 import ./catalogs { Catalog, can_run }
 import ./fallbacks { is_fetched }
 import ./printing { operand_brackets, size, span_in_and, span_in_or }
-import ./query { Article, Query, holds }
+import ./query { Article, Groups, Query, Test, holds }
 import ./widening { asks_for, asks_no_more, is_made_of }
 
 pub fn everything() -> Query { :all_of([]) }
@@ -42,6 +42,15 @@ fn choices_of(query: Query) -> List<Query> {
   }
 
   if query is :one_of(choices) { choices } else { [query] }
+}
+
+// Returns a NEAR for each pair, with all those of the first left choice first.
+pub fn pairs_of(groups: Groups) -> List<Query> {
+  claim result == groups.pairs().map(pair => Query.test(pair))
+
+  groups.lefts
+    .flat_map(left => groups.rights.map(right => Test.near(copy left, right, groups.gap)))
+    .map(pair => Query.test(pair))
 }
 
 spec fn is_piece_of(piece: Query, queries: [Query]) -> Bool {
@@ -177,7 +186,7 @@ pub fn without(query: Query) -> Query {
   if query is :without(excluded) { excluded } else { :without(query) }
 }
 
-// Like `without`, but moves the NOT inside an AND or an OR, by De Morgan's laws.
+// Like `without`, but moves the NOT inside an AND, an OR or groups, by De Morgan's laws.
 pub fn opposite(query: Query) -> Query {
   claim every article: Article { holds(result, article) == not holds(query, article) }
   claim every catalog: Catalog {
@@ -194,6 +203,7 @@ pub fn opposite(query: Query) -> Query {
 
   match query {
     :test(_) | :without(_) => without(query)
+    :near_groups(groups) => all_of(pairs_of(groups).map(without))
     :all_of(parts) => one_of(parts.map(without))
     :one_of(choices) => all_of(choices.map(without))
   }

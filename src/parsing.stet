@@ -3,12 +3,15 @@ import scan
 import unicode
 import ./line_ends
 import ./logic
-import ./query { Phrase, Query, Term, Test }
+import ./query { Group, Groups, Phrase, Query, Term, Test }
 import ./subjects { Hierarchy }
 import ./words
 
 // This keeps every later step within the stack.
 pub const max_nesting = 500
+
+// The most pairs that a NEAR between groups may stand for.
+const max_pairs = 2500
 
 pub fn parse(text: Str, hierarchy: Hierarchy, nesting: Int = max_nesting) -> Query {
   source = line_ends.to_lf(text)
@@ -54,19 +57,28 @@ fn parse_operand(edit input: scan.Scanner, hierarchy: Hierarchy, nesting: Int) -
   operand: Query = match input.peek() {
     '(' => parse_brackets(edit input, hierarchy, nesting)
     '[' => :test(parse_subject(edit input, hierarchy))
-    else => :test(parse_words(edit input))
+    else => parse_words(edit input, nesting)
   }
 
-  if next_word(edit input) == "near" { fail input.error("NEAR joins just two words or phrases") }
+  if next_word(edit input) == "near" { fail bad_near(input) }
   if is_excluded { logic.without(operand) } else { operand }
 }
 
 fn parse_brackets(edit input: scan.Scanner, hierarchy: Hierarchy, nesting: Int) -> Query {
-  if nesting <= 0 { fail input.error("the brackets are nested too deeply") }
-  input.expect_token("(")
+  start = copy input
+  open_bracket(edit input, nesting)
   group = parse_group(edit input, hierarchy, nesting - 1)
   if not input.eat_token(")") { fail unexpected(input, "`)`") }
-  group
+  if next_word(edit input) != "near" { return group }
+
+  // It's a side of a NEAR. That's read again, as `group` no longer shows a NOT NOT.
+  input = start
+  parse_words(edit input, nesting)
+}
+
+fn open_bracket(edit input: scan.Scanner, nesting: Int) {
+  if nesting <= 0 { fail input.error("the brackets are nested too deeply") }
+  input.expect_token("(")
 }
 
 fn parse_subject(edit input: scan.Scanner, hierarchy: Hierarchy) -> Test {
@@ -82,16 +94,38 @@ fn parse_subject(edit input: scan.Scanner, hierarchy: Hierarchy) -> Test {
   if input.eat("+") { :subject_tree(heading, hierarchy.family(heading)) } else { :subject(heading) }
 }
 
-// Reads a phrase, or two that are joined by NEAR.
-fn parse_words(edit input: scan.Scanner) -> Test {
-  left = parse_phrase(edit input)
-  if next_word(edit input) != "near" { return :phrase(left) }
+// Reads a phrase, or two sides that are joined by NEAR.
+fn parse_words(edit input: scan.Scanner, nesting: Int) -> Query {
+  lefts = parse_side(edit input, nesting)
+  if next_word(edit input) != "near" and lefts is [only] { return :test(:phrase(only)) }
   start = input.offset()
   _ = eat_bare_word(edit input)
   number = if input.eat("/") { eat_bare_word(edit input) } else { "" }
   gap = number.parse_digits(10)
     else fail input.error_at(start, "NEAR needs the most words that may come between, as in NEAR/3")
-  :near(left, parse_phrase(edit input), gap)
+  rights = parse_side(edit input, nesting)
+  if lefts.size * rights.size > max_pairs {
+    fail input.error_at(start, "this NEAR has more than {max_pairs.with_commas()} pairs")
+  }
+
+  Groups { lefts, rights, gap }.query()
+}
+
+// Reads a phrase, or a bracketed OR of them.
+fn parse_side(edit input: scan.Scanner, nesting: Int) -> Group {
+  if input.skip_to_token() != '(' { return [parse_phrase(edit input)] }
+  open_bracket(edit input, nesting)
+  var choices = List<Phrase>()
+  loop {
+    if next_word(edit input) == "not" or input.peek() == '[' { fail bad_near(input) }
+    choices.append(parse_side(edit input, nesting - 1))
+    if next_word(edit input) != "or" { break }
+    _ = eat_bare_word(edit input)
+  }
+
+  if next_word(edit input) is "and" | "not" | "near" { fail bad_near(input) }
+  if not input.eat_token(")") { fail input.error("expected OR or `)`") }
+  choices
 }
 
 fn parse_phrase(edit input: scan.Scanner) -> Phrase {
@@ -205,6 +239,10 @@ fn next_word(edit input: scan.Scanner) -> Text {
   _ = input.skip_to_token()
   var ahead = copy input
   eat_bare_word(edit ahead).lower_ascii()
+}
+
+fn bad_near(input: scan.Scanner) -> scan.ParseError {
+  input.error("NEAR joins just two words or phrases, or bracketed ORs of them")
 }
 
 fn bad_wildcard(input: scan.Scanner, at: Size) -> scan.ParseError {

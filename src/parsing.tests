@@ -8,6 +8,10 @@ fn refusal(text: Str) -> Text {
   "accepted"
 }
 
+fn near_refusal(column: Int) -> Text {
+  "{column}: NEAR joins just two words or phrases, or bracketed ORs of them"
+}
+
 fn plain(spellings: [Text]) -> Phrase { spellings.map(word => Term { word }) }
 
 test "each kind of test is read" {
@@ -35,6 +39,50 @@ test "a star may end any word, and is printed with it" {
   expect reprinted(`NOT* AND "or*" AND near*`) == "not* AND or* AND near*"
 }
 
+test "either side of a NEAR may be a group, which is kept as written" {
+  text = each(
+    `(b OR a* OR b) NEAR/2 ("c d*" OR near OR "or")`,
+    "(a OR b) NEAR/0 c",
+    "x AND NOT (a NEAR/1 (b OR c))",
+    "x OR ((a OR b) NEAR/1 c)",
+  )
+  expect reprinted(text) == text
+  expect reprinted("NOT ((a or b) OR (c)) near/1 d AND e") == "NOT ((a OR b OR c) NEAR/1 d) AND e"
+  expect search("(a) NEAR/1 ((b))") == search("a NEAR/1 b")
+}
+
+test "a group holds no other operator, and no subject" {
+  (group, column) = each(
+    ("(a AND b)", 4),
+    ("(a NOT b)", 4),
+    ("(NOT NOT a)", 2),
+    ("(a OR (NOT b))", 8),
+    ("(a OR b NEAR/1 c)", 9),
+    ("(a OR [Lung])", 7),
+  )
+  expect refusal("{group} NEAR/1 x") == near_refusal(column)
+  expect refusal("x NEAR/1 {group}") == near_refusal(column + 9)
+}
+
+test "groups can't be chained, left open or nested too deeply" {
+  expect refusal("a NEAR/1 (b OR c) NEAR/1 d") == near_refusal(19)
+  expect refusal("a NEAR/1 (b OR c") == "17: expected OR or `)`"
+  expect refusal("a NEAR/1 ()") == "11: expected a word or a phrase"
+  expect refusal("a NEAR/1 " + "(".repeat(501)) == "510: the brackets are nested too deeply"
+}
+
+fn refusal_of_groups(lefts: Size, rights: Size) -> Text {
+  refusal(
+    "({List.filled(lefts, "a").join(" OR ")}) NEAR/1 ({List.filled(rights, "b").join(" OR ")})"
+  )
+}
+
+test "a NEAR may have 2,500 pairs" {
+  expect refusal_of_groups(50, 50) == "accepted" and refusal_of_groups(2500, 1) == "accepted"
+  expect refusal_of_groups(41, 61) == "205: this NEAR has more than 2,500 pairs"
+  expect refusal_of_groups(1, 2501) == "5: this NEAR has more than 2,500 pairs"
+}
+
 test "a word may look like an operator" {
   expect reprinted(`notch OR "or" OR near OR not-for-profit // a comment`)
     == `notch OR "or" OR near OR "not for profit"`
@@ -51,7 +99,7 @@ test "a search that could be read two ways is refused" {
   expect refusal(each("*itis", "h*art", "a**", `"a b"*`, `"a * b"`, `"a-*"`, "a*?", "wom?n"))
     .starts_with("1: wildcards")
   expect refusal("a AND -b") == "7: expected a word or a phrase"
-  expect refusal("a NEAR/1 b NEAR/1 c") == "12: NEAR joins just two words or phrases"
+  expect refusal("a NEAR/1 b NEAR/1 c") == near_refusal(12)
 }
 
 test "a journal's asterisk is a wildcard too" {

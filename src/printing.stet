@@ -2,7 +2,7 @@
 // apart from any other operator. It relies only on `NOT a AND b` leaving b outside the NOT.
 part proofs/printing
 
-import ./query { Phrase, Query, Term, Test }
+import ./query { Group, Phrase, Query, Term, Test }
 
 pub const and_sign = " AND "
 pub const or_sign = " OR "
@@ -15,6 +15,10 @@ pub spec fn size(query: Query) -> Int {
 
   match query {
     :test(test) => test_size(test)
+    :near_groups(groups) => group_size(groups.lefts)
+      + 7
+      + signed_decimal(groups.gap).char_count()
+      + group_size(groups.rights)
     :without(excluded) => 4 + size(excluded) + operand_brackets(excluded)
     :all_of(parts) => if parts.size == 0 {
       1
@@ -30,7 +34,7 @@ pub spec fn size(query: Query) -> Int {
 }
 
 pub spec fn operand_brackets(query: Query) -> Int {
-  if query is :test(:near(_, _, _)) | :all_of(_) | :one_of(_) { 2 } else { 0 }
+  if query is :test(:near(_, _, _)) | :near_groups(_) | :all_of(_) | :one_of(_) { 2 } else { 0 }
 }
 
 pub spec fn choice_brackets(query: Query) -> Int {
@@ -63,6 +67,12 @@ spec fn test_size(test: Test) -> Int {
   }
 }
 
+spec fn group_size(group: Group) -> Int {
+  claim result >= 0
+
+  if group is [only] { phrase_size(only) } else { group.sum(phrase => phrase_size(phrase) + 4) - 2 }
+}
+
 spec fn phrase_size(phrase: Phrase) -> Int {
   claim result >= 0
 
@@ -82,6 +92,8 @@ pub fn text(query: Query) -> Text {
 
   match query {
     :test(test) => test_text(test)
+    :near_groups(groups) =>
+      "{group_text(groups.lefts)} NEAR/{groups.gap} {group_text(groups.rights)}"
     :without(excluded) => "NOT {operand_text(excluded)}"
     :all_of(parts) => if parts.is_empty() { "*" } else { joined(parts.map(operand_text), and_sign) }
     :one_of(choices) => if choices.is_empty() {
@@ -123,7 +135,7 @@ fn operand_text(query: Query) -> Text {
   claim result.char_count() == size(query) + operand_brackets(query)
 
   match query {
-    :test(:near(_, _, _)) | :all_of(_) | :one_of(_) => "({text(query)})"
+    :test(:near(_, _, _)) | :near_groups(_) | :all_of(_) | :one_of(_) => "({text(query)})"
     :test(_) | :without(_) => text(query)
   }
 }
@@ -137,6 +149,12 @@ fn test_text(test: Test) -> Text {
     :subject(heading) => "[{heading}]"
     :subject_tree(heading, _) => "[{heading}]+"
   }
+}
+
+fn group_text(group: Group) -> Text {
+  claim result.char_count() == group_size(group)
+
+  if group is [only] { phrase_text(only) } else { "({joined(group.map(phrase_text), or_sign)})" }
 }
 
 fn phrase_text(phrase: Phrase) -> Text {

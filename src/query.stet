@@ -16,7 +16,18 @@ pub type Test =
   | subject(heading: Text)
   | subject_tree(heading: Text, family: List<Text>)  // The family is the heading and all below it.
 
-pub type Query = test(Test) | without(Query) | all_of(List<Query>) | one_of(List<Query>)
+// The choices on one side of a NEAR.
+pub type Group = List<Phrase> where it.size > 0
+
+// A NEAR between two groups, which is short for the OR of a NEAR for each pair of their choices.
+pub data Groups { lefts: Group, rights: Group, gap: Gap }
+
+pub type Query =
+  | test(Test)
+  | near_groups(Groups)
+  | without(Query)
+  | all_of(List<Query>)
+  | one_of(List<Query>)
 
 // All that a search can see of an article.
 pub data Article { words: List<Text>, subjects: List<Text> }
@@ -53,10 +64,15 @@ pub spec fn passes(test: Test, article: Article) -> Bool {
   }
 }
 
+pub spec fn Groups.pairs(self) -> [Test] {
+  @lefts.flat_map(left => @rights.map(right => Test.near(left, right, @gap)))
+}
+
 // True if the query finds the article.
 pub spec fn holds(query: Query, article: Article) -> Bool {
   match query {
     :test(test) => passes(test, article)
+    :near_groups(groups) => any pair in groups.pairs() { passes(pair, article) }
     :without(excluded) => not holds(excluded, article)
     :all_of(parts) => every part in parts { holds(part, article) }
     :one_of(choices) => any choice in choices { holds(choice, article) }
@@ -68,6 +84,7 @@ pub fn Query.matches(self, article: Article) -> Bool {
 
   match self {
     :test(test) => test.matches(article)
+    :near_groups(groups) => groups.matches(article)
     :without(excluded) => not excluded.matches(article)
     :all_of(parts) => parts.all(part => part.matches(article))
     :one_of(choices) => choices.any(choice => choice.matches(article))
@@ -80,9 +97,29 @@ pub fn Query.only_excludes(self) -> Bool { @matches(Article { words: [], subject
 pub fn Query.names_subject(self) -> Bool {
   match self {
     :test(test) => test is :subject(_) | :subject_tree(_, _)
+    :near_groups(_) => false
     :without(excluded) => excluded.names_subject()
     :all_of(operands) | :one_of(operands) => operands.any(operand => operand.names_subject())
   }
+}
+
+// With one choice on each side, this is a plain NEAR, for which a catalog needs no groups.
+pub fn Groups.query(self) -> Query {
+  if @lefts is [left] and @rights is [right] {
+    :test(:near(left, right, @gap))
+  } else {
+    :near_groups(self)
+  }
+}
+
+fn Groups.matches(self, article: Article) -> Bool {
+  claim result == any pair in @pairs() { passes(pair, article) }
+
+  // Most choices aren't in the article at all, so their pairs needn't be tried.
+  @lefts.any(
+    left => has_phrase(article.words, left)
+      and @rights.any(right => has_near(article.words, left, right, @gap))
+  )
 }
 
 fn Test.matches(self, article: Article) -> Bool {
@@ -90,8 +127,7 @@ fn Test.matches(self, article: Article) -> Bool {
 
   match self {
     :phrase(phrase) => has_phrase(article.words, phrase)
-    :near(left, right, gap) =>
-      has_pair(article.words, left, right, gap) or has_pair(article.words, right, left, gap)
+    :near(left, right, gap) => has_near(article.words, left, right, gap)
     :subject(heading) => article.subjects.has(heading)
     :subject_tree(_, family) => family.any(heading => article.subjects.has(heading))
   }
@@ -122,6 +158,10 @@ fn has_phrase(words: [Text], phrase: Phrase) -> Bool {
   }
 
   false
+}
+
+fn has_near(words: [Text], left: Phrase, right: Phrase, gap: Gap) -> Bool {
+  has_pair(words, left, right, gap) or has_pair(words, right, left, gap)
 }
 
 fn has_pair(words: [Text], first: Phrase, second: Phrase, gap: Gap) -> Bool {

@@ -40,6 +40,17 @@ test "the two sides of NEAR can't share a word" {
   expect near("a", "a", 1).matches(about("a x a"))
 }
 
+test "a NEAR between groups finds what any of its pairs does" {
+  search = Query.near_groups(Groups {
+    lefts: [terms("a"), terms("b c")],
+    rights: [terms("d*"), terms("a")],
+    gap: 1,
+  })
+
+  expect search.matches(about(each("a x do", "d x b c", "a a", "b c a")))
+  expect not search.matches(about(each("a", "b c b c", "d d", "a x x d")))
+}
+
 test "a subject is found by its heading, and a tree by any of its family" {
   article = about("heart", ["Angina"])
   expect Query.test(:subject("Angina")).matches(article)

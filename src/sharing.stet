@@ -2,7 +2,7 @@
 // part, so two parts that are split in 3 and in 4 take 12 searches.
 //
 // A poor choice here costs searches or widens them, but can't lose an article.
-import ./logic { is_everything }
+import ./logic { is_everything, pairs_of }
 import ./printing { and_sign, brackets_length, operand_brackets, or_sign, size, span_in_and }
 import ./query { Query }
 import ./widening { Reason }
@@ -210,6 +210,7 @@ fn least_width(query: Query) -> Width {
 
   match query {
     :test(_) | :without(_) => width_of(query)
+    :near_groups(groups) => least_width(:one_of(pairs_of(groups)))
     :all_of(_) if is_everything(query) => width_of(query)
     :all_of(parts) => parts.sum(part => least_width(part) + and_sign.size) - and_sign.size
     :one_of(choices) => choices.map(least_width).max() else width_of(query)

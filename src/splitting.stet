@@ -2,7 +2,7 @@
 part proofs/splitting
 
 import ./catalogs { Catalog, can_run }
-import ./logic { all_of, everything, is_everything, one_of, opposite }
+import ./logic { all_of, everything, is_everything, one_of, opposite, pairs_of }
 import ./printing { size, span_in_and, span_in_or }
 import ./query { Article, Query, holds }
 import ./sharing { Limits, Share, are_within, can_be_dealt }
@@ -64,6 +64,7 @@ fn split(query: Query, limits: Limits) -> Cover {
     :test(:near(left, right, _)) =>
       split_wider(query, all_of([:test(:phrase(left)), :test(:phrase(right))]), limits)
     :test(_) | :without(:test(_)) => left_out(query, :too_long)
+    :near_groups(groups) => split_choices(pairs_of(groups), limits)
     :without(group) => split(opposite(group), limits)
     :all_of(parts) => split_all(parts, limits)
     :one_of(choices) => split_choices(choices, limits)

@@ -68,6 +68,10 @@ pub spec fn implies(query: Query, is_wanted: Bool, demand: Query) -> Bool {
 pub spec fn asks_for(query: Query, is_wanted: Bool, demand: Query, catalog: Catalog) -> Bool {
   implies(query, is_wanted, demand) or match query {
     :test(test) => is_wanted and lacks(catalog, test) and one_way_implies(test, demand)
+    :near_groups(groups) => any pair in groups.pairs() {
+      implies(:test(pair), is_wanted, demand)
+        or (is_wanted and lacks(catalog, pair) and one_way_implies(pair, demand))
+    }
     :without(excluded) => asks_for(excluded, not is_wanted, demand, catalog)
     :all_of(parts) => any part in parts { asks_for(part, is_wanted, demand, catalog) }
     :one_of(choices) => any choice in choices { asks_for(choice, is_wanted, demand, catalog) }
