@@ -2,7 +2,7 @@
 import ./catalogs { Catalog, can_run, lacks }
 import ./fallbacks { is_fetched, needs_no_fallback }
 import ./logic { all_of, everything, is_everything, one_of, opposite, pairs_of, without }
-import ./query { Article, Query, Test, holds }
+import ./query { Article, Groups, Query, Test, holds }
 import ./stand_ins
 import ./widening { Reason, Widening, accounts_for, all_loosen, asks_no_more }
 
@@ -49,7 +49,7 @@ pub fn adapt(query: Query, catalog: Catalog) -> Adapted {
 
   match query {
     :test(test) => adapt_test(test, catalog)
-    :near_groups(groups) => adapt(:one_of(pairs_of(groups)), catalog)
+    :near_groups(groups) => adapt_groups(groups, catalog)
     :without(:test(test)) => adapt_exclusion(test, catalog)
     :without(:near_groups(groups)) => adapt(:without(:one_of(pairs_of(groups))), catalog)
     :without(group) => adapt(opposite(group), catalog)
@@ -104,6 +104,20 @@ fn adapt_test(test: Test, catalog: Catalog) -> Adapted {
 
   if stand_ins.equivalent(test, catalog) is some(same) { return Adapted { query: same } }
   widened(:test(test), stand_ins.wider(test, catalog), shortfall(test, catalog))
+}
+
+fn adapt_groups(groups: Groups, catalog: Catalog) -> Adapted {
+  claim is_faithful(result, :near_groups(groups))
+  claim stays_on_topic(result, :near_groups(groups), catalog)
+  claim is_forced(result, :near_groups(groups), catalog)
+  claim can_run(catalog, result.query)
+
+  if not stand_ins.is_out_of_reach(groups, catalog) {
+    return adapt(:one_of(pairs_of(groups)), catalog)
+  }
+
+  reason: Reason = if catalog.max_near is none { :no_proximity } else { :gap_too_wide }
+  widened(:near_groups(groups), stand_ins.wider_groups(groups, catalog), reason)
 }
 
 fn adapt_exclusion(test: Test, catalog: Catalog) -> Adapted {

@@ -99,3 +99,25 @@ test "under a NOT, each pair follows the rules for a single NEAR" {
   expect adapted(`NOT (a OR b* OR "c d") NEAR/3 e`, with_near)
     == ("NOT (a NEAR/2 e) AND NOT (b NEAR/2 e)", [:gap_too_wide, :no_truncation, :no_phrases])
 }
+
+const with_groups = Catalog { ..with_near, near_groups: true }
+
+test "groups are sent as written only if the catalog can take every choice" {
+  text = each("(a OR b) NEAR/2 c", "NOT ((a OR b) NEAR/2 c)")
+  expect adapted(text, with_groups) == (text, [])
+  expect adapted(`(a OR "b c") NEAR/2 d`, with_groups)
+    == ("(a NEAR/2 d) OR ((b NEAR/0 c) AND d)", [:no_phrases])
+  expect adapted("a NEAR/2 (b OR c*)", with_groups) == ("(a NEAR/2 b) OR a", [:no_truncation])
+}
+
+test "groups that are out of reach become an AND, in one widening" {
+  expect adapted("(a OR b) NEAR/3 (c OR d)", with_groups)
+    == ("(a OR b) AND (c OR d)", [:gap_too_wide])
+  expect adapted(`(a OR "b c") NEAR/3 (d OR e*)`, bare) == ("a OR (b AND c)", [:no_proximity])
+  expect adapted("(a OR bc*) NEAR/3 d", lone_stars) == ("(a OR bc*) AND d", [:gap_too_wide])
+}
+
+test "pairs that can be spelled out as phrases are, since an AND would fetch more" {
+  expect adapted("(a OR b) NEAR/0 c", with_phrases) == (`"a c" OR "c a" OR "b c" OR "c b"`, [])
+  expect adapted("(a OR b) NEAR/0 c*", with_phrases) == ("a OR b", [:no_proximity])
+}

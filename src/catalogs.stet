@@ -20,6 +20,7 @@ pub data Catalog {
   name: Name,
   phrases: Bool = false,
   max_near: Gap? = none,
+  near_groups: Bool = false,
   subjects: SubjectSupport = :unindexed,
   exclusions: Bool = false,
   truncation: Truncation? = none,
@@ -62,6 +63,10 @@ fn decode(profiles: Str) -> List<Catalog> {
       if not field.has_value() { fail field.error("can't be null") }
     } else if profile.get("min_stem") is some(field) {
       fail field.error("needs truncation")
+    }
+
+    if profile.get("near_groups") is some(field) and not profile.at("max_near").has_value() {
+      fail field.error("needs max_near")
     }
   }
 
@@ -108,7 +113,8 @@ pub spec fn lacks(catalog: Catalog, test: Test) -> Bool {
 pub spec fn can_run(catalog: Catalog, query: Query) -> Bool {
   match query {
     :test(test) => not lacks(catalog, test)
-    :near_groups(_) => false
+    :near_groups(groups) => catalog.near_groups
+      and every pair in groups.pairs() { not lacks(catalog, pair) }
     :without(excluded) => catalog.exclusions and can_run(catalog, excluded)
     :all_of(parts) => every part in parts { can_run(catalog, part) }
     :one_of(choices) => every choice in choices { can_run(catalog, choice) }
@@ -120,7 +126,10 @@ pub fn Catalog.supports(self, query: Query) -> Bool {
 
   match query {
     :test(test) => @has_test(test)
-    :near_groups(_) => false
+    :near_groups(groups) => @near_groups
+      and groups.lefts.all(
+        left => groups.rights.all(right => @has_test(:near(copy left, right, groups.gap)))
+      )
     :without(excluded) => @exclusions and @supports(excluded)
     :all_of(parts) => parts.all(part => @supports(part))
     :one_of(choices) => choices.all(choice => @supports(choice))
@@ -132,12 +141,13 @@ pub fn Catalog.has_test(self, test: Test) -> Bool {
 
   @takes_stars(test) and match test {
     :phrase(phrase) => @has_phrase(phrase)
-    :near(left, right, gap) =>
-      @max_near is some(most) and gap <= most and @has_phrase(left) and @has_phrase(right)
+    :near(left, right, gap) => @reaches(gap) and @has_phrase(left) and @has_phrase(right)
     :subject(_) => @subjects != :unindexed
     :subject_tree(_, _) => @subjects == :hierarchy
   }
 }
+
+pub fn Catalog.reaches(self, gap: Gap) -> Bool { @max_near is some(most) and gap <= most }
 
 pub fn Catalog.has_phrase(self, phrase: Phrase) -> Bool { @phrases or phrase.size == 1 }
 
@@ -146,10 +156,13 @@ pub fn Catalog.takes_stars(self, test: Test) -> Bool {
 
   match test {
     :phrase(phrase) => phrase.all(term => @takes(term, is_alone: phrase.size == 1))
-    :near(left, right, _) => left.all(term => @takes(term, is_alone: false))
-      and right.all(term => @takes(term, is_alone: false))
+    :near(left, right, _) => @takes_stars_in_near(left) and @takes_stars_in_near(right)
     :subject(_) | :subject_tree(_, _) => true
   }
+}
+
+pub fn Catalog.takes_stars_in_near(self, side: Phrase) -> Bool {
+  side.all(term => @takes(term, is_alone: false))
 }
 
 pub fn Catalog.takes(self, term: Term, is_alone: Bool) -> Bool {

@@ -53,6 +53,21 @@ test "truncation has two values, and min_stem needs it" {
     .contains("min_stem")
 }
 
+test "near_groups is true or false, and needs max_near" {
+  expect parse(`[{"name": "A", "max_near": 0, "near_groups": true}]`)[0].near_groups
+  expect not parse(`[{"name": "A", "max_near": 0, "near_groups": false}]`)[0].near_groups
+  expect refusal(
+    each(
+      `[{"name": "A", "near_groups": true}]`,
+      `[{"name": "A", "near_groups": false}]`,
+      `[{"name": "A", "near_groups": true, "max_near": null}]`,
+    )
+  ) == `"[0].near_groups": needs max_near`
+  expect refusal(
+    `[{"name": "A", "max_near": 0, "near_groups": ` + each(`"yes"`, "1", "null") + `}]`
+  ).contains("near_groups")
+}
+
 test "a catalog takes a star just where its profile says, after enough characters" {
   lone = Catalog { name: "Lone", phrases: true, max_near: 1, truncation: :words, min_stem: 2 }
   anywhere = Catalog { ..lone, truncation: :anywhere }

@@ -4,11 +4,13 @@ part proofs/stand_ins
 
 import ./catalogs { Catalog, can_run, lacks, refuses_a_star, refuses_star }
 import ./fallbacks {
-  are_near, can_decide, may_occur, may_pass, piece_may_occur, surely_passes, unstarred,
+  are_near, can_decide, is_fetched, may_occur, may_pass, piece_may_occur, surely_passes, unstarred,
   unstarred_terms,
 }
 import ./logic { all_of, everything, one_of }
-import ./query { Article, Phrase, Query, Term, Test, follows, holds, occurs, passes, starts_at }
+import ./query {
+  Article, Group, Groups, Phrase, Query, Term, Test, follows, holds, occurs, passes, starts_at,
+}
 import ./widening { asks_no_more }
 
 // Returns another way to find just the same articles, if there is one.
@@ -53,6 +55,41 @@ pub fn wider(test: Test, catalog: Catalog) -> Query {
     // An abstract needn't use the words of its heading, so they're no safe stand-in.
     :subject(_) | :subject_tree(_, _) => everything()
   }
+}
+
+// True if the catalog's NEAR falls short, and it can't spell out any pair as two phrases either.
+pub fn is_out_of_reach(groups: Groups, catalog: Catalog) -> Bool {
+  claim if result {
+    not catalog.reaches(groups.gap)
+      and every pair in groups.pairs() { not can_decide(catalog, pair) }
+  }
+
+  can_spell_out_a_pair = groups.gap == 0
+    and catalog.phrases
+    and groups.lefts.any(left => catalog.takes_stars_in_near(left))
+    and groups.rights.any(right => catalog.takes_stars_in_near(right))
+  not catalog.reaches(groups.gap) and not can_spell_out_a_pair
+}
+
+// Turns (a OR b) NEAR/2 (c OR d) into (a OR b) AND (c OR d).
+pub fn wider_groups(groups: Groups, catalog: Catalog) -> Query {
+  claim can_run(catalog, result)
+  claim every article: Article {
+    if holds(:near_groups(groups), article) { holds(result, article) }
+  }
+
+  claim asks_no_more(result, :near_groups(groups), catalog)
+  claim if every pair in groups.pairs() { not can_decide(catalog, pair) } {
+    every article: Article {
+      holds(result, article) == is_fetched(catalog, :near_groups(groups), true, article)
+    }
+  }
+
+  all_of([wider_group(groups.lefts, catalog), wider_group(groups.rights, catalog)])
+}
+
+fn wider_group(group: Group, catalog: Catalog) -> Query {
+  one_of(group.map(phrase => wider_phrase(phrase, catalog)))
 }
 
 // Returns a query that finds only what the test does, or none if the catalog has no such query.
