@@ -50,7 +50,7 @@
 - A word, a phrase or a NEAR that's widened for several lacks gets one line, with what was sent in
   the end. A star's reason comes before the others, except for a lack of NOT, and for groups that
   are out of reach.
-- Groups that are too long are dealt out as smaller groups, the longer side first, and down to
+- Groups that are too long are dealt out as smaller groups of neighboring choices, and down to
   single pairs if need be. That's one split part for `--max-combinations`. Under NOT, as many of
   their pairs are excluded as fit.
 - A stem is the one word before its star, so that of `covid-19*` is 19. Its characters are counted

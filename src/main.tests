@@ -635,3 +635,38 @@ test "a catalog gets the groups, their pairs or their AND" with scenarios {
     expect report_of("(heart OR cardi*) NEAR/2 (fail* OR arrest)", abilities, texts) == expected
   })
 }
+
+test "groups that are too long are dealt out, which is no widening" with scenarios {
+  abilities = `
+    [{"name": "Short", "max_near": 5, "near_groups": true, "max_length": 25}]
+    `
+  texts: List<Text> = ["Heart failure.", "Cardiac pump failure.", "Kidney failure."]
+  expected = `
+    Original search
+      (heart OR cardiac) NEAR/2 failure
+
+    Short: 2 searches
+      1. heart NEAR/2 failure
+      2. cardiac NEAR/2 failure
+      Nothing was widened.
+
+    Local filter, for all the results together
+      *
+      That keeps every result.
+
+    Trial on 3 abstracts, of which the original search finds 2
+                    fetched  kept  lost  extra
+      Short               2     2     0      0
+      All together        2     2     0      0
+      Passed: the filter keeps exactly what the original search finds.
+
+    Abstracts
+      kept          1: Heart failure.
+      kept          2: Cardiac pump failure.
+      not fetched   3: Kidney failure.
+
+    `
+  with_tool(() => {
+    expect report_of("(heart OR cardiac) NEAR/2 failure", abilities, texts) == expected
+  })
+}

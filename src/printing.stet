@@ -125,6 +125,9 @@ pub fn choice_length(query: Query) -> Int {
   choice_text(query).char_count()
 }
 
+// The same, for one side of a NEAR.
+pub fn group_length(group: Group) -> Int { group_text(group).char_count() }
+
 fn choice_text(query: Query) -> Text {
   claim result.char_count() == size(query) + choice_brackets(query)
 

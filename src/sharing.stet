@@ -2,9 +2,10 @@
 // part, so two parts that are split in 3 and in 4 take 12 searches.
 //
 // A poor choice here costs searches or widens them, but can't lose an article.
+import ./dealing
 import ./logic { is_everything, pairs_of }
 import ./printing { and_sign, brackets_length, operand_brackets, or_sign, size, span_in_and }
-import ./query { Query }
+import ./query { Groups, Query }
 import ./widening { Reason }
 
 pub data Limits {
@@ -21,10 +22,17 @@ type Width = Int where it >= 0
 // What a part needs.
 data Demand {
   index: Size,
-  whole: Width,        // its width if it isn't split
-  least: Width,        // the least width that it can be split into with nothing left out
-  choices: List<Int>,  // the widths of the things that it joins with OR
+  whole: Width,           // its width if it isn't split
+  least: Width,           // the least width that it can be split into with nothing left out
+  choices: List<Choice>,  // the things that it joins with OR
 } where least <= whole
+
+// A choice has groups if it's a NEAR between them.
+data Choice { width: Int, groups: Groups? }
+
+fn Choice.new(query: Query, width: Int) -> Choice {
+  Choice { width, groups: if query is :near_groups(groups) { groups } else { none } }
+}
 
 // True if the query is short enough. There's always room for `*`, as no search is shorter.
 pub spec fn Limits.has_room_for(self, query: Query) -> Bool {
@@ -50,6 +58,7 @@ pub spec fn are_within(shares: [Share], limits: Limits) -> Bool {
 }
 
 // True for a single test, or an OR of them, if each test fits in the width, with any brackets.
+// Groups count as the OR of their pairs.
 pub spec fn can_be_dealt(query: Query, width: Int) -> Bool {
   if query is :one_of(choices) {
     choices.size > 0 and every choice in choices { is_test_within(choice, width) }
@@ -59,6 +68,10 @@ pub spec fn can_be_dealt(query: Query, width: Int) -> Bool {
 }
 
 spec fn is_test_within(query: Query, width: Int) -> Bool {
+  if query is :near_groups(groups) {
+    return every pair in groups.pairs() { size(:test(pair)) + 2 <= width }
+  }
+
   query is :test(_) and size(query) + operand_brackets(query) <= width
 }
 
@@ -66,6 +79,11 @@ pub fn Limits.fits(self, query: Query) -> Bool {
   claim is_everything(query) or result == @has_room_for(query)
 
   (if @is_in_and { width_of(query) } else { printing.length(query) }) <= @length
+}
+
+// The length that's left for an OR or a NEAR, inside any brackets that it needs.
+pub fn Limits.inner_length(self) -> Int {
+  @length - if @is_in_and { brackets_length } else { 0 }
 }
 
 // True if parts that are split into this many pieces each may be multiplied out. One part may take
@@ -189,10 +207,10 @@ fn ranked_demands(parts: [Query]) -> List<Demand> {
 
     if is_everything(part) { continue }
     whole = width_of(part)
-    choices: List<Int> = if part is :one_of(each) {
-      each.map(printing.choice_length)
+    choices: List<Choice> = if part is :one_of(each) {
+      each.map(choice => Choice(choice, printing.choice_length(choice)))
     } else {
-      [whole]
+      [Choice(part, whole)]
     }
 
     demand = Demand { index, whole, least: least_width(part), choices }
@@ -295,10 +313,11 @@ fn piece_count(demand: Demand, width: Int) -> Int {
   room = width - brackets_length
   var count = 0, used = room
   for choice in demand.choices {
-    used += or_sign.size + choice
+    used += or_sign.size + choice.width
     if used > room {
-      count += choice.ceil_div(width)
-      used = choice
+      count += choice.groups.map(groups => dealing.deal(groups, room).size)
+        else choice.width.ceil_div(width)
+      used = choice.width
     }
   }
 

@@ -2,7 +2,8 @@
 part proofs/splitting
 
 import ./catalogs { Catalog, can_run }
-import ./logic { all_of, everything, is_everything, one_of, opposite, pairs_of }
+import ./dealing
+import ./logic { all_of, everything, is_everything, one_of, opposite }
 import ./printing { size, span_in_and, span_in_or }
 import ./query { Article, Query, holds }
 import ./sharing { Limits, Share, are_within, can_be_dealt }
@@ -64,7 +65,7 @@ fn split(query: Query, limits: Limits) -> Cover {
     :test(:near(left, right, _)) =>
       split_wider(query, all_of([:test(:phrase(left)), :test(:phrase(right))]), limits)
     :test(_) | :without(:test(_)) => left_out(query, :too_long)
-    :near_groups(groups) => split_choices(pairs_of(groups), limits)
+    :near_groups(groups) => split_choices(dealing.deal(groups, limits.inner_length()), limits)
     :without(group) => split(opposite(group), limits)
     :all_of(parts) => split_all(parts, limits)
     :one_of(choices) => split_choices(choices, limits)
@@ -140,7 +141,7 @@ fn pack(pieces: [Query], limits: Limits) -> List<Query> {
 
   claim if all_fit(pieces, limits) { all_fit(result, limits) }
 
-  length = limits.length - if limits.is_in_and { printing.brackets_length } else { 0 }
+  length = limits.inner_length()
   var searches = List<Query>(), start = 0
   while start < pieces.size {
     // Each piece before `start` is in one of the searches, and nothing else is.

@@ -98,3 +98,57 @@ test "multiplying stops at the limit, even if a nested AND takes more searches t
   expect searches.size == 17 and report == ["y OR z => *: too_many_searches"]
   expect pieces("({nested}) AND (y OR z)", 13, max_combinations: 34).0.size == 34
 }
+
+test "groups are dealt out as smaller groups, and then as pairs" {
+  text = "(a OR b OR c) NEAR/1 (d OR e)"
+  expect pieces(text, 29) == ([text], [])
+  expect pieces(text, 28) == (["(a OR b) NEAR/1 (d OR e)", "c NEAR/1 (d OR e)"], [])
+  expect pieces(text, 23) == (["(a OR b OR c) NEAR/1 d", "(a OR b OR c) NEAR/1 e"], [])
+  expect pieces(text, 10, max_combinations: 1)
+    == (["a NEAR/1 d", "a NEAR/1 e", "b NEAR/1 d", "b NEAR/1 e", "c NEAR/1 d", "c NEAR/1 e"], [])
+  expect pieces("x AND a NEAR/1 (b OR c OR d)", 25)
+    == (["x AND (a NEAR/1 (b OR c))", "x AND (a NEAR/1 d)"], [])
+}
+
+test "only a pair that's too long by itself is widened" {
+  expect pieces("(a OR bcd) NEAR/1 e", 10)
+    == (["a NEAR/1 e", "bcd AND e"], ["bcd NEAR/1 e => bcd AND e: too_long"])
+}
+
+test "excluded groups are never dealt out, but keep the pairs that fit" {
+  expect pieces("NOT (a OR b) NEAR/1 c", 22)
+    == (["NOT (a NEAR/1 c)"], ["NOT (b NEAR/1 c) => *: too_long"])
+}
+
+test "the pieces of groups count toward the limit on multiplying" {
+  text = "(a OR b OR c) NEAR/1 (d OR e OR f) AND (x OR y)"
+  (searches, report) = pieces(text, 18, max_combinations: 18)
+  expect searches.size == 18 and report == []
+  expect pieces(text, 18, max_combinations: 17).1 == ["x OR y => *: too_many_searches"]
+}
+
+// No two of these words are the same.
+fn choices_from(block: Block, letters: Str) -> List<Text> {
+  List.filled_by(block.size, at => letters[at..=at].repeat(block[at]))
+}
+
+test "each pair is searched for just once, if the longest one fits" (
+  left_block: Block,
+  right_block: Block,
+  slack: Slack,
+) {
+  lefts = choices_from(left_block, "abcde")
+  rights = choices_from(right_block, "fghij")
+  length = "x AND ( NEAR/0 )".size + (left_block.max() else 0) + (right_block.max() else 0) + slack
+  (searches, report) =
+    pieces("x AND ({lefts.join(" OR ")}) NEAR/0 ({rights.join(" OR ")})", length, 1)
+  expect report == [] and searches.all(text => text.size <= length)
+
+  queries = searches.map(text => search(text))
+  for left in lefts {
+    for right in rights {
+      article = Article { words: ["x", copy left, right], subjects: [] }
+      expect queries.count(query => query.matches(article)) == 1
+    }
+  }
+}
