@@ -46,6 +46,8 @@ pub fn is_wanted(sample: Sample, paper: Paper) -> Bool {
   match sample {
     :phrase(words) => paper.has_phrase(words.text)
     :near(left, right, gap) => paper.has_near(left.text, right.text, gap)
+    :groups(lefts, rights, gap) =>
+      lefts.any(left => rights.any(right => paper.has_near(left.text, right.text, gap)))
     :subject(heading) => paper.headings.has(heading)
     :subject_tree(top) => paper.has_tree(top)
     :negation(inner) => not is_wanted(inner, paper)
@@ -61,6 +63,7 @@ pub type StemLength = Int where 1 <= it <= 8
 pub data Abilities {
   phrases: Bool,
   max_near: SmallGap?,
+  near_groups: Bool,
   subjects: SubjectSupport,
   exclusions: Bool,
   truncation: Truncation?,
@@ -73,6 +76,7 @@ pub fn Abilities.catalog(self) -> Catalog {
     name: "Any",
     phrases: @phrases,
     max_near: @max_near,
+    near_groups: @near_groups,
     subjects: @subjects,
     exclusions: @exclusions,
     truncation: @truncation,

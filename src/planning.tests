@@ -6,6 +6,7 @@ const full = Catalog {
   name: "Full",
   phrases: true,
   max_near: 3,
+  near_groups: true,
   subjects: :hierarchy,
   exclusions: true,
   truncation: :anywhere,

@@ -5,7 +5,7 @@ import ./samples { Heading }
 
 pub type Reading =
   | phrase(Text)
-  | near(Text, Text, Int)
+  | near(List<Text>, List<Text>, Int)
   | subject(Heading)
   | subject_tree(Heading)
   | negation(Reading)
@@ -22,7 +22,7 @@ pub fn reading_of(text: Str) -> Reading {
   if parts.size > 1 { return :each_of(parts.map(part => part_of_and(part))) }
   if not text.starts_with("NOT ") and text.cut_text(" NEAR/") is (left, some(rest)) {
     (gap, some(right)) = rest.cut(' ') else panic("NEAR has one side: {text}")
-    return :near(phrase(left), phrase(right), gap.to_int() else panic("bad gap: {text}"))
+    return :near(side(left), side(right), gap.to_int() else panic("bad gap: {text}"))
   }
 
   part_of_and(text)
@@ -40,6 +40,11 @@ fn operand(text: Str) -> Reading {
   if inside(text, "[", "]") is some(name) { return :subject(heading(name)) }
   if inside(text, "[", "]+") is some(name) { return :subject_tree(heading(name)) }
   :phrase(phrase(text))
+}
+
+fn side(text: Str) -> List<Text> {
+  group = inside(text, "(", ")") else return [phrase(text)]
+  split_outside_brackets(group, " OR ").map(choice => phrase(choice))
 }
 
 fn phrase(text: Str) -> Text {
@@ -75,7 +80,8 @@ fn split_outside_brackets(text: Str, sign: Str) -> List<Text> {
 pub fn Reading.finds(self, paper: Paper) -> Bool {
   match self {
     :phrase(words) => paper.has_phrase(words)
-    :near(left, right, gap) => paper.has_near(left, right, gap)
+    :near(lefts, rights, gap) =>
+      lefts.any(left => rights.any(right => paper.has_near(left, right, gap)))
     :subject(name) => paper.headings.has(name)
     :subject_tree(top) => paper.has_tree(top)
     :negation(inner) => not inner.finds(paper)
@@ -93,13 +99,15 @@ pub fn is_accepted(text: Str, abilities: Abilities) -> Bool {
     and (abilities.subjects != :unindexed or not text.contains("["))
     and (abilities.subjects == :hierarchy or not text.contains("]+"))
     and gaps.all(gap => abilities.max_near is some(most) and gap <= most)
+    and (abilities.near_groups
+      or not (text.contains(") NEAR/") or gaps.any(gap => text.contains("NEAR/{gap} ("))))
     and takes_stars(reading_of(text), abilities)
 }
 
 fn takes_stars(reading: Reading, abilities: Abilities) -> Bool {
   match reading {
     :phrase(words) => takes_stars_in(words, abilities)
-    :near(left, right, _) => takes_stars_in("{left} {right}", abilities)
+    :near(lefts, rights, _) => takes_stars_in((lefts + rights).join(" "), abilities)
     :subject(_) | :subject_tree(_) => true
     :negation(inner) => takes_stars(inner, abilities)
     :each_of(operands) | :any_of(operands) => operands.all(each => takes_stars(each, abilities))

@@ -2,7 +2,7 @@
 import random
 import ./model { Abilities, FewCombinations, Paper, Word, is_wanted }
 import ./reader { Reading, is_accepted, reading_of }
-import ./samples { Heading, Sample, search }
+import ./samples { Heading, Sample, Side, SmallGap, search }
 
 data Line { reason: Text, original: Text, replacement: Text }
 data Section { searches: List<Text> = [], lines: List<Line> = [], remarks: List<Text> = [] }
@@ -73,6 +73,28 @@ test "a strict catalog accepts the printed searches, and the printed widenings e
     expect section.remarks.any(remark => remark.starts_with("Warning"))
       == fetches(searches, Paper { words: [], headings: [] })
   }
+}
+
+test "length aside, a catalog fetches the same papers for groups as for their pairs" (
+  lefts: Side,
+  rights: Side,
+  gap: SmallGap,
+  abilities: Abilities,
+  seed: Int,
+) {
+  groups = Sample.groups(lefts, rights, gap).text()
+  pairs =
+    lefts.flat_map(left => rights.map(right => Sample.near(left, right, gap).text())).join(" OR ")
+  unlimited = Abilities { ..abilities, max_length: none }
+  papers = papers_from(seed)
+  expect fetched(groups, unlimited, papers) == fetched(pairs, unlimited, papers)
+  expect fetched("NOT ({groups})", unlimited, papers) == fetched("NOT ({pairs})", unlimited, papers)
+}
+
+fn fetched(text: Str, abilities: Abilities, papers: [Paper]) -> List<Bool> {
+  plan = planning.plan(search(text), [abilities.catalog()], 1)
+  searches = plan.translations[0].searches.map(each => reading_of(printing.text(each)))
+  papers.map(paper => fetches(searches, paper))
 }
 
 fn fetches(searches: [Reading], paper: Paper) -> Bool { searches.any(each => each.finds(paper)) }

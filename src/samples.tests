@@ -26,10 +26,12 @@ pub table Words | text: Str {
 
 pub type Heading = heart | valve | mitral | rhythm | lung
 pub type SmallGap = Int where 0 <= it <= 3
+pub type Side = List<Words> where 1 <= it.size <= 3
 
 pub type Sample =
   | phrase(Words)
   | near(Words, Words, SmallGap)
+  | groups(Side, Side, SmallGap)
   | subject(Heading)
   | subject_tree(Heading)
   | negation(Sample)
@@ -40,12 +42,17 @@ pub fn Sample.text(self) -> Text {
   match self {
     :phrase(words) => `"` + words.text + `"`
     :near(left, right, gap) => "\"{left.text}\" NEAR/{gap} \"{right.text}\""
+    :groups(lefts, rights, gap) => "{side_text(lefts)} NEAR/{gap} {side_text(rights)}"
     :subject(heading) => "[{heading.name}]"
     :subject_tree(heading) => "[{heading.name}]+"
     :negation(inner) => "NOT ({inner.text()})"
     :both(left, right) => "({left.text()}) AND ({right.text()})"
     :either(left, right) => "({left.text()}) OR ({right.text()})"
   }
+}
+
+fn side_text(side: Side) -> Text {
+  "(" + side.map(words => `"` + words.text + `"`).join(" OR ") + ")"
 }
 
 // These are all that Unicode says must end a line.
