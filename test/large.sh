@@ -59,3 +59,26 @@ awk 'BEGIN {
 }' > abstracts.json
 echo 'trial NOT [Heading 0]+' | translate --abstracts abstracts.json
 grep -q '^Trial on 50,000 abstracts, of which the original search finds 49900$' out
+
+cat > catalogs.json <<'JSON'
+[{"name": "Groups", "phrases": true, "max_near": 9, "near_groups": true, "truncation": "anywhere",
+  "exclusions": true, "max_length": 1000},
+ {"name": "Pairs", "phrases": true, "max_near": 9, "truncation": "anywhere", "max_length": 1000},
+ {"name": "Words", "max_near": 9, "truncation": "words", "exclusions": true},
+ {"name": "Bare", "max_length": 100}]
+JSON
+
+# The most pairs that a NEAR may have. A catalog without groups searches for each of them, once.
+groups=$(awk 'BEGIN {
+  for (i = 0; i < 50; i++) printf "%sleft%d*", (i ? " OR " : "("), i
+  for (i = 0; i < 50; i++) printf "%s\"right%d side*\"", (i ? " OR " : ") NEAR/2 ("), i
+  printf ")"
+}')
+echo "$groups" | translate
+grep -q '^Groups: 3 searches$' out
+test "$(sed -n '/^Pairs:/,/^$/p' out | grep -o NEAR/2 | wc -l)" -eq 2500
+echo "trial NOT $groups" | translate
+
+# A phrase that's cut at 10,000 stars.
+awk 'BEGIN { printf "\""; for (i = 0; i < 10000; i++) printf "w%d v* ", i; print "\"" }' |
+  translate --count 2
