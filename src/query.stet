@@ -139,6 +139,12 @@ fn Term.matches(self, word: Text) -> Bool {
   if @is_stem { word.starts_with(@word) } else { word == @word }
 }
 
+// Finds the first word that the term matches. A trial spends most of its time here, so this asks
+// just once whether it's a stem.
+fn Term.find_in(self, words: [Text]) -> Size? {
+  if @is_stem { words.find_where(word => word.starts_with(@word)) } else { words.find(@word) }
+}
+
 fn has_phrase_at(words: [Text], phrase: Phrase, at: Size) -> Bool {
   claim result == starts_at(words, phrase, at)
 
@@ -153,7 +159,8 @@ fn has_phrase_at(words: [Text], phrase: Phrase, at: Size) -> Bool {
 fn has_phrase(words: [Text], phrase: Phrase) -> Bool {
   claim result == occurs(words, phrase)
 
-  for at in 0..words.size {
+  start = phrase[0].find_in(words) else return false
+  for at in start..words.size {
     if has_phrase_at(words, phrase, at) { return true }
   }
 
@@ -167,7 +174,8 @@ fn has_near(words: [Text], left: Phrase, right: Phrase, gap: Gap) -> Bool {
 fn has_pair(words: [Text], first: Phrase, second: Phrase, gap: Gap) -> Bool {
   claim result == follows(words, first, second, gap)
 
-  for i in 0..words.size {
+  start = first[0].find_in(words) else return false
+  for i in start..words.size {
     if not has_phrase_at(words, first, i) { continue }
     end = i + first.size
     for j in end..words.size {
