@@ -1,9 +1,32 @@
 // Deals a NEAR between groups that's too long into NEARs between smaller groups.
+part proofs/dealing
+
 import ./printing { brackets_length, group_length, or_sign }
-import ./query { Group, Groups, Query }
+import ./query { Group, Groups, Query, Test }
+
+// The pairs that a piece searches for.
+pub spec fn pairs_in(piece: Query) -> [Test] {
+  match piece {
+    :test(pair) => [pair]
+    :near_groups(groups) => groups.pairs()
+    else => []
+  }
+}
+
+// True if the pieces search for all the pairs of the groups, and for nothing else.
+pub spec fn is_dealt(groups: Groups, dealt: [Query]) -> Bool {
+  (every piece in dealt {
+    pairs_in(piece).size > 0 and every pair in pairs_in(piece) { groups.pairs().has(pair) }
+  })
+    and every pair in groups.pairs() {
+      any piece in dealt { pairs_in(piece).has(pair) }
+    }
+}
 
 // Each pair goes into one piece. A piece is longer than `length` only if it's a single pair.
 pub fn deal(groups: Groups, length: Int) -> List<Query> {
+  claim is_dealt(groups, result)
+
   rights_length = group_length(groups.rights)
   sign_length = printing.length(:near_groups(groups)) - group_length(groups.lefts) - rights_length
   room = length - sign_length
@@ -12,22 +35,47 @@ pub fn deal(groups: Groups, length: Int) -> List<Query> {
 
   // The lefts get the room that all the rights leave, or half of it, or all that they can have.
   most = room - longest_right
-  ways = [room - rights_length, min(room / 2, most), most].map(width => pieces(groups, width, room))
+  ways = [room - rights_length, min(room / 2, most), most].map(width => tiles(groups, width, room))
   fewest = ways.min_by(way => way.size) else panic("there are three ways")
-  fewest.map(piece => piece.query())
+  dealt = fewest.map(tile => tile.query())
+  proof tiles_hold_the_pairs(groups, fewest, dealt)
+  dealt
 }
 
-// Each run of lefts goes with as many rights at a time as there's room for beside it.
-fn pieces(groups: Groups, left_width: Int, room: Int) -> List<Groups> {
-  runs(groups.lefts, left_width)
-    .flat_map(lefts => runs(groups.rights, room - group_length(lefts))
-      .map(rights => Groups { lefts: copy lefts, rights, gap: groups.gap }))
+// Cuts the table of pairs into tiles. Each run of lefts goes with as many rights at a time as
+// there's room for beside it.
+fn tiles(groups: Groups, left_width: Int, room: Int) -> List<Groups> {
+  claim is_tiled(groups, result)
+
+  runs(groups.lefts, left_width).flat_map(lefts => row(Groups { ..groups, lefts }, room))
+}
+
+fn row(groups: Groups, room: Int) -> List<Groups> {
+  claim is_tiled(groups, result)
+
+  runs(groups.rights, room - group_length(groups.lefts)).map(rights => Groups { ..groups, rights })
 }
 
 // Cuts a group into runs of neighboring choices, each as long as fits in the width.
 fn runs(group: Group, width: Int) -> List<Group> {
+  claim every run in result {
+    every choice in run { group.has(choice) }
+  }
+
+  claim every choice in group {
+    any run in result { run.has(choice) }
+  }
+
   var found = List<Group>(), start = 0, used = brackets_length - or_sign.size
   for at, choice in group {
+    invariant every run in found {
+      every each in run { group.has(each) }
+    }
+
+    invariant start <= at and every each in group[..start] {
+      any run in found { run.has(each) }
+    }
+
     length = group_length([choice])
     used += or_sign.size + length
     if used > width and at > start {

@@ -1,7 +1,7 @@
 // What README.md's table says is done without each ability. These limit how much a catalog is asked
 // for, since `*` would lose no article either. They call none of the code.
 import ./catalogs { Catalog, can_run, lacks, needs_phrases, refuses_a_star, refuses_star }
-import ./query { Article, Phrase, Query, Term, Test, follows, holds, occurs, passes }
+import ./query { Article, Groups, Phrase, Query, Term, Test, follows, holds, occurs, passes }
 
 // True if the catalog is to fetch the article, when length is no object. A query that isn't wanted
 // is one that's under a NOT.
@@ -114,5 +114,29 @@ pub proof fn needs_no_fallback(catalog: Catalog, query: Query, is_wanted: Bool) 
     } by {
       needs_no_fallback(catalog, piece, is_wanted)
     }
+  }
+}
+
+// A catalog is to fetch the same articles for groups as for their pairs written out, even under a
+// NOT.
+pub proof fn groups_fetch_as_pairs(
+  catalog: Catalog,
+  groups: Groups,
+  pairs: List<Query>,
+  is_wanted: Bool,
+) {
+  require every left in groups.lefts {
+    every right in groups.rights { pairs.has(:test(:near(left, right, groups.gap))) }
+  }
+
+  require every pair in pairs {
+    any left in groups.lefts {
+      any right in groups.rights { pair == :test(:near(left, right, groups.gap)) }
+    }
+  }
+
+  claim every article: Article {
+    is_fetched(catalog, :near_groups(groups), is_wanted, article)
+      == is_fetched(catalog, :one_of(pairs), is_wanted, article)
   }
 }

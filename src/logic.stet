@@ -47,6 +47,7 @@ fn choices_of(query: Query) -> List<Query> {
 // Returns a NEAR for each pair, with all those of the first left choice first.
 pub fn pairs_of(groups: Groups) -> List<Query> {
   claim result == groups.pairs().map(pair => Query.test(pair))
+  claim every catalog: Catalog { asks_no_more(:one_of(result), :near_groups(groups), catalog) }
 
   groups.lefts
     .flat_map(left => groups.rights.map(right => Test.near(copy left, right, groups.gap)))

@@ -65,6 +65,16 @@ pub spec fn passes(test: Test, article: Article) -> Bool {
 }
 
 pub spec fn Groups.pairs(self) -> [Test] {
+  claim every left in @lefts {
+    every right in @rights { result.has(:near(left, right, @gap)) }
+  }
+
+  claim every pair in result {
+    pair is :near(left, right, gap) and @lefts.has(left) and @rights.has(right) and gap == @gap
+  }
+
+  claim result.size > 0
+
   @lefts.flat_map(left => @rights.map(right => Test.near(left, right, @gap)))
 }
 

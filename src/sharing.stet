@@ -228,11 +228,18 @@ fn least_width(query: Query) -> Width {
 
   match query {
     :test(_) | :without(_) => width_of(query)
-    :near_groups(groups) => least_width(:one_of(pairs_of(groups)))
+    :near_groups(groups) => widest_pair(groups)
     :all_of(_) if is_everything(query) => width_of(query)
     :all_of(parts) => parts.sum(part => least_width(part) + and_sign.size) - and_sign.size
     :one_of(choices) => choices.map(least_width).max() else width_of(query)
   }
+}
+
+fn widest_pair(groups: Groups) -> Width {
+  claim every pair in groups.pairs() { size(:test(pair)) + 2 <= result }
+  claim any pair in groups.pairs() { size(:test(pair)) + 2 == result }
+
+  pairs_of(groups).map(width_of).max() else panic("a group is never empty")
 }
 
 // Says why these parts can't all be kept, if they can't.

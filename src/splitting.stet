@@ -5,7 +5,7 @@ import ./catalogs { Catalog, can_run }
 import ./dealing
 import ./logic { all_of, everything, is_everything, one_of, opposite }
 import ./printing { size, span_in_and, span_in_or }
-import ./query { Article, Query, holds }
+import ./query { Article, Groups, Query, holds }
 import ./sharing { Limits, Share, are_within, can_be_dealt }
 import ./stand_ins
 import ./widening { Reason, Widening, accounts_for, all_loosen, asks_no_more, implies }
@@ -65,7 +65,7 @@ fn split(query: Query, limits: Limits) -> Cover {
     :test(:near(left, right, _)) =>
       split_wider(query, all_of([:test(:phrase(left)), :test(:phrase(right))]), limits)
     :test(_) | :without(:test(_)) => left_out(query, :too_long)
-    :near_groups(groups) => split_choices(dealing.deal(groups, limits.inner_length()), limits)
+    :near_groups(groups) => split_groups(groups, limits)
     :without(group) => split(opposite(group), limits)
     :all_of(parts) => split_all(parts, limits)
     :one_of(choices) => split_choices(choices, limits)
@@ -130,6 +130,17 @@ fn split_choices(choices: List<Query>, limits: Limits) -> Cover {
   }
 
   Cover { searches: pack(searches_of(covers), limits), widenings: widenings_of(covers) }
+}
+
+fn split_groups(groups: Groups, limits: Limits) -> Cover {
+  claim is_faithful(result, :near_groups(groups)) and needs_no_more(result, :near_groups(groups))
+  claim all_fit(result.searches, limits)
+  claim stays_on_topic(result.widenings, :near_groups(groups))
+  claim if can_be_dealt(:near_groups(groups), limits.length) { result.widenings.is_empty() }
+
+  pieces = dealing.deal(groups, limits.inner_length())
+  proof pieces_stand_for_groups(groups, pieces, limits.length)
+  split_choices(pieces, limits)
 }
 
 // Joins neighboring pieces with OR, for as long as they fit.

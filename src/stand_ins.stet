@@ -11,7 +11,7 @@ import ./logic { all_of, everything, one_of }
 import ./query {
   Article, Group, Groups, Phrase, Query, Term, Test, follows, holds, occurs, passes, starts_at,
 }
-import ./widening { asks_no_more }
+import ./widening { asks_for, asks_no_more, implies }
 
 // Returns another way to find just the same articles, if there is one.
 pub fn equivalent(test: Test, catalog: Catalog) -> Query? {
@@ -85,10 +85,26 @@ pub fn wider_groups(groups: Groups, catalog: Catalog) -> Query {
     }
   }
 
+  proof asks_for_each_choice(groups, catalog)
   all_of([wider_group(groups.lefts, catalog), wider_group(groups.rights, catalog)])
 }
 
 fn wider_group(group: Group, catalog: Catalog) -> Query {
+  claim can_run(catalog, result)
+  claim every article: Article {
+    if any phrase in group { occurs(article.words, phrase) } { holds(result, article) }
+  }
+
+  claim every article: Article {
+    holds(result, article) == any phrase in group { may_occur(catalog, phrase, article.words) }
+  }
+
+  claim every demand: Query {
+    if asks_for(result, true, demand, catalog) {
+      any phrase in group { implies(:test(:phrase(phrase)), true, demand) }
+    }
+  }
+
   one_of(group.map(phrase => wider_phrase(phrase, catalog)))
 }
 
@@ -159,12 +175,26 @@ fn wider_phrase(phrase: Phrase, catalog: Catalog) -> Query {
   var pieces = List<Query>(), start = 0
   while phrase[start..].find_where(term => not catalog.takes(term, is_alone: false))
       is some(offset) {
+    invariant every piece in pieces {
+      can_run(catalog, piece) and follows_from(piece, phrase, catalog)
+    }
+
+    invariant every article: Article {
+      may_occur(catalog, phrase, article.words)
+        == ((every piece in pieces { holds(piece, article) })
+          and may_occur(catalog, phrase[start..], article.words))
+    }
+
     at = start + offset
+    proof run_occurs(phrase, start, at)
+    proof run_occurs(phrase, at, at + 1)
+    proof first_cut(catalog, phrase, start, at)
     pieces.push(wider_piece(copy phrase[start..at], catalog))
     if catalog.takes(phrase[at], is_alone: true) { pieces.push(:test(:phrase([phrase[at]]))) }
     start = at + 1
   }
 
+  proof run_occurs(phrase, start, phrase.size)
   pieces.push(wider_piece(copy phrase[start..], catalog))
   all_of(pieces)
 }
@@ -172,6 +202,7 @@ fn wider_phrase(phrase: Phrase, catalog: Catalog) -> Query {
 fn wider_piece(piece: List<Term>, catalog: Catalog) -> Query {
   proved require every term in piece { not refuses_star(catalog, term, false) }
   claim can_run(catalog, result)
+  claim if piece.size == 0 { result == everything() } else { follows_from(result, piece, catalog) }
   claim every article: Article {
     holds(result, article) == piece_may_occur(catalog, piece, article.words)
   }
@@ -223,7 +254,9 @@ fn each_pair(phrase: Phrase) -> Query {
   }
 
   claim every catalog: Catalog {
-    if catalog.max_near is not none { asks_no_more(result, :test(:phrase(phrase)), catalog) }
+    if catalog.max_near is not none and not refuses_a_star(catalog, :phrase(phrase)) {
+      asks_no_more(result, :test(:phrase(phrase)), catalog)
+    }
   }
 
   claim every article: Article {

@@ -1,4 +1,4 @@
-// Why an AND fits if each of its parts keeps to its share.
+// Why an AND fits if each of its parts keeps to its share, and why groups may be dealt out.
 part of splitting
 
 // The most that any of the searches adds to an AND. That's 0 if they're all `*`.
@@ -39,5 +39,31 @@ proof fn shares_add_up(covers: [Cover], shares: [Share], limits: Limits) {
   } {
     prove every i in 0..covers.size { widest(covers[i].searches) <= shares[i].span() }
     prove covers.sum(cover => widest(cover.searches)) <= shares.sum(share => share.span())
+  }
+}
+
+proof fn pieces_stand_for_groups(groups: Groups, pieces: List<Query>, width: Int) {
+  require dealing.is_dealt(groups, pieces)
+  claim every article: Article {
+    holds(:one_of(pieces), article) == holds(:near_groups(groups), article)
+  }
+
+  claim every catalog: Catalog {
+    if can_run(catalog, :near_groups(groups)) { can_run(catalog, :one_of(pieces)) }
+  }
+
+  claim every catalog: Catalog { asks_no_more(:one_of(pieces), :near_groups(groups), catalog) }
+  claim if can_be_dealt(:near_groups(groups), width) { can_be_dealt(:one_of(pieces), width) }
+
+  prove every article: Article {
+    holds(:one_of(pieces), article) == holds(:near_groups(groups), article)
+  }
+
+  prove every catalog: Catalog {
+    every piece in pieces { asks_no_more(piece, :near_groups(groups), catalog) }
+  } by {
+    // Whatever follows from a piece follows from its first pair.
+    prove groups.pairs().has(dealing.pairs_in(piece)[0])
+    prove implies(:test(dealing.pairs_in(piece)[0]), true, piece)
   }
 }

@@ -30,3 +30,61 @@ proof fn joined_occurs(words: [Text], first: [Term], second: [Term]) {
       == (starts_at(words, first, at) and starts_at(words, second, at + first.size))
   }
 }
+
+// True if the piece finds all that the phrase does, and asks for nothing else.
+spec fn follows_from(piece: Query, phrase: Phrase, catalog: Catalog) -> Bool {
+  implies(:test(:phrase(phrase)), true, piece)
+    and asks_no_more(piece, :test(:phrase(phrase)), catalog)
+}
+
+proof fn run_occurs(phrase: [Term], start: Int, end: Int) {
+  require 0 <= start <= end <= phrase.size
+  claim every article: Article {
+    if start < end and occurs(article.words, phrase) { occurs(article.words, phrase[start..end]) }
+  }
+
+  prove every article: Article {
+    every at in 0..article.words.size {
+      if starts_at(article.words, phrase, at) {
+        starts_at(article.words, phrase[start..end], at + start)
+      }
+    }
+  }
+}
+
+proof fn first_cut(catalog: Catalog, phrase: [Term], start: Int, at: Int) {
+  require 0 <= start <= at < phrase.size, refuses_star(catalog, phrase[at], false)
+  require every term in phrase[start..at] { not refuses_star(catalog, term, false) }
+  claim every article: Article {
+    may_occur(catalog, phrase[start..], article.words)
+      == (piece_may_occur(catalog, phrase[start..at], article.words)
+        and (refuses_star(catalog, phrase[at], true) or occurs(article.words, [phrase[at]]))
+        and may_occur(catalog, phrase[at + 1..], article.words))
+  }
+
+  prove phrase[start..].find_where(term => refuses_star(catalog, term, false)) == at - start
+  prove phrase[start..][..at - start] == phrase[start..at]
+  prove phrase[start..][at - start + 1..] == phrase[at + 1..]
+}
+
+proof fn asks_for_each_choice(groups: Groups, catalog: Catalog) {
+  claim every demand: Query {
+    every left in groups.lefts {
+      if implies(:test(:phrase(left)), true, demand) {
+        asks_for(:near_groups(groups), true, demand, catalog)
+      }
+    }
+  } by {
+    prove implies(:test(:near(left, groups.rights[0], groups.gap)), true, demand)
+  }
+
+  claim every demand: Query {
+    every right in groups.rights {
+      if implies(:test(:phrase(right)), true, demand) {
+        asks_for(:near_groups(groups), true, demand, catalog)
+      }
+    }
+  } by {
+    prove implies(:test(:near(groups.lefts[0], right, groups.gap)), true, demand)
+  }
+}
