@@ -51,7 +51,7 @@ pub fn adapt(query: Query, catalog: Catalog) -> Adapted {
     :test(test) => adapt_test(test, catalog)
     :near_groups(groups) => adapt_groups(groups, catalog)
     :without(:test(test)) => adapt_exclusion(test, catalog)
-    :without(:near_groups(groups)) => adapt(:without(:one_of(pairs_of(groups))), catalog)
+    :without(:near_groups(groups)) => adapt_excluded_groups(groups, catalog)
     :without(group) => adapt(opposite(group), catalog)
     :all_of(parts) => adapt_parts(parts, catalog)
     :one_of(choices) => adapt_choices(choices, catalog)
@@ -118,6 +118,15 @@ fn adapt_groups(groups: Groups, catalog: Catalog) -> Adapted {
 
   reason: Reason = if catalog.max_near is none { :no_proximity } else { :gap_too_wide }
   widened(:near_groups(groups), stand_ins.wider_groups(groups, catalog), reason)
+}
+
+fn adapt_excluded_groups(groups: Groups, catalog: Catalog) -> Adapted {
+  claim is_faithful(result, :without(:near_groups(groups)))
+  claim stays_on_topic(result, :without(:near_groups(groups)), catalog)
+  claim is_forced(result, :without(:near_groups(groups)), catalog)
+  claim can_run(catalog, result.query)
+
+  adapt(:without(:one_of(pairs_of(groups))), catalog)
 }
 
 fn adapt_exclusion(test: Test, catalog: Catalog) -> Adapted {

@@ -47,7 +47,14 @@ fn choices_of(query: Query) -> List<Query> {
 // Returns a NEAR for each pair, with all those of the first left choice first.
 pub fn pairs_of(groups: Groups) -> List<Query> {
   claim result == groups.pairs().map(pair => Query.test(pair))
-  claim every catalog: Catalog { asks_no_more(:one_of(result), :near_groups(groups), catalog) }
+  claim every article: Article {
+    holds(:one_of(result), article) == holds(:near_groups(groups), article)
+  }
+
+  claim every catalog: Catalog {
+    asks_no_more(:one_of(result), :near_groups(groups), catalog)
+      and asks_no_more(:without(:one_of(result)), :without(:near_groups(groups)), catalog)
+  }
 
   groups.lefts
     .flat_map(left => groups.rights.map(right => Test.near(copy left, right, groups.gap)))
