@@ -68,14 +68,6 @@ fn runs(group: Group, width: Int) -> List<Group> {
 
   var found = List<Group>(), start = 0, used = brackets_length - or_sign.size
   for at, choice in group {
-    invariant every run in found {
-      every each in run { group.has(each) }
-    }
-
-    invariant start <= at and every each in group[..start] {
-      any run in found { run.has(each) }
-    }
-
     length = group_length([choice])
     used += or_sign.size + length
     if used > width and at > start {

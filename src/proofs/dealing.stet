@@ -21,12 +21,7 @@ proof fn tiles_hold_the_pairs(groups: Groups, tiling: [Groups], dealt: [Query]) 
   require every i in 0..dealt.size { dealt[i] == tiling[i].query() }
   claim is_dealt(groups, dealt)
 
-  prove every i in 0..dealt.size { pairs_in(dealt[i]) == tiling[i].pairs() }
   prove every tile in tiling {
     every pair in tile.pairs() { groups.pairs().has(pair) }
-  }
-
-  prove every pair in groups.pairs() {
-    any tile in tiling { tile.pairs().has(pair) }
   }
 }

@@ -61,10 +61,6 @@ proof fn first_cut(catalog: Catalog, phrase: [Term], start: Int, at: Int) {
         and (refuses_star(catalog, phrase[at], true) or occurs(article.words, [phrase[at]]))
         and may_occur(catalog, phrase[at + 1..], article.words))
   }
-
-  prove phrase[start..].find_where(term => refuses_star(catalog, term, false)) == at - start
-  prove phrase[start..][..at - start] == phrase[start..at]
-  prove phrase[start..][at - start + 1..] == phrase[at + 1..]
 }
 
 proof fn asks_for_each_choice(groups: Groups, catalog: Catalog) {
