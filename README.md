@@ -41,18 +41,22 @@ Two warnings may follow the trial's verdict. Neither changes the exit code.
 | Write | To find |
 |-|-|
 | `aspirin` | that word, in any case |
+| `vaccin*` | any word that begins with the stem vaccin, itself included. A star may end any word, in a phrase or beside NEAR too |
 | `"heart attack"`, `covid-19` | those words in a row, whatever punctuation is between them |
 | `low NEAR/3 "daily dose"` | two words or phrases, in either order, with at most 3 words between |
+| `(heart OR cardi*) NEAR/2 (fail* OR arrest)` | what any pair of a left and a right choice would. Either side may be such a group, for up to 2,500 pairs |
 | `[Heart Diseases]` | articles that are indexed with that subject heading |
 | `[Heart Diseases]+` | the same, or with any heading below it |
 | `a AND b`, `a OR b` | both, or either. To mix OR with AND or NOT, use brackets, as in `(NOT a) OR b` |
 | `a NOT b`, `NOT b` | articles without b. `NOT b AND c` still requires c |
 | `*`, as the whole search | every article |
 
-`//` begins a comment. Wildcards such as `vaccin*` are refused. So is a plus straight after a word,
-and a minus, hyphen or dash there unless another word follows at once, and a sign that's alone in
-round brackets after a word, as in `"HER2(-)"`. A sign can't be searched for, so for `"CD4+ cells"`
-write `"CD4 cells"`.
+`//` begins a comment. A group beside NEAR holds only words and phrases, joined by OR, and NEARs can't
+be chained. Other wildcards are refused, such as `*itis`, `h*art`, `"a b"*` and `wom?n`.
+
+So is a plus straight after a word or its star, and a minus, hyphen or dash there unless another word
+follows at once, and a sign that's alone in round brackets after a word, as in `"HER2(-)"`. A sign
+can't be searched for, so for `"CD4+ cells"` write `"CD4 cells"`.
 
 The subjects file is an outline, with each heading indented by spaces below a broader one. A heading
 may appear in several places.
@@ -67,13 +71,26 @@ lacks any other ability that its profile leaves out.
 | `name` | any line of text | It's required. |
 | `phrases` | `true` | A phrase becomes `NEAR/0` pairs, or else its words, and a NEAR beside it becomes AND. Under NOT, both are left out. |
 | `max_near` | the largest n in `NEAR/n` | NEAR becomes AND. Under NOT, it becomes the widest NEAR that there is, or two phrases, or is left out. |
+| `near_groups` | `true`. It needs `max_near`. | Groups become the OR of their pairs. |
 | `subjects` | `"hierarchy"`, or `"headings"` to have `[…]+` expanded | Subjects are left out. |
 | `exclusions` | `true` | What's under NOT is left out. |
+| `truncation` | `"anywhere"`, or `"words"` for only outside phrases and NEAR | The catalog can take no star. |
+| `min_stem` | the fewest characters before a star. It needs `truncation`. | One is enough. |
 | `max_length` | the most characters in a search | Nothing is split. |
 
+Where a catalog can't take a star, a lone word is left out. A phrase is cut on both sides of that
+word, and becomes the AND of its pieces, and a NEAR becomes the AND of its sides. Each piece is then
+treated by itself, so `"acute heart attack*"` becomes `"acute heart" AND attack*`, or `"acute heart"`.
+Under NOT, just that star is dropped, so `NOT rat*` becomes `NOT rat`, and the table goes on from there.
+
+Groups are sent as written to a catalog that has `near_groups`, the reach, and all their words and
+phrases. Without the reach, they become `(heart OR cardi*) AND (fail* OR arrest)`, unless they're under
+NOT, or a `NEAR/0` pair of theirs can be spelled as two phrases. In all other cases, each pair is
+treated as a single NEAR.
+
 What's left out of a catalog's searches is left to the filter. A long OR is dealt out over as many
-searches as it takes. Splitting several parts of one AND multiplies their searches, so that stops at
-`--max-combinations`, 50 by default, and the other parts are left out.
+searches as it takes, and so are long groups. Splitting several parts of one AND multiplies their
+searches, so that stops at `--max-combinations`, 50 by default, and the other parts are left out.
 
 ## Your own abstracts
 
@@ -92,6 +109,8 @@ each of its headings once, in the order first met.
 - Catalogs are taken to read words as this program does. One that stems words, or skips common ones,
   could lose articles under a NOT. One that keeps Crohn's or 2.5 as a single word may not find
   `"crohn s"` or `"2 5"`. The trial can't show either.
+- A catalog that takes a star is taken to find every word with that stem. One that stops after so
+  many endings could lose articles, and the trial can't show that.
 - CO₂ is CO2, but some spellings stay different. CO² isn't CO2, Meißner isn't Meissner, Sjögren isn't
   Sjogren, and Crohn's isn't Crohns. The filter drops the other spelling even if a catalog finds it,
   so list both with OR.
@@ -115,12 +134,15 @@ Proved, for every search, profile and article, once the search has been read (sr
 - If a catalog's searches find an article that misses a part of the search's outermost AND, a
   widening of that same part lets the article through.
 - A catalog that has the abilities and the room for the search gets one search, with no widening.
-- If the search fits once the table above has been applied, the catalog gets one search, which finds
-  just what the table says (src/fallbacks.stet). The searches for a longer one together find just
-  that too, unless a widening gives the length or `--max-combinations` as its reason.
+- If the search fits once the table above and the rules for stars and groups have been applied, the
+  catalog gets one search, which finds just what they say (src/fallbacks.stet). The searches for a
+  longer one together find just that too, unless a widening gives the length or `--max-combinations`
+  as its reason.
+- With that same exception, a catalog fetches just the same articles for a NEAR between groups as for
+  its pairs written out, under NOT too.
 - However long the search is, its first part isn't widened for length if, once the table has been
   applied, that's a word, a phrase, a NEAR, a subject or an OR of those, and each would fit alone.
-  A NEAR's brackets count here.
+  A NEAR's brackets count here, and groups count as the OR of their pairs.
 
 Proved, once each line of the outline has been read as an indent and a heading (src/subjects.stet):
 `[Heading]+` stands for that heading and all that are indented below it, at any depth and in any of
@@ -142,12 +164,15 @@ Tested on generated input, but not proved:
   and a list of other signs.
 - Stars, subheadings and the order of an article's copies don't change whether it's found. The proofs
   take an article's words and headings as given.
+- Groups are dealt out with each pair in just one search, if the longest pair fits.
 - Each of the trial's two warnings is given just when it's true.
 - An AND of ORs of words loses nothing if its longest words fit together, and the choices multiply
   out to no more than `--max-combinations`. Multiplying stops at that limit.
 
 Only tested on examples: reading the profiles and abstracts, refusing a search that could be read
-two ways, cutting text into words, that a widening names the lack or limit that caused it and shows
-just what was sent in its place, which other parts of a long search are left out, packing several
-choices into one search, keeping the filter short, and the exit codes 0, 2 and 3. The searches
-aren't always the fewest or the narrowest possible.
+two ways, refusing a misplaced star, a bad group or a sign in brackets, cutting text into words, that
+a widening names the lack or limit that caused it and shows just what was sent in its place, whether
+groups are sent as pairs or as an AND, the order of pieces and pairs, which other parts of a long
+search are left out, packing several choices into one search, keeping the filter short, what the
+made-up abstracts try, and the exit codes 0, 2 and 3. The searches aren't always the fewest or the
+narrowest possible.
