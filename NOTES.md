@@ -1,15 +1,14 @@
 # Notes
 
 ## Open questions
-- A catalog with phrases but no NEAR gets `a NEAR/0 b` exactly, as two phrases. The AND of two groups
-  would fetch more there than their pairs do, against rule 9. So for `(a OR b) NEAR/0 c` it gets the
-  pairs as phrases, though it has no reach. Is that what was meant?
-- Under NOT, a catalog that can take a NEAR between groups whole still gets it as written, and not
-  as pairs. Both fetch the same articles. Is that what was meant?
-- `"near_groups": false` is accepted beside `max_near`, as `"phrases": false` is. Should it be bad
-  input?
-- The signs in `"HER2(+/-)"` and `"HER2 (++)"` aren't alone in their brackets, so they're still only
-  punctuation. Should those be refused too?
+- Under NOT, a phrase or a NEAR with a stop word is left out whole, and isn't cut. To send
+  `NOT (quality AND life)` for `NOT "quality of life"` would lose articles, against rule 1. Is that
+  what was meant?
+- If only some pairs of a NEAR between groups have a stop word, just those become ANDs, and the
+  catalog keeps the others. The AND of the two groups would fetch more than the pairs do, against
+  rule 9. Is that what was meant?
+- A stop word with a space or punctuation beside it, such as `"of "` or `"of,"`, isn't just one word,
+  so it's bad input. Should it be read as of?
 
 ## Rules that must always hold
 1. No article that my search would find is lost by a catalog's searches, even when the catalog can't
@@ -28,6 +27,9 @@
    outline itself has that longer heading.
 9. Length aside, every catalog fetches just the same articles for a NEAR between groups as for its
    pairs written out.
+10. No catalog is sent one of its stop words, even where dropping a star would leave one.
+11. Stop words change nothing for a catalog that has none, neither its searches nor how quickly they
+    come.
 
 ## Other rules
 - Searches are printed in the librarian's own language, with no vendor's spellings. A NOT covers the
@@ -48,8 +50,10 @@
 - Expanding a subject, spelling `NEAR/0` as two phrases, writing out pairs, and dealing out an OR or
   groups change nothing, so they aren't listed as widenings.
 - A word, a phrase or a NEAR that's widened for several lacks gets one line, with what was sent in
-  the end. A star's reason comes before the others, except for a lack of NOT, and for groups that
-  are out of reach.
+  the end. The reason given is the first of these that applies: a lack of NOT, a stop word, groups
+  that are out of reach, a star, and then any other.
+- A stop word may be listed twice. Listing "and", "or", "not" or "near" stops that word, and not the
+  operator. One that the search would read as two words, such as "don't", is bad input.
 - Groups that are too long are dealt out as smaller groups of neighboring choices, and down to
   single pairs if need be. That's one split part for `--max-combinations`. Under NOT, as many of
   their pairs are excluded as fit.
@@ -81,5 +85,5 @@
 - In a search or an outline, a line ends at LF, CR LF, CR, or any other of Unicode's line breaks.
 - Brackets may be nested 500 deep.
 - An unknown field in a profile or an abstract is refused, as are two catalogs with one name. So is
-  a null for `truncation`, `min_stem` or `near_groups`.
+  a null for `truncation`, `min_stem`, `near_groups` or `stop_words`.
 - The trial acts as if every catalog held every abstract. The same seed makes the same abstracts.
