@@ -1,6 +1,7 @@
 // What each catalog can do, as its profile says.
 import json { Json }
 import ./query { Gap, Phrase, Query, Term, Test }
+import ./words
 
 pub type Name = Text where is_printable(it), "must be a line of text"
 pub type Length = Int where it >= 1
@@ -14,6 +15,20 @@ pub type Truncation =
   | words  // It takes a star only outside phrases and NEAR.
   | anywhere
 
+// The words that a catalog refuses, as `words.of` spells them.
+pub data StopWords { words: Set<Text> = Set() }
+
+// One of them as a profile lists it, in any case, and perhaps more than once.
+pub type ListedWord = Text where words.is_just_one(it), "must be just one word"
+
+pub StopWords is StandIn {
+  fn stand_in(self) -> List<ListedWord> { @words.map(word => copy word) }
+
+  fn from_stand_in(take listed: List<ListedWord>) -> StopWords? {
+    StopWords { words: Set.of(listed.flat_map(word => words.of(word))) }
+  }
+}
+
 // Every catalog has single words, AND, OR and brackets. It lacks whatever else its profile leaves
 // out.
 pub data Catalog {
@@ -23,6 +38,7 @@ pub data Catalog {
   near_groups: Bool = false,
   subjects: SubjectSupport = :unindexed,
   exclusions: Bool = false,
+  stop_words: StopWords = StopWords {},
   truncation: Truncation? = none,
   min_stem: Length = 1,        // the fewest characters before a star
   max_length: Length? = none,  // the most characters in one search, if there's a limit

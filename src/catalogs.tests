@@ -68,6 +68,31 @@ test "near_groups is true or false, and needs max_near" {
   ).contains("near_groups")
 }
 
+fn with_stop_words(value: Str) -> Text { `[{"name": "A", "stop_words": ` + value + `}]` }
+
+test "stop words are spelled as a search's words are, and may be listed twice" {
+  listed = `["of", "Of", "of", "WHO", "U\u0308ber", "\ufb01ve", "with\u00adin", "AND", "2"]`
+  expect parse(with_stop_words(listed))[0].stop_words.words.keys()
+    == ["of", "who", "über", "five", "within", "and", "2"]
+  expect parse(with_stop_words("[]")) == parse(`[{"name": "A"}]`)
+}
+
+test "each catalog has its own stop words" {
+  profiles = `
+    [{"name": "A", "stop_words": ["Of"]}, {"name": "B"}, {"name": "C", "stop_words": ["In"]}]
+    `
+  expect parse(profiles).map(catalog => catalog.stop_words.words.keys()) == [["of"], [], ["in"]]
+}
+
+test "stop words have to be a list of single words" {
+  value = each(`"of"`, "null", "true", "1", `{"of": true}`, "[1]", "[null]", `[["of"]]`)
+  expect refusal(with_stop_words(value)).contains("stop_words")
+
+  entry = each("of the", "the*", "", "*", " ", "in-vitro", "don't", "of,", " of", "\u{ad}")
+  expect refusal(with_stop_words(`["in", "` + entry + `"]`))
+    == `"[0].stop_words[1]": must be just one word`
+}
+
 test "a catalog takes a star just where its profile says, after enough characters" {
   lone = Catalog { name: "Lone", phrases: true, max_near: 1, truncation: :words, min_stem: 2 }
   anywhere = Catalog { ..lone, truncation: :anywhere }

@@ -36,6 +36,11 @@ pub fn of(text: Str) -> List<Text> { folded_runs(text, is_word_char) }
 // The same, except that each star is kept, as if it were a letter.
 pub fn with_stars(text: Str) -> List<Text> { folded_runs(text, c => c == '*' or is_word_char(c)) }
 
+// True if the text spells one word, and there's nothing else to see in it.
+pub fn is_just_one(text: Str) -> Bool {
+  text.chars.all(c => is_word_char(c) or is_skipped(c)) and of(text).size == 1
+}
+
 fn folded_runs(text: Str, is_kept: fn(Char) -> Bool) -> List<Text> {
   seen = unicode.split_where(text, is_skipped).join("")
   folded = unicode.nfc(unicode.fold_simple(unicode.nfd(in_plain_letters(seen))))
