@@ -150,6 +150,7 @@ fn adapt_exclusion(test: Test, catalog: Catalog) -> Adapted {
 
 // Says why a catalog lacks a test.
 fn shortfall(test: Test, catalog: Catalog) -> Reason {
+  if not catalog.takes_words(test) { return :stop_word }
   if not catalog.takes_stars(test) { return star_shortfall(test, catalog) }
   match test {
     :phrase(_) => :no_phrases

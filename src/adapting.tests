@@ -1,3 +1,4 @@
+import ./catalogs { StopWords }
 import ./printing
 import ./samples { search }
 
@@ -120,4 +121,50 @@ test "groups that are out of reach become an AND, in one widening" {
 test "pairs that can be spelled out as phrases are, since an AND would fetch more" {
   expect adapted("(a OR b) NEAR/0 c", with_phrases) == (`"a c" OR "c a" OR "b c" OR "c b"`, [])
   expect adapted("(a OR b) NEAR/0 c*", with_phrases) == ("a OR b", [:no_proximity])
+}
+
+fn stopping(catalog: Catalog) -> Catalog {
+  Catalog { ..catalog, stop_words: StopWords { words: Set.of(["of", "in", "and"]) } }
+}
+
+test "a lone stop word is left out, and takes its whole OR with it" {
+  expect adapted(`x AND of AND "and"`, stopping(bare)) == ("x", [:stop_word, :stop_word])
+  expect adapted("x AND (of OR y)", stopping(bare)) == ("x", [:stop_word, :open_choice])
+}
+
+test "a phrase is cut at each stop word, and the other lacks apply to its pieces" {
+  text = `"in a b of in cd* of e fg* of"`
+  expect adapted(text, stopping(any_stars)) == (`"a b" AND cd* AND "e fg*"`, [:stop_word])
+  expect adapted(text, stopping(lone_stars)) == (`"a b" AND cd* AND e AND fg*`, [:stop_word])
+  expect adapted(text, stopping(with_near)) == ("(a NEAR/0 b) AND e", [:stop_word])
+  expect adapted(text, stopping(bare)) == ("a AND b AND e", [:stop_word])
+}
+
+test "a NEAR with a stop word becomes the AND of its sides, and is never spelled as phrases" {
+  catalog = stopping(each(any_stars, with_phrases))
+  expect adapted(`"a b" NEAR/1 "c of d"`, catalog) == (`"a b" AND c AND d`, [:stop_word])
+  expect adapted(each("a NEAR/0 of", "of NEAR/0 a"), catalog) == ("a", [:stop_word])
+}
+
+test "a word with a star is no stop word" {
+  text = each("in*", `"a in*"`, "NOT in*", "a NEAR/1 in*")
+  expect adapted(text, stopping(any_stars)) == (text, [])
+}
+
+test "under a NOT, whatever has a stop word is left out whole" {
+  catalog = stopping(each(any_stars, with_phrases, with_near))
+  excluded = each("of", `"a of b"`, `"in a"`, "a NEAR/0 of", `"a of b" NEAR/3 c`, `"ab* of c"`)
+  expect adapted("x NOT {excluded}", catalog) == ("x", [:stop_word])
+  expect adapted("x NOT (of OR y)", catalog) == ("x AND NOT y", [:stop_word])
+  expect adapted("x NOT (of AND y)", catalog) == ("x", [:stop_word, :open_choice])
+}
+
+test "under two NOTs, a phrase is cut at its stop words again" {
+  expect adapted(`NOT (x OR (NOT "a of b"))`, stopping(with_phrases))
+    == ("NOT x AND a AND b", [:stop_word])
+}
+
+test "under a NOT, a star isn't dropped to leave a stop word" {
+  excluded = each("in*", `"a in*"`, "a NEAR/0 in*", "in* NEAR/3 a")
+  expect adapted("x NOT {excluded}", stopping(with_phrases)) == ("x", [:no_truncation])
 }

@@ -117,9 +117,30 @@ pub spec fn refuses_a_star(catalog: Catalog, test: Test) -> Bool {
   }
 }
 
+pub spec fn is_stop_word(catalog: Catalog, term: Term) -> Bool {
+  not term.is_stem and catalog.stop_words.words.has(term.word)
+}
+
+pub spec fn refuses_a_word(catalog: Catalog, test: Test) -> Bool {
+  match test {
+    :phrase(phrase) => any term in phrase { is_stop_word(catalog, term) }
+    :near(left, right, _) => (any term in left { is_stop_word(catalog, term) })
+      or any term in right { is_stop_word(catalog, term) }
+    :subject(_) | :subject_tree(_, _) => false
+  }
+}
+
+pub spec fn refuses(catalog: Catalog, term: Term, is_alone: Bool) -> Bool {
+  is_stop_word(catalog, term) or refuses_star(catalog, term, is_alone)
+}
+
+pub spec fn refuses_a_term(catalog: Catalog, test: Test) -> Bool {
+  refuses_a_word(catalog, test) or refuses_a_star(catalog, test)
+}
+
 pub spec fn lacks(catalog: Catalog, test: Test) -> Bool {
   (needs_phrases(test) and not catalog.phrases)
-    or refuses_a_star(catalog, test)
+    or refuses_a_term(catalog, test)
     or (test is :near(_, _, gap) and gap > (catalog.max_near else -1))
     or (test is :subject(_) and catalog.subjects is not :headings | :hierarchy)
     or (test is :subject_tree(_, _) and catalog.subjects is not :hierarchy)
@@ -155,7 +176,7 @@ pub fn Catalog.supports(self, query: Query) -> Bool {
 pub fn Catalog.has_test(self, test: Test) -> Bool {
   claim result == not lacks(self, test)
 
-  @takes_stars(test) and match test {
+  @takes_terms(test) and match test {
     :phrase(phrase) => @has_phrase(phrase)
     :near(left, right, gap) => @reaches(gap) and @has_phrase(left) and @has_phrase(right)
     :subject(_) => @subjects != :unindexed
@@ -167,21 +188,47 @@ pub fn Catalog.reaches(self, gap: Gap) -> Bool { @max_near is some(most) and gap
 
 pub fn Catalog.has_phrase(self, phrase: Phrase) -> Bool { @phrases or phrase.size == 1 }
 
+pub fn Catalog.takes_terms(self, test: Test) -> Bool {
+  claim result == not refuses_a_term(self, test)
+
+  @takes_words(test) and @takes_stars(test)
+}
+
+pub fn Catalog.takes(self, term: Term, is_alone: Bool) -> Bool {
+  claim result == not refuses(self, term, is_alone)
+
+  not @stops(term) and @takes_star(term, is_alone)
+}
+
+pub fn Catalog.takes_words(self, test: Test) -> Bool {
+  claim result == not refuses_a_word(self, test)
+
+  match test {
+    :phrase(phrase) => not @stops_any(phrase)
+    :near(left, right, _) => not @stops_any(left) and not @stops_any(right)
+    :subject(_) | :subject_tree(_, _) => true
+  }
+}
+
+fn Catalog.stops_any(self, phrase: Phrase) -> Bool { phrase.any(term => @stops(term)) }
+
+fn Catalog.stops(self, term: Term) -> Bool { not term.is_stem and @stop_words.words.has(term.word) }
+
 pub fn Catalog.takes_stars(self, test: Test) -> Bool {
   claim result == not refuses_a_star(self, test)
 
   match test {
-    :phrase(phrase) => phrase.all(term => @takes(term, is_alone: phrase.size == 1))
+    :phrase(phrase) => phrase.all(term => @takes_star(term, is_alone: phrase.size == 1))
     :near(left, right, _) => @takes_stars_in_near(left) and @takes_stars_in_near(right)
     :subject(_) | :subject_tree(_, _) => true
   }
 }
 
 pub fn Catalog.takes_stars_in_near(self, side: Phrase) -> Bool {
-  side.all(term => @takes(term, is_alone: false))
+  side.all(term => @takes_star(term, is_alone: false))
 }
 
-pub fn Catalog.takes(self, term: Term, is_alone: Bool) -> Bool {
+pub fn Catalog.takes_star(self, term: Term, is_alone: Bool) -> Bool {
   claim result == not refuses_star(self, term, is_alone)
 
   if not term.is_stem { return true }

@@ -1,6 +1,9 @@
 // What README.md's table says is done without each ability. These limit how much a catalog is asked
 // for, since `*` would lose no article either. They call none of the code.
-import ./catalogs { Catalog, can_run, lacks, needs_phrases, refuses_a_star, refuses_star }
+import ./catalogs {
+  Catalog, can_run, lacks, needs_phrases, refuses, refuses_a_star, refuses_a_term, refuses_a_word,
+  refuses_star,
+}
 import ./query { Article, Groups, Phrase, Query, Term, Test, follows, holds, occurs, passes }
 
 // True if the catalog is to fetch the article, when length is no object. A query that isn't wanted
@@ -27,7 +30,7 @@ pub spec fn is_fetched(catalog: Catalog, query: Query, is_wanted: Bool, article:
 pub spec fn can_decide(catalog: Catalog, test: Test) -> Bool {
   not lacks(catalog, test)
     or (test is :subject_tree(_, _) and catalog.subjects is :headings)
-    or (test is :near(_, _, 0) and catalog.phrases and not refuses_a_star(catalog, test))
+    or (test is :near(_, _, 0) and catalog.phrases and not refuses_a_term(catalog, test))
 }
 
 // True if the catalog can't tell that the article fails the test.
@@ -69,17 +72,17 @@ pub spec fn unstarred_terms(catalog: Catalog, phrase: Phrase, is_alone: Bool) ->
 pub spec fn surely_passes(catalog: Catalog, test: Test, article: Article) -> Bool {
   if can_decide(catalog, test) { return passes(test, article) }
   :near(left, right, _) = test else return false
-  if needs_phrases(test) and not catalog.phrases { return false }
+  if refuses_a_word(catalog, test) or (needs_phrases(test) and not catalog.phrases) { return false }
   if catalog.max_near is some(most) { return are_near(article.words, left, right, most) }
   catalog.phrases and are_near(article.words, left, right, 0)
 }
 
-// A phrase is cut on both sides of each star that the catalog refuses there.
+// A phrase is cut on both sides of each stop word, and of each star that the catalog refuses there.
 pub spec fn may_occur(catalog: Catalog, phrase: [Term], words: [Text]) -> Bool {
-  at = phrase.find_where(term => refuses_star(catalog, term, false))
+  at = phrase.find_where(term => refuses(catalog, term, false))
     else return piece_may_occur(catalog, phrase, words)
   piece_may_occur(catalog, phrase[..at], words)
-    and (refuses_star(catalog, phrase[at], true) or occurs(words, [phrase[at]]))
+    and (refuses(catalog, phrase[at], true) or occurs(words, [phrase[at]]))
     and may_occur(catalog, phrase[at + 1..], words)
 }
 

@@ -2,7 +2,7 @@
 // but under a NOT it needs a narrower one, or the NOT would shut out too much.
 part proofs/stand_ins
 
-import ./catalogs { Catalog, can_run, lacks, refuses_a_star, refuses_star }
+import ./catalogs { Catalog, can_run, lacks, refuses, refuses_a_star, refuses_a_term }
 import ./fallbacks {
   are_near, can_decide, is_fetched, may_occur, may_pass, piece_may_occur, surely_passes, unstarred,
   unstarred_terms,
@@ -30,7 +30,7 @@ pub fn equivalent(test: Test, catalog: Catalog) -> Query? {
   match test {
     :subject_tree(_, family) if catalog.subjects != :unindexed =>
       one_of(family.map(heading => :test(:subject(heading))))
-    :near(left, right, 0) if catalog.phrases and catalog.takes_stars(test) =>
+    :near(left, right, 0) if catalog.phrases and catalog.takes_terms(test) =>
       side_by_side(left, right)
     else => none
   }
@@ -129,6 +129,9 @@ pub fn narrower(test: Test, catalog: Catalog) -> Query? {
   }
 
   :near(left, right, gap) = test else return none
+
+  // Without its stop words, the test would find more.
+  if not catalog.takes_words(test) { return none }
   if not (catalog.has_phrase(left) and catalog.has_phrase(right)) { return none }
   if catalog.max_near is some(most) { return :test(:near(left, right, min(gap, most))) }
   if catalog.phrases { side_by_side(left, right) } else { none }
@@ -156,11 +159,15 @@ pub fn drop_stars(test: Test, catalog: Catalog) -> Test {
 fn drop_stars_in(phrase: Phrase, catalog: Catalog, is_alone: Bool) -> Phrase {
   claim result == unstarred_terms(catalog, phrase, is_alone)
 
-  phrase.map(term => if catalog.takes(term, is_alone) { term } else { Term { word: term.word } })
+  phrase.map(term => if catalog.takes_star(term, is_alone) {
+    term
+  } else {
+    Term { word: term.word }
+  })
 }
 
-// Cuts the phrase on both sides of each star that the catalog can't take in one, and treats each
-// piece by itself.
+// Cuts the phrase on both sides of each stop word, and of each star that the catalog can't take in
+// one, and treats each piece by itself.
 fn wider_phrase(phrase: Phrase, catalog: Catalog) -> Query {
   claim can_run(catalog, result)
   claim every article: Article {
@@ -200,7 +207,7 @@ fn wider_phrase(phrase: Phrase, catalog: Catalog) -> Query {
 }
 
 fn wider_piece(piece: List<Term>, catalog: Catalog) -> Query {
-  proved require every term in piece { not refuses_star(catalog, term, false) }
+  proved require every term in piece { not refuses(catalog, term, false) }
   claim can_run(catalog, result)
   claim if piece.size == 0 { result == everything() } else { follows_from(result, piece, catalog) }
   claim every article: Article {
@@ -215,7 +222,7 @@ fn wider_piece(piece: List<Term>, catalog: Catalog) -> Query {
 // Turns "a b c" into a AND b AND c.
 pub fn each_word(phrase: Phrase) -> Query {
   claim every catalog: Catalog {
-    if not refuses_a_star(catalog, :phrase(phrase)) { can_run(catalog, result) }
+    if not refuses_a_term(catalog, :phrase(phrase)) { can_run(catalog, result) }
   }
 
   claim every article: Article {
@@ -244,7 +251,7 @@ pub fn each_word(phrase: Phrase) -> Query {
 // Turns "a b c" into (a NEAR/0 b) AND (b NEAR/0 c).
 fn each_pair(phrase: Phrase) -> Query {
   claim every catalog: Catalog {
-    if catalog.max_near is not none and not refuses_a_star(catalog, :phrase(phrase)) {
+    if catalog.max_near is not none and not refuses_a_term(catalog, :phrase(phrase)) {
       can_run(catalog, result)
     }
   }
@@ -254,7 +261,7 @@ fn each_pair(phrase: Phrase) -> Query {
   }
 
   claim every catalog: Catalog {
-    if catalog.max_near is not none and not refuses_a_star(catalog, :phrase(phrase)) {
+    if catalog.max_near is not none and not refuses_a_term(catalog, :phrase(phrase)) {
       asks_no_more(result, :test(:phrase(phrase)), catalog)
     }
   }
@@ -283,7 +290,7 @@ fn each_pair(phrase: Phrase) -> Query {
 // Spells out `left NEAR/0 right` as two phrases.
 fn side_by_side(left: Phrase, right: Phrase) -> Query {
   claim every catalog: Catalog {
-    if catalog.phrases and not refuses_a_star(catalog, :near(left, right, 0)) {
+    if catalog.phrases and not refuses_a_term(catalog, :near(left, right, 0)) {
       can_run(catalog, result)
     }
   }

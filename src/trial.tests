@@ -41,6 +41,12 @@ test "a search that its catalog can't run is caught" {
   expect report.trial_text(trial).contains("Other can't run one of its searches")
 }
 
+test "a search with one of its catalog's stop words is caught" {
+  var plan = good_plan()
+  plan.translations[1].catalog.stop_words.words.add("x")
+  expect tried(plan).misfits == ["Other"]
+}
+
 test "a search may be as long as its catalog allows, and no longer" {
   var plan = good_plan()
   plan.translations[1].searches = [search("x OR {"é".repeat(25)}")]

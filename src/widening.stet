@@ -11,6 +11,7 @@ pub table Reason    | explanation: Str {
   no_truncation     | "the catalog has no truncation"
   stem_too_short    | "the stem is too short for the catalog"
   star_not_alone    | "the catalog can't truncate in a phrase or NEAR"
+  stop_word         | "the catalog refuses a stop word"
   open_choice       | "one of these choices can't be searched for, so any article might meet it"
   too_long          | "it doesn't fit in the catalog's length limit"
   too_many_searches | "splitting it too would take more searches than --max-combinations allows"
@@ -36,6 +37,7 @@ pub spec fn Reason.applies_to(self, catalog: Catalog) -> Bool {
     :no_truncation => catalog.truncation is none
     :stem_too_short => catalog.truncation is not none and catalog.min_stem > 1
     :star_not_alone => catalog.truncation is some(:words)
+    :stop_word => not catalog.stop_words.words.is_empty()
     :open_choice => true  // It comes of other widenings, which give their own reasons.
     :too_long | :too_many_searches => catalog.max_length is not none
   }

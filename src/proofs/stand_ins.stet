@@ -53,12 +53,12 @@ proof fn run_occurs(phrase: [Term], start: Int, end: Int) {
 }
 
 proof fn first_cut(catalog: Catalog, phrase: [Term], start: Int, at: Int) {
-  require 0 <= start <= at < phrase.size, refuses_star(catalog, phrase[at], false)
-  require every term in phrase[start..at] { not refuses_star(catalog, term, false) }
+  require 0 <= start <= at < phrase.size, refuses(catalog, phrase[at], false)
+  require every term in phrase[start..at] { not refuses(catalog, term, false) }
   claim every article: Article {
     may_occur(catalog, phrase[start..], article.words)
       == (piece_may_occur(catalog, phrase[start..at], article.words)
-        and (refuses_star(catalog, phrase[at], true) or occurs(article.words, [phrase[at]]))
+        and (refuses(catalog, phrase[at], true) or occurs(article.words, [phrase[at]]))
         and may_occur(catalog, phrase[at + 1..], article.words))
   }
 }
