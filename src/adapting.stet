@@ -112,12 +112,12 @@ fn adapt_groups(groups: Groups, catalog: Catalog) -> Adapted {
   claim is_forced(result, :near_groups(groups), catalog)
   claim can_run(catalog, result.query)
 
-  if not stand_ins.is_out_of_reach(groups, catalog) {
-    return adapt(:one_of(pairs_of(groups)), catalog)
+  if groups_shortfall(groups, catalog) is some(reason)
+      and stand_ins.keeps_no_pair(groups, catalog) {
+    return widened(:near_groups(groups), stand_ins.wider_groups(groups, catalog), reason)
   }
 
-  reason: Reason = if catalog.max_near is none { :no_proximity } else { :gap_too_wide }
-  widened(:near_groups(groups), stand_ins.wider_groups(groups, catalog), reason)
+  adapt(:one_of(pairs_of(groups)), catalog)
 }
 
 fn adapt_excluded_groups(groups: Groups, catalog: Catalog) -> Adapted {
@@ -169,6 +169,17 @@ fn star_shortfall(test: Test, catalog: Catalog) -> Reason {
       :stem_too_short
     else => :star_not_alone
   }
+}
+
+// Says why groups should become an AND. Any other lack is left to their pairs.
+fn groups_shortfall(groups: Groups, catalog: Catalog) -> Reason? {
+  if groups.lefts.any(left => catalog.stops_any(left))
+      or groups.rights.any(right => catalog.stops_any(right)) {
+    return :stop_word
+  }
+
+  if catalog.reaches(groups.gap) { return none }
+  if catalog.max_near is none { :no_proximity } else { :gap_too_wide }
 }
 
 fn widened(original: Query, replacement: Query, reason: Reason) -> Adapted {

@@ -168,3 +168,27 @@ test "under a NOT, a star isn't dropped to leave a stop word" {
   excluded = each("in*", `"a in*"`, "a NEAR/0 in*", "in* NEAR/3 a")
   expect adapted("x NOT {excluded}", stopping(with_phrases)) == ("x", [:no_truncation])
 }
+
+test "groups keep the pairs that have no stop word, since an AND would fetch more" {
+  catalog = stopping(each(with_groups, with_near))
+  expect adapted(`(a OR "b of c") NEAR/2 d`, catalog)
+    == ("(a NEAR/2 d) OR (b AND c AND d)", [:stop_word])
+  expect adapted("NOT (a OR of) NEAR/2 d", catalog) == ("NOT (a NEAR/2 d)", [:stop_word])
+  expect adapted("(a OR of) NEAR/0 d", stopping(with_phrases))
+    == (`"a d" OR "d a" OR d`, [:stop_word])
+}
+
+test "groups with a stop word become an AND if no pair can be kept" {
+  catalog = stopping(each(with_groups, with_phrases, bare))
+  gap = each(0, 3)
+  expect adapted("(a OR b) NEAR/{gap} \"c of d\"", catalog)
+    == ("(a OR b) AND c AND d", [:stop_word])
+  expect adapted("(of OR in-c) NEAR/{gap} (a OR b)", catalog) == ("a OR b", [:stop_word])
+  expect adapted(`("a b" OR in-c) NEAR/2 d`, stopping(with_groups))
+    == ("((a NEAR/0 b) OR c) AND d", [:stop_word])
+}
+
+test "groups that have no stop word get their pairs, even if none can be kept" {
+  expect adapted("(a OR b) NEAR/2 c*", each(with_groups, stopping(with_groups)))
+    == ("a OR b", [:no_truncation, :no_truncation])
+}

@@ -188,6 +188,10 @@ pub fn Catalog.reaches(self, gap: Gap) -> Bool { @max_near is some(most) and gap
 
 pub fn Catalog.has_phrase(self, phrase: Phrase) -> Bool { @phrases or phrase.size == 1 }
 
+pub fn Catalog.takes_in_near(self, side: Phrase) -> Bool {
+  @has_phrase(side) and side.all(term => @takes(term, is_alone: false))
+}
+
 pub fn Catalog.takes_terms(self, test: Test) -> Bool {
   claim result == not refuses_a_term(self, test)
 
@@ -210,7 +214,7 @@ pub fn Catalog.takes_words(self, test: Test) -> Bool {
   }
 }
 
-fn Catalog.stops_any(self, phrase: Phrase) -> Bool { phrase.any(term => @stops(term)) }
+pub fn Catalog.stops_any(self, phrase: Phrase) -> Bool { phrase.any(term => @stops(term)) }
 
 fn Catalog.stops(self, term: Term) -> Bool { not term.is_stem and @stop_words.words.has(term.word) }
 
@@ -224,7 +228,7 @@ pub fn Catalog.takes_stars(self, test: Test) -> Bool {
   }
 }
 
-pub fn Catalog.takes_stars_in_near(self, side: Phrase) -> Bool {
+fn Catalog.takes_stars_in_near(self, side: Phrase) -> Bool {
   side.all(term => @takes_star(term, is_alone: false))
 }
 

@@ -57,18 +57,17 @@ pub fn wider(test: Test, catalog: Catalog) -> Query {
   }
 }
 
-// True if the catalog's NEAR falls short, and it can't spell out any pair as two phrases either.
-pub fn is_out_of_reach(groups: Groups, catalog: Catalog) -> Bool {
+// True if the catalog can run none of the pairs, nor spell one out as two phrases. Only then does
+// the AND of the groups fetch no more than their pairs would.
+pub fn keeps_no_pair(groups: Groups, catalog: Catalog) -> Bool {
   claim if result {
-    not catalog.reaches(groups.gap)
-      and every pair in groups.pairs() { not can_decide(catalog, pair) }
+    every pair in groups.pairs() { not can_decide(catalog, pair) }
   }
 
-  can_spell_out_a_pair = groups.gap == 0
-    and catalog.phrases
-    and groups.lefts.any(left => catalog.takes_stars_in_near(left))
-    and groups.rights.any(right => catalog.takes_stars_in_near(right))
-  not catalog.reaches(groups.gap) and not can_spell_out_a_pair
+  has_reach = catalog.reaches(groups.gap) or (groups.gap == 0 and catalog.phrases)
+  not (has_reach
+    and groups.lefts.any(left => catalog.takes_in_near(left))
+    and groups.rights.any(right => catalog.takes_in_near(right)))
 }
 
 // Turns (a OR b) NEAR/2 (c OR d) into (a OR b) AND (c OR d).
