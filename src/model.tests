@@ -1,5 +1,5 @@
 // The model reads a sample as README.md words it, and calls nothing of the program's.
-import ./catalogs { Catalog, SubjectSupport, Truncation }
+import ./catalogs { Catalog, StopWords, SubjectSupport, Truncation }
 import ./samples { Heading, Sample, SmallGap }
 
 pub type Word = a | b | ab | ba | electro | electrocardiogram | other
@@ -60,12 +60,16 @@ pub type ShortLength = Int where 1 <= it <= 90
 pub type FewCombinations = Int where 1 <= it <= 8
 pub type StemLength = Int where 1 <= it <= 8
 
+// With more stop words than this, little would be left of most samples.
+pub type FewWords = List<Word> where it.size <= 2
+
 pub data Abilities {
   phrases: Bool,
   max_near: SmallGap?,
   near_groups: Bool,
   subjects: SubjectSupport,
   exclusions: Bool,
+  stop_words: FewWords,
   truncation: Truncation?,
   min_stem: StemLength,
   max_length: ShortLength?,
@@ -79,6 +83,7 @@ pub fn Abilities.catalog(self) -> Catalog {
     near_groups: @near_groups,
     subjects: @subjects,
     exclusions: @exclusions,
+    stop_words: StopWords { words: Set.of(@stop_words.map(word => copy word.name)) },
     truncation: @truncation,
     min_stem: @min_stem,
     max_length: @max_length,

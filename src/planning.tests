@@ -33,6 +33,19 @@ test "a catalog that can run the search gets it as it is" (sample: Sample) {
   expect made.translations[0].widenings.is_empty() and made.filter == logic.everything()
 }
 
+test "stop words that the search doesn't use change nothing" (
+  sample: Sample,
+  abilities: Abilities,
+  max_combinations: FewCombinations,
+) {
+  profiles = [
+    Abilities { ..abilities, stop_words: [] }.catalog(),
+    Abilities { ..abilities, stop_words: [:ab, :other] }.catalog(),
+  ]
+  made = plan(search(sample.text()), profiles, max_combinations).translations
+  expect made[0].searches == made[1].searches and made[0].widenings == made[1].widenings
+}
+
 test "the printed searches fit, lose nothing, and give the model's answer once filtered" (
   sample: Sample,
   first: Abilities,

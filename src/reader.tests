@@ -90,9 +90,12 @@ pub fn Reading.finds(self, paper: Paper) -> Bool {
   }
 }
 
+const between_tokens = ascii_set(` "()`)
+
 // Goes by the text alone. No sample has a single word that needs quotes.
 pub fn is_accepted(text: Str, abilities: Abilities) -> Bool {
   gaps = text.words().filter_map(word => (try word.strip_prefix("NEAR/")).to_int())
+  tokens = text.split_in(between_tokens).list()
   text.char_count() <= (abilities.max_length else Int.max_value())
     and (abilities.phrases or not text.contains(`"`))
     and (abilities.exclusions or not text.contains("NOT"))
@@ -101,6 +104,7 @@ pub fn is_accepted(text: Str, abilities: Abilities) -> Bool {
     and gaps.all(gap => abilities.max_near is some(most) and gap <= most)
     and (abilities.near_groups
       or not (text.contains(") NEAR/") or gaps.any(gap => text.contains("NEAR/{gap} ("))))
+    and not abilities.stop_words.any(word => tokens.has(word.name))
     and takes_stars(reading_of(text), abilities)
 }
 
