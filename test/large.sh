@@ -82,3 +82,34 @@ echo "trial NOT $groups" | translate
 # A phrase that's cut at 10,000 stars.
 awk 'BEGIN { printf "\""; for (i = 0; i < 10000; i++) printf "w%d v* ", i; print "\"" }' |
   translate --count 2
+
+# A catalog with 100,000 stop words, which all begin with s.
+awk 'BEGIN {
+  printf "[{\"name\": \"Strict\", \"phrases\": true, \"max_near\": 9, \"near_groups\": true,"
+  printf " \"exclusions\": true, \"max_length\": 1000, \"stop_words\": ["
+  for (i = 0; i < 100000; i++) printf "%s\"S%d\"", (i ? ", " : ""), i
+  print "]}]"
+}' > catalogs.json
+
+# Counts the matches of a pattern in the searches that are to be sent.
+count_sent() {
+  grep '^  [0-9]*\. ' out | grep -o "$1" | wc -l
+}
+
+# An OR of 10,000 phrases that each have one.
+awk 'BEGIN { for (i = 0; i < 10000; i++) printf "%s\"w%d s%d v\"", (i ? " OR " : ""), i, i }' |
+  translate
+test "$(count_sent 'w[0-9]* AND v')" -eq 10000
+test "$(count_sent 's[0-9]')" -eq 0
+
+# The most pairs that a NEAR may have, of which half have one.
+groups=$(awk 'BEGIN {
+  for (i = 0; i < 50; i++) printf "%s\"left %s%d\"", (i ? " OR " : "("), (i % 2 ? "s" : "w"), i
+  for (i = 0; i < 50; i++) printf "%sright%d", (i ? " OR " : ") NEAR/2 ("), i
+  printf ")"
+}')
+echo "$groups" | translate
+test "$(count_sent NEAR/2)" -eq 1250
+test "$(count_sent 's[0-9]')" -eq 0
+echo "trial NOT $groups" | translate
+test "$(count_sent 's[0-9]')" -eq 0
