@@ -1,6 +1,6 @@
 // What each catalog can do, as its profile says.
 import json { Json }
-import ./query { Gap, Phrase, Query, Term, Test }
+import ./query { Gap, Phrase, Query, Term, Test, mentions }
 import ./words
 
 pub type Name = Text where is_printable(it), "must be a line of text"
@@ -155,6 +155,30 @@ pub spec fn can_run(catalog: Catalog, query: Query) -> Bool {
     :without(excluded) => catalog.exclusions and can_run(catalog, excluded)
     :all_of(parts) => every part in parts { can_run(catalog, part) }
     :one_of(choices) => every choice in choices { can_run(catalog, choice) }
+  }
+}
+
+pub proof fn runs_no_stop_word(catalog: Catalog, query: Query, term: Term) {
+  require can_run(catalog, query), is_stop_word(catalog, term)
+  claim not mentions(query, term)
+
+  match query {
+    :test(_) => {}
+    :near_groups(groups) => {
+      prove every left in groups.lefts {
+        not lacks(catalog, :near(left, groups.rights[0], groups.gap))
+      }
+
+      prove every right in groups.rights {
+        not lacks(catalog, :near(groups.lefts[0], right, groups.gap))
+      }
+    }
+    :without(excluded) => runs_no_stop_word(catalog, excluded, term)
+    :all_of(operands) | :one_of(operands) => prove every operand in operands {
+      not mentions(operand, term)
+    } by {
+      runs_no_stop_word(catalog, operand, term)
+    }
   }
 }
 

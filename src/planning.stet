@@ -1,10 +1,10 @@
 // Works out each catalog's searches, and the one local filter for all of their results.
 import ./adapting
-import ./catalogs { Catalog, can_run }
+import ./catalogs { Catalog, can_run, runs_no_stop_word }
 import ./fallbacks { is_fetched }
 import ./logic
 import ./printing
-import ./query { Article, Query, holds }
+import ./query { Article, Query, Term, holds, mentions }
 import ./sharing { Limits, can_be_dealt }
 import ./splitting { can_run_all, finds }
 import ./widening { Widening, accounts_for, all_loosen }
@@ -25,7 +25,20 @@ pub fn plan(original: Query, catalogs: [Catalog], max_combinations: Int) -> Plan
     can_run_all(translation.catalog, translation.searches)
   }
 
-  // Each of them is short enough, as it's printed.
+  // No catalog is sent one of its stop words, other than as a stem.
+  claim every translation in result.translations {
+    every search in translation.searches {
+      every term: Term {
+        if mentions(search, term) and translation.catalog.stop_words.words.has(term.word) {
+          term.is_stem
+        }
+      }
+    }
+  } by {
+    if not term.is_stem { runs_no_stop_word(translation.catalog, search, term) }
+  }
+
+  // Each search is short enough, as it's printed.
   claim every translation in result.translations {
     if translation.catalog.max_length is some(most) {
       every search in translation.searches { printing.text(search).char_count() <= most }

@@ -89,6 +89,19 @@ pub spec fn holds(query: Query, article: Article) -> Bool {
   }
 }
 
+// True if the term is written anywhere in the query, even under a NOT.
+pub spec fn mentions(query: Query, term: Term) -> Bool {
+  match query {
+    :test(:phrase(phrase)) => phrase.has(term)
+    :test(:near(left, right, _)) => left.has(term) or right.has(term)
+    :test(:subject(_) | :subject_tree(_, _)) => false
+    :near_groups(groups) => (any left in groups.lefts { left.has(term) })
+      or any right in groups.rights { right.has(term) }
+    :without(excluded) => mentions(excluded, term)
+    :all_of(operands) | :one_of(operands) => any operand in operands { mentions(operand, term) }
+  }
+}
+
 pub fn Query.matches(self, article: Article) -> Bool {
   claim result == holds(self, article)
 
