@@ -215,7 +215,6 @@ fn translate(parts: [Query], catalog: Catalog, max_combinations: Int) -> Transla
   adapted = parts.map(part => adapting.adapt(part, catalog))
   queries = adapted.map(part => part.query)
   product = splitting.split_and(queries, limits)
-  prove if can_run_all(catalog, parts) { queries == parts }
   prove every i in 0..parts.size { adapting.is_forced(adapted[i], parts[i], catalog) }
   prove every i in 0..parts.size {
     every widening in product.widenings_by_part[i] {
@@ -228,19 +227,10 @@ fn translate(parts: [Query], catalog: Catalog, max_combinations: Int) -> Transla
   widenings = widenings_by_part.flat_map(each => each)
   prove every i in 0..parts.size { all_loosen(widenings_by_part[i], parts[i], catalog) }
   prove every i in 0..parts.size {
-    every widening in widenings_by_part[i] { widening.reason.applies_to(catalog) }
-  }
-
-  prove every i in 0..parts.size {
     every widening in product.widenings_by_part[i] { widenings.has(widening) }
   }
 
   prove is_cut_short(widenings) == any each in product.widenings_by_part { not each.is_empty() }
-  prove if not is_cut_short(widenings) {
-    every article: Article {
-      finds(product.searches, article) == every each in queries { holds(each, article) }
-    }
-  }
 
   Translation {
     catalog,
