@@ -1,5 +1,5 @@
 // Rewrites a query so that it uses only what a catalog has.
-import ./catalogs { Catalog, can_run, lacks }
+import ./catalogs { Catalog, can_run, lacks, refuses_a_word }
 import ./fallbacks { is_fetched, needs_no_fallback }
 import ./logic { all_of, everything, is_everything, one_of, opposite, pairs_of, without }
 import ./query { Article, Groups, Query, Test, holds }
@@ -173,6 +173,12 @@ fn star_shortfall(test: Test, catalog: Catalog) -> Reason {
 
 // Says why groups should become an AND. Any other lack is left to their pairs.
 fn groups_shortfall(groups: Groups, catalog: Catalog) -> Reason? {
+  claim if result is some(:stop_word) {
+    any choice in groups.lefts + groups.rights { refuses_a_word(catalog, :phrase(choice)) }
+  } else {
+    (result is none) == catalog.reaches(groups.gap)
+  }
+
   if groups.lefts.any(left => catalog.stops_any(left))
       or groups.rights.any(right => catalog.stops_any(right)) {
     return :stop_word
