@@ -86,4 +86,5 @@
 - Brackets may be nested 500 deep.
 - An unknown field in a profile or an abstract is refused, as are two catalogs with one name. So is
   a null for `truncation`, `min_stem`, `near_groups` or `stop_words`.
+- `"near_groups": false` is accepted, but it too needs `max_near`.
 - The trial acts as if every catalog held every abstract. The same seed makes the same abstracts.

@@ -74,6 +74,7 @@ lacks any other ability that its profile leaves out.
 | `near_groups` | `true`. It needs `max_near`. | Groups become the OR of their pairs. |
 | `subjects` | `"hierarchy"`, or `"headings"` to have `[…]+` expanded | Subjects are left out. |
 | `exclusions` | `true` | What's under NOT is left out. |
+| `stop_words` | a list of single words that it refuses, in any case, such as `["of", "in"]` | It takes every word, as it does if the list is empty. |
 | `truncation` | `"anywhere"`, or `"words"` for only outside phrases and NEAR | The catalog can take no star. |
 | `min_stem` | the fewest characters before a star. It needs `truncation`. | One is enough. |
 | `max_length` | the most characters in a search | Nothing is split. |
@@ -83,10 +84,16 @@ word, and becomes the AND of its pieces, and a NEAR becomes the AND of its sides
 treated by itself, so `"acute heart attack*"` becomes `"acute heart" AND attack*`, or `"acute heart"`.
 Under NOT, just that star is dropped, so `NOT rat*` becomes `NOT rat`, and the table goes on from there.
 
+A lone stop word is left out. A phrase is cut at each one, so `"quality of life"` becomes
+`quality AND life`, and a NEAR that has one becomes the AND of its sides, each cut in the same way. The
+table then applies to what's left. Under NOT, cutting would lose articles, so the whole phrase or NEAR
+is left out. `in*` is no stop word, but `NOT in*` is left out if its star has to be dropped and `in` is
+one. Headings are sent as they are, and the filter keeps its stop words.
+
 Groups are sent as written to a catalog that has `near_groups`, the reach, and all their words and
-phrases. Without the reach, they become `(heart OR cardi*) AND (fail* OR arrest)`, unless they're under
-NOT, or a `NEAR/0` pair of theirs can be spelled as two phrases. In all other cases, each pair is
-treated as a single NEAR.
+phrases. Without the reach, or with a stop word, they become `(heart OR cardi*) AND (fail* OR arrest)`,
+unless they're under NOT, or the catalog can run one of their pairs or spell it as two phrases. In all
+other cases, each pair is treated as a single NEAR.
 
 What's left out of a catalog's searches is left to the filter. A long OR is dealt out over as many
 searches as it takes, and so are long groups. Splitting several parts of one AND multiplies their
@@ -106,9 +113,9 @@ each of its headings once, in the order first met.
 
 ## Limits
 
-- Catalogs are taken to read words as this program does. One that stems words, or skips common ones,
-  could lose articles under a NOT. One that keeps Crohn's or 2.5 as a single word may not find
-  `"crohn s"` or `"2 5"`. The trial can't show either.
+- Catalogs are taken to read words as this program does. One that stems words, or skips common ones
+  that aren't in its `stop_words`, could lose articles under a NOT. One that keeps Crohn's or 2.5 as a
+  single word may not find `"crohn s"` or `"2 5"`. The trial can't show either.
 - A catalog that takes a star is taken to find every word with that stem. One that stops after so
   many endings could lose articles, and the trial can't show that.
 - CO₂ is CO2, but some spellings stay different. CO² isn't CO2, Meißner isn't Meissner, Sjögren isn't
@@ -128,16 +135,18 @@ Proved, for every search, profile and article, once the search has been read (sr
   it. So the combined results are exact, whichever catalogs hold which articles.
 - No search uses an ability in the table that its catalog lacks, or is printed in more characters
   than it allows. Any catalog may be sent `*`.
+- No search has one of its catalog's stop words, other than before a star or in a heading. Reading the
+  list, which is where its case is folded, is only tested.
 - Each widening replaces something that follows from the search, or from a piece of it, with
   something that finds at least as much. If its reason is that the catalog lacks an ability or has
   a limit, the catalog does.
 - If a catalog's searches find an article that misses a part of the search's outermost AND, a
   widening of that same part lets the article through.
 - A catalog that has the abilities and the room for the search gets one search, with no widening.
-- If the search fits once the table above and the rules for stars and groups have been applied, the
-  catalog gets one search, which finds just what they say (src/fallbacks.stet). The searches for a
-  longer one together find just that too, unless a widening gives the length or `--max-combinations`
-  as its reason.
+- If the search fits once the table above and the rules for stars, stop words and groups have been
+  applied, the catalog gets one search, which finds just what they say (src/fallbacks.stet). The
+  searches for a longer one together find just that too, unless a widening gives the length or
+  `--max-combinations` as its reason.
 - With that same exception, a catalog fetches just the same articles for a NEAR between groups as for
   its pairs written out, under NOT too.
 - However long the search is, its first part isn't widened for length if, once the table has been
@@ -164,6 +173,7 @@ Tested on generated input, but not proved:
   and a list of other signs.
 - Stars, subheadings and the order of an article's copies don't change whether it's found. The proofs
   take an article's words and headings as given.
+- Stop words that a search doesn't use, even as stems, change none of its searches or widenings.
 - Groups are dealt out with each pair in just one search, if the longest pair fits.
 - Each of the trial's two warnings is given just when it's true.
 - An AND of ORs of words loses nothing if its longest words fit together, and the choices multiply
