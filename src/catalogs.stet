@@ -232,6 +232,7 @@ pub fn Catalog.takes(self, term: Term, is_alone: Bool) -> Bool {
 pub fn Catalog.takes_words(self, test: Test) -> Bool {
   claim result == not refuses_a_word(self, test)
 
+  if @stop_words.words.is_empty() { return true }  // Most catalogs have none to look up.
   match test {
     :phrase(phrase) => not @stops_any(phrase)
     :near(left, right, _) => not @stops_any(left) and not @stops_any(right)
