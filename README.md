@@ -129,36 +129,39 @@ each of its headings once, in the order first met.
 
 ## What's proved, and what's tested
 
-Proved, for every search, profile and article, once the search has been read (src/planning.stet):
+Proved, for every search, profile and article, once they've been read (src/planning.stet):
 - Each catalog's searches find every article that the original does, whatever is under a NOT.
 - An article is found by a catalog's searches and passes the filter exactly when the original finds
   it. So the combined results are exact, whichever catalogs hold which articles.
 - No search uses an ability in the table that its catalog lacks, or is printed in more characters
   than it allows. Any catalog may be sent `*`.
-- No search has one of its catalog's stop words, other than before a star or in a heading. Reading the
-  list, which is where its case is folded, is only tested.
-- Each widening replaces something that follows from the search, or from a piece of it, with
-  something that finds at least as much. If its reason is that the catalog lacks an ability or has
-  a limit, the catalog does.
-- If a catalog's searches find an article that misses a part of the search's outermost AND, a
-  widening of that same part lets the article through.
-- A catalog that has the abilities and the room for the search gets one search, with no widening.
-- If the search fits once the table above and the rules for stars, stop words and groups have been
-  applied, the catalog gets one search, which finds just what they say (src/fallbacks.stet). The
-  searches for a longer one together find just that too, unless a widening gives the length or
-  `--max-combinations` as its reason.
-- With that same exception, a catalog fetches just the same articles for a NEAR between groups as for
-  its pairs written out, under NOT too.
-- However long the search is, its first part isn't widened for length if, once the table has been
-  applied, that's a word, a phrase, a NEAR, a subject or an OR of those, and each would fit alone.
-  A NEAR's brackets count here, and groups count as the OR of their pairs.
+- No search has one of its catalog's stop words, other than before a star or in a heading.
+- Every widening is reported. If a catalog fetches an article that misses a part of the search's
+  outermost AND, a widening of that same part lets the article through.
+- Each widening is about the search, and its replacement finds at least as much as what it replaces.
+- A catalog that has the abilities and the room for the search, and refuses none of its words, gets
+  one search, with no widening.
+- A catalog fetches just what the table and the rules under "The catalogs" say (src/fallbacks.stet),
+  unless a widening gives the length or `--max-combinations` as its reason. With that same exception,
+  a NEAR between groups fetches just what its pairs written out would, under NOT too.
+- If the search fits once the program has rewritten it for a catalog, it's sent as one search, and
+  nothing is widened for length.
+- However long the search is, its first part isn't widened for length if it's rewritten as a word, a
+  phrase, a NEAR, a subject or an OR of those, and each would fit alone. A NEAR's brackets count here,
+  and groups count as the OR of their pairs. A phrase that's been cut into an AND isn't covered.
 
 Proved, once each line of the outline has been read as an indent and a heading (src/subjects.stet):
-`[Heading]+` stands for that heading and all that are indented below it, at any depth and in any of
-its places, and no others.
+`[Heading]+` stands for that heading and all that are below it, at any depth, and no others. A heading
+that's in several places brings along what's below it in all of them. So in example/subjects.txt,
+`[Myocardial Ischemia]+` includes Cardiogenic Shock, which is written only under Necrosis.
 
-The proofs stop at the searches and widenings that were worked out. They don't say that the printed
-text means the same, or that the program always finishes.
+What the proofs leave out:
+- The reason that's given for a widening. It's proved only that the catalog has such a lack or limit,
+  and not that it was the cause. A later part of a long search may be left out for
+  `--max-combinations` when it would have been within that limit (REVIEWS.md).
+- That the rewritten search is as short as it could be.
+- Reading the input, which is where the case of words and stop words is folded.
+- That the printed text means what was worked out, or that the program always finishes.
 
 Checked on every run, on that run's abstracts: the printed searches and filter, read back, keep just
 the right ones. That trial shares the program's parser, and takes each subject's headings as given.
