@@ -57,3 +57,74 @@ These look deliberate, or are named as gaps. I tried each, and each could hurt.
   `NOT [HIV]` shuts out a record that has HIV/AIDS. But it keeps a copy of an HIV article that has a
   copyright line and no headings, with just the general warning about headings.
 - **Should "don't" be allowed as a stop word?** It's bad input, so a vendor's list may need editing.
+
+## 2027-01-07, at 6f3d940
+
+The code is as in the review above, so its bugs still stand. I looked where it didn't.
+
+I ran 30,000 random searches on catalogs with length limits. None panicked or failed its trial, and
+none blamed the length where a larger `--max-combinations` was all that it took. A sample of the printed
+searches, piped back in, came out unchanged. For 13,000 ANDs of ORs, each at 100 or more lengths, more
+room never brought in a widening where less room had needed none. Another 10,000 nested searches were
+compared with the shortest that they could be dealt out in. By hand, I tried repeated and mistyped JSON
+fields, the extremes of each number, repeated options, markup and other scripts in abstracts, six shapes
+of nesting 499 deep, an OR of 100,000 words, 5,000 NOTs, 20,000 catalogs, and the memory that a run takes.
+
+### Bugs
+
+I found one. It loses no article.
+
+**4. The trial takes minutes if a list of synonyms comes before an expanded heading.** Use an outline of
+`Root` with `Heading number 0` to `Heading number 4999` below it, and `--abstracts` of 100,000 records.
+Each has one of those headings, and 250 words drawn from `w0` to `w19999`. The profile is
+`{"name": "A", "phrases": true, "truncation": "anywhere", "subjects": "headings", "max_length": 500}`.
+
+    (aspirin OR "acetylsalicylic acid" OR clopidogrel OR prasugrel OR ticagrelor OR ticlopidine
+     OR dipyridamole OR cilostazol OR abciximab OR eptifibatide OR tirofiban OR cangrelor OR vorapaxar
+     OR antiplatelet* OR "platelet inhibitor*" OR thienopyridine* OR warfarin OR heparin OR apixaban
+     OR w7) AND [Root]+
+
+- Right: about 4 s. That's what it takes with `[Root]+` written first, which also gives 625 searches
+  and finds the same 1,257 articles.
+- Seen: 134 s for that one catalog, with nothing printed until the end.
+- It needs no NEAR or groups, as bug 3 does. With an outline of MeSH's size and 12 headings a record,
+  the two orders took 110 s and 12 s, and the slow one took 11 s on 10,000 records.
+
+### For the owner to decide
+
+These look deliberate, or are named as gaps. I tried each, and each could hurt. The first five can lose
+an article with no warning about the cause.
+- **Should a second `--abstracts` be refused, or added to the first?** README.md says to put all the
+  results together. `--abstracts one.json --abstracts two.json` filters just the second, and passes.
+- **Should "not" in lower case be an operator?** `do not resuscitate` is read as `do AND NOT resuscitate`,
+  which shuts out the very articles that were wanted. `heart attack` without its quotes is refused.
+- **Should markup and more spellings be seen through?** `"e coli infection"` misses
+  `<i>E. coli</i> infection`, and `co2` misses `CO<sub>2</sub>`. `aspirin` misses aspirin¹ with its footnote,
+  `"type II diabetes"` misses type Ⅱ diabetes, `izmir` misses İZMİR, and 阿司匹林 misses 小剂量阿司匹林治疗.
+- **Should records with no real abstract be merged?** Two catalogs may each have a record 7 whose text
+  is empty, or "[No abstract available]". If one has Heart and the other Mice, they become one article,
+  and `[Heart] NOT [Mice]` keeps neither.
+- **Should an outline's line that begins with `#` be refused?** `# added in May` at the margin is read as
+  a heading. It takes the indented lines after it, so they drop out of the real heading's `[…]+`.
+- **Should an OR be left out when a better split would keep it?** With just `"max_length": 100`, the
+  search below loses its last OR for `--max-combinations`, since the program's own split takes 54
+  searches. Yet 16 would do, of at most 99 characters, with the ORs in 1, 2, 2 and 4 pieces. That
+  happened, at a length of 100 or 128, to 397 of 3,000 random ANDs of up to four ORs of words.
+
+      (cough OR rivaroxaban) AND (ticagrelor OR asthma OR fever OR elderly)
+      AND (heparin OR angina OR fatigue OR infant OR sepsis) AND (bleeding OR death OR obesity OR cilostazol)
+
+  Likewise, `(asthma OR of OR rat) NOT (stroke AND of)` loses its NOT at a length of 24, as not fitting,
+  though it could be dealt out. And one search may be listed twice: `"quality of life" OR "quality in life"`
+  gives `quality AND life` twice, at a length of 20 with those two stop words.
+- **Should OR beside NEAR need brackets?** `heart OR cardiac NEAR/3 failure` is read with heart standing
+  alone, and not as a group, so under NOT it shuts out every article with heart. The printed search shows
+  that, but README.md doesn't say that NEAR binds first.
+- **Should headings that differ only in case be one?** With AIDS below Infections, and Hearing Aids below
+  Aids, `[Infections]+` includes Hearing Aids, and `[Aids]` is sent as `[AIDS]`. Maße and Masse are one too.
+- **Should a record's odd headings get a warning?** `x NOT [Mice]` keeps a record whose headings came as one
+  string, `["Heart; Mice"]`. One with `[""]` doesn't count toward the warning about missing headings.
+- **Should a sign before the first word be refused?** `catechin NOT "(-)-catechin"` is read as
+  `catechin AND NOT catechin`.
+- **Should `--count` be bounded by memory?** At 1,000,000, four NEAR/15s took 3.4 GB, and
+  `aspirin NEAR/200 dose` took 7.6 GB.
