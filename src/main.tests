@@ -896,3 +896,66 @@ test "stop words that aren't a list of single words are bad input" with scenario
       == refused(`catalogs.json: "[0].stop_words": must be a list`)
   })
 }
+
+test "every file of abstracts is read, and copies merge across them" with scenarios {
+  one = `
+    [{"id": "1", "text": "Aspirin after a stroke.", "subjects": ["Humans"]},
+     {"id": "2", "text": "Aspirin and clotting."}]
+    `
+  two = `
+    [{"id": "3", "text": "Aspirin in the elderly.", "subjects": ["Humans"]},
+     {"id": "2", "text": "ASPIRIN AND CLOTTING", "subjects": ["Mice"]}]
+    `
+  expected = `
+    Original search
+      aspirin AND NOT [Mice]
+
+    Plain: 1 search
+      1. aspirin AND NOT [Mice]
+      Nothing was widened.
+
+    Local filter, for all the results together
+      *
+      That keeps every result.
+
+    Trial on 3 abstracts, of which the original search finds 2
+                    fetched  kept  lost  extra
+      Plain               2     2     0      0
+      All together        2     2     0      0
+      Passed: the filter keeps exactly what the original search finds.
+
+    Abstracts
+      kept          1: Aspirin after a stroke. [Humans]
+      not fetched   2: Aspirin and clotting. [Mice]
+      kept          3: Aspirin in the elderly. [Humans]
+
+    `
+  with_tool(() => {
+    write_file("catalogs.json", `[{"name": "Plain", "exclusions": true, "subjects": "headings"}]`)
+    write_file("subjects.txt", "Humans\nMice\n")
+    write_file("one.json", one)
+    write_file("none.json", "[]")
+    write_file("two.json", two)
+    files = "--abstracts one.json --abstracts none.json --abstracts two.json"
+    expect run_command("- {usual} {files} --list", input: "aspirin NOT [Mice]")
+      == CommandResult { stdout: expected }
+  })
+}
+
+test "a bad file of abstracts is named, wherever it comes" with scenarios {
+  files = each("one.json --abstracts two.json", "two.json --abstracts one.json")
+  with_tool(() => {
+    write_file("one.json", `[{"id": "1"}]`)
+    write_file("two.json", `[{"id": "2", "text": "Aspirin."}]`)
+    expect run_command("search.txt {usual} --abstracts {files}")
+      == refused(`one.json: "[0].text": is needed`)
+  })
+}
+
+test "a second file of catalogs is refused" with scenarios {
+  with_tool(() => {
+    write_file("more.json", `[{"name": "Other"}]`)
+    expect run_command("search.txt {usual} --catalogs more.json")
+      == refused("--catalogs was given twice (see --help)")
+  })
+}
