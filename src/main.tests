@@ -3,7 +3,7 @@ import json
 import server/scenarios { CommandResult, run_command, start_command, write_file }
 import ./abstracts { Abstract }
 import ./model { Paper, is_wanted }
-import ./samples { Sample }
+import ./samples { Heading, Sample }
 
 const profiles = `
   [{"name": "Full", "phrases": true, "max_near": 9, "subjects": "hierarchy", "exclusions": true},
@@ -957,5 +957,60 @@ test "a second file of catalogs is refused" with scenarios {
     write_file("more.json", `[{"name": "Other"}]`)
     expect run_command("search.txt {usual} --catalogs more.json")
       == refused("--catalogs was given twice (see --help)")
+  })
+}
+
+test "no option that the help lists with a value drops one of two" with scenarios {
+  with_tool(() => {
+    names = run_command("--help").stdout.lines().filter_map(line => {
+      (name, some(_)) = (try line.strip_prefix("  --")).cut_text("  ").0.cut(' ') else return none
+      copy name
+    })
+
+    expect names.has("subjects") and names.has("seed")
+    for name in names.filter(each => each != "abstracts") {
+      expect run_command("search.txt --{name} 1 --{name}={each(1, 2)} {usual}")
+        == refused("--{name} was given twice (see --help)")
+    }
+  })
+}
+
+test "a flag may be given twice" with scenarios {
+  with_tool(() => {
+    expect run_command("search.txt {usual} --list --list")
+      == run_command("search.txt {usual} --list")
+  })
+}
+
+// With so few ids and texts, records are often copies.
+type Id = p | q
+data Record { id: Id, words: samples.Words, headings: List<Heading> }
+type Records = List<Record> where it.size <= 4
+type Files = List<Records> where 1 <= it.size <= 4
+
+fn Record.exported(self) -> Abstract {
+  Abstract { id: @id.name, text: @words.text, subjects: @headings.map(each => copy each.name) }
+}
+
+// Returns all that's printed, with the list, for these files of abstracts.
+fn output_for(sample: Sample, files: [List<Abstract>]) -> Text {
+  write_file("subjects.txt", "Heart\n Valve\n  Mitral\n Rhythm\nLung")
+  var arguments = "- {usual} --list"
+  for at, records in files {
+    name = "own{files.size - at}.json"  // They aren't given in the order of their names.
+    write_file(name, json.encode(records))
+    arguments.add(" --abstracts {name}")
+  }
+
+  outcome = run_command(arguments, input: sample.text())
+  expect outcome.exit_code == 0
+  outcome.stdout
+}
+
+test "dividing the records among files changes nothing" (sample: Sample, files: Files)
+    with scenarios {
+  divided = files.map(records => records.map(record => record.exported()))
+  with_tool(() => {
+    expect output_for(sample, divided) == output_for(sample, [divided.flat_map(each => each)])
   })
 }
