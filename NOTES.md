@@ -30,6 +30,7 @@
 10. No catalog is sent one of its stop words, even where dropping a star would leave one.
 11. Stop words change nothing for a catalog that has none, neither its searches nor how quickly they
     come.
+12. Dividing my records among several files, in the same order, changes nothing in the output.
 
 ## Other rules
 - Searches are printed in the librarian's own language, with no vendor's spellings. A NOT covers the

@@ -101,7 +101,9 @@ searches, so that stops at `--max-combinations`, 50 by default, and the other pa
 
 ## Your own abstracts
 
-The abstracts file is a JSON list of records, each with an `id`, a `text` and any `subjects`.
+An abstracts file is a JSON list of records, each with an `id`, a `text` and any `subjects`. Give
+`--abstracts` once for each file. They're read in that order, as if their records were one list. Any
+other option that takes a value is refused if it's given twice.
 
 A heading may be as MEDLINE exports it, such as `*Heart/surgery`. If it isn't in the outline as
 written, it loses its stars, and then one `/subheading` at a time from its end, until it is. If it
@@ -176,13 +178,14 @@ Tested on generated input, but not proved:
   and a list of other signs.
 - Stars, subheadings and the order of an article's copies don't change whether it's found. The proofs
   take an article's words and headings as given.
+- Dividing the records among several files, in the same order, changes nothing in the output.
 - Stop words that a search doesn't use, even as stems, change none of its searches or widenings.
 - Groups are dealt out with each pair in just one search, if the longest pair fits.
 - Each of the trial's two warnings is given just when it's true.
 - An AND of ORs of words loses nothing if its longest words fit together, and the choices multiply
   out to no more than `--max-combinations`. Multiplying stops at that limit.
 
-Only tested on examples: reading the profiles and abstracts, refusing a search that could be read
+Only tested on examples: reading the options, profiles and abstracts, refusing a search that could be read
 two ways, refusing a misplaced star, a bad group or a sign in brackets, cutting text into words, that
 a widening names the lack or limit that caused it and shows just what was sent in its place, whether
 groups are sent as pairs or as an AND, the order of pieces and pairs, which other parts of a long

@@ -11,22 +11,20 @@ Abstract is Json
 
 pub fn Abstract.article(self) -> Article { Article { words: words.of(@text), subjects: @subjects } }
 
-// Returns one abstract for each article. A real record has headings that the outline leaves out. No
-// search can name those, so they're kept as they are.
+// Returns a file's records, copies and all. A real record has headings that the outline leaves out.
+// No search can name those, so they're kept as they are.
 pub fn parse(text: Str, hierarchy: Hierarchy) -> List<Abstract> {
-  records = json.decode_strict<List<Abstract>>(text).map(each => Abstract {
+  json.decode_strict<List<Abstract>>(text).map(each => Abstract {
     ..each,
     subjects: each.subjects.map(name => hierarchy.find_exported(name) else name),
   })
-
-  merge_copies(records)
 }
 
 data Copies { first: Size, headings: Set<Text> = Set() }
 
 // Records with the same id and the same words are one article. It has the first one's place and
 // text, and each heading of any of them once.
-fn merge_copies(records: [Abstract]) -> List<Abstract> {
+pub fn merge_copies(records: [Abstract]) -> List<Abstract> {
   var id_counts = Map<Text, Int>()
   for record in records { id_counts.increment(record.id) }
 

@@ -60,7 +60,7 @@ test "a seed repeats its abstracts" {
 }
 
 fn imported(records: List<Abstract>, outline: Hierarchy) -> List<Abstract> {
-  parse(json.encode(records), outline)
+  merge_copies(parse(json.encode(records), outline))
 }
 
 fn heading_of(name: Str) -> Text {

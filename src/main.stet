@@ -20,7 +20,7 @@ data Options {
   max_combinations: Positive = 50,  // the most searches for an AND with several split parts
   count: abstracts.Count = 200,     // how many abstracts to make up
   seed: Int = 1,                    // another seed makes up other abstracts
-  abstracts: cli.File?,             // try these abstracts, in JSON, and make none up
+  abstracts: List<cli.File>,        // try these abstracts, in JSON, and make none up
   list: Bool,                       // print each abstract, and what became of it
 }
 
@@ -40,6 +40,12 @@ fn load<T: Owned, E: Shown>(name: Str, path: Path?, parse: fn(Str) -> T fails E)
   parse(text.trim_prefix("\u{feff}")) catch e { fail BadInput { message: "{name}: {e}" } }
 }
 
+fn load_abstracts(files: [cli.File], hierarchy: Hierarchy) -> List<abstracts.Abstract> {
+  records =
+    files.flat_map(file => load(file.text(), file.path(), text => abstracts.parse(text, hierarchy)))
+  abstracts.merge_copies(records)
+}
+
 fn run(options: Options) -> Outcome {
   hierarchy = match options.subjects {
     some(file) => load(file.text(), file.path(), text => subjects.parse(text))
@@ -49,15 +55,16 @@ fn run(options: Options) -> Outcome {
   profiles = load(options.catalogs.text(), options.catalogs.path(), text => catalogs.parse(text))
   original =
     load(options.search.text(), options.search.path(), text => parsing.parse(text, hierarchy))
-  samples = match options.abstracts {
-    some(file) => load(file.text(), file.path(), text => abstracts.parse(text, hierarchy))
-    none => abstracts.invent(original, hierarchy, options.count, options.seed)
+  samples = if options.abstracts.is_empty() {
+    abstracts.invent(original, hierarchy, options.count, options.seed)
+  } else {
+    load_abstracts(options.abstracts, hierarchy)
   }
 
   plan = planning.plan(original, profiles, options.max_combinations)
   results = trial.run(original, plan, hierarchy, samples)
   var output = report.plan_text(original, plan) + report.trial_text(results)
-  own: [abstracts.Abstract] = if options.abstracts is none { [] } else { samples }
+  own: [abstracts.Abstract] = if options.abstracts.is_empty() { [] } else { samples }
   output.add(report.trial_warnings(original, own, results))
   if options.list { output.add(report.listing(samples, results)) }
   Outcome { output, has_passed: results.has_passed() }
@@ -68,7 +75,7 @@ fn complain(exit_code: u8, message: Str) -> u8 {
 }
 
 fn main() -> u8 {
-  options = cli.read<Options>("widen") catch e { return cli.report(e) }
+  options = cli.read<Options>("widen", reject_repeats: true) catch e { return cli.report(e) }
   outcome = run(options) catch e { return complain(bad_input_code, e.message) }
   io.with_stdout(add => add(outcome.output)) catch e {
     return complain(lost_output_code, "the output is incomplete: {e.text()}")
