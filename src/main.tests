@@ -1014,3 +1014,89 @@ test "dividing the records among files changes nothing" (sample: Sample, files: 
     expect output_for(sample, divided) == output_for(sample, [divided.flat_map(each => each)])
   })
 }
+
+// Returns all that's printed for the librarian's own abstracts, with their list.
+fn listing_of(search: Str, abilities: Str, own: Str) -> Text {
+  write_file("catalogs.json", abilities)
+  write_file("own.json", own)
+  outcome = run_command("- {usual} --abstracts own.json --list", input: search)
+  expect outcome.exit_code == 0
+  outcome.stdout
+}
+
+test "markup doesn't break a phrase, or keep copies apart" with scenarios {
+  own = `
+    [{"id": "1", "text": "<i>E. coli</i> infection in children."},
+     {"id": "2", "text": "<B>Aims</B><EM>E. coli</EM> infection<sup>1</sup> is common."},
+     {"id": "1", "text": "E. coli infection in children."},
+     {"id": "3", "text": "Infection with <i>E. coli</i>."},
+     {"id": "4", "text": "<span>E. coli</span> infection."}]
+    `
+  expected = `
+    Original search
+      "e coli infection"
+
+    Plain: 1 search
+      1. e AND coli AND infection
+      Widened, because the catalog has no phrases:
+        "e coli infection"  ->  e AND coli AND infection
+
+    Local filter, for all the results together
+      "e coli infection"
+
+    Trial on 4 abstracts, of which the original search finds 2
+                    fetched  kept  lost  extra
+      Plain               4     2     0      0
+      All together        4     2     0      0
+      Passed: the filter keeps exactly what the original search finds.
+
+    Abstracts
+      kept          1: <i>E. coli</i> infection in children.
+      kept          2: <B>Aims</B><EM>E. coli</EM> infection<sup>1</sup> is common.
+      filtered out  3: Infection with <i>E. coli</i>.
+      filtered out  4: <span>E. coli</span> infection.
+
+    `
+  with_tool(() => {
+    expect listing_of(`"e coli infection"`, `[{"name": "Plain"}]`, own) == expected
+  })
+}
+
+test "a subscript's tags are skipped, and no tag's name is a word" with scenarios {
+  own = `
+    [{"id": "1", "text": "CO<sub>2</sub> rose."},
+     {"id": "2", "text": "<strong>Results</strong> CO2 fell."},
+     {"id": "3", "text": "CO<sup>2</sup> rose."},
+     {"id": "4", "text": "At pH<7, CO2 was >45."},
+     {"id": "5", "text": "A strong rise in CO<SUB>2</SUB>."}]
+    `
+  expected = `
+    Original search
+      co2 AND NOT strong
+
+    Plain: 1 search
+      1. co2 AND NOT strong
+      Nothing was widened.
+
+    Local filter, for all the results together
+      *
+      That keeps every result.
+
+    Trial on 5 abstracts, of which the original search finds 3
+                    fetched  kept  lost  extra
+      Plain               3     3     0      0
+      All together        3     3     0      0
+      Passed: the filter keeps exactly what the original search finds.
+
+    Abstracts
+      kept          1: CO<sub>2</sub> rose.
+      kept          2: <strong>Results</strong> CO2 fell.
+      not fetched   3: CO<sup>2</sup> rose.
+      kept          4: At pH<7, CO2 was >45.
+      not fetched   5: A strong rise in CO<SUB>2</SUB>.
+
+    `
+  with_tool(() => {
+    expect listing_of("co2 NOT strong", `[{"name": "Plain", "exclusions": true}]`, own) == expected
+  })
+}
