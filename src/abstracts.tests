@@ -186,3 +186,83 @@ test "the order of the records never changes which articles a search finds" (
   expect found.map(each => "{each.id}: {each.article().words.join(" ")}").sorted()
     == wanted.map(each => "{each.id.text}: {each.wording.plain}").sorted()
 }
+
+type Tag = i | b | u | em | strong | sup | sub
+
+// A tag's letters are in either case, by the bits of `capitals`.
+data Markup { tag: Tag, capitals: u8 }
+
+fn Markup.around(self, text: Str) -> Text {
+  var name = ""
+  for at, letter in @tag.name.bytes {
+    name.push_char(Char(if ((@capitals >> at) & 1) == 1 { letter.upper_ascii() } else { letter }))
+  }
+
+  "<{name}>{text}</{name}>"
+}
+
+// Some of these words and gaps look like the pieces of a tag.
+type Spelled = b | sub | strong | co2 | p
+
+table Between | text: Str {
+  space       | " "
+  hyphen      | "-"
+  below       | "<"
+  above       | " >"
+  slash       | "</"
+}
+
+data MarkedWord { word: Spelled, markups: List<Markup>, then: Between }
+
+fn words_in(text: Str) -> List<Text> { Abstract { id: "1", text }.article().words }
+
+test "tags around whole words change neither a record's words nor what it's a copy of" (
+  marked_words: List<MarkedWord>,
+  outer: Markup?,
+) {
+  var plain = "", marked = ""
+  for each in marked_words {
+    var word = copy each.word.name
+    for markup in each.markups.first_items(3) { word = markup.around(word) }
+    plain.add("{each.word.name}{each.then.text}")
+    marked.add("{word}{each.then.text}")
+  }
+
+  if outer is some(markup) { marked = markup.around(marked) }
+  expect words_in(marked) == marked_words.map(each => copy each.word.name)
+
+  copies = [Abstract { id: "1", text: marked }, Abstract { id: "1", text: plain }]
+  expect imported(copies, hierarchy()) == [copies[0]]
+}
+
+test "only a subscript's tags may stand inside a word" (markup: Markup) {
+  expect words_in("h{markup.around("2")}o").join(" ")
+    == if markup.tag == :sub { "h2o" } else { "h 2 o" }
+}
+
+test "anything else is read as it is in a search" {
+  text = each(
+    "p<0.05",
+    "<p>a</p>",
+    "&lt;i&gt;a",
+    "a< i>b",
+    "a<i >b",
+    `a<i class="x">b`,
+    "a<i/>b",
+    "a<//i>b",
+    "a<subs>b",
+    "a<sub",
+    "a<>b",
+    "a</>b",
+    "a<",
+    "a＜sub＞b",
+    "a<ｓｕｂ>b",
+    "a<ſub>b",
+    "a<s\u{ad}ub>b",
+  )
+  expect words_in(text) == words.of(text)
+}
+
+test "skipping a tag doesn't make another" {
+  expect words_in("<<sub>b</sub>> a<s<sub>ub>c") == ["b", "a", "sub", "c"]
+}

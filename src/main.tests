@@ -1100,3 +1100,13 @@ test "a subscript's tags are skipped, and no tag's name is a word" with scenario
     expect listing_of("co2 NOT strong", `[{"name": "Plain", "exclusions": true}]`, own) == expected
   })
 }
+
+test "a tag in a search or a heading is no markup" with scenarios {
+  with_tool(() => {
+    write_file("subjects.txt", "CO<sub>2</sub>\nCO2")
+    own = `[{"id": "1", "text": "i a i", "subjects": ["CO<sub>2</sub>"]}]`
+    output = listing_of(`"<i>a</i>" AND [CO<sub>2</sub>] NOT [CO2]`, profiles, own)
+    expect output.starts_with("Original search\n  \"i a i\" AND [CO<sub>2</sub>] AND NOT [CO2]\n")
+    expect output.ends_with("kept          1: i a i [CO<sub>2</sub>]\n")
+  })
+}
