@@ -31,6 +31,8 @@
 11. Stop words change nothing for a catalog that has none, neither its searches nor how quickly they
     come.
 12. Dividing my records among several files, in the same order, changes nothing in the output.
+13. Putting the tags that README.md lists around whole words of a record never changes what's kept or
+    warned of.
 
 ## Other rules
 - Searches are printed in the librarian's own language, with no vendor's spellings. A NOT covers the

@@ -105,6 +105,10 @@ An abstracts file is a JSON list of records, each with an `id`, a `text` and any
 `--abstracts` once for each file. They're read in that order, as if their records were one list. Any
 other option that takes a value is refused if it's given twice.
 
+In a record's text, `<sub>` and `</sub>` are skipped, so `CO<sub>2</sub>` is CO2. The opening and closing
+tags `i`, `b`, `u`, `em`, `strong` and `sup` are each read as a space. A tag may be in any case. Copies
+are compared by the words that this leaves, and `--list` still shows the tags.
+
 A heading may be as MEDLINE exports it, such as `*Heart/surgery`. If it isn't in the outline as
 written, it loses its stars, and then one `/subheading` at a time from its end, until it is. If it
 never is, it stays as written. A star that's inside a name in the outline, as in `HLA-B*57`, is kept.
@@ -123,6 +127,9 @@ each of its headings once, in the order first met.
 - CO₂ is CO2, but some spellings stay different. CO² isn't CO2, Meißner isn't Meissner, Sjögren isn't
   Sjogren, and Crohn's isn't Crohns. The filter drops the other spelling even if a catalog finds it,
   so list both with OR.
+- No other markup is understood, nor is a tag that has spaces or attributes. `<p>` is read as the
+  word p and `&lt;` as lt, so either can break a phrase. `p<0.05` is p, 0 and 05. In searches, stop
+  words and headings, nothing is a tag.
 - A sign that's neither straight after a word nor alone in round brackets after one is only
   punctuation, so `"HER2 -"` and `"HER2(+/-)"` are read as her2.
 - A record's heading such as HIV/AIDS is taken for HIV if only HIV is in the outline.
@@ -179,6 +186,7 @@ Tested on generated input, but not proved:
 - Stars, subheadings and the order of an article's copies don't change whether it's found. The proofs
   take an article's words and headings as given.
 - Dividing the records among several files, in the same order, changes nothing in the output.
+- The seven tags, put around whole words, change neither a record's words nor what it's a copy of.
 - Stop words that a search doesn't use, even as stems, change none of its searches or widenings.
 - Groups are dealt out with each pair in just one search, if the longest pair fits.
 - Each of the trial's two warnings is given just when it's true.

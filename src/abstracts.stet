@@ -1,6 +1,7 @@
 // The abstracts that a translation is tried on, which are made up or else read from a file.
 import json { Json }
 import random
+import ./markup
 import ./query { Article, Gap, Phrase, Query, Term, Test }
 import ./subjects { Hierarchy }
 import ./words
@@ -9,7 +10,9 @@ pub data Abstract { id: Text, text: Text, subjects: List<Text> = [] }
 
 Abstract is Json
 
-pub fn Abstract.article(self) -> Article { Article { words: words.of(@text), subjects: @subjects } }
+pub fn Abstract.article(self) -> Article { Article { words: @words(), subjects: @subjects } }
+
+fn Abstract.words(self) -> List<Text> { words.of(markup.without_tags(@text)) }
 
 // Returns a file's records, copies and all. A real record has headings that the outline leaves out.
 // No search can name those, so they're kept as they are.
@@ -31,7 +34,7 @@ pub fn merge_copies(records: [Abstract]) -> List<Abstract> {
   var articles = Map<(Text, List<Text>), Copies>()
   for at, record in records {
     // Finding a text's words is slow, and a record that has its id to itself needs no comparing.
-    wording: List<Text> = if id_counts[record.id] > 1 { words.of(record.text) } else { [] }
+    wording: List<Text> = if id_counts[record.id] > 1 { record.words() } else { [] }
     articles.get_or_insert((record.id, wording), Copies { first: at }).headings
       .extend(record.subjects)
   }
