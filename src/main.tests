@@ -1110,3 +1110,40 @@ test "a tag in a search or a heading is no markup" with scenarios {
     expect output.ends_with("kept          1: i a i [CO<sub>2</sub>]\n")
   })
 }
+
+test "a blank heading isn't listed, and hides no warning" with scenarios {
+  own = `
+    [{"id": "1", "text": "Aspirin and the heart.", "subjects": ["", "Heart"]},
+     {"id": "2", "text": "Aspirin, not yet indexed.", "subjects": [""]},
+     {"id": "3", "text": "Aspirin, in press.", "subjects": [" ", "\t"]}]
+    `
+  expected = `
+    Original search
+      aspirin AND [Heart]
+
+    Plain: 1 search
+      1. aspirin AND [Heart]
+      Nothing was widened.
+
+    Local filter, for all the results together
+      *
+      That keeps every result.
+
+    Trial on 3 abstracts, of which the original search finds 1
+                    fetched  kept  lost  extra
+      Plain               1     1     0      0
+      All together        1     1     0      0
+      Passed: the filter keeps exactly what the original search finds.
+      Warning: no subject headings on 2 of these abstracts.
+
+    Abstracts
+      kept          1: Aspirin and the heart. [Heart]
+      not fetched   2: Aspirin, not yet indexed.
+      not fetched   3: Aspirin, in press.
+
+    `
+  with_tool(() => {
+    expect listing_of("aspirin AND [Heart]", `[{"name": "Plain", "subjects": "headings"}]`, own)
+      == expected
+  })
+}
