@@ -1147,3 +1147,33 @@ test "a blank heading isn't listed, and hides no warning" with scenarios {
       == expected
   })
 }
+
+table Space   | text: Str {
+  plain       | " "
+  tab         | "\t"
+  line_end    | "\r\n"
+  next_line   | "\u{85}"
+  no_break    | "\u{a0}"
+  ideographic | "\u{3000}"
+  zero_width  | "\u{200b}"
+}
+
+data Blank { spaces: List<Space>, place: u8 }
+type Padded = List<(Record, List<Blank>)> where it.size <= 4
+
+test "adding blank headings changes nothing" (sample: Sample, padded: Padded) with scenarios {
+  with_blanks = padded.map(((record, blanks)) => {
+    var exported = record.exported()
+    for blank in blanks {
+      place = Int(blank.place) % (exported.subjects.size + 1)
+      exported.subjects.insert(place, blank.spaces.map(space => space.text).join(""))
+    }
+
+    exported
+  })
+
+  with_tool(() => {
+    expect output_for(sample, [with_blanks])
+      == output_for(sample, [padded.map(((record, _)) => record.exported())])
+  })
+}
