@@ -31,8 +31,8 @@
 11. Stop words change nothing for a catalog that has none, neither its searches nor how quickly they
     come.
 12. Dividing my records among several files, in the same order, changes nothing in the output.
-13. Putting the tags that README.md lists around whole words of a record never changes what's kept or
-    warned of.
+13. Putting the tags that README.md lists around whole words of a record, or adding a blank heading
+    to it, never changes what's kept or warned of.
 
 ## Other rules
 - Searches are printed in the librarian's own language, with no vendor's spellings. A NOT covers the
@@ -79,6 +79,8 @@
   needn't be. In the outline, a line has to be deeper than the one above it, or line up with that
   one or with a heading that it comes under.
 - A heading that isn't in the outline is listed once for each way that an article's records write it.
+- A record's heading is blank if it has only Unicode's spaces, tabs and line breaks. Zero-width spaces
+  and joiners and the byte-order mark count among those, but a soft hyphen doesn't.
 - In the outline, a line that begins with `//` is a comment, and a `//` anywhere else is refused.
 - A ligature such as ﬁ, a subscript digit, or a wide, bold or italic letter or digit, is read as its
   plain form, in a word or a heading.

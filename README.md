@@ -112,6 +112,7 @@ are compared by the words that this leaves, and `--list` still shows the tags.
 A heading may be as MEDLINE exports it, such as `*Heart/surgery`. If it isn't in the outline as
 written, it loses its stars, and then one `/subheading` at a time from its end, until it is. If it
 never is, it stays as written. A star that's inside a name in the outline, as in `HLA-B*57`, is kept.
+A heading that's empty or only white space is ignored, so an article with no others has no headings.
 
 Records with exactly the same id, and the same words in the same order, are one article. It has the
 first copy's place and text, and the headings of all, and is counted and listed once. `--list` shows
@@ -185,7 +186,8 @@ Tested on generated input, but not proved:
   and a list of other signs.
 - Stars, subheadings and the order of an article's copies don't change whether it's found. The proofs
   take an article's words and headings as given.
-- Dividing the records among several files, in the same order, changes nothing in the output.
+- Dividing the records among several files, in the same order, changes nothing in the output. Nor
+  does adding blank headings to them.
 - The seven tags, put around whole words, change neither a record's words nor what it's a copy of.
 - Stop words that a search doesn't use, even as stems, change none of its searches or widenings.
 - Groups are dealt out with each pair in just one search, if the longest pair fits.

@@ -15,11 +15,13 @@ pub fn Abstract.article(self) -> Article { Article { words: @words(), subjects: 
 fn Abstract.words(self) -> List<Text> { words.of(markup.without_tags(@text)) }
 
 // Returns a file's records, copies and all. A real record has headings that the outline leaves out.
-// No search can name those, so they're kept as they are.
+// No search can name those, so they're kept as they are. A blank one is a spreadsheet's empty cell.
 pub fn parse(text: Str, hierarchy: Hierarchy) -> List<Abstract> {
   json.decode_strict<List<Abstract>>(text).map(each => Abstract {
     ..each,
-    subjects: each.subjects.map(name => hierarchy.find_exported(name) else name),
+    subjects: each.subjects
+      .filter(name => not name.is_blank())
+      .map(name => hierarchy.find_exported(name) else name),
   })
 }
 

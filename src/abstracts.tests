@@ -63,9 +63,9 @@ fn imported(records: List<Abstract>, outline: Hierarchy) -> List<Abstract> {
   merge_copies(parse(json.encode(records), outline))
 }
 
-fn heading_of(name: Str) -> Text {
+fn headings_of(name: Str) -> List<Text> {
   outline = subjects.parse("Heart\n Heart Valves\nHIV\nHIV/AIDS\nPET/CT\nHLA-B*57\n*Core\nCore")
-  imported([Abstract { id: "1", text: "", subjects: [name] }], outline)[0].subjects[0]
+  imported([Abstract { id: "1", text: "", subjects: [name] }], outline)[0].subjects
 }
 
 table Indexed | text: Str      | is_in_outline: Bool {
@@ -103,15 +103,25 @@ test "no stars or subheadings change which heading of the outline a record has" 
     name.add(starred(subheading.name, its_star))
   }
 
-  expect heading_of(name) == if heading.is_in_outline { heading.text } else { name[..] }
+  expected: List<Text> = if heading.is_in_outline {
+    [heading.text]
+  } else if name.is_empty() {
+    []
+  } else {
+    [name]
+  }
+
+  expect headings_of(name) == expected
 }
 
-test heading_of {
-  "*Core"             => "*Core"
-  "*Core/surgery"     => "Core"
-  "*HIV/*AIDS"        => "HIV/AIDS"
-  "HIV/AIDS vaccines" => "HIV"
-  "**Heart//"         => "Heart"
+test headings_of {
+  "*Core"             => ["*Core"]
+  "*Core/surgery"     => ["Core"]
+  "*HIV/*AIDS"        => ["HIV/AIDS"]
+  "HIV/AIDS vaccines" => ["HIV"]
+  "**Heart//"         => ["Heart"]
+  ""                  => []
+  "*"                 => ["*"]
 }
 
 // Only ids that are exactly the same are one.
