@@ -1177,3 +1177,53 @@ test "adding blank headings changes nothing" (sample: Sample, padded: Padded) wi
       == output_for(sample, [padded.map(((record, _)) => record.exported())])
   })
 }
+
+test "an OR is kept if its combinations are just within the limit" with scenarios {
+  own = `
+    [{"id": "1", "text": "a b f"},
+     {"id": "2", "text": "c d"},
+     {"id": "3", "text": "a d e"}]
+    `
+  expected = `
+    Original search
+      ((a AND b) OR (c AND d)) AND (e OR f)
+
+    Short: 4 searches
+      1. a AND b AND e
+      2. a AND b AND f
+      3. c AND d AND e
+      4. c AND d AND f
+      Nothing was widened.
+
+    Local filter, for all the results together
+      *
+      That keeps every result.
+
+    Trial on 3 abstracts, of which the original search finds 1
+                    fetched  kept  lost  extra
+      Short               1     1     0      0
+      All together        1     1     0      0
+      Passed: the filter keeps exactly what the original search finds.
+
+    `
+  with_tool(() => {
+    write_file("catalogs.json", `[{"name": "Short", "max_length": 13}]`)
+    write_file("own.json", own)
+    expect run_command(
+      "- {usual} --abstracts own.json --max-combinations 4",
+      input: "((a AND b) OR (c AND d)) AND (e OR f)",
+    ) == CommandResult { stdout: expected }
+  })
+}
+
+test "phrases that are cut at a stop word don't cost a later OR" with scenarios {
+  abilities = `[{"name": "C", "phrases": true, "stop_words": ["of"], "max_length": 60}]`
+  search = `
+    (asthma OR "shortness of breath") AND (glaucoma OR cataract OR "loss of vision")
+    AND (eczema OR pruritus OR urticaria OR psoriasis OR "loss of hair")
+    `
+  with_tool(() => {
+    output = report_on(search, abilities, "[]")
+    expect output.contains("C: 30 searches\n") and not output.contains("(left out)")
+  })
+}
