@@ -71,3 +71,72 @@ test "the printed searches fit, lose nothing, and give the model's answer once f
     }
   }
 }
+
+type Letters = Int where 1 <= it <= 9
+
+// Each of these is rewritten as an AND of its words, for a catalog that has no phrases.
+table Joint | sign: Str | quote: Str {
+  by_and    | " AND "   | ""
+  in_a_row  | " "       | "\""
+  by_of     | " of "    | "\""
+}
+
+type Lengths = List<Letters> where 1 <= it.size <= 3
+data Choice { lengths: Lengths, joint: Joint }
+type Block = List<Choice> where 1 <= it.size <= 3
+
+// Groups are rewritten as an AND of two ORs, and a subject is left out.
+type Part = block(Block) | groups(Block, Block) | subject
+type Parts = List<Part> where 1 <= it.size <= 3
+type Slack = Int where 0 <= it <= 30
+
+fn Choice.words(self) -> List<Text> { @lengths.map(letters => "w".repeat(letters)) }
+
+fn Choice.text(self) -> Text { "{@joint.quote}{@words().join(@joint.sign)}{@joint.quote}" }
+
+fn Part.text(self) -> Text {
+  match self {
+    :block(block) => block.map(choice => "({choice.text()})").join(" OR ")
+    :groups(lefts, rights) => "({group_text(lefts)}) NEAR/1 ({group_text(rights)})"
+    :subject => "[Heart]"
+  }
+}
+
+fn group_text(block: Block) -> Text {
+  block.map(choice => Choice { ..choice, joint: :in_a_row }.text()).join(" OR ")
+}
+
+fn Part.blocks(self) -> List<Block> {
+  match self {
+    :block(block) => [block]
+    :groups(lefts, rights) => [lefts, rights]
+    :subject => []
+  }
+}
+
+fn is_widened_for_length(parts: Parts, max_length: Int, max_combinations: Int) -> Bool {
+  var catalog = Catalog { name: "Bare", max_length }
+  catalog.stop_words.words.add("of")
+  original = search(parts.map(part => "({part.text()})").join(" AND "))
+  plan(original, [catalog], max_combinations).translations[0].widenings
+    .any(each => each.reason is :too_long | :too_many_searches)
+}
+
+test "a rewritten AND of ORs loses nothing if its combinations each fit, and are few enough" (
+  parts: Parts,
+  slack: Slack,
+) {
+  var combinations: List<List<Text>> = [[]]
+  for block in parts.flat_map(part => part.blocks()) {
+    combinations = combinations.flat_map(words => block.map(choice => words + choice.words()))
+  }
+
+  longest = combinations.map(words => words.join(" AND ").size).max() else 0
+  for length in [longest, longest + 1, longest + slack] {
+    expect not is_widened_for_length(parts, max(length, 1), combinations.size)
+  }
+
+  if longest > 1 {
+    expect is_widened_for_length(parts, longest - 1, combinations.size)
+  }
+}
