@@ -33,6 +33,8 @@
 12. Dividing my records among several files, in the same order, changes nothing in the output.
 13. Putting the tags that README.md lists around whole words of a record, or adding a blank heading
     to it, never changes what's kept or warned of.
+14. A search that's rewritten as an AND of ORs, whose choices are words or ANDs of words, isn't widened
+    for length or for `--max-combinations` if its combinations each fit and are within that limit.
 
 ## Other rules
 - Searches are printed in the librarian's own language, with no vendor's spellings. A NOT covers the

@@ -98,6 +98,8 @@ other cases, each pair is treated as a single NEAR.
 What's left out of a catalog's searches is left to the filter. A long OR is dealt out over as many
 searches as it takes, and so are long groups. Splitting several parts of one AND multiplies their
 searches, so that stops at `--max-combinations`, 50 by default, and the other parts are left out.
+If the rewritten search is an AND of ORs, whose choices are words or ANDs of words, nothing is left out
+so long as each combination of choices fits, and they number no more than `--max-combinations`.
 
 ## Your own abstracts
 
@@ -192,8 +194,8 @@ Tested on generated input, but not proved:
 - Stop words that a search doesn't use, even as stems, change none of its searches or widenings.
 - Groups are dealt out with each pair in just one search, if the longest pair fits.
 - Each of the trial's two warnings is given just when it's true.
-- An AND of ORs of words loses nothing if its longest words fit together, and the choices multiply
-  out to no more than `--max-combinations`. Multiplying stops at that limit.
+- An AND of ORs of words, or of ANDs of words, loses nothing if its combinations each fit, and number
+  no more than `--max-combinations`. Multiplying stops at that limit.
 
 Only tested on examples: reading the options, profiles and abstracts, refusing a search that could be read
 two ways, refusing a misplaced star, a bad group or a sign in brackets, cutting text into words, that

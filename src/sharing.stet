@@ -27,11 +27,20 @@ data Demand {
   choices: List<Choice>,  // the things that it joins with OR
 } where least <= whole
 
-// A choice has groups if it's a NEAR between them.
-data Choice { width: Int, groups: Groups? }
+data Choice {
+  width: Int,        // with any brackets that it needs beside an OR
+  lone_width: Int,   // its width if it's a piece by itself
+  most_pieces: Int,  // how many it takes if it's multiplied out in full
+  groups: Groups?,   // if it's a NEAR between them
+}
 
 fn Choice.new(query: Query, width: Int) -> Choice {
-  Choice { width, groups: if query is :near_groups(groups) { groups } else { none } }
+  Choice {
+    width,
+    lone_width: width_of(query),
+    most_pieces: count_combinations(query) else Int.max_value(),
+    groups: if query is :near_groups(groups) { groups } else { none },
+  }
 }
 
 // True if the query is short enough. There's always room for `*`, as no search is shorter.
@@ -322,13 +331,40 @@ fn piece_count(demand: Demand, width: Int) -> Int {
   for choice in demand.choices {
     used += or_sign.size + choice.width
     if used > room {
-      count += choice.groups.map(groups => dealing.deal(groups, room).size)
-        else choice.width.ceil_div(width)
+      count += choice.piece_count(width)
       used = choice.width
     }
   }
 
   count
+}
+
+fn Choice.piece_count(self, width: Int) -> Int {
+  if @lone_width <= width { return 1 }
+  estimate = @groups.map(groups => dealing.deal(groups, width - brackets_length).size)
+    else @width.ceil_div(width)
+  min(estimate, @most_pieces)
+}
+
+// Counts the ways to take one choice from each OR. Returns none if that's too large for an Int.
+fn count_combinations(query: Query) -> Int? {
+  match query {
+    :test(_) | :without(_) => 1
+    :near_groups(groups) => groups.lefts.size * groups.rights.size
+    :all_of(parts) => {
+      var total = 1
+      for part in parts { total = try total.checked_mul(try count_combinations(part)) }
+      total
+    }
+    :one_of(choices) => {
+      var total = 0
+      for choice in choices {
+        total = try total.checked_add(try count_combinations(choice))
+      }
+
+      total
+    }
+  }
 }
 
 // Returns none if the product is too large for an Int.

@@ -152,3 +152,17 @@ test "each pair is searched for just once, if the longest one fits" (
     }
   }
 }
+
+test "a choice that fits without its brackets counts as one search" {
+  expect pieces("((NOT a) OR b) AND ((NOT c) OR d)", 15, max_combinations: 4)
+    == (["NOT a AND NOT c", "NOT a AND d", "b AND NOT c", "b AND d"], [])
+
+  (searches, report) =
+    pieces("((a AND (b OR c)) OR echocardiogram) AND (d OR e)", 20, max_combinations: 4)
+  expect searches.size == 4 and report == []
+}
+
+test "a choice may have more combinations than can be counted" {
+  blocks = List.filled(70, "(a OR b)").join(" AND ")
+  expect pieces("(x OR ({blocks})) AND (y OR z)", 500).0.size <= 100
+}
