@@ -47,3 +47,19 @@ sed -n '/^Trial on 100,000 /,$p' out > expected
 run_within "$limit" "$synonyms AND [Root]+"
 grep -q '^A: 625 searches$' out
 sed -n '/^Trial on /,$p' out | cmp - expected
+
+# Wherever the repeated part stands, many searches take little longer than the one that they replace.
+write_records 20000
+mv catalogs.json short.json
+echo '[{"name": "A", "phrases": true, "truncation": "anywhere", "subjects": "headings"}]' > catalogs.json
+set_limit_by "[Root]+ AND w* AND $synonyms"
+mv short.json catalogs.json
+for search in \
+  "$synonyms AND [Root]+ AND w*" "$synonyms AND w* AND [Root]+" "w* AND $synonyms AND [Root]+" \
+  "w* AND [Root]+ AND $synonyms" "[Root]+ AND w* AND $synonyms" "[Root]+ AND $synonyms AND w*" \
+  "NOT $synonyms AND [Root]+" "w8 OR ($synonyms AND [Root]+)" \
+  "w* AND (w8 OR ($synonyms AND [Root]+))"
+do
+  run_within "$limit" "$search"
+  grep -q '^A: [0-9,]\{3,\} searches$' out
+done
