@@ -1,6 +1,7 @@
 // Tries a plan on abstracts, as if every catalog held them all. It reads the printed searches back
 // and runs those, so it also covers the printing, which no claim does.
 import ./abstracts { Abstract }
+import ./batches { Batch }
 import ./catalogs { Catalog }
 import ./parsing
 import ./planning { Plan }
@@ -44,9 +45,10 @@ pub fn run(original: Query, plan: Plan, hierarchy: Hierarchy, abstracts: [Abstra
       trial.misfits.push(translation.catalog.name)
     }
 
+    batch = Batch(searches)
     var fates = copy unfetched
     for at, article in articles {
-      if searches.any(search => search.matches(article)) {
+      if batch.matches(article) {
         fates[at].is_fetched = true
         trial.combined[at].is_fetched = true
       }
