@@ -158,7 +158,10 @@ Proved, for every search, profile and article, once they've been read (src/plann
   a NEAR between groups fetches just what its pairs written out would, under NOT too.
 - If the search fits once the program has rewritten it for a catalog, it's sent as one search, and
   nothing is widened for length.
-- However long the search is, its first part isn't widened for length if it's rewritten as a word, a
+- If the rewritten search is just words, phrases and subjects, joined by AND and OR to any depth,
+  nothing is widened for length or for `--max-combinations`, so long as each combination of its choices
+  fits, and they number no more than that limit.
+, its first part isn't widened for length if it's rewritten as a word, a
   phrase, a NEAR, a subject or an OR of those, and each would fit alone. A NEAR's brackets count here,
   and groups count as the OR of their pairs. A phrase that's been cut into an AND isn't covered.
 
@@ -169,8 +172,8 @@ that's in several places brings along what's below it in all of them. So in exam
 
 What the proofs leave out:
 - The reason that's given for a widening. It's proved only that the catalog has such a lack or limit,
-  and not that it was the cause. A later part of a long search may be left out for
-  `--max-combinations` when it would have been within that limit (REVIEWS.md).
+  and not that it was the cause. If a search has more combinations than `--max-combinations`, a part
+  may be left out where a better split would have kept it (REVIEWS.md).
 - That the rewritten search is as short as it could be.
 - Reading the input, which is where the case of words and stop words is folded.
 - That the printed text means what was worked out, or that the program always finishes.
@@ -194,8 +197,7 @@ Tested on generated input, but not proved:
 - Stop words that a search doesn't use, even as stems, change none of its searches or widenings.
 - Groups are dealt out with each pair in just one search, if the longest pair fits.
 - Each of the trial's two warnings is given just when it's true.
-- An AND of ORs of words, or of ANDs of words, loses nothing if its combinations each fit, and number
-  no more than `--max-combinations`. Multiplying stops at that limit.
+- Multiplying stops at `--max-combinations`.
 
 Only tested on examples: reading the options, profiles and abstracts, refusing a search that could be read
 two ways, refusing a misplaced star, a bad group or a sign in brackets, cutting text into words, that

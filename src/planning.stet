@@ -89,6 +89,13 @@ pub fn plan(original: Query, catalogs: [Catalog], max_combinations: Int) -> Plan
     }
   }
 
+  // Nor is it given if the rewritten search has combinations that each fit, and are few enough.
+  claim every translation in result.translations {
+    if rewritten(logic.parts_of(original), translation.catalog) returns stand_ins {
+      keeps_if_multiplied(translation, stand_ins, max_combinations)
+    }
+  }
+
   // However long the search is, it doesn't shrink to `*` while its first part can be dealt out.
   claim every translation in result.translations {
     keeps_first_part(translation, logic.parts_of(original))
@@ -119,7 +126,7 @@ spec fn is_cut_short(widenings: [Widening]) -> Bool {
   any widening in widenings { widening.reason.is_length() }
 }
 
-// Only claims call this and `first_stand_in`. The claims of `adapt` say what a stand-in finds.
+// Only claims call this and the next two. The claims of `adapt` say what a stand-in finds.
 fn fits_whole(parts: [Query], catalog: Catalog) -> Bool {
   adapted = parts.map(part => adapting.adapt(part, catalog))
   printing.length(logic.all_of(adapted.map(part => part.query)))
@@ -128,6 +135,10 @@ fn fits_whole(parts: [Query], catalog: Catalog) -> Bool {
 
 fn first_stand_in(parts: [Query], catalog: Catalog) -> Query? {
   adapting.adapt(try parts.first(), catalog).query
+}
+
+fn rewritten(parts: [Query], catalog: Catalog) -> List<Query> {
+  parts.map(part => adapting.adapt(part, catalog)).map(part => part.query)
 }
 
 // True if every reason is so of the catalog, and unless one is its length limit, the searches find
@@ -152,6 +163,18 @@ spec fn keeps_if_dealt(translation: Translation, part: Query) -> Bool {
   not can_be_dealt(part, most) or every article: Article {
     if finds(translation.searches, article) { holds(part, article) }
   }
+}
+
+// True if nothing is widened for length, or else the parts can't be multiplied out within the
+// limits.
+spec fn keeps_if_multiplied(
+  translation: Translation,
+  parts: [Query],
+  max_combinations: Int,
+) -> Bool {
+  length = translation.catalog.max_length else return true
+  not Limits { length, max_combinations }.can_multiply_parts(parts)
+    or not is_cut_short(translation.widenings)
 }
 
 // True if each fetched article that misses the part is let through by a widening of that part.
@@ -209,6 +232,10 @@ fn translate(parts: [Query], catalog: Catalog, max_combinations: Int) -> Transla
 
   claim if fits_whole(parts, catalog) returns true {
     result.searches.size == 1 and not is_cut_short(result.widenings)
+  }
+
+  claim if rewritten(parts, catalog) returns stand_ins {
+    keeps_if_multiplied(result, stand_ins, max_combinations)
   }
 
   limits = Limits { length: catalog.max_length else Int.max_value(), max_combinations }

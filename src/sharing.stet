@@ -2,6 +2,9 @@
 // part, so two parts that are split in 3 and in 4 take 12 searches.
 //
 // A poor choice here costs searches or widens them, but can't lose an article.
+part proofs/sharing
+
+import ./combinations { is_plain, longest_way, product_of, ways }
 import ./dealing
 import ./logic { is_everything, pairs_of }
 import ./printing { and_sign, brackets_length, operand_brackets, or_sign, size, span_in_and }
@@ -28,17 +31,17 @@ data Demand {
 } where least <= whole
 
 data Choice {
-  width: Int,        // with any brackets that it needs beside an OR
+  width: Width,      // with any brackets that it needs beside an OR
   lone_width: Int,   // its width if it's a piece by itself
   most_pieces: Int,  // how many it takes if it's multiplied out in full
   groups: Groups?,   // if it's a NEAR between them
-}
+} where most_pieces >= 0
 
-fn Choice.new(query: Query, width: Int) -> Choice {
+fn Choice.new(query: Query, width: Width) -> Choice {
   Choice {
     width,
     lone_width: width_of(query),
-    most_pieces: count_combinations(query) else Int.max_value(),
+    most_pieces: combinations.count(query) else Int.max_value(),
     groups: if query is :near_groups(groups) { groups } else { none },
   }
 }
@@ -46,6 +49,18 @@ fn Choice.new(query: Query, width: Int) -> Choice {
 // True if the query is short enough. There's always room for `*`, as no search is shorter.
 pub spec fn Limits.has_room_for(self, query: Query) -> Bool {
   is_everything(query) or (if @is_in_and { span_in_and(query) - 5 } else { size(query) }) <= @length
+}
+
+// True if the query is plain, and its combinations each fit and are few enough.
+pub spec fn Limits.can_multiply_out(self, query: Query) -> Bool {
+  is_plain(query) and longest_way(query) <= @length and ways(query) <= @max_combinations
+}
+
+// The same for the parts of an AND, of which some may be `*`.
+pub spec fn Limits.can_multiply_parts(self, parts: [Query]) -> Bool {
+  (every part in parts { is_everything(part) or is_plain(part) })
+    and parts.sum(part => longest_way(part) + 5) - 5 <= @length
+    and product_of(parts.map(part => ways(part))) <= @max_combinations
 }
 
 // The most characters that a part may add to the AND, with its sign.
@@ -98,6 +113,10 @@ pub fn Limits.inner_length(self) -> Int {
 // True if parts that are split into this many pieces each may be multiplied out. One part may take
 // any number, since that grows only with the length of the query.
 pub fn Limits.allows(self, counts: [Int]) -> Bool {
+  claim if every n in 0..=counts.size { 0 <= product_of(counts[..n]) <= @max_combinations } {
+    result
+  }
+
   counts.count(count => count > 1) <= 1 or (product(counts) is some(n) and n <= @max_combinations)
 }
 
@@ -114,6 +133,13 @@ pub fn shares(parts: [Query], limits: Limits) -> List<Share> {
     result[0] is :room(room) and can_be_dealt(parts[0], room.length)
   }
 
+  // If the parts can be multiplied out, each is given the room for that.
+  claim every i in 0..parts.size {
+    if limits.can_multiply_parts(parts) {
+      is_everything(parts[i]) or (result[i] is :room(room) and room.can_multiply_out(parts[i]))
+    }
+  }
+
   var result = List.filled(parts.size, Share.left_out(:too_long))
   var kept = List<Demand>(), first_too_long: Size? = none
   demands = ranked_demands(parts)
@@ -127,8 +153,12 @@ pub fn shares(parts: [Query], limits: Limits) -> List<Share> {
 
     invariant kept.is_empty() or kept.sum(each => each.least) <= total_width(kept, limits)
     invariant every share in result { share is :left_out(reason) and reason.is_length() }
+    invariant if limits.can_multiply_parts(parts) {
+      kept == demands[..at] and first_too_long is none
+    }
 
     kept.push(demand)
+    proof first_ones_can_be_kept(demands, at + 1, parts, limits)
     reason = refusal(kept, limits) else continue
     _ = kept.pop()
     result[demand.index] = :left_out(reason)
@@ -145,6 +175,7 @@ pub fn shares(parts: [Query], limits: Limits) -> List<Share> {
   }
 
   give_room(edit result, indexes, widths, limits)
+  proof each_has_room(result, demands, indexes, widths, parts, limits)
   result
 }
 
@@ -162,6 +193,8 @@ fn give_room(edit shares: List<Share>, indexes: [Size], widths: [Int], limits: L
       and (room == limits or room.length == widths[0])
   }
 
+  claim every index in indexes { has_its_room(shares, index, indexes, widths, limits) }
+
   // A part that's alone in its searches keeps the limits of the whole.
   if indexes is [only] {
     shares[only] = :room(limits)
@@ -177,6 +210,8 @@ fn give_room(edit shares: List<Share>, indexes: [Size], widths: [Int], limits: L
     invariant if at > 0 and every i in 1..indexes.size { indexes[i] != indexes[0] } {
       indexes[0] < shares.size and shares[indexes[0]] is :room(room) and room.length == widths[0]
     }
+
+    invariant every done in indexes[..at] { has_its_room(shares, done, indexes, widths, limits) }
 
     shares[index] = :room(limits.for_part(widths[at]))
   }
@@ -200,6 +235,9 @@ fn ranked_demands(parts: [Query]) -> List<Demand> {
     }
   }
 
+  spec are_plain = every part in parts { is_everything(part) or is_plain(part) }
+  claim if are_plain { stand_for(result, parts, parts.size) }
+
   var demands = List<Demand>(), exclusions = List<Demand>()
   for index, part in parts {
     invariant if index == 0 { demands.is_empty() and exclusions.is_empty() }
@@ -214,6 +252,9 @@ fn ranked_demands(parts: [Query]) -> List<Demand> {
       }
     }
 
+    invariant if are_plain { exclusions.is_empty() and stand_for(demands, parts, index) }
+
+    proof next_part(demands, parts, index)
     if is_everything(part) { continue }
     whole = width_of(part)
     choices: List<Choice> = if part is :one_of(each) {
@@ -223,6 +264,7 @@ fn ranked_demands(parts: [Query]) -> List<Demand> {
     }
 
     demand = Demand { index, whole, least: least_width(part), choices }
+    prove if is_plain(part) { demand.is_for(parts) }
     if part.only_excludes() { exclusions.push(demand) } else { demands.push(demand) }
   }
 
@@ -230,6 +272,7 @@ fn ranked_demands(parts: [Query]) -> List<Demand> {
 }
 
 fn least_width(query: Query) -> Width {
+  claim if is_plain(query) { result == longest_way(query) }
   claim if query is :test(_) { result == size(query) + operand_brackets(query) }
   claim every width: Int {
     if can_be_dealt(query, width) { result <= width and can_be_dealt(query, result) }
@@ -258,12 +301,16 @@ fn refusal(demands: [Demand], limits: Limits) -> Reason? {
     demands.sum(demand => demand.least) <= total_width(demands, limits)
   }
 
+  claim if demands.size > 0 and can_all_be_kept(demands, limits) { result is none }
+
   if demands.sum(demand => demand.least) > total_width(demands, limits) { return :too_long }
-  if limits.allows(piece_counts(demands, best_widths(demands, limits))) {
-    none
-  } else {
-    :too_many_searches
+  counts = piece_counts(demands, best_widths(demands, limits))
+  spec bounds = demands.map(demand => max(demand.most_pieces(), 1))
+  prove every n in 0..=counts.size { 0 <= product_of(counts[..n]) <= product_of(bounds) } by {
+    combinations.product_is_bounded(counts[..n], bounds)
   }
+
+  if limits.allows(counts) { none } else { :too_many_searches }
 }
 
 fn total_width(demands: [Demand], limits: Limits) -> Int {
@@ -324,11 +371,15 @@ fn piece_counts(demands: [Demand], widths: [Int]) -> List<Int> {
 }
 
 // This is exact for an OR whose choices each fit, and otherwise an estimate.
-fn piece_count(demand: Demand, width: Int) -> Int {
+fn piece_count(demand: Demand, width: Width) -> Int {
+  claim 0 <= result <= max(demand.most_pieces(), 1)
+
   if width >= demand.whole { return 1 }
   room = width - brackets_length
   var count = 0, used = room
-  for choice in demand.choices {
+  for at, choice in demand.choices {
+    invariant 0 <= count <= demand.choices[..at].sum(each => max(each.most_pieces, 1))
+
     used += or_sign.size + choice.width
     if used > room {
       count += choice.piece_count(width)
@@ -346,30 +397,19 @@ fn Choice.piece_count(self, width: Int) -> Int {
   min(estimate, @most_pieces)
 }
 
-// Counts the ways to take one choice from each OR. Returns none if that's too large for an Int.
-fn count_combinations(query: Query) -> Int? {
-  match query {
-    :test(_) | :without(_) => 1
-    :near_groups(groups) => groups.lefts.size * groups.rights.size
-    :all_of(parts) => {
-      var total = 1
-      for part in parts { total = try total.checked_mul(try count_combinations(part)) }
-      total
-    }
-    :one_of(choices) => {
-      var total = 0
-      for choice in choices {
-        total = try total.checked_add(try count_combinations(choice))
-      }
-
-      total
-    }
-  }
-}
-
 // Returns none if the product is too large for an Int.
 fn product(counts: [Int]) -> Int? {
+  claim if every n in 0..=counts.size { 0 <= product_of(counts[..n]) <= Int.max_value() } {
+    result is some(n) and n == product_of(counts)
+  }
+
   var total = 1
-  for count in counts { total = try total.checked_mul(count) }
+  for at, count in counts {
+    invariant total == product_of(counts[..at])
+
+    proof combinations.next_factor(counts, at)
+    total = try total.checked_mul(count)
+  }
+
   total
 }

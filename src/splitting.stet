@@ -2,6 +2,7 @@
 part proofs/splitting
 
 import ./catalogs { Catalog, can_run }
+import ./combinations { product_in_two, product_is_bounded, product_of, ways }
 import ./dealing
 import ./logic { all_of, everything, is_everything, one_of, opposite }
 import ./printing { size, span_in_and, span_in_or }
@@ -51,11 +52,17 @@ spec fn stays_on_topic(widenings: [Widening], original: Query) -> Bool {
     and every catalog: Catalog { all_loosen(widenings, original, catalog) }
 }
 
+// True if nothing is widened, and there's at most a search for each combination.
+spec fn is_multiplied_out(cover: Cover, original: Query) -> Bool {
+  cover.widenings.is_empty() and cover.searches.size <= ways(original)
+}
+
 fn split(query: Query, limits: Limits) -> Cover {
   claim is_faithful(result, query) and needs_no_more(result, query)
   claim all_fit(result.searches, limits)
   claim stays_on_topic(result.widenings, query)
   claim if can_be_dealt(query, limits.length) { result.widenings.is_empty() }
+  claim if limits.can_multiply_out(query) { is_multiplied_out(result, query) }
 
   if is_everything(query) or limits.fits(query) { return Cover { searches: [query] } }
 
@@ -71,7 +78,7 @@ fn split(query: Query, limits: Limits) -> Cover {
     :one_of(choices) => split_choices(choices, limits)
   }
 
-  prove if can_be_dealt(query, limits.length) {
+  prove if can_be_dealt(query, limits.length) or limits.can_multiply_out(query) {
     not holds(query, Article { words: [], subjects: [] })
       and not finds(cover.searches, Article { words: [], subjects: [] })
   }
@@ -118,6 +125,7 @@ fn split_choices(choices: List<Query>, limits: Limits) -> Cover {
   claim all_fit(result.searches, limits)
   claim stays_on_topic(result.widenings, :one_of(choices))
   claim if can_be_dealt(:one_of(choices), limits.length) { result.widenings.is_empty() }
+  claim if limits.can_multiply_out(:one_of(choices)) { is_multiplied_out(result, :one_of(choices)) }
 
   covers = choices.map(choice => split(choice, limits))
 
@@ -127,6 +135,12 @@ fn split_choices(choices: List<Query>, limits: Limits) -> Cover {
     is_faithful(covers[i], choices[i])
       and needs_no_more(covers[i], choices[i])
       and stays_on_topic(covers[i].widenings, choices[i])
+  }
+
+  prove if limits.can_multiply_out(:one_of(choices)) {
+    covers.sum(cover => cover.searches.size) <= choices.sum(choice => ways(choice))
+  } by {
+    prove every i in 0..choices.size { is_multiplied_out(covers[i], choices[i]) }
   }
 
   Cover { searches: pack(searches_of(covers), limits), widenings: widenings_of(covers) }
@@ -151,6 +165,7 @@ fn pack(pieces: [Query], limits: Limits) -> List<Query> {
   }
 
   claim if all_fit(pieces, limits) { all_fit(result, limits) }
+  claim result.size <= pieces.size
 
   length = limits.inner_length()
   var searches = List<Query>(), start = 0
@@ -187,6 +202,7 @@ fn split_all(parts: List<Query>, limits: Limits) -> Cover {
   claim is_faithful(result, :all_of(parts)) and needs_no_more(result, :all_of(parts))
   claim all_fit(result.searches, limits)
   claim stays_on_topic(result.widenings, :all_of(parts))
+  claim if limits.can_multiply_out(:all_of(parts)) { is_multiplied_out(result, :all_of(parts)) }
 
   product = split_and(parts, limits)
   Cover { searches: product.searches, widenings: product.widenings_by_part.flat_map(each => each) }
@@ -224,12 +240,18 @@ pub fn split_and(parts: [Query], limits: Limits) -> Product {
     result.widenings_by_part[0].is_empty()
   }
 
+  claim if limits.can_multiply_parts(parts) {
+    result.searches.size <= product_of(parts.map(part => ways(part)))
+      and every each in result.widenings_by_part { each.is_empty() }
+  }
+
   whole = all_of(parts)
   if limits.fits(whole) {
     return Product { searches: [whole], widenings_by_part: parts.map(_ => List<Widening>()) }
   }
 
   covers = split_parts(parts, limits)
+  proof product_is_bounded(counts_of(covers), parts.map(part => ways(part)))
   Product { searches: multiply(covers), widenings_by_part: covers.map(cover => cover.widenings) }
 }
 
@@ -246,6 +268,10 @@ fn split_parts(parts: [Query], limits: Limits) -> List<Cover> {
     result[0].widenings.is_empty()
   }
 
+  claim if limits.can_multiply_parts(parts) {
+    every i in 0..parts.size { is_multiplied_out(result[i], parts[i]) }
+  }
+
   shares = sharing.shares(parts, limits)
   var covers = List<Cover>(), combinations = 1
   for at, part in parts {
@@ -257,11 +283,18 @@ fn split_parts(parts: [Query], limits: Limits) -> List<Cover> {
       not can_be_dealt(parts[0], limits.length) or covers[0].widenings.is_empty()
     }
 
+    invariant combinations == product_of(counts_of(covers))
+    invariant if limits.can_multiply_parts(parts) {
+      every i in 0..at { is_multiplied_out(covers[i], parts[i]) }
+    }
+
     var cover = match shares[at] {
       _ if is_everything(part) => Cover { searches: [part] }
       :room(room) => split(part, room)
       :left_out(reason) => left_out(part, reason)
     }
+
+    proof stays_few_enough(covers, cover, parts, limits)
 
     // The shares rest on an estimate, which can be far too low for a part with ANDs inside.
     if not limits.allows([combinations, cover.searches.size]) {
@@ -294,6 +327,9 @@ fn multiply(covers: [Cover]) -> List<Query> {
     if has_one_part(covers, limits) { all_fit(result, limits) }
   }
 
+  claim result.size == product_of(counts_of(covers))
+
+  proof product_in_two(counts_of(covers), covers.size / 2)
   match covers {
     [] => [everything()]
     [only] => only.searches
@@ -310,6 +346,7 @@ fn pair_up(lefts: [Query], rights: [Query]) -> List<Query> {
     if can_run_all(catalog, lefts) and can_run_all(catalog, rights) { can_run_all(catalog, result) }
   }
 
+  claim result.size == lefts.size * rights.size
   claim widest(result) <= widest(lefts) + widest(rights)
   claim every limits: Limits {
     if (widest(lefts) == 0 and all_fit(rights, limits))
@@ -335,6 +372,8 @@ fn searches_of(covers: [Cover]) -> List<Query> {
   claim every limits: Limits {
     if every cover in covers { all_fit(cover.searches, limits) } { all_fit(result, limits) }
   }
+
+  claim result.size == covers.sum(cover => cover.searches.size)
 
   covers.flat_map(cover => cover.searches)
 }

@@ -1,4 +1,5 @@
-// Why an AND fits if each of its parts keeps to its share, and why groups may be dealt out.
+// Why an AND fits if each of its parts keeps to its share, why groups may be dealt out, and why
+// parts with few enough combinations make few enough searches.
 part of splitting
 
 // The most that any of the searches adds to an AND. That's 0 if they're all `*`.
@@ -66,4 +67,23 @@ proof fn pieces_stand_for_groups(groups: Groups, pieces: List<Query>, width: Int
     prove groups.pairs().has(dealing.pairs_in(piece)[0])
     prove implies(:test(dealing.pairs_in(piece)[0]), true, piece)
   }
+}
+
+spec fn counts_of(covers: [Cover]) -> [Int] { covers.map(cover => Int(cover.searches.size)) }
+
+proof fn stays_few_enough(covers: [Cover], next: Cover, parts: [Query], limits: Limits) {
+  require covers.size < parts.size
+  claim product_of(counts_of(covers + [next])) == product_of(counts_of(covers)) * next.searches.size
+  claim if limits.can_multiply_parts(parts)
+      and is_multiplied_out(next, parts[covers.size])
+      and every i in 0..covers.size { is_multiplied_out(covers[i], parts[i]) } {
+    1 <= limits.max_combinations
+      and 0 <= product_of(counts_of(covers)) <= limits.max_combinations
+      and product_of(counts_of(covers + [next])) <= limits.max_combinations
+  }
+
+  prove counts_of(covers + [next]) == counts_of(covers) + [next.searches.size]
+
+  product_is_bounded(counts_of(covers), parts.map(part => ways(part)))
+  product_is_bounded(counts_of(covers + [next]), parts.map(part => ways(part)))
 }

@@ -1,0 +1,100 @@
+// Why no part is refused if the combinations each fit, and are few enough.
+part of sharing
+
+spec fn Demand.most_pieces(self) -> Int { @choices.sum(choice => max(choice.most_pieces, 1)) }
+
+// True if the demand is that of the plain part at its index.
+spec fn Demand.is_for(self, parts: [Query]) -> Bool {
+  @index < parts.size
+    and is_plain(parts[@index])
+    and @least == longest_way(parts[@index])
+    and @most_pieces() <= ways(parts[@index])
+}
+
+spec fn ways_of(demands: [Demand], parts: [Query]) -> [Int] {
+  demands.map(demand => if parts.get(demand.index) is some(part) { ways(part) } else { 1 })
+}
+
+// True if the demands are those of the parts before `end`, other than `*`.
+spec fn stand_for(demands: [Demand], parts: [Query], end: Int) -> Bool {
+  0 <= end <= parts.size
+    and (every demand in demands { demand.is_for(parts) })
+    and demands.sum(demand => demand.least + 5) == parts[..end].sum(part => longest_way(part) + 5)
+    and product_of(ways_of(demands, parts)) == product_of(parts.map(part => ways(part))[..end])
+    and every i in 0..end {
+      is_everything(parts[i]) or any demand in demands { demand.index == i }
+    }
+}
+
+// True if the parts fit together, however far each has to be split.
+spec fn can_all_be_kept(demands: [Demand], limits: Limits) -> Bool {
+  demands.sum(demand => demand.least + 5) - 5 <= limits.length
+    and product_of(demands.map(demand => max(demand.most_pieces(), 1))) <= limits.max_combinations
+}
+
+proof fn first_ones_can_be_kept(demands: [Demand], end: Int, parts: [Query], limits: Limits) {
+  require 0 <= end <= demands.size
+  claim if limits.can_multiply_parts(parts) and stand_for(demands, parts, parts.size) {
+    can_all_be_kept(demands[..end], limits)
+  }
+
+  combinations.product_is_bounded(
+    demands[..end].map(demand => max(demand.most_pieces(), 1)),
+    ways_of(demands, parts),
+  )
+}
+
+// True if the part at the index has at least a width that's listed for it.
+spec fn has_its_room(
+  shares: [Share],
+  index: Size,
+  indexes: [Size],
+  widths: [Int],
+  limits: Limits,
+) -> Bool {
+  shares.get(index) is some(:room(room))
+    and room.max_combinations == limits.max_combinations
+    and any at, width in widths { indexes.get(at) == index and width <= room.length }
+}
+
+proof fn next_part(demands: [Demand], parts: [Query], at: Int) {
+  require 0 <= at < parts.size
+  claim if stand_for(demands, parts, at) and is_everything(parts[at]) {
+    stand_for(demands, parts, at + 1)
+  }
+
+  claim every demand: Demand {
+    if stand_for(demands, parts, at) and demand.index == at and demand.is_for(parts) {
+      stand_for(demands + [demand], parts, at + 1)
+    }
+  } by {
+    prove ways_of(demands + [demand], parts) == ways_of(demands, parts) + [ways(parts[at])]
+  }
+
+  combinations.next_factor(parts.map(part => ways(part)), at)
+}
+
+proof fn each_has_room(
+  shares: [Share],
+  demands: [Demand],
+  indexes: [Size],
+  widths: [Int],
+  parts: [Query],
+  limits: Limits,
+) {
+  claim every i in 0..parts.size {
+    if limits.can_multiply_parts(parts)
+        and stand_for(demands, parts, parts.size)
+        and indexes == demands.map(demand => demand.index)
+        and widths.size == demands.size
+        and (every at, demand in demands { demand.least <= widths[at] })
+        and (every index in indexes { has_its_room(shares, index, indexes, widths, limits) })
+        and not is_everything(parts[i]) {
+      shares.get(i) is some(:room(room)) and room.can_multiply_out(parts[i])
+    }
+  } by {
+    prove every each in parts.map(part => ways(part)) { each >= 1 }
+    combinations.next_factor(parts.map(part => ways(part)), i)
+    prove has_its_room(shares, i, indexes, widths, limits)
+  }
+}
