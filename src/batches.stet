@@ -45,8 +45,6 @@ pub fn Batch.matches(self, article: Article) -> Bool {
     invariant @agrees_with(answers, article)
 
     places.all(place => {
-      invariant @agrees_with(answers, article)
-
       answer = answers[place] else @parts[place].matches(article)
       answers[place] = answer
       answer

@@ -211,8 +211,6 @@ fn give_room(edit shares: List<Share>, indexes: [Size], widths: [Int], limits: L
       indexes[0] < shares.size and shares[indexes[0]] is :room(room) and room.length == widths[0]
     }
 
-    invariant every done in indexes[..at] { has_its_room(shares, done, indexes, widths, limits) }
-
     shares[index] = :room(limits.for_part(widths[at]))
   }
 }

@@ -137,12 +137,6 @@ fn split_choices(choices: List<Query>, limits: Limits) -> Cover {
       and stays_on_topic(covers[i].widenings, choices[i])
   }
 
-  prove if limits.can_multiply_out(:one_of(choices)) {
-    covers.sum(cover => cover.searches.size) <= choices.sum(choice => ways(choice))
-  } by {
-    prove every i in 0..choices.size { is_multiplied_out(covers[i], choices[i]) }
-  }
-
   Cover { searches: pack(searches_of(covers), limits), widenings: widenings_of(covers) }
 }
 

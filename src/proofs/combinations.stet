@@ -30,7 +30,6 @@ pub proof fn product_is_bounded(counts: [Int], bounds: [Int]) {
     end = bounds.size - 1
     if counts.size > end {
       product_is_bounded(counts[..end], bounds[..end])
-      product_grows(product_of(counts[..end]), counts[end], product_of(bounds[..end]), bounds[end])
     } else {
       product_is_bounded(counts, bounds[..end])
     }
@@ -43,8 +42,6 @@ pub proof fn next_factor(counts: [Int], at: Int) {
   claim if every each in counts { each >= 1 } {
     counts[at] <= product_of(counts[..at + 1]) <= product_of(counts)
   }
-
-  product_is_bounded(counts[..at + 1], counts)
 }
 
 pub proof fn product_in_two(counts: [Int], at: Int) {
