@@ -1,14 +1,9 @@
 # Notes
 
 ## Open questions
-- Under NOT, a phrase or a NEAR with a stop word is left out whole, and isn't cut. To send
-  `NOT (quality AND life)` for `NOT "quality of life"` would lose articles, against rule 1. Is that
-  what was meant?
-- If only some pairs of a NEAR between groups have a stop word, just those become ANDs, and the
-  catalog keeps the others. The AND of the two groups would fetch more than the pairs do, against
-  rule 9. Is that what was meant?
-- A stop word with a space or punctuation beside it, such as `"of "` or `"of,"`, isn't just one word,
-  so it's bad input. Should it be read as of?
+- A record's heading that has only zero-width spaces, joiners or byte-order marks looks empty, so it's
+  ignored as white space is. One that has only a soft hyphen, or only `*`, still counts as a heading.
+  Is that what was meant?
 
 ## Rules that must always hold
 1. No article that my search would find is lost by a catalog's searches, even when the catalog can't
@@ -58,7 +53,8 @@
   the end. The reason given is the first of these that applies: a lack of NOT, a stop word, groups
   that are out of reach, a star, and then any other.
 - A stop word may be listed twice. Listing "and", "or", "not" or "near" stops that word, and not the
-  operator. One that the search would read as two words, such as "don't", is bad input.
+  operator. One that the search would read as two words, such as "don't", is bad input. So is one with
+  a space or punctuation beside it, such as `"of "` or `"of,"`.
 - Groups that are too long are dealt out as smaller groups of neighboring choices, and down to
   single pairs if need be. That's one split part for `--max-combinations`. Under NOT, as many of
   their pairs are excluded as fit.
@@ -90,6 +86,10 @@
   `[Heading]`, except that a zero-width space or non-joiner ends a word. A heading in the outline
   that has one is refused, unless it's a joiner or non-joiner after a character that isn't ASCII.
 - In a search or an outline, a line ends at LF, CR LF, CR, or any other of Unicode's line breaks.
+- A tag in a record is written in plain ASCII, so one with a wide letter or an invisible character is
+  just text. Skipping one tag never makes another out of what's around it.
+- `--list` may be given twice, as it takes no value. So may one file of abstracts, whose records are then
+  copies. Any other option is refused the second time, even with the same value.
 - Brackets may be nested 500 deep.
 - An unknown field in a profile or an abstract is refused, as are two catalogs with one name. So is
   a null for `truncation`, `min_stem`, `near_groups` or `stop_words`.

@@ -51,6 +51,9 @@ Two warnings may follow the trial's verdict. Neither changes the exit code.
 | `a NOT b`, `NOT b` | articles without b. `NOT b AND c` still requires c |
 | `*`, as the whole search | every article |
 
+NEAR binds before OR, so `heart OR cardiac NEAR/3 failure` finds every article with heart. "not" is an
+operator in any case, as are "and" and "or", so `"do not resuscitate"` needs its quotes.
+
 `//` begins a comment. A group beside NEAR holds only words and phrases, joined by OR, and NEARs can't
 be chained. Other wildcards are refused, such as `*itis`, `h*art`, `"a b"*` and `wom?n`.
 
@@ -58,8 +61,12 @@ So is a plus straight after a word or its star, and a minus, hyphen or dash ther
 follows at once, and a sign that's alone in round brackets after a word, as in `"HER2(-)"`. A sign
 can't be searched for, so for `"CD4+ cells"` write `"CD4 cells"`.
 
+In quotes, `!`, `%` and `_` are punctuation, and not wildcards. So `"child!"` is child, and `"wom_n"` is
+`"wom n"`.
+
 The subjects file is an outline, with each heading indented by spaces below a broader one. A heading
-may appear in several places.
+may appear in several places, and headings that differ only in case are one. `#` begins no comment in
+an outline, so a line that starts with it is a heading. For a comment, start the line with `//`.
 
 ## The catalogs
 
@@ -118,7 +125,8 @@ A heading that's empty or only white space is ignored, so an article with no oth
 
 Records with exactly the same id, and the same words in the same order, are one article. It has the
 first copy's place and text, and the headings of all, and is counted and listed once. `--list` shows
-each of its headings once, in the order first met.
+each of its headings once, in the order first met. Records with the same id and no real abstract may
+merge, as when both say "[No abstract available]", so different articles need different ids.
 
 ## Limits
 
@@ -180,6 +188,7 @@ What the proofs leave out:
 
 Checked on every run, on that run's abstracts: the printed searches and filter, read back, keep just
 the right ones. That trial shares the program's parser, and takes each subject's headings as given.
+It tries a part that several searches repeat just once, which is proved to give the same answer.
 
 Tested on generated input, but not proved:
 - The printed searches, widenings and filter mean what was worked out, and have brackets wherever
@@ -199,10 +208,10 @@ Tested on generated input, but not proved:
 - Each of the trial's two warnings is given just when it's true.
 - Multiplying stops at `--max-combinations`.
 
-Only tested on examples: reading the options, profiles and abstracts, refusing a search that could be read
-two ways, refusing a misplaced star, a bad group or a sign in brackets, cutting text into words, that
-a widening names the lack or limit that caused it and shows just what was sent in its place, whether
-groups are sent as pairs or as an AND, the order of pieces and pairs, which other parts of a long
-search are left out, packing several choices into one search, keeping the filter short, what the
-made-up abstracts try, and the exit codes 0, 2 and 3. The searches aren't always the fewest or the
-narrowest possible.
+Only tested on examples: reading the options, profiles and abstracts, refusing a search that could
+be read two ways, refusing a misplaced star, a bad group or a sign in brackets, cutting text into
+words, that a widening names the lack or limit that caused it and shows just what was sent in its
+place, whether groups are sent as pairs or as an AND, the order of pieces and pairs, which other
+parts of a long search are left out, packing several choices into one search, keeping the filter
+short, what the made-up abstracts try, how long the trial takes, and the exit codes 0, 2 and 3. The
+searches aren't always the fewest or the narrowest possible.

@@ -1,5 +1,8 @@
 # Reviews
 
+Since these reviews, bugs 1 and 4 have been fixed, as have a second `--abstracts`, the tags that README.md
+lists, and blank headings. The owner asked for no other change to the program, so bugs 2 and 3 stand.
+
 ## 2027-01-07, at 41900d3
 
 I ran 83,000 random searches, each on three random profiles, and checked the printed text with a
