@@ -5,15 +5,16 @@ import ./query { Article, Query, holds }
 import ./splitting { finds }
 
 pub type Batch {
-  parts: List<Query>,          // all that the searches join with AND, each once
-  searches: List<List<Size>>,  // the places in `parts` of each search's own
+  parts: List<Query>,      // all that the searches join with AND, each once
+  ands: List<List<Size>>,  // for each search that's an AND, the places of its own in `parts`
+  others: List<Query>,     // the rest of the searches, which are quicker to run as they are
 }
-  claim every places in @searches {
+  claim every places in @ands {
     every place in places { place < @parts.size }
   }
 
 pub spec fn Batch.finds(self, article: Article) -> Bool {
-  any places in @searches {
+  finds(@others, article) or any places in @ands {
     every place in places { holds(@parts[place], article) }
   }
 }
@@ -21,10 +22,13 @@ pub spec fn Batch.finds(self, article: Article) -> Bool {
 pub fn Batch.new(searches: [Query]) -> Batch {
   claim every article: Article { result.finds(article) == finds(searches, article) }
 
-  parts_by_search = searches.map(logic.parts_of)
+  parts_by_search = searches.filter(search => search is :all_of(_)).map(logic.parts_of)
   parts = Set.of(parts_by_search.flat_map(each => each))
-  places = parts_by_search.map(own => places_of(own, parts))
-  Batch { parts: parts.keys(), searches: places }
+  Batch {
+    parts: parts.keys(),
+    ands: parts_by_search.map(own => places_of(own, parts)),
+    others: searches.filter(search => search is not :all_of(_)),
+  }
 }
 
 fn places_of(own: [Query], parts: Set<Query>) -> List<Size> {
@@ -40,8 +44,10 @@ fn places_of(own: [Query], parts: Set<Query>) -> List<Size> {
 pub fn Batch.matches(self, article: Article) -> Bool {
   claim result == @finds(article)
 
+  if @others.any(search => search.matches(article)) { return true }
+
   var answers: List<Bool?> = List.filled(@parts.size, none)
-  @searches.any(places => {
+  @ands.any(places => {
     invariant @agrees_with(answers, article)
 
     places.all(place => {
