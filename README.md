@@ -169,7 +169,7 @@ Proved, for every search, profile and article, once they've been read (src/plann
 - If the rewritten search is just words, phrases and subjects, joined by AND and OR to any depth,
   nothing is widened for length or for `--max-combinations`, so long as each combination of its choices
   fits, and they number no more than that limit.
-, its first part isn't widened for length if it's rewritten as a word, a
+- However long the search is, its first part isn't widened for length if it's rewritten as a word, a
   phrase, a NEAR, a subject or an OR of those, and each would fit alone. A NEAR's brackets count here,
   and groups count as the OR of their pairs. A phrase that's been cut into an AND isn't covered.
 
