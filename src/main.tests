@@ -5,10 +5,13 @@ import ./abstracts { Abstract }
 import ./model { Paper, is_wanted }
 import ./samples { Heading, Sample }
 
-const profiles = `
+const usual_profiles = `
   [{"name": "Full", "phrases": true, "max_near": 9, "subjects": "hierarchy", "exclusions": true},
    {"name": "Short", "subjects": "headings", "max_length": 24}]
   `
+
+const only_phrases = `[{"name": "Plain", "phrases": true}]`
+const medical_outline = "Heart\n  Heart Valves\nAnimals\n  Mice\nHumans\nHIV\nHIV/AIDS\n"
 
 const usual = "--catalogs catalogs.json --subjects subjects.txt"
 
@@ -16,7 +19,11 @@ fn with_tool(scene: fn()) {
   scenarios.run(
     main,
     autostart: false,
-    files: [("catalogs.json", profiles), ("subjects.txt", "Heart\n  Valve\n"), ("search.txt", "a")],
+    files: [
+      ("catalogs.json", usual_profiles),
+      ("subjects.txt", "Heart\n  Valve\n"),
+      ("search.txt", "a"),
+    ],
     scene,
   )
 }
@@ -25,15 +32,45 @@ fn refused(message: Str) -> CommandResult {
   CommandResult { exit_code: 2, stderr: "widen: {message}\n" }
 }
 
-// Lists the librarian's own abstracts, for a catalog that has only phrases. Returns what's printed
-// from the trial on.
-fn trial_of(search: Str, own: Str) -> Text {
-  write_file("catalogs.json", `[{"name": "Plain", "phrases": true}]`)
-  write_file("subjects.txt", "Heart\n  Heart Valves\nAnimals\n  Mice\nHumans\nHIV\nHIV/AIDS\n")
-  write_file("own.json", own)
-  outcome = run_command("- {usual} --abstracts own.json --list", input: search)
-  expect outcome.exit_code == 0
-  outcome.stdout[(outcome.stdout.find_bytes("Trial on") else panic("there's no trial"))..]
+// Runs the tool on a machine of its own, and returns all that it prints. The run has to succeed.
+// `exports` has the JSON of each file of abstracts.
+fn output_of(
+  search: Str,
+  profiles: Str,
+  exports: [Text],
+  outline: Str? = none,
+  options: Str = "",
+) -> Text {
+  var output = ""
+  scenarios.run(main, autostart: false, scene: () => {
+    var arguments = "- --catalogs catalogs.json {options}"
+    write_file("catalogs.json", profiles)
+    if outline is some(text) {
+      write_file("subjects.txt", text)
+      arguments.add(" --subjects subjects.txt")
+    }
+
+    for at, records in exports {
+      name = "own{exports.size - at}.json"  // They aren't given in the order of their names.
+      write_file(name, records)
+      arguments.add(" --abstracts {name}")
+    }
+
+    outcome = run_command(arguments, input: search)
+    expect outcome.exit_code == 0 and outcome.stderr == ""
+    output = outcome.stdout
+  })
+
+  output
+}
+
+fn from_trial_on(output: Str) -> Text {
+  output[(output.find_bytes("Trial on") else panic("there's no trial"))..]
+}
+
+// Returns the JSON of records that have these texts, and ids from 1 up.
+fn numbered(texts: [Text]) -> Text {
+  json.encode(List.filled_by(texts.size, at => Abstract { id: "{at + 1}", text: texts[at] }))
 }
 
 test "it prints each catalog's searches, the widenings, the filter and the trial" with scenarios {
@@ -205,7 +242,8 @@ test "a heading as MEDLINE exports it meets the search" with scenarios {
       filtered out  3: Hernia repair. [*Hernia/surgery] [HIV/AIDS]
 
     `
-  with_tool(() => { expect trial_of("[Heart]+ AND repair", own) == expected })
+  output = output_of("[Heart]+ AND repair", only_phrases, [own], medical_outline, "--list")
+  expect from_trial_on(output) == expected
 }
 
 test "a copy without headings doesn't bring back an article that's shut out" with scenarios {
@@ -229,7 +267,8 @@ test "a copy without headings doesn't bring back an article that's shut out" wit
       filtered out  2: Tendon repair. [Mice]
 
     `
-  with_tool(() => { expect trial_of("repair NOT [Animals]+", own) == expected })
+  output = output_of("repair NOT [Animals]+", only_phrases, [own], medical_outline, "--list")
+  expect from_trial_on(output) == expected
 }
 
 test "a subscript digit is the plain digit, and a superscript isn't" with scenarios {
@@ -252,8 +291,9 @@ test "a subscript digit is the plain digit, and a superscript isn't" with scenar
 
     `
   search = "CO2 AND H₂O AND covid-19 // not just CD4+"
+  output = output_of(search, only_phrases, [own], options: "--list")
+  expect from_trial_on(output) == expected
   with_tool(() => {
-    expect trial_of(search, own) == expected
     expect run_command("- {usual}", input: search).stdout.contains(`1. co2 AND h2o AND "covid 19"`)
   })
 }
@@ -279,7 +319,8 @@ test "it warns of records that have no headings, and then that none was found" w
       filtered out  3: Hernia repair. [Hernia]
 
     `
-  with_tool(() => { expect trial_of("[Heart]+ AND repair", own) == expected })
+  output = output_of("[Heart]+ AND repair", only_phrases, [own], medical_outline, "--list")
+  expect from_trial_on(output) == expected
 }
 
 test "it warns of a trial on no abstracts" with scenarios {
@@ -294,7 +335,8 @@ test "it warns of a trial on no abstracts" with scenarios {
     Abstracts
 
     `
-  with_tool(() => { expect trial_of("repair", "[]") == expected })
+  output = output_of("repair", only_phrases, ["[]"], options: "--list")
+  expect from_trial_on(output) == expected
 }
 
 fn lines_after_verdict(output: Str) -> List<Text> {
@@ -321,13 +363,8 @@ test "each warning is given just when it's true" (sample: Sample, export: Export
   }
 
   if not export.any(((paper, _)) => is_wanted(sample, paper)) { expected.push(none_found) }
-  with_tool(() => {
-    write_file("subjects.txt", "Heart\n Valve\n  Mitral\n Rhythm\nLung")
-    write_file("own.json", json.encode(records))
-    outcome = run_command("- {usual} --abstracts own.json", input: sample.text())
-    expect outcome.exit_code == 0
-    expect lines_after_verdict(outcome.stdout) == expected
-  })
+  output = output_of(sample.text(), usual_profiles, [json.encode(records)], samples.outline)
+  expect lines_after_verdict(output) == expected
 }
 
 test "made-up abstracts get a warning if none is found, but never for headings" with scenarios {
@@ -370,18 +407,8 @@ test "a reader that goes away ends the tool with 141" with scenarios {
   })
 }
 
-// Returns all that's printed for abstracts with these texts, which are numbered from 1.
-fn report_of(search: Str, abilities: Str, texts: [Text]) -> Text {
-  write_file("catalogs.json", abilities)
-  own = List.filled_by(texts.size, at => Abstract { id: "{at + 1}", text: texts[at] })
-  write_file("own.json", json.encode(own))
-  outcome = run_command("- --catalogs catalogs.json --abstracts own.json --list", input: search)
-  expect outcome.exit_code == 0
-  outcome.stdout
-}
-
 test "a truncated word is sent, or else left to the filter" with scenarios {
-  abilities = `
+  profiles = `
     [{"name": "Words", "truncation": "words"},
      {"name": "Plain"}]
     `
@@ -421,13 +448,11 @@ test "a truncated word is sent, or else left to the filter" with scenarios {
       not fetched   4: Vaccines for children.
 
     `
-  with_tool(() => {
-    expect report_of("Vaccin* AND child", abilities, texts) == expected
-  })
+  expect output_of("Vaccin* AND child", profiles, [numbered(texts)], options: "--list") == expected
 }
 
 test "a phrase with a star is cut only as far as each catalog needs" with scenarios {
-  abilities = `
+  profiles = `
     [{"name": "Anywhere", "phrases": true, "truncation": "anywhere"},
      {"name": "Words", "phrases": true, "truncation": "words"},
      {"name": "Plain", "phrases": true},
@@ -481,13 +506,12 @@ test "a phrase with a star is cut only as far as each catalog needs" with scenar
       not fetched   4: A heart attack.
 
     `
-  with_tool(() => {
-    expect report_of(`"acute heart attack*"`, abilities, texts) == expected
-  })
+  expect output_of(`"acute heart attack*"`, profiles, [numbered(texts)], options: "--list")
+    == expected
 }
 
 test "an excluded stem that's too short loses its star" with scenarios {
-  abilities = `
+  profiles = `
     [{"name": "Three", "exclusions": true, "truncation": "words", "min_stem": 3},
      {"name": "Four", "exclusions": true, "truncation": "words", "min_stem": 4}]
     `
@@ -526,13 +550,11 @@ test "an excluded stem that's too short loses its star" with scenarios {
       kept          5: An accurate dose.
 
     `
-  with_tool(() => {
-    expect report_of("dose* NOT rat*", abilities, texts) == expected
-  })
+  expect output_of("dose* NOT rat*", profiles, [numbered(texts)], options: "--list") == expected
 }
 
 test "a catalog that truncates only lone words gets no star in a NEAR or a phrase" with scenarios {
-  abilities = `
+  profiles = `
     [{"name": "Words", "phrases": true, "max_near": 5, "exclusions": true, "truncation": "words"}]
     `
   texts: List<Text> = [
@@ -567,9 +589,12 @@ test "a catalog that truncates only lone words gets no star in a NEAR or a phras
       filtered out  4: Low risk at any dosage.
 
     `
-  with_tool(() => {
-    expect report_of(`low NEAR/2 dos* NOT "animal model*"`, abilities, texts) == expected
-  })
+  expect output_of(
+    `low NEAR/2 dos* NOT "animal model*"`,
+    profiles,
+    [numbered(texts)],
+    options: "--list",
+  ) == expected
 }
 
 test "a star inside a word is refused, and so is a bracketed sign beside a good star"
@@ -585,7 +610,7 @@ test "a star inside a word is refused, and so is a bracketed sign beside a good 
 }
 
 test "a catalog gets the groups, their pairs or their AND" with scenarios {
-  abilities = `
+  profiles = `
     [{"name": "Groups", "max_near": 5, "near_groups": true, "truncation": "anywhere"},
      {"name": "Pairs", "max_near": 2, "truncation": "anywhere"},
      {"name": "Plain", "truncation": "anywhere"}]
@@ -631,13 +656,16 @@ test "a catalog gets the groups, their pairs or their AND" with scenarios {
       not fetched   4: The heart was arrested.
 
     `
-  with_tool(() => {
-    expect report_of("(heart OR cardi*) NEAR/2 (fail* OR arrest)", abilities, texts) == expected
-  })
+  expect output_of(
+    "(heart OR cardi*) NEAR/2 (fail* OR arrest)",
+    profiles,
+    [numbered(texts)],
+    options: "--list",
+  ) == expected
 }
 
 test "groups that are too long are dealt out, which is no widening" with scenarios {
-  abilities = `
+  profiles = `
     [{"name": "Short", "max_near": 5, "near_groups": true, "max_length": 25}]
     `
   texts: List<Text> = ["Heart failure.", "Cardiac pump failure.", "Kidney failure."]
@@ -666,23 +694,16 @@ test "groups that are too long are dealt out, which is no widening" with scenari
       not fetched   3: Kidney failure.
 
     `
-  with_tool(() => {
-    expect report_of("(heart OR cardiac) NEAR/2 failure", abilities, texts) == expected
-  })
-}
-
-// Returns what's printed for the librarian's own abstracts, which aren't listed.
-fn report_on(search: Str, abilities: Str, own: Str) -> Text {
-  write_file("catalogs.json", abilities)
-  write_file("subjects.txt", "Quality of Life\nHumans\n")
-  write_file("own.json", own)
-  outcome = run_command("- {usual} --abstracts own.json", input: search)
-  expect outcome.exit_code == 0
-  outcome.stdout
+  expect output_of(
+    "(heart OR cardiac) NEAR/2 failure",
+    profiles,
+    [numbered(texts)],
+    options: "--list",
+  ) == expected
 }
 
 test "only a catalog with stop words has its phrase cut" with scenarios {
-  abilities = `
+  profiles = `
     [{"name": "Strict", "phrases": true, "stop_words": ["of", "the"]},
      {"name": "Open", "phrases": true, "stop_words": []}]
     `
@@ -715,13 +736,11 @@ test "only a catalog with stop words has its phrase cut" with scenarios {
       Passed: the filter keeps exactly what the original search finds.
 
     `
-  with_tool(() => {
-    expect report_on(`"quality of life" AND asthma`, abilities, own) == expected
-  })
+  expect output_of(`"quality of life" AND asthma`, profiles, [own]) == expected
 }
 
 test "a lone stop word is dropped, whatever its case" with scenarios {
-  abilities = `
+  profiles = `
     [{"name": "Strict", "stop_words": ["Who"]}]
     `
   own = `
@@ -748,13 +767,11 @@ test "a lone stop word is dropped, whatever its case" with scenarios {
       Passed: the filter keeps exactly what the original search finds.
 
     `
-  with_tool(() => {
-    expect report_on("WHO AND guideline", abilities, own) == expected
-  })
+  expect output_of("WHO AND guideline", profiles, [own]) == expected
 }
 
 test "the pieces between stop words stay phrases, in order" with scenarios {
-  abilities = `
+  profiles = `
     [{"name": "Strict", "phrases": true, "stop_words": ["in"]}]
     `
   own = `
@@ -781,13 +798,11 @@ test "the pieces between stop words stay phrases, in order" with scenarios {
       Passed: the filter keeps exactly what the original search finds.
 
     `
-  with_tool(() => {
-    expect report_on(`"in vitro fertilization in older women"`, abilities, own) == expected
-  })
+  expect output_of(`"in vitro fertilization in older women"`, profiles, [own]) == expected
 }
 
 test "a NEAR with a stop word becomes an AND" with scenarios {
-  abilities = `
+  profiles = `
     [{"name": "Strict", "phrases": true, "max_near": 5, "stop_words": ["of"]}]
     `
   own = `
@@ -815,13 +830,11 @@ test "a NEAR with a stop word becomes an AND" with scenarios {
       Passed: the filter keeps exactly what the original search finds.
 
     `
-  with_tool(() => {
-    expect report_on(`sudden NEAR/2 "loss of vision"`, abilities, own) == expected
-  })
+  expect output_of(`sudden NEAR/2 "loss of vision"`, profiles, [own]) == expected
 }
 
 test "headings and stems aren't stop words" with scenarios {
-  abilities = `
+  profiles = `
     [{"name": "Strict", "subjects": "headings", "truncation": "words", "stop_words": ["of", "in"]}]
     `
   own = `
@@ -848,13 +861,16 @@ test "headings and stems aren't stop words" with scenarios {
       Passed: the filter keeps exactly what the original search finds.
 
     `
-  with_tool(() => {
-    expect report_on("[Quality of Life] AND in* AND offspring", abilities, own) == expected
-  })
+  expect output_of(
+    "[Quality of Life] AND in* AND offspring",
+    profiles,
+    [own],
+    "Quality of Life\nHumans\n",
+  ) == expected
 }
 
 test "a phrase that's all stop words is left out, with a warning" with scenarios {
-  abilities = `
+  profiles = `
     [{"name": "Strict", "phrases": true, "stop_words": ["as", "is"]}]
     `
   own = `
@@ -882,7 +898,7 @@ test "a phrase that's all stop words is left out, with a warning" with scenarios
       Passed: the filter keeps exactly what the original search finds.
 
     `
-  with_tool(() => { expect report_on(`"as is"`, abilities, own) == expected })
+  expect output_of(`"as is"`, profiles, [own]) == expected
 }
 
 test "stop words that aren't a list of single words are bad input" with scenarios {
@@ -930,16 +946,9 @@ test "every file of abstracts is read, and copies merge across them" with scenar
       kept          3: Aspirin in the elderly. [Humans]
 
     `
-  with_tool(() => {
-    write_file("catalogs.json", `[{"name": "Plain", "exclusions": true, "subjects": "headings"}]`)
-    write_file("subjects.txt", "Humans\nMice\n")
-    write_file("one.json", one)
-    write_file("none.json", "[]")
-    write_file("two.json", two)
-    files = "--abstracts one.json --abstracts none.json --abstracts two.json"
-    expect run_command("- {usual} {files} --list", input: "aspirin NOT [Mice]")
-      == CommandResult { stdout: expected }
-  })
+  profiles = `[{"name": "Plain", "exclusions": true, "subjects": "headings"}]`
+  expect output_of("aspirin NOT [Mice]", profiles, [one, "[]", two], "Humans\nMice\n", "--list")
+    == expected
 }
 
 test "a bad file of abstracts is named, wherever it comes" with scenarios {
@@ -992,36 +1001,13 @@ fn Record.exported(self) -> Abstract {
   Abstract { id: @id.name, text: @words.text, subjects: @headings.map(each => copy each.name) }
 }
 
-// Returns all that's printed, with the list, for these files of abstracts.
-fn output_for(sample: Sample, files: [List<Abstract>]) -> Text {
-  write_file("subjects.txt", "Heart\n Valve\n  Mitral\n Rhythm\nLung")
-  var arguments = "- {usual} --list"
-  for at, records in files {
-    name = "own{files.size - at}.json"  // They aren't given in the order of their names.
-    write_file(name, json.encode(records))
-    arguments.add(" --abstracts {name}")
-  }
-
-  outcome = run_command(arguments, input: sample.text())
-  expect outcome.exit_code == 0
-  outcome.stdout
-}
-
 test "dividing the records among files changes nothing" (sample: Sample, files: Files)
     with scenarios {
   divided = files.map(records => records.map(record => record.exported()))
-  with_tool(() => {
-    expect output_for(sample, divided) == output_for(sample, [divided.flat_map(each => each)])
-  })
-}
-
-// Returns all that's printed for the librarian's own abstracts, with their list.
-fn listing_of(search: Str, abilities: Str, own: Str) -> Text {
-  write_file("catalogs.json", abilities)
-  write_file("own.json", own)
-  outcome = run_command("- {usual} --abstracts own.json --list", input: search)
-  expect outcome.exit_code == 0
-  outcome.stdout
+  apart = divided.map(records => json.encode(records))
+  together = json.encode(divided.flat_map(each => each))
+  expect output_of(sample.text(), usual_profiles, apart, samples.outline, "--list")
+    == output_of(sample.text(), usual_profiles, [together], samples.outline, "--list")
 }
 
 test "markup doesn't break a phrase, or keep copies apart" with scenarios {
@@ -1057,9 +1043,8 @@ test "markup doesn't break a phrase, or keep copies apart" with scenarios {
       filtered out  4: <span>E. coli</span> infection.
 
     `
-  with_tool(() => {
-    expect listing_of(`"e coli infection"`, `[{"name": "Plain"}]`, own) == expected
-  })
+  expect output_of(`"e coli infection"`, `[{"name": "Plain"}]`, [own], options: "--list")
+    == expected
 }
 
 test "a subscript's tags are skipped, and no tag's name is a word" with scenarios {
@@ -1096,19 +1081,20 @@ test "a subscript's tags are skipped, and no tag's name is a word" with scenario
       not fetched   5: A strong rise in CO<SUB>2</SUB>.
 
     `
-  with_tool(() => {
-    expect listing_of("co2 NOT strong", `[{"name": "Plain", "exclusions": true}]`, own) == expected
-  })
+  expect output_of(
+    "co2 NOT strong",
+    `[{"name": "Plain", "exclusions": true}]`,
+    [own],
+    options: "--list",
+  ) == expected
 }
 
 test "a tag in a search or a heading is no markup" with scenarios {
-  with_tool(() => {
-    write_file("subjects.txt", "CO<sub>2</sub>\nCO2")
-    own = `[{"id": "1", "text": "i a i", "subjects": ["CO<sub>2</sub>"]}]`
-    output = listing_of(`"<i>a</i>" AND [CO<sub>2</sub>] NOT [CO2]`, profiles, own)
-    expect output.starts_with("Original search\n  \"i a i\" AND [CO<sub>2</sub>] AND NOT [CO2]\n")
-    expect output.ends_with("kept          1: i a i [CO<sub>2</sub>]\n")
-  })
+  own = `[{"id": "1", "text": "i a i", "subjects": ["CO<sub>2</sub>"]}]`
+  search = `"<i>a</i>" AND [CO<sub>2</sub>] NOT [CO2]`
+  output = output_of(search, usual_profiles, [own], "CO<sub>2</sub>\nCO2", "--list")
+  expect output.starts_with("Original search\n  \"i a i\" AND [CO<sub>2</sub>] AND NOT [CO2]\n")
+  expect output.ends_with("kept          1: i a i [CO<sub>2</sub>]\n")
 }
 
 test "a blank heading isn't listed, and hides no warning" with scenarios {
@@ -1142,10 +1128,8 @@ test "a blank heading isn't listed, and hides no warning" with scenarios {
       not fetched   3: Aspirin, in press.
 
     `
-  with_tool(() => {
-    expect listing_of("aspirin AND [Heart]", `[{"name": "Plain", "subjects": "headings"}]`, own)
-      == expected
-  })
+  profiles = `[{"name": "Plain", "subjects": "headings"}]`
+  expect output_of("aspirin AND [Heart]", profiles, [own], "Heart\n  Valve\n", "--list") == expected
 }
 
 table Space   | text: Str {
@@ -1172,10 +1156,10 @@ test "adding blank headings changes nothing" (sample: Sample, padded: Padded) wi
     exported
   })
 
-  with_tool(() => {
-    expect output_for(sample, [with_blanks])
-      == output_for(sample, [padded.map(((record, _)) => record.exported())])
-  })
+  without_blanks = padded.map(((record, _)) => record.exported())
+  search = sample.text()
+  expect output_of(search, usual_profiles, [json.encode(with_blanks)], samples.outline, "--list")
+    == output_of(search, usual_profiles, [json.encode(without_blanks)], samples.outline, "--list")
 }
 
 test "an OR is kept if its combinations are just within the limit" with scenarios {
@@ -1206,24 +1190,17 @@ test "an OR is kept if its combinations are just within the limit" with scenario
       Passed: the filter keeps exactly what the original search finds.
 
     `
-  with_tool(() => {
-    write_file("catalogs.json", `[{"name": "Short", "max_length": 13}]`)
-    write_file("own.json", own)
-    expect run_command(
-      "- {usual} --abstracts own.json --max-combinations 4",
-      input: "((a AND b) OR (c AND d)) AND (e OR f)",
-    ) == CommandResult { stdout: expected }
-  })
+  search = "((a AND b) OR (c AND d)) AND (e OR f)"
+  profiles = `[{"name": "Short", "max_length": 13}]`
+  expect output_of(search, profiles, [own], options: "--max-combinations 4") == expected
 }
 
 test "phrases that are cut at a stop word don't cost a later OR" with scenarios {
-  abilities = `[{"name": "C", "phrases": true, "stop_words": ["of"], "max_length": 60}]`
+  profiles = `[{"name": "C", "phrases": true, "stop_words": ["of"], "max_length": 60}]`
   search = `
     (asthma OR "shortness of breath") AND (glaucoma OR cataract OR "loss of vision")
     AND (eczema OR pruritus OR urticaria OR psoriasis OR "loss of hair")
     `
-  with_tool(() => {
-    output = report_on(search, abilities, "[]")
-    expect output.contains("C: 30 searches\n") and not output.contains("(left out)")
-  })
+  output = output_of(search, profiles, ["[]"])
+  expect output.contains("C: 30 searches\n") and not output.contains("(left out)")
 }

@@ -5,8 +5,10 @@ import ./parsing
 import ./query { Query }
 import ./subjects { Hierarchy }
 
+pub const outline = "Heart\n Valve\n  Mitral\n Rhythm\nLung"
+
 pub fn hierarchy() -> Hierarchy {
-  subjects.parse("Heart\n Valve\n  Mitral\n Rhythm\nLung") catch _ { panic("it's a good outline") }
+  subjects.parse(outline) catch _ { panic("it's a good outline") }
 }
 
 pub fn search(text: Str) -> Query { parsing.parse(text, hierarchy()) }
