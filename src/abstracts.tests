@@ -1,5 +1,5 @@
 import ./model { Paper, Word, is_wanted }
-import ./samples { Heading, Sample, hierarchy, search }
+import ./samples { Heading, Record, Sample, hierarchy, search }
 
 fn invented(text: Str, seed: Int = 1) -> List<Abstract> {
   invent(search(text), hierarchy(), 100, seed)
@@ -122,31 +122,6 @@ test headings_of {
   "**Heart//"         => ["Heart"]
   ""                  => []
   "*"                 => ["*"]
-}
-
-// Only ids that are exactly the same are one.
-table Id | text: Str {
-  lower  | "p1"
-  upper  | "P1"
-  spaced | "p1 "
-}
-
-table Wording | text: Str | plain: Str {
-  a_b         | "a b"     | "a b"
-  punctuated  | "A, B."   | "a b"
-  wide        | "ａ-ｂ"   | "a b"
-  b_a         | "b a"     | "b a"
-  a_b_a       | "a b a"   | "a b a"
-  blank       | ""        | ""
-  dots        | "..."     | ""
-}
-
-data Record { id: Id, wording: Wording, headings: List<Heading>, is_from_medline: Bool }
-
-fn Record.exported(self) -> Abstract {
-  names =
-    @headings.map(each => if @is_from_medline { "*{each.name}/surgery" } else { "{each.name}" })
-  Abstract { id: @id.text, text: @wording.text, subjects: names }
 }
 
 fn Record.is_copy_of(self, other: Record) -> Bool {

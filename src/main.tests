@@ -3,7 +3,7 @@ import json
 import server/scenarios { CommandResult, run_command, start_command, write_file }
 import ./abstracts { Abstract }
 import ./model { Paper, is_wanted }
-import ./samples { Heading, Sample }
+import ./samples { Record, Sample }
 
 const usual_profiles = `
   [{"name": "Full", "phrases": true, "max_near": 9, "subjects": "hierarchy", "exclusions": true},
@@ -991,15 +991,8 @@ test "a flag may be given twice" with scenarios {
   })
 }
 
-// With so few ids and texts, records are often copies.
-type Id = p | q
-data Record { id: Id, words: samples.Words, headings: List<Heading> }
 type Records = List<Record> where it.size <= 4
 type Files = List<Records> where 1 <= it.size <= 4
-
-fn Record.exported(self) -> Abstract {
-  Abstract { id: @id.name, text: @words.text, subjects: @headings.map(each => copy each.name) }
-}
 
 test "dividing the records among files changes nothing" (sample: Sample, files: Files)
     with scenarios {

@@ -1,6 +1,7 @@
-// Searches for the other tests to use. They have few words and subjects, so that their parts
-// often overlap.
+// Searches and records for the other tests to use. They have few words and subjects, so that their
+// parts often overlap.
 import unicode
+import ./abstracts { Abstract }
 import ./parsing
 import ./query { Query }
 import ./subjects { Hierarchy }
@@ -55,6 +56,40 @@ pub fn Sample.text(self) -> Text {
 
 fn side_text(side: Side) -> Text {
   "(" + side.map(words => `"` + words.text + `"`).join(" OR ") + ")"
+}
+
+// Only ids that are exactly the same are one.
+pub table Id | text: Str {
+  lower      | "p1"
+  upper      | "P1"
+  spaced     | "p1 "
+}
+
+// A record's text, and the words that it's read as.
+pub table Wording | text: Str           | plain: Str {
+  a               | "a"                 | "a"
+  starred         | "a*"                | "a"
+  b               | "b"                 | "b"
+  a_b             | "a b"               | "a b"
+  punctuated      | "A, B."             | "a b"
+  wide            | "ａ-ｂ"             | "a b"
+  b_a             | "b a"               | "b a"
+  b_a_starred     | "b a*"              | "b a"
+  a_b_a           | "a b a"             | "a b a"
+  stem            | "electro*"          | "electro"
+  stem_b_a        | "electro* b a*"     | "electro b a"
+  long            | "electrocardiogram" | "electrocardiogram"
+  blank           | ""                  | ""
+  dots            | "..."               | ""
+}
+
+// With so few ids and texts, records are often copies.
+pub data Record { id: Id, wording: Wording, headings: List<Heading>, is_from_medline: Bool }
+
+pub fn Record.exported(self) -> Abstract {
+  names =
+    @headings.map(each => if @is_from_medline { "*{each.name}/surgery" } else { "{each.name}" })
+  Abstract { id: @id.text, text: @wording.text, subjects: names }
 }
 
 // These are all that Unicode says must end a line.
