@@ -34,7 +34,7 @@ fn refused(message: Str) -> CommandResult {
 
 // Runs the tool on a machine of its own, and returns all that it prints. The run has to succeed.
 // `exports` has the JSON of each file of abstracts.
-fn output_of(
+pub fn output_of(
   search: Str,
   profiles: Str,
   exports: [Text],
@@ -69,7 +69,7 @@ fn from_trial_on(output: Str) -> Text {
 }
 
 // Returns the JSON of records that have these texts, and ids from 1 up.
-fn numbered(texts: [Text]) -> Text {
+pub fn numbered(texts: [Text]) -> Text {
   json.encode(List.filled_by(texts.size, at => Abstract { id: "{at + 1}", text: texts[at] }))
 }
 
@@ -407,196 +407,6 @@ test "a reader that goes away ends the tool with 141" with scenarios {
   })
 }
 
-test "a truncated word is sent, or else left to the filter" with scenarios {
-  profiles = `
-    [{"name": "Words", "truncation": "words"},
-     {"name": "Plain"}]
-    `
-  texts: List<Text> = [
-    "Vaccination of a child.",
-    "A vaccin for one child.",
-    "An unvaccinated child.",
-    "Vaccines for children.",
-  ]
-  expected = `
-    Original search
-      vaccin* AND child
-
-    Words: 1 search
-      1. vaccin* AND child
-      Nothing was widened.
-
-    Plain: 1 search
-      1. child
-      Widened, because the catalog has no truncation:
-        vaccin*  ->  (left out)
-
-    Local filter, for all the results together
-      vaccin*
-
-    Trial on 4 abstracts, of which the original search finds 2
-                    fetched  kept  lost  extra
-      Words               2     2     0      0
-      Plain               3     2     0      0
-      All together        3     2     0      0
-      Passed: the filter keeps exactly what the original search finds.
-
-    Abstracts
-      kept          1: Vaccination of a child.
-      kept          2: A vaccin for one child.
-      filtered out  3: An unvaccinated child.
-      not fetched   4: Vaccines for children.
-
-    `
-  expect output_of("Vaccin* AND child", profiles, [numbered(texts)], options: "--list") == expected
-}
-
-test "a phrase with a star is cut only as far as each catalog needs" with scenarios {
-  profiles = `
-    [{"name": "Anywhere", "phrases": true, "truncation": "anywhere"},
-     {"name": "Words", "phrases": true, "truncation": "words"},
-     {"name": "Plain", "phrases": true},
-     {"name": "Pairs", "max_near": 3, "truncation": "anywhere"}]
-    `
-  texts: List<Text> = [
-    "Acute heart attacks at night.",
-    "Panic attacks in acute heart failure.",
-    "Acute heart block.",
-    "A heart attack.",
-  ]
-  expected = `
-    Original search
-      "acute heart attack*"
-
-    Anywhere: 1 search
-      1. "acute heart attack*"
-      Nothing was widened.
-
-    Words: 1 search
-      1. "acute heart" AND attack*
-      Widened, because the catalog can't truncate in a phrase or NEAR:
-        "acute heart attack*"  ->  "acute heart" AND attack*
-
-    Plain: 1 search
-      1. "acute heart"
-      Widened, because the catalog has no truncation:
-        "acute heart attack*"  ->  "acute heart"
-
-    Pairs: 1 search
-      1. (acute NEAR/0 heart) AND (heart NEAR/0 attack*)
-      Widened, because the catalog has no phrases:
-        "acute heart attack*"  ->  (acute NEAR/0 heart) AND (heart NEAR/0 attack*)
-
-    Local filter, for all the results together
-      "acute heart attack*"
-
-    Trial on 4 abstracts, of which the original search finds 1
-                    fetched  kept  lost  extra
-      Anywhere            1     1     0      0
-      Words               2     1     0      0
-      Plain               3     1     0      0
-      Pairs               1     1     0      0
-      All together        3     1     0      0
-      Passed: the filter keeps exactly what the original search finds.
-
-    Abstracts
-      kept          1: Acute heart attacks at night.
-      filtered out  2: Panic attacks in acute heart failure.
-      filtered out  3: Acute heart block.
-      not fetched   4: A heart attack.
-
-    `
-  expect output_of(`"acute heart attack*"`, profiles, [numbered(texts)], options: "--list")
-    == expected
-}
-
-test "an excluded stem that's too short loses its star" with scenarios {
-  profiles = `
-    [{"name": "Three", "exclusions": true, "truncation": "words", "min_stem": 3},
-     {"name": "Four", "exclusions": true, "truncation": "words", "min_stem": 4}]
-    `
-  texts: List<Text> = [
-    "Doses for adults.", "A dose for rats.", "A dose for a rat.", "Dosing in adults.",
-    "An accurate dose.",
-  ]
-  expected = `
-    Original search
-      dose* AND NOT rat*
-
-    Three: 1 search
-      1. dose* AND NOT rat*
-      Nothing was widened.
-
-    Four: 1 search
-      1. dose* AND NOT rat
-      Widened, because the stem is too short for the catalog:
-        NOT rat*  ->  NOT rat
-
-    Local filter, for all the results together
-      NOT rat*
-
-    Trial on 5 abstracts, of which the original search finds 2
-                    fetched  kept  lost  extra
-      Three               2     2     0      0
-      Four                3     2     0      0
-      All together        3     2     0      0
-      Passed: the filter keeps exactly what the original search finds.
-
-    Abstracts
-      kept          1: Doses for adults.
-      filtered out  2: A dose for rats.
-      not fetched   3: A dose for a rat.
-      not fetched   4: Dosing in adults.
-      kept          5: An accurate dose.
-
-    `
-  expect output_of("dose* NOT rat*", profiles, [numbered(texts)], options: "--list") == expected
-}
-
-test "a catalog that truncates only lone words gets no star in a NEAR or a phrase" with scenarios {
-  profiles = `
-    [{"name": "Words", "phrases": true, "max_near": 5, "exclusions": true, "truncation": "words"}]
-    `
-  texts: List<Text> = [
-    "Dosing was kept low.",
-    "Low doses in animal models.",
-    "Low doses in an animal model.",
-    "Low risk at any dosage.",
-  ]
-  expected = `
-    Original search
-      (low NEAR/2 dos*) AND NOT "animal model*"
-
-    Words: 1 search
-      1. low AND dos* AND NOT "animal model"
-      Widened, because the catalog can't truncate in a phrase or NEAR:
-        low NEAR/2 dos*  ->  low AND dos*
-        NOT "animal model*"  ->  NOT "animal model"
-
-    Local filter, for all the results together
-      (low NEAR/2 dos*) AND NOT "animal model*"
-
-    Trial on 4 abstracts, of which the original search finds 1
-                    fetched  kept  lost  extra
-      Words               3     1     0      0
-      All together        3     1     0      0
-      Passed: the filter keeps exactly what the original search finds.
-
-    Abstracts
-      kept          1: Dosing was kept low.
-      filtered out  2: Low doses in animal models.
-      not fetched   3: Low doses in an animal model.
-      filtered out  4: Low risk at any dosage.
-
-    `
-  expect output_of(
-    `low NEAR/2 dos* NOT "animal model*"`,
-    profiles,
-    [numbered(texts)],
-    options: "--list",
-  ) == expected
-}
-
 test "a star inside a word is refused, and so is a bracketed sign beside a good star"
     with scenarios {
   with_tool(() => {
@@ -607,99 +417,6 @@ test "a star inside a word is refused, and so is a bracketed sign beside a good 
       "-: a plus or minus sign can't be searched for, so leave it out, on line 1, column 28"
     )
   })
-}
-
-test "a catalog gets the groups, their pairs or their AND" with scenarios {
-  profiles = `
-    [{"name": "Groups", "max_near": 5, "near_groups": true, "truncation": "anywhere"},
-     {"name": "Pairs", "max_near": 2, "truncation": "anywhere"},
-     {"name": "Plain", "truncation": "anywhere"}]
-    `
-  texts: List<Text> = [
-    "Cardiac arrest.",
-    "Failure of the heart.",
-    "Heart surgery after acute kidney failure.",
-    "The heart was arrested.",
-  ]
-  expected = `
-    Original search
-      (heart OR cardi*) NEAR/2 (fail* OR arrest)
-
-    Groups: 1 search
-      1. (heart OR cardi*) NEAR/2 (fail* OR arrest)
-      Nothing was widened.
-
-    Pairs: 1 search
-      1. (heart NEAR/2 fail*) OR (heart NEAR/2 arrest) OR (cardi* NEAR/2 fail*) OR (cardi* NEAR/2 arrest)
-      Nothing was widened.
-
-    Plain: 1 search
-      1. (heart OR cardi*) AND (fail* OR arrest)
-      Widened, because the catalog has no NEAR:
-        (heart OR cardi*) NEAR/2 (fail* OR arrest)  ->  (heart OR cardi*) AND (fail* OR arrest)
-
-    Local filter, for all the results together
-      (heart OR cardi*) NEAR/2 (fail* OR arrest)
-
-    Trial on 4 abstracts, of which the original search finds 2
-                    fetched  kept  lost  extra
-      Groups              2     2     0      0
-      Pairs               2     2     0      0
-      Plain               3     2     0      0
-      All together        3     2     0      0
-      Passed: the filter keeps exactly what the original search finds.
-
-    Abstracts
-      kept          1: Cardiac arrest.
-      kept          2: Failure of the heart.
-      filtered out  3: Heart surgery after acute kidney failure.
-      not fetched   4: The heart was arrested.
-
-    `
-  expect output_of(
-    "(heart OR cardi*) NEAR/2 (fail* OR arrest)",
-    profiles,
-    [numbered(texts)],
-    options: "--list",
-  ) == expected
-}
-
-test "groups that are too long are dealt out, which is no widening" with scenarios {
-  profiles = `
-    [{"name": "Short", "max_near": 5, "near_groups": true, "max_length": 25}]
-    `
-  texts: List<Text> = ["Heart failure.", "Cardiac pump failure.", "Kidney failure."]
-  expected = `
-    Original search
-      (heart OR cardiac) NEAR/2 failure
-
-    Short: 2 searches
-      1. heart NEAR/2 failure
-      2. cardiac NEAR/2 failure
-      Nothing was widened.
-
-    Local filter, for all the results together
-      *
-      That keeps every result.
-
-    Trial on 3 abstracts, of which the original search finds 2
-                    fetched  kept  lost  extra
-      Short               2     2     0      0
-      All together        2     2     0      0
-      Passed: the filter keeps exactly what the original search finds.
-
-    Abstracts
-      kept          1: Heart failure.
-      kept          2: Cardiac pump failure.
-      not fetched   3: Kidney failure.
-
-    `
-  expect output_of(
-    "(heart OR cardiac) NEAR/2 failure",
-    profiles,
-    [numbered(texts)],
-    options: "--list",
-  ) == expected
 }
 
 test "only a catalog with stop words has its phrase cut" with scenarios {
@@ -1153,47 +870,4 @@ test "adding blank headings changes nothing" (sample: Sample, padded: Padded) wi
   search = sample.text()
   expect output_of(search, usual_profiles, [json.encode(with_blanks)], samples.outline, "--list")
     == output_of(search, usual_profiles, [json.encode(without_blanks)], samples.outline, "--list")
-}
-
-test "an OR is kept if its combinations are just within the limit" with scenarios {
-  own = `
-    [{"id": "1", "text": "a b f"},
-     {"id": "2", "text": "c d"},
-     {"id": "3", "text": "a d e"}]
-    `
-  expected = `
-    Original search
-      ((a AND b) OR (c AND d)) AND (e OR f)
-
-    Short: 4 searches
-      1. a AND b AND e
-      2. a AND b AND f
-      3. c AND d AND e
-      4. c AND d AND f
-      Nothing was widened.
-
-    Local filter, for all the results together
-      *
-      That keeps every result.
-
-    Trial on 3 abstracts, of which the original search finds 1
-                    fetched  kept  lost  extra
-      Short               1     1     0      0
-      All together        1     1     0      0
-      Passed: the filter keeps exactly what the original search finds.
-
-    `
-  search = "((a AND b) OR (c AND d)) AND (e OR f)"
-  profiles = `[{"name": "Short", "max_length": 13}]`
-  expect output_of(search, profiles, [own], options: "--max-combinations 4") == expected
-}
-
-test "phrases that are cut at a stop word don't cost a later OR" with scenarios {
-  profiles = `[{"name": "C", "phrases": true, "stop_words": ["of"], "max_length": 60}]`
-  search = `
-    (asthma OR "shortness of breath") AND (glaucoma OR cataract OR "loss of vision")
-    AND (eczema OR pruritus OR urticaria OR psoriasis OR "loss of hair")
-    `
-  output = output_of(search, profiles, ["[]"])
-  expect output.contains("C: 30 searches\n") and not output.contains("(left out)")
 }
