@@ -5,17 +5,17 @@ import ./abstracts { Abstract }
 import ./model { Paper, is_wanted }
 import ./samples { Record, Sample }
 
-const usual_profiles = `
+pub const usual_profiles = `
   [{"name": "Full", "phrases": true, "max_near": 9, "subjects": "hierarchy", "exclusions": true},
    {"name": "Short", "subjects": "headings", "max_length": 24}]
   `
 
-const only_phrases = `[{"name": "Plain", "phrases": true}]`
+pub const only_phrases = `[{"name": "Plain", "phrases": true}]`
 const medical_outline = "Heart\n  Heart Valves\nAnimals\n  Mice\nHumans\nHIV\nHIV/AIDS\n"
 
-const usual = "--catalogs catalogs.json --subjects subjects.txt"
+pub const usual = "--catalogs catalogs.json --subjects subjects.txt"
 
-fn with_tool(scene: fn()) {
+pub fn with_tool(scene: fn()) {
   scenarios.run(
     main,
     autostart: false,
@@ -64,7 +64,7 @@ pub fn output_of(
   output
 }
 
-fn from_trial_on(output: Str) -> Text {
+pub fn from_trial_on(output: Str) -> Text {
   output[(output.find_bytes("Trial on") else panic("there's no trial"))..]
 }
 
@@ -178,38 +178,11 @@ test "the options reach the plan and the trial" with scenarios {
   })
 }
 
-test "a file from Windows is read" with scenarios {
-  with_tool(() => {
-    write_file("subjects.txt", "\u{feff}Heart\r\n  Valve\r\n")
-    expect run_command("- {usual}", input: "\u{feff}// Hearts\r\n[Heart]+\r\n").stdout
-      .contains("1. [Heart] OR [Valve]\n")
-  })
-}
-
 test "two outlines from Windows in one file don't lose a heading unnoticed" with scenarios {
   with_tool(() => {
     write_file("subjects.txt", "\u{feff}Heart\r\n  Valve\r\n\u{feff}Heart\r\n  Rhythm\r\n")
     expect run_command("- {usual}", input: "[Heart]+")
       == refused("subjects.txt: take out the invisible character U+FEFF, on line 3")
-  })
-}
-
-test "a soft hyphen doesn't hide a word or a heading" with scenarios {
-  with_tool(() => {
-    expect run_command("- {usual}", input: "\"as\u{ad}pirin\"").stdout.contains("1. aspirin\n")
-
-    write_file("own.json", `[{"id": "1", "text": "As\u00adpirin", "subjects": ["Val\u00adve"]}]`)
-    expect run_command("- {usual} --abstracts own.json --list", input: "aspirin AND [Valve]").stdout
-      .contains("  kept          1: ")
-  })
-}
-
-test "a word that's copied from a PDF with a ligature is still that word" with scenarios {
-  with_tool(() => {
-    write_file("own.json", `[{"id": "1", "text": "Atrial \ufb01brillation"}]`)
-    listed = run_command("- {usual} --abstracts own.json --list", input: "fibrillation").stdout
-    expect listed.lines().last() == "  kept          1: Atrial \u{fb01}brillation"
-    expect run_command("- {usual}", input: "in\u{fb02}uenza").stdout.contains("1. influenza\n")
   })
 }
 
@@ -269,33 +242,6 @@ test "a copy without headings doesn't bring back an article that's shut out" wit
     `
   output = output_of("repair NOT [Animals]+", only_phrases, [own], medical_outline, "--list")
   expect from_trial_on(output) == expected
-}
-
-test "a subscript digit is the plain digit, and a superscript isn't" with scenarios {
-  own = `
-    [{"id": "1", "text": "CO₂ and H2O in COVID-19."},
-     {"id": "2", "text": "CO2 and H₂O in COVID-19+ adults."},
-     {"id": "3", "text": "CO² and H2O in COVID-19."}]
-    `
-  expected = `
-    Trial on 3 abstracts, of which the original search finds 2
-                    fetched  kept  lost  extra
-      Plain               2     2     0      0
-      All together        2     2     0      0
-      Passed: the filter keeps exactly what the original search finds.
-
-    Abstracts
-      kept          1: CO₂ and H2O in COVID-19.
-      kept          2: CO2 and H₂O in COVID-19+ adults.
-      not fetched   3: CO² and H2O in COVID-19.
-
-    `
-  search = "CO2 AND H₂O AND covid-19 // not just CD4+"
-  output = output_of(search, only_phrases, [own], options: "--list")
-  expect from_trial_on(output) == expected
-  with_tool(() => {
-    expect run_command("- {usual}", input: search).stdout.contains(`1. co2 AND h2o AND "covid 19"`)
-  })
 }
 
 test "it warns of records that have no headings, and then that none was found" with scenarios {
@@ -419,205 +365,6 @@ test "a star inside a word is refused, and so is a bracketed sign beside a good 
   })
 }
 
-test "only a catalog with stop words has its phrase cut" with scenarios {
-  profiles = `
-    [{"name": "Strict", "phrases": true, "stop_words": ["of", "the"]},
-     {"name": "Open", "phrases": true, "stop_words": []}]
-    `
-  own = `
-    [{"id": "1", "text": "Quality of life in asthma."},
-     {"id": "2", "text": "Air quality and asthma in early life."},
-     {"id": "3", "text": "Quality of life after a stroke."}]
-    `
-  expected = `
-    Original search
-      "quality of life" AND asthma
-
-    Strict: 1 search
-      1. quality AND life AND asthma
-      Widened, because the catalog refuses a stop word:
-        "quality of life"  ->  quality AND life
-
-    Open: 1 search
-      1. "quality of life" AND asthma
-      Nothing was widened.
-
-    Local filter, for all the results together
-      "quality of life"
-
-    Trial on 3 abstracts, of which the original search finds 1
-                    fetched  kept  lost  extra
-      Strict              2     1     0      0
-      Open                1     1     0      0
-      All together        2     1     0      0
-      Passed: the filter keeps exactly what the original search finds.
-
-    `
-  expect output_of(`"quality of life" AND asthma`, profiles, [own]) == expected
-}
-
-test "a lone stop word is dropped, whatever its case" with scenarios {
-  profiles = `
-    [{"name": "Strict", "stop_words": ["Who"]}]
-    `
-  own = `
-    [{"id": "1", "text": "A WHO guideline on malaria."},
-     {"id": "2", "text": "A national guideline."},
-     {"id": "3", "text": "A WHO report."}]
-    `
-  expected = `
-    Original search
-      who AND guideline
-
-    Strict: 1 search
-      1. guideline
-      Widened, because the catalog refuses a stop word:
-        who  ->  (left out)
-
-    Local filter, for all the results together
-      who
-
-    Trial on 3 abstracts, of which the original search finds 1
-                    fetched  kept  lost  extra
-      Strict              2     1     0      0
-      All together        2     1     0      0
-      Passed: the filter keeps exactly what the original search finds.
-
-    `
-  expect output_of("WHO AND guideline", profiles, [own]) == expected
-}
-
-test "the pieces between stop words stay phrases, in order" with scenarios {
-  profiles = `
-    [{"name": "Strict", "phrases": true, "stop_words": ["in"]}]
-    `
-  own = `
-    [{"id": "1", "text": "In vitro fertilization in older women."},
-     {"id": "2", "text": "Older women who seek in vitro fertilization."},
-     {"id": "3", "text": "In vitro fertilization in mice."}]
-    `
-  expected = `
-    Original search
-      "in vitro fertilization in older women"
-
-    Strict: 1 search
-      1. "vitro fertilization" AND "older women"
-      Widened, because the catalog refuses a stop word:
-        "in vitro fertilization in older women"  ->  "vitro fertilization" AND "older women"
-
-    Local filter, for all the results together
-      "in vitro fertilization in older women"
-
-    Trial on 3 abstracts, of which the original search finds 1
-                    fetched  kept  lost  extra
-      Strict              2     1     0      0
-      All together        2     1     0      0
-      Passed: the filter keeps exactly what the original search finds.
-
-    `
-  expect output_of(`"in vitro fertilization in older women"`, profiles, [own]) == expected
-}
-
-test "a NEAR with a stop word becomes an AND" with scenarios {
-  profiles = `
-    [{"name": "Strict", "phrases": true, "max_near": 5, "stop_words": ["of"]}]
-    `
-  own = `
-    [{"id": "1", "text": "Sudden painless loss of vision."},
-     {"id": "2", "text": "Loss of vision was sudden."},
-     {"id": "3", "text": "Sudden hearing loss with normal vision."},
-     {"id": "4", "text": "Gradual loss of vision."}]
-    `
-  expected = `
-    Original search
-      sudden NEAR/2 "loss of vision"
-
-    Strict: 1 search
-      1. sudden AND loss AND vision
-      Widened, because the catalog refuses a stop word:
-        sudden NEAR/2 "loss of vision"  ->  sudden AND loss AND vision
-
-    Local filter, for all the results together
-      sudden NEAR/2 "loss of vision"
-
-    Trial on 4 abstracts, of which the original search finds 2
-                    fetched  kept  lost  extra
-      Strict              3     2     0      0
-      All together        3     2     0      0
-      Passed: the filter keeps exactly what the original search finds.
-
-    `
-  expect output_of(`sudden NEAR/2 "loss of vision"`, profiles, [own]) == expected
-}
-
-test "headings and stems aren't stop words" with scenarios {
-  profiles = `
-    [{"name": "Strict", "subjects": "headings", "truncation": "words", "stop_words": ["of", "in"]}]
-    `
-  own = `
-    [{"id": "1", "text": "Infections among offspring.", "subjects": ["Quality of Life"]},
-     {"id": "2", "text": "Healthy offspring.", "subjects": ["Quality of Life"]},
-     {"id": "3", "text": "Injured offspring.", "subjects": ["Humans"]}]
-    `
-  expected = `
-    Original search
-      [Quality of Life] AND in* AND offspring
-
-    Strict: 1 search
-      1. [Quality of Life] AND in* AND offspring
-      Nothing was widened.
-
-    Local filter, for all the results together
-      *
-      That keeps every result.
-
-    Trial on 3 abstracts, of which the original search finds 1
-                    fetched  kept  lost  extra
-      Strict              1     1     0      0
-      All together        1     1     0      0
-      Passed: the filter keeps exactly what the original search finds.
-
-    `
-  expect output_of(
-    "[Quality of Life] AND in* AND offspring",
-    profiles,
-    [own],
-    "Quality of Life\nHumans\n",
-  ) == expected
-}
-
-test "a phrase that's all stop words is left out, with a warning" with scenarios {
-  profiles = `
-    [{"name": "Strict", "phrases": true, "stop_words": ["as", "is"]}]
-    `
-  own = `
-    [{"id": "1", "text": "The data were used as is."},
-     {"id": "2", "text": "It is as expected."},
-     {"id": "3", "text": "No change."}]
-    `
-  expected = `
-    Original search
-      "as is"
-
-    Strict: 1 search
-      1. *
-      Warning: that fetches the whole catalog, apart from any exclusions.
-      Widened, because the catalog refuses a stop word:
-        "as is"  ->  (left out)
-
-    Local filter, for all the results together
-      "as is"
-
-    Trial on 3 abstracts, of which the original search finds 1
-                    fetched  kept  lost  extra
-      Strict              3     1     0      0
-      All together        3     1     0      0
-      Passed: the filter keeps exactly what the original search finds.
-
-    `
-  expect output_of(`"as is"`, profiles, [own]) == expected
-}
-
 test "stop words that aren't a list of single words are bad input" with scenarios {
   with_tool(() => {
     write_file("catalogs.json", `[{"name": "Strict", "stop_words": ["of", "of the"]}]`)
@@ -718,93 +465,6 @@ test "dividing the records among files changes nothing" (sample: Sample, files: 
   together = json.encode(divided.flat_map(each => each))
   expect output_of(sample.text(), usual_profiles, apart, samples.outline, "--list")
     == output_of(sample.text(), usual_profiles, [together], samples.outline, "--list")
-}
-
-test "markup doesn't break a phrase, or keep copies apart" with scenarios {
-  own = `
-    [{"id": "1", "text": "<i>E. coli</i> infection in children."},
-     {"id": "2", "text": "<B>Aims</B><EM>E. coli</EM> infection<sup>1</sup> is common."},
-     {"id": "1", "text": "E. coli infection in children."},
-     {"id": "3", "text": "Infection with <i>E. coli</i>."},
-     {"id": "4", "text": "<span>E. coli</span> infection."}]
-    `
-  expected = `
-    Original search
-      "e coli infection"
-
-    Plain: 1 search
-      1. e AND coli AND infection
-      Widened, because the catalog has no phrases:
-        "e coli infection"  ->  e AND coli AND infection
-
-    Local filter, for all the results together
-      "e coli infection"
-
-    Trial on 4 abstracts, of which the original search finds 2
-                    fetched  kept  lost  extra
-      Plain               4     2     0      0
-      All together        4     2     0      0
-      Passed: the filter keeps exactly what the original search finds.
-
-    Abstracts
-      kept          1: <i>E. coli</i> infection in children.
-      kept          2: <B>Aims</B><EM>E. coli</EM> infection<sup>1</sup> is common.
-      filtered out  3: Infection with <i>E. coli</i>.
-      filtered out  4: <span>E. coli</span> infection.
-
-    `
-  expect output_of(`"e coli infection"`, `[{"name": "Plain"}]`, [own], options: "--list")
-    == expected
-}
-
-test "a subscript's tags are skipped, and no tag's name is a word" with scenarios {
-  own = `
-    [{"id": "1", "text": "CO<sub>2</sub> rose."},
-     {"id": "2", "text": "<strong>Results</strong> CO2 fell."},
-     {"id": "3", "text": "CO<sup>2</sup> rose."},
-     {"id": "4", "text": "At pH<7, CO2 was >45."},
-     {"id": "5", "text": "A strong rise in CO<SUB>2</SUB>."}]
-    `
-  expected = `
-    Original search
-      co2 AND NOT strong
-
-    Plain: 1 search
-      1. co2 AND NOT strong
-      Nothing was widened.
-
-    Local filter, for all the results together
-      *
-      That keeps every result.
-
-    Trial on 5 abstracts, of which the original search finds 3
-                    fetched  kept  lost  extra
-      Plain               3     3     0      0
-      All together        3     3     0      0
-      Passed: the filter keeps exactly what the original search finds.
-
-    Abstracts
-      kept          1: CO<sub>2</sub> rose.
-      kept          2: <strong>Results</strong> CO2 fell.
-      not fetched   3: CO<sup>2</sup> rose.
-      kept          4: At pH<7, CO2 was >45.
-      not fetched   5: A strong rise in CO<SUB>2</SUB>.
-
-    `
-  expect output_of(
-    "co2 NOT strong",
-    `[{"name": "Plain", "exclusions": true}]`,
-    [own],
-    options: "--list",
-  ) == expected
-}
-
-test "a tag in a search or a heading is no markup" with scenarios {
-  own = `[{"id": "1", "text": "i a i", "subjects": ["CO<sub>2</sub>"]}]`
-  search = `"<i>a</i>" AND [CO<sub>2</sub>] NOT [CO2]`
-  output = output_of(search, usual_profiles, [own], "CO<sub>2</sub>\nCO2", "--list")
-  expect output.starts_with("Original search\n  \"i a i\" AND [CO<sub>2</sub>] AND NOT [CO2]\n")
-  expect output.ends_with("kept          1: i a i [CO<sub>2</sub>]\n")
 }
 
 test "a blank heading isn't listed, and hides no warning" with scenarios {
