@@ -2,7 +2,6 @@
 import json
 import server/scenarios { CommandResult, run_command, start_command, write_file }
 import ./abstracts { Abstract }
-import ./model { Paper, is_wanted }
 import ./samples { Record, Sample }
 
 pub const usual_profiles = `
@@ -11,7 +10,7 @@ pub const usual_profiles = `
   `
 
 pub const only_phrases = `[{"name": "Plain", "phrases": true}]`
-const medical_outline = "Heart\n  Heart Valves\nAnimals\n  Mice\nHumans\nHIV\nHIV/AIDS\n"
+pub const medical_outline = "Heart\n  Heart Valves\nAnimals\n  Mice\nHumans\nHIV\nHIV/AIDS\n"
 
 pub const usual = "--catalogs catalogs.json --subjects subjects.txt"
 
@@ -26,10 +25,6 @@ pub fn with_tool(scene: fn()) {
     ],
     scene,
   )
-}
-
-fn refused(message: Str) -> CommandResult {
-  CommandResult { exit_code: 2, stderr: "widen: {message}\n" }
 }
 
 // Runs the tool on a machine of its own, and returns all that it prints. The run has to succeed.
@@ -107,13 +102,6 @@ test "it prints each catalog's searches, the widenings, the filter and the trial
   })
 }
 
-test "it warns of a search that fetches a whole catalog" with scenarios {
-  with_tool(() => {
-    expect run_command("- {usual}", input: "a OR (NOT b)").stdout
-      .contains("Short: 1 search\n  1. *\n  Warning: that fetches the whole catalog")
-  })
-}
-
 test "it filters the librarian's own abstracts, and lists them" with scenarios {
   own = `
     [{"id": "1", "text": "A Low-Dose\ntrial.", "subjects": ["VALVE", "Humans"]},
@@ -178,24 +166,6 @@ test "the options reach the plan and the trial" with scenarios {
   })
 }
 
-test "two outlines from Windows in one file don't lose a heading unnoticed" with scenarios {
-  with_tool(() => {
-    write_file("subjects.txt", "\u{feff}Heart\r\n  Valve\r\n\u{feff}Heart\r\n  Rhythm\r\n")
-    expect run_command("- {usual}", input: "[Heart]+")
-      == refused("subjects.txt: take out the invisible character U+FEFF, on line 3")
-  })
-}
-
-test "a sign that ends a word is refused, and not dropped" with scenarios {
-  message = "-: a plus or minus sign can't be searched for, so leave it out, on line 1"
-  with_tool(() => {
-    expect run_command("- {usual}", input: `"breast cancer" NOT "HER2-"`)
-      == refused("{message}, column 26")
-    expect run_command("- {usual}", input: `"CD4⁺ cells"`) == refused("{message}, column 5")
-    expect run_command("- {usual}", input: `"HER2 (+)"`) == refused("{message}, column 8")
-  })
-}
-
 test "a heading as MEDLINE exports it meets the search" with scenarios {
   own = `
     [{"id": "1", "text": "Valve repair.", "subjects": ["*Heart/surgery", "Humans", "Heart/pathology"]},
@@ -244,136 +214,11 @@ test "a copy without headings doesn't bring back an article that's shut out" wit
   expect from_trial_on(output) == expected
 }
 
-test "it warns of records that have no headings, and then that none was found" with scenarios {
-  own = `
-    [{"id": "1", "text": "Valve repair."},
-     {"id": "2", "text": "Mitral repair.", "subjects": []},
-     {"id": "3", "text": "Hernia repair.", "subjects": ["Hernia"]}]
-    `
-  expected = `
-    Trial on 3 abstracts, of which the original search finds 0
-                    fetched  kept  lost  extra
-      Plain               3     0     0      0
-      All together        3     0     0      0
-      Passed: the filter keeps exactly what the original search finds.
-      Warning: no subject headings on 2 of these abstracts.
-      Warning: the search finds none of these abstracts.
-
-    Abstracts
-      filtered out  1: Valve repair.
-      filtered out  2: Mitral repair.
-      filtered out  3: Hernia repair. [Hernia]
-
-    `
-  output = output_of("[Heart]+ AND repair", only_phrases, [own], medical_outline, "--list")
-  expect from_trial_on(output) == expected
-}
-
-test "it warns of a trial on no abstracts" with scenarios {
-  expected = `
-    Trial on 0 abstracts, of which the original search finds 0
-                    fetched  kept  lost  extra
-      Plain               0     0     0      0
-      All together        0     0     0      0
-      Passed: the filter keeps exactly what the original search finds.
-      Warning: the search finds none of these abstracts.
-
-    Abstracts
-
-    `
-  output = output_of("repair", only_phrases, ["[]"], options: "--list")
-  expect from_trial_on(output) == expected
-}
-
-fn lines_after_verdict(output: Str) -> List<Text> {
-  (_, some(rest)) = output.cut_text("  Passed: ") else panic("there's no verdict")
-  rest.cut_text("\n\n").0.lines()[1..].map(line => copy line)
-}
-
-const none_found = "  Warning: the search finds none of these abstracts."
-
-type Export = List<(Paper, Bool)> where it.size <= 5
-
-test "each warning is given just when it's true" (sample: Sample, export: Export) with scenarios {
-  var records = List<Abstract>()
-  for at, (paper, has_bare_copy) in export {
-    bare = Abstract { id: "{at}", text: paper.words.map(word => word.name).join(" ") }
-    if has_bare_copy { records.push(bare) }
-    records.push(Abstract { ..bare, subjects: paper.headings.map(heading => copy heading.name) })
-  }
-
-  var expected = List<Text>()
-  unindexed = export.count(((paper, _)) => paper.headings.is_empty())
-  if sample.text().has('[') and unindexed > 0 {
-    expected.push("  Warning: no subject headings on {unindexed} of these abstracts.")
-  }
-
-  if not export.any(((paper, _)) => is_wanted(sample, paper)) { expected.push(none_found) }
-  output = output_of(sample.text(), usual_profiles, [json.encode(records)], samples.outline)
-  expect lines_after_verdict(output) == expected
-}
-
-test "made-up abstracts get a warning if none is found, but never for headings" with scenarios {
-  with_tool(() => {
-    expect lines_after_verdict(run_command("- {usual}", input: "[Valve]").stdout).is_empty()
-    expect lines_after_verdict(run_command("- {usual}", input: "[Valve] AND a NOT a").stdout)
-      == [none_found]
-  })
-}
-
-test "a count above a million is refused" with scenarios {
-  count = each(9223372036854775807, 1_000_001)
-  with_tool(() => {
-    expect run_command("search.txt {usual} --count {count}")
-      == refused("--count must be 1 to 1000000 (see --help)")
-  })
-}
-
-test "bad input is named, and ends the tool with 2" with scenarios {
-  with_tool(() => {
-    expect run_command("missing {usual}") == refused("missing: no such file or folder")
-    expect run_command("- {usual}", input: [0xff]) == refused("-: it isn't UTF-8 text")
-    expect run_command("- --catalogs catalogs.json", input: "a OR\n[Heart]")
-      == refused("-: [Heart] isn't in the outline of subjects, on line 2, column 1")
-    expect run_command("search.txt {usual} --max-combinations 0").exit_code == 2
-
-    write_file("catalogs.json", "[]")
-    expect run_command("search.txt {usual}") == refused("catalogs.json: it lists no catalogs")
-    write_file("subjects.txt", "A\n\tB")
-    expect run_command("search.txt {usual}")
-      == refused("subjects.txt: indent with plain spaces, on line 2")
-  })
-}
-
 test "a reader that goes away ends the tool with 141" with scenarios {
   with_tool(() => {
     process = start_command("search.txt {usual}")
     process.close_output()
     expect process.wait_for_exit(1m) == 141
-  })
-}
-
-test "a star inside a word is refused, and so is a bracketed sign beside a good star"
-    with scenarios {
-  with_tool(() => {
-    expect run_command("- {usual}", input: "h*art") == refused(
-      "-: wildcards aren't supported, except for one plain * at the end of a word, on line 1, column 1"
-    )
-    expect run_command("- {usual}", input: `"breast cancer*" NOT "HER2(-)"`) == refused(
-      "-: a plus or minus sign can't be searched for, so leave it out, on line 1, column 28"
-    )
-  })
-}
-
-test "stop words that aren't a list of single words are bad input" with scenarios {
-  with_tool(() => {
-    write_file("catalogs.json", `[{"name": "Strict", "stop_words": ["of", "of the"]}]`)
-    expect run_command("- {usual}", input: "asthma")
-      == refused(`catalogs.json: "[0].stop_words[1]": must be just one word`)
-
-    write_file("catalogs.json", `[{"name": "Strict", "stop_words": "of"}]`)
-    expect run_command("- {usual}", input: "asthma")
-      == refused(`catalogs.json: "[0].stop_words": must be a list`)
   })
 }
 
@@ -413,39 +258,6 @@ test "every file of abstracts is read, and copies merge across them" with scenar
   profiles = `[{"name": "Plain", "exclusions": true, "subjects": "headings"}]`
   expect output_of("aspirin NOT [Mice]", profiles, [one, "[]", two], "Humans\nMice\n", "--list")
     == expected
-}
-
-test "a bad file of abstracts is named, wherever it comes" with scenarios {
-  files = each("one.json --abstracts two.json", "two.json --abstracts one.json")
-  with_tool(() => {
-    write_file("one.json", `[{"id": "1"}]`)
-    write_file("two.json", `[{"id": "2", "text": "Aspirin."}]`)
-    expect run_command("search.txt {usual} --abstracts {files}")
-      == refused(`one.json: "[0].text": is needed`)
-  })
-}
-
-test "a second file of catalogs is refused" with scenarios {
-  with_tool(() => {
-    write_file("more.json", `[{"name": "Other"}]`)
-    expect run_command("search.txt {usual} --catalogs more.json")
-      == refused("--catalogs was given twice (see --help)")
-  })
-}
-
-test "no option that the help lists with a value drops one of two" with scenarios {
-  with_tool(() => {
-    names = run_command("--help").stdout.lines().filter_map(line => {
-      (name, some(_)) = (try line.strip_prefix("  --")).cut_text("  ").0.cut(' ') else return none
-      copy name
-    })
-
-    expect names.has("subjects") and names.has("seed")
-    for name in names.filter(each => each != "abstracts") {
-      expect run_command("search.txt --{name} 1 --{name}={each(1, 2)} {usual}")
-        == refused("--{name} was given twice (see --help)")
-    }
-  })
 }
 
 test "a flag may be given twice" with scenarios {
