@@ -1,8 +1,8 @@
-// These tests run the real main on a simulated machine.
+// These tests run the real main on a simulated machine. They cover the whole report and the
+// options. Each other topic has a file in scenes/, which uses the helpers here.
 import json
 import server/scenarios { CommandResult, run_command, start_command, write_file }
 import ./abstracts { Abstract }
-import ./samples { Record, Sample }
 
 pub const usual_profiles = `
   [{"name": "Full", "phrases": true, "max_near": 9, "subjects": "hierarchy", "exclusions": true},
@@ -14,6 +14,7 @@ pub const medical_outline = "Heart\n  Heart Valves\nAnimals\n  Mice\nHumans\nHIV
 
 pub const usual = "--catalogs catalogs.json --subjects subjects.txt"
 
+// Runs a scene on a machine that has the files that `usual` names, and a search.txt.
 pub fn with_tool(scene: fn()) {
   scenarios.run(
     main,
@@ -166,54 +167,6 @@ test "the options reach the plan and the trial" with scenarios {
   })
 }
 
-test "a heading as MEDLINE exports it meets the search" with scenarios {
-  own = `
-    [{"id": "1", "text": "Valve repair.", "subjects": ["*Heart/surgery", "Humans", "Heart/pathology"]},
-     {"id": "2", "text": "Mitral repair.", "subjects": ["Heart Valves/pathology/*surgery"]},
-     {"id": "3", "text": "Hernia repair.", "subjects": ["*Hernia/surgery", "HIV/AIDS/*complications"]}]
-    `
-  expected = `
-    Trial on 3 abstracts, of which the original search finds 2
-                    fetched  kept  lost  extra
-      Plain               3     2     0      0
-      All together        3     2     0      0
-      Passed: the filter keeps exactly what the original search finds.
-
-    Abstracts
-      kept          1: Valve repair. [Heart] [Humans]
-      kept          2: Mitral repair. [Heart Valves]
-      filtered out  3: Hernia repair. [*Hernia/surgery] [HIV/AIDS]
-
-    `
-  output = output_of("[Heart]+ AND repair", only_phrases, [own], medical_outline, "--list")
-  expect from_trial_on(output) == expected
-}
-
-test "a copy without headings doesn't bring back an article that's shut out" with scenarios {
-  own = `
-    [{"id": "1", "text": "Valve repair."},
-     {"id": "2", "text": "Mitral repair.", "subjects": ["Humans"]},
-     {"id": "1", "text": "VALVE REPAIR", "subjects": ["Mice"]},
-     {"id": "2", "text": "Tendon repair.", "subjects": ["Mice"]},
-     {"id": "1", "text": "Valve repair.", "subjects": ["Heart", "mice"]}]
-    `
-  expected = `
-    Trial on 3 abstracts, of which the original search finds 1
-                    fetched  kept  lost  extra
-      Plain               3     1     0      0
-      All together        3     1     0      0
-      Passed: the filter keeps exactly what the original search finds.
-
-    Abstracts
-      filtered out  1: Valve repair. [Mice] [Heart]
-      kept          2: Mitral repair. [Humans]
-      filtered out  2: Tendon repair. [Mice]
-
-    `
-  output = output_of("repair NOT [Animals]+", only_phrases, [own], medical_outline, "--list")
-  expect from_trial_on(output) == expected
-}
-
 test "a reader that goes away ends the tool with 141" with scenarios {
   with_tool(() => {
     process = start_command("search.txt {usual}")
@@ -222,124 +175,9 @@ test "a reader that goes away ends the tool with 141" with scenarios {
   })
 }
 
-test "every file of abstracts is read, and copies merge across them" with scenarios {
-  one = `
-    [{"id": "1", "text": "Aspirin after a stroke.", "subjects": ["Humans"]},
-     {"id": "2", "text": "Aspirin and clotting."}]
-    `
-  two = `
-    [{"id": "3", "text": "Aspirin in the elderly.", "subjects": ["Humans"]},
-     {"id": "2", "text": "ASPIRIN AND CLOTTING", "subjects": ["Mice"]}]
-    `
-  expected = `
-    Original search
-      aspirin AND NOT [Mice]
-
-    Plain: 1 search
-      1. aspirin AND NOT [Mice]
-      Nothing was widened.
-
-    Local filter, for all the results together
-      *
-      That keeps every result.
-
-    Trial on 3 abstracts, of which the original search finds 2
-                    fetched  kept  lost  extra
-      Plain               2     2     0      0
-      All together        2     2     0      0
-      Passed: the filter keeps exactly what the original search finds.
-
-    Abstracts
-      kept          1: Aspirin after a stroke. [Humans]
-      not fetched   2: Aspirin and clotting. [Mice]
-      kept          3: Aspirin in the elderly. [Humans]
-
-    `
-  profiles = `[{"name": "Plain", "exclusions": true, "subjects": "headings"}]`
-  expect output_of("aspirin NOT [Mice]", profiles, [one, "[]", two], "Humans\nMice\n", "--list")
-    == expected
-}
-
 test "a flag may be given twice" with scenarios {
   with_tool(() => {
     expect run_command("search.txt {usual} --list --list")
       == run_command("search.txt {usual} --list")
   })
-}
-
-type Records = List<Record> where it.size <= 4
-type Files = List<Records> where 1 <= it.size <= 4
-
-test "dividing the records among files changes nothing" (sample: Sample, files: Files)
-    with scenarios {
-  divided = files.map(records => records.map(record => record.exported()))
-  apart = divided.map(records => json.encode(records))
-  together = json.encode(divided.flat_map(each => each))
-  expect output_of(sample.text(), usual_profiles, apart, samples.outline, "--list")
-    == output_of(sample.text(), usual_profiles, [together], samples.outline, "--list")
-}
-
-test "a blank heading isn't listed, and hides no warning" with scenarios {
-  own = `
-    [{"id": "1", "text": "Aspirin and the heart.", "subjects": ["", "Heart"]},
-     {"id": "2", "text": "Aspirin, not yet indexed.", "subjects": [""]},
-     {"id": "3", "text": "Aspirin, in press.", "subjects": [" ", "\t"]}]
-    `
-  expected = `
-    Original search
-      aspirin AND [Heart]
-
-    Plain: 1 search
-      1. aspirin AND [Heart]
-      Nothing was widened.
-
-    Local filter, for all the results together
-      *
-      That keeps every result.
-
-    Trial on 3 abstracts, of which the original search finds 1
-                    fetched  kept  lost  extra
-      Plain               1     1     0      0
-      All together        1     1     0      0
-      Passed: the filter keeps exactly what the original search finds.
-      Warning: no subject headings on 2 of these abstracts.
-
-    Abstracts
-      kept          1: Aspirin and the heart. [Heart]
-      not fetched   2: Aspirin, not yet indexed.
-      not fetched   3: Aspirin, in press.
-
-    `
-  profiles = `[{"name": "Plain", "subjects": "headings"}]`
-  expect output_of("aspirin AND [Heart]", profiles, [own], "Heart\n  Valve\n", "--list") == expected
-}
-
-table Space   | text: Str {
-  plain       | " "
-  tab         | "\t"
-  line_end    | "\r\n"
-  next_line   | "\u{85}"
-  no_break    | "\u{a0}"
-  ideographic | "\u{3000}"
-  zero_width  | "\u{200b}"
-}
-
-data Blank { spaces: List<Space>, place: u8 }
-type Padded = List<(Record, List<Blank>)> where it.size <= 4
-
-test "adding blank headings changes nothing" (sample: Sample, padded: Padded) with scenarios {
-  with_blanks = padded.map(((record, blanks)) => {
-    var exported = record.exported()
-    for blank in blanks {
-      place = Int(blank.place) % (exported.subjects.size + 1)
-      exported.subjects.insert(place, blank.spaces.map(space => space.text).join(""))
-    }
-
-    exported
-  })
-
-  without_blanks = padded.map(((record, _)) => record.exported())
-  search = sample.text()
-  expect output_of(search, usual_profiles, [json.encode(with_blanks)], samples.outline, "--list")
-    == output_of(search, usual_profiles, [json.encode(without_blanks)], samples.outline, "--list")
 }

@@ -1,0 +1,93 @@
+// Subject headings, in a search and in the records that it's tried on.
+import json
+import server/scenarios
+import ../main { from_trial_on, medical_outline, only_phrases, output_of, usual_profiles }
+import ../samples { Record, Sample }
+
+test "a heading as MEDLINE exports it meets the search" with scenarios {
+  own = `
+    [{"id": "1", "text": "Valve repair.", "subjects": ["*Heart/surgery", "Humans", "Heart/pathology"]},
+     {"id": "2", "text": "Mitral repair.", "subjects": ["Heart Valves/pathology/*surgery"]},
+     {"id": "3", "text": "Hernia repair.", "subjects": ["*Hernia/surgery", "HIV/AIDS/*complications"]}]
+    `
+  expected = `
+    Trial on 3 abstracts, of which the original search finds 2
+                    fetched  kept  lost  extra
+      Plain               3     2     0      0
+      All together        3     2     0      0
+      Passed: the filter keeps exactly what the original search finds.
+
+    Abstracts
+      kept          1: Valve repair. [Heart] [Humans]
+      kept          2: Mitral repair. [Heart Valves]
+      filtered out  3: Hernia repair. [*Hernia/surgery] [HIV/AIDS]
+
+    `
+  output = output_of("[Heart]+ AND repair", only_phrases, [own], medical_outline, "--list")
+  expect from_trial_on(output) == expected
+}
+
+test "a blank heading isn't listed, and hides no warning" with scenarios {
+  own = `
+    [{"id": "1", "text": "Aspirin and the heart.", "subjects": ["", "Heart"]},
+     {"id": "2", "text": "Aspirin, not yet indexed.", "subjects": [""]},
+     {"id": "3", "text": "Aspirin, in press.", "subjects": [" ", "\t"]}]
+    `
+  expected = `
+    Original search
+      aspirin AND [Heart]
+
+    Plain: 1 search
+      1. aspirin AND [Heart]
+      Nothing was widened.
+
+    Local filter, for all the results together
+      *
+      That keeps every result.
+
+    Trial on 3 abstracts, of which the original search finds 1
+                    fetched  kept  lost  extra
+      Plain               1     1     0      0
+      All together        1     1     0      0
+      Passed: the filter keeps exactly what the original search finds.
+      Warning: no subject headings on 2 of these abstracts.
+
+    Abstracts
+      kept          1: Aspirin and the heart. [Heart]
+      not fetched   2: Aspirin, not yet indexed.
+      not fetched   3: Aspirin, in press.
+
+    `
+  profiles = `[{"name": "Plain", "subjects": "headings"}]`
+  expect output_of("aspirin AND [Heart]", profiles, [own], "Heart\n  Valve\n", "--list") == expected
+}
+
+table Space   | text: Str {
+  plain       | " "
+  tab         | "\t"
+  line_end    | "\r\n"
+  next_line   | "\u{85}"
+  no_break    | "\u{a0}"
+  ideographic | "\u{3000}"
+  zero_width  | "\u{200b}"
+}
+
+data Blank { spaces: List<Space>, place: u8 }
+type Padded = List<(Record, List<Blank>)> where it.size <= 4
+
+test "adding blank headings changes nothing" (sample: Sample, padded: Padded) with scenarios {
+  with_blanks = padded.map(((record, blanks)) => {
+    var exported = record.exported()
+    for blank in blanks {
+      place = Int(blank.place) % (exported.subjects.size + 1)
+      exported.subjects.insert(place, blank.spaces.map(space => space.text).join(""))
+    }
+
+    exported
+  })
+
+  without_blanks = padded.map(((record, _)) => record.exported())
+  search = sample.text()
+  expect output_of(search, usual_profiles, [json.encode(with_blanks)], samples.outline, "--list")
+    == output_of(search, usual_profiles, [json.encode(without_blanks)], samples.outline, "--list")
+}
