@@ -74,6 +74,14 @@ test "stop words that aren't a list of single words are bad input" with scenario
   })
 }
 
+test "a search that mixes OR and AND without brackets is refused" with scenarios {
+  message = "-: use brackets to mix OR with AND or NOT, since catalogs read that differently"
+  with_tool(() => {
+    expect run_command("- {usual}", input: "aspirin OR heparin AND stroke")
+      == refused("{message}, on line 1, column 20")
+  })
+}
+
 test "a sign that ends a word is refused, and not dropped" with scenarios {
   message = "-: a plus or minus sign can't be searched for, so leave it out, on line 1"
   with_tool(() => {
