@@ -1,3 +1,4 @@
+import ./and_of_ors { Block, Choice, Slack, longest_of, multiplied_out, text_of }
 import ./model { Abilities, FewCombinations, Paper, is_wanted }
 import ./printing
 import ./samples { Sample, search }
@@ -72,31 +73,13 @@ test "the printed searches fit, lose nothing, and give the model's answer once f
   }
 }
 
-type Letters = Int where 1 <= it <= 9
-
-// Each of these is rewritten as an AND of its words, for a catalog that has no phrases.
-table Joint | sign: Str | quote: Str {
-  by_and    | " AND "   | ""
-  in_a_row  | " "       | "\""
-  by_of     | " of "    | "\""
-}
-
-type Lengths = List<Letters> where 1 <= it.size <= 3
-data Choice { lengths: Lengths, joint: Joint }
-type Block = List<Choice> where 1 <= it.size <= 3
-
 // Groups are rewritten as an AND of two ORs, and a subject is left out.
 type Part = block(Block) | groups(Block, Block) | subject
 type Parts = List<Part> where 1 <= it.size <= 3
-type Slack = Int where 0 <= it <= 30
-
-fn Choice.words(self) -> List<Text> { @lengths.map(letters => "w".repeat(letters)) }
-
-fn Choice.text(self) -> Text { "{@joint.quote}{@words().join(@joint.sign)}{@joint.quote}" }
 
 fn Part.text(self) -> Text {
   match self {
-    :block(block) => block.map(choice => "({choice.text()})").join(" OR ")
+    :block(block) => text_of([block])
     :groups(lefts, rights) => "({group_text(lefts)}) NEAR/1 ({group_text(rights)})"
     :subject => "[Heart]"
   }
@@ -126,12 +109,8 @@ test "a rewritten AND of ORs loses nothing if its combinations each fit, and are
   parts: Parts,
   slack: Slack,
 ) {
-  var combinations: List<List<Text>> = [[]]
-  for block in parts.flat_map(part => part.blocks()) {
-    combinations = combinations.flat_map(words => block.map(choice => words + choice.words()))
-  }
-
-  longest = combinations.map(words => words.join(" AND ").size).max() else 0
+  combinations = multiplied_out(parts.flat_map(part => part.blocks()))
+  longest = longest_of(combinations)
   for length in [longest, longest + 1, longest + slack] {
     expect not is_widened_for_length(parts, max(length, 1), combinations.size)
   }

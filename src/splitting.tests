@@ -1,7 +1,6 @@
+import ./and_of_ors { Block, Blocks, Slack, longest_of, multiplied_out, single_words, text_of }
+import ./model { FewCombinations, ShortLength }
 import ./samples { Sample, search }
-
-type ShortLength = Int where 1 <= it <= 90
-type FewCombinations = Int where 1 <= it <= 8
 
 fn pieces(text: Str, length: Int, max_combinations: Int = 100) -> (List<Text>, List<Text>) {
   cover = split(search(text), Limits { length, max_combinations })
@@ -59,26 +58,19 @@ test "no search is too long" (
   expect cover.searches.all(each => printing.text(each).char_count() <= length)
 }
 
-type WordLength = Int where 1 <= it <= 9
-type Block = List<WordLength> where 1 <= it.size <= 5
-type Blocks = List<Block> where 1 <= it.size <= 4
-type Slack = Int where 0 <= it <= 30
-
 test "an AND of ORs loses nothing if its longest words fit together, in few enough ways" (
   blocks: Blocks,
   slack: Slack,
 ) {
-  words = blocks.map(block => block.map(length => "w".repeat(length)))
-  text = words.map(block => "({block.join(" OR ")})").join(" AND ")
-  longest = words.map(block => copy (block.max() else "")).join(" AND ")
-  var ways = 1
-  for block in blocks { ways *= block.size }
+  text = text_of(blocks.map(single_words))
+  ands = multiplied_out(blocks.map(single_words))
+  longest = longest_of(ands)
 
   // It takes two split parts to count against --max-combinations.
-  max_combinations = if blocks.count(block => block.size > 1) > 1 { ways } else { 1 }
-  (searches, report) = pieces(text, longest.size + slack, max_combinations)
-  expect report == [] and searches.size <= ways
-  expect not pieces(text, longest.size - 1, max_combinations).1.is_empty()
+  max_combinations = if blocks.count(block => block.size > 1) > 1 { ands.size } else { 1 }
+  (searches, report) = pieces(text, longest + slack, max_combinations)
+  expect report == [] and searches.size <= ands.size
+  expect not pieces(text, longest - 1, max_combinations).1.is_empty()
 }
 
 test "several split parts never take more searches than the limit" (
@@ -86,8 +78,7 @@ test "several split parts never take more searches than the limit" (
   length: ShortLength,
   max_combinations: FewCombinations,
 ) {
-  words = blocks.map(block => block.map(letters => "w".repeat(letters)))
-  text = words.map(block => "({block.join(" OR ")})").join(" AND ")
+  text = text_of(blocks.map(single_words))
   largest_block = blocks.map(block => block.size).max() else 1
   expect pieces(text, length, max_combinations).0.size <= max(max_combinations, largest_block)
 }
@@ -129,7 +120,7 @@ test "the pieces of groups count toward the limit on multiplying" {
 
 // No two of these words are the same.
 fn choices_from(block: Block, letters: Str) -> List<Text> {
-  List.filled_by(block.size, at => letters[at..=at].repeat(block[at]))
+  List.filled_by(block.size, at => letters[at..=at].repeat(block[at].lengths[0]))
 }
 
 test "each pair is searched for just once, if the longest one fits" (
@@ -139,7 +130,7 @@ test "each pair is searched for just once, if the longest one fits" (
 ) {
   lefts = choices_from(left_block, "abcde")
   rights = choices_from(right_block, "fghij")
-  length = "x AND ( NEAR/0 )".size + (left_block.max() else 0) + (right_block.max() else 0) + slack
+  length = "x AND ( NEAR/0 )".size + longest_of(lefts) + longest_of(rights) + slack
   (searches, report) =
     pieces("x AND ({lefts.join(" OR ")}) NEAR/0 ({rights.join(" OR ")})", length, 1)
   expect report == [] and searches.all(text => text.size <= length)
