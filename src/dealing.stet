@@ -1,7 +1,7 @@
 // Deals a NEAR between groups that's too long into NEARs between smaller groups.
 part proofs/dealing
 
-import ./printing { brackets_length, group_length, or_sign }
+import ./printing { brackets_length, group_length, or_sign_length }
 import ./query { Group, Groups, Query, Test }
 
 // The pairs that a piece searches for.
@@ -66,10 +66,10 @@ fn runs(group: Group, width: Int) -> List<Group> {
     any run in result { run.has(choice) }
   }
 
-  var found = List<Group>(), start = 0, used = brackets_length - or_sign.size
+  var found = List<Group>(), start = 0, used = brackets_length - or_sign_length
   for at, choice in group {
     length = group_length([choice])
-    used += or_sign.size + length
+    used += or_sign_length + length
     if used > width and at > start {
       found.push(copy group[start..at])
       start = at

@@ -1,7 +1,9 @@
 // Builds queries with AND, OR and NOT, leaving out brackets and parts that add nothing.
 import ./catalogs { Catalog, can_run }
 import ./fallbacks { is_fetched }
-import ./printing { operand_brackets, size, span_in_and, span_in_or }
+import ./printing {
+  and_sign_length, operand_brackets, or_sign_length, size, span_in_and, span_in_or,
+}
 import ./query { Article, Groups, Query, Test, holds }
 import ./widening { asks_for, asks_no_more, is_made_of }
 
@@ -98,7 +100,7 @@ pub fn all_of(parts: [Query]) -> Query {
 
   var flat = List<Query>()
   for at, part in parts {
-    invariant flat.sum(each => size(each) + operand_brackets(each) + 5)
+    invariant flat.sum(each => size(each) + operand_brackets(each) + and_sign_length)
       == parts[..at].sum(span_in_and)
     invariant if at == 1 { flat == parts_of(parts[0]) }
     invariant if at == 2 { flat == parts_of(parts[0]) + parts_of(parts[1]) }
@@ -140,7 +142,7 @@ pub fn one_of(choices: [Query]) -> Query {
 
   claim is_made_of(result, choices)
   claim if choices.size > 0 {
-    is_everything(result) or size(result) <= choices.sum(span_in_or) - 4
+    is_everything(result) or size(result) <= choices.sum(span_in_or) - or_sign_length
   }
 
   // A choice that's alone needs no brackets.
@@ -224,6 +226,7 @@ pub proof fn rejoined_size(query: Query) {
   }
 
   if query is :all_of(parts) {
-    prove parts.sum(span_in_and) <= parts.sum(part => size(part) + operand_brackets(part) + 5)
+    prove parts.sum(span_in_and)
+      <= parts.sum(part => size(part) + operand_brackets(part) + and_sign_length)
   }
 }

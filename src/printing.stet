@@ -4,41 +4,50 @@ part proofs/printing
 
 import ./query { Group, Phrase, Query, Term, Test }
 
-pub const and_sign = " AND "
-pub const or_sign = " OR "
+const and_sign = " AND "
+const or_sign = " OR "
+
+// These are written as numbers, so that the claim of `text` holds the signs to them.
+pub const and_sign_length = 5
+pub const or_sign_length = 4
 pub const brackets_length = 2
 
 // How many characters a query is printed in. Sums of these stand for the text in the proofs that
-// a search fits. There, 5 is the size of " AND ", and 4 is that of " OR " or "NOT ".
+// a search fits.
 pub spec fn size(query: Query) -> Int {
   claim result >= 0
 
   match query {
     :test(test) => test_size(test)
     :near_groups(groups) => group_size(groups.lefts)
-      + 7
+      + " NEAR/ ".size
       + signed_decimal(groups.gap).char_count()
       + group_size(groups.rights)
-    :without(excluded) => 4 + size(excluded) + operand_brackets(excluded)
+    :without(excluded) => "NOT ".size + size(excluded) + operand_brackets(excluded)
     :all_of(parts) => if parts.size == 0 {
       1
     } else {
-      parts.sum(part => size(part) + operand_brackets(part) + 5) - 5
+      parts.sum(part => size(part) + operand_brackets(part) + and_sign_length) - and_sign_length
     }
     :one_of(choices) => if choices.size == 0 {
-      5
+      "NOT *".size
     } else {
-      choices.sum(choice => size(choice) + choice_brackets(choice) + 4) - 4
+      choices.sum(choice => size(choice) + choice_brackets(choice) + or_sign_length)
+        - or_sign_length
     }
   }
 }
 
 pub spec fn operand_brackets(query: Query) -> Int {
-  if query is :test(:near(_, _, _)) | :near_groups(_) | :all_of(_) | :one_of(_) { 2 } else { 0 }
+  if query is :test(:near(_, _, _)) | :near_groups(_) | :all_of(_) | :one_of(_) {
+    brackets_length
+  } else {
+    0
+  }
 }
 
 pub spec fn choice_brackets(query: Query) -> Int {
-  if query is :without(_) { 2 } else { operand_brackets(query) }
+  if query is :without(_) { brackets_length } else { operand_brackets(query) }
 }
 
 // The characters that a query adds to an AND, with a sign for each of its parts. `*` adds none.
@@ -46,14 +55,16 @@ pub spec fn span_in_and(query: Query) -> Int {
   claim result >= 0
 
   if query is :all_of(parts) {
-    parts.sum(part => size(part) + operand_brackets(part) + 5)
+    parts.sum(part => size(part) + operand_brackets(part) + and_sign_length)
   } else {
-    size(query) + operand_brackets(query) + 5
+    size(query) + operand_brackets(query) + and_sign_length
   }
 }
 
 // The most characters that a query adds to an OR, with its sign.
-pub spec fn span_in_or(query: Query) -> Int { size(query) + choice_brackets(query) + 4 }
+pub spec fn span_in_or(query: Query) -> Int {
+  size(query) + choice_brackets(query) + or_sign_length
+}
 
 spec fn test_size(test: Test) -> Int {
   claim result >= 0
@@ -61,16 +72,20 @@ spec fn test_size(test: Test) -> Int {
   match test {
     :phrase(phrase) => phrase_size(phrase)
     :near(left, right, gap) =>
-      phrase_size(left) + 7 + signed_decimal(gap).char_count() + phrase_size(right)
-    :subject(heading) => heading.char_count() + 2
-    :subject_tree(heading, _) => heading.char_count() + 3
+      phrase_size(left) + " NEAR/ ".size + signed_decimal(gap).char_count() + phrase_size(right)
+    :subject(heading) => heading.char_count() + "[]".size
+    :subject_tree(heading, _) => heading.char_count() + "[]+".size
   }
 }
 
 spec fn group_size(group: Group) -> Int {
   claim result >= 0
 
-  if group is [only] { phrase_size(only) } else { group.sum(phrase => phrase_size(phrase) + 4) - 2 }
+  if group is [only] {
+    phrase_size(only)
+  } else {
+    group.sum(phrase => phrase_size(phrase) + or_sign_length) - or_sign_length + brackets_length
+  }
 }
 
 spec fn phrase_size(phrase: Phrase) -> Int {

@@ -7,7 +7,9 @@ part proofs/sharing
 import ./combinations { is_plain, longest_way, product_of, ways }
 import ./dealing
 import ./logic { is_everything, pairs_of }
-import ./printing { and_sign, brackets_length, operand_brackets, or_sign, size, span_in_and }
+import ./printing {
+  and_sign_length, brackets_length, operand_brackets, or_sign_length, size, span_in_and,
+}
 import ./query { Groups, Query }
 import ./widening { Reason }
 
@@ -48,7 +50,8 @@ fn Choice.new(query: Query, width: Width) -> Choice {
 
 // True if the query is short enough. There's always room for `*`, as no search is shorter.
 pub spec fn Limits.has_room_for(self, query: Query) -> Bool {
-  is_everything(query) or (if @is_in_and { span_in_and(query) - 5 } else { size(query) }) <= @length
+  is_everything(query)
+    or (if @is_in_and { span_in_and(query) - and_sign_length } else { size(query) }) <= @length
 }
 
 // True if the query is plain, and its combinations each fit and are few enough.
@@ -59,13 +62,13 @@ pub spec fn Limits.can_multiply_out(self, query: Query) -> Bool {
 // The same for the parts of an AND, of which some may be `*`.
 pub spec fn Limits.can_multiply_parts(self, parts: [Query]) -> Bool {
   (every part in parts { is_everything(part) or is_plain(part) })
-    and parts.sum(part => longest_way(part) + 5) - 5 <= @length
+    and parts.sum(part => longest_way(part) + and_sign_length) - and_sign_length <= @length
     and product_of(parts.map(part => ways(part))) <= @max_combinations
 }
 
 // The most characters that a part may add to the AND, with its sign.
 pub spec fn Share.span(self) -> Int {
-  if self is :room(room) { max(room.length + 5, 0) } else { 0 }
+  if self is :room(room) { max(room.length + and_sign_length, 0) } else { 0 }
 }
 
 // True if one part has all the room, or else the parts' rooms and the signs between them fit in it.
@@ -74,9 +77,10 @@ pub spec fn are_within(shares: [Share], limits: Limits) -> Bool {
     if share is :room(room) { room == limits }
   }
 
-  is_divided = shares.sum(share => share.span()) - 5 <= limits.length and every share in shares {
-    if share is :room(room) { room.is_in_and }
-  }
+  is_divided = shares.sum(share => share.span()) - and_sign_length <= limits.length
+    and every share in shares {
+      if share is :room(room) { room.is_in_and }
+    }
 
   is_alone or is_divided
 }
@@ -93,7 +97,7 @@ pub spec fn can_be_dealt(query: Query, width: Int) -> Bool {
 
 spec fn is_test_within(query: Query, width: Int) -> Bool {
   if query is :near_groups(groups) {
-    return every pair in groups.pairs() { size(:test(pair)) + 2 <= width }
+    return every pair in groups.pairs() { size(:test(pair)) + brackets_length <= width }
   }
 
   query is :test(_) and size(query) + operand_brackets(query) <= width
@@ -168,7 +172,7 @@ pub fn shares(parts: [Query], limits: Limits) -> List<Share> {
   var indexes = kept.map(demand => demand.index), widths = best_widths(kept, limits)
 
   // If there's room to spare, some of a part that's too long is better than none of it.
-  spare = limits.length - widths.sum() - kept.size * and_sign.size
+  spare = limits.length - widths.sum() - kept.size * and_sign_length
   if first_too_long is some(index) and spare > 0 {
     indexes.push(index)
     widths.push(spare)
@@ -183,7 +187,8 @@ pub fn shares(parts: [Query], limits: Limits) -> List<Share> {
 fn give_room(edit shares: List<Share>, indexes: [Size], widths: [Int], limits: Limits) {
   proved require every share in shares { share is :left_out(_) }
   proved require widths.size == indexes.size and every width in widths { width >= 0 }
-  proved require widths.is_empty() or widths.sum() + 5 * (widths.size - 1) <= limits.length
+  proved require widths.is_empty()
+    or widths.sum() + and_sign_length * (widths.size - 1) <= limits.length
   claim shares.size == old shares.size and are_within(shares, limits)
   claim every i in 0..shares.size { shares[i] is :room(_) or shares[i] == (old shares)[i] }
 
@@ -202,7 +207,7 @@ fn give_room(edit shares: List<Share>, indexes: [Size], widths: [Int], limits: L
   }
 
   for at, index in indexes {
-    invariant shares.sum(share => share.span()) <= widths[..at].sum() + 5 * at
+    invariant shares.sum(share => share.span()) <= widths[..at].sum() + and_sign_length * at
     invariant every share in shares {
       if share is :room(room) { room.is_in_and and at > 0 }
     }
@@ -280,14 +285,14 @@ fn least_width(query: Query) -> Width {
     :test(_) | :without(_) => width_of(query)
     :near_groups(groups) => widest_pair(groups)
     :all_of(_) if is_everything(query) => width_of(query)
-    :all_of(parts) => parts.sum(part => least_width(part) + and_sign.size) - and_sign.size
+    :all_of(parts) => parts.sum(part => least_width(part) + and_sign_length) - and_sign_length
     :one_of(choices) => choices.map(least_width).max() else width_of(query)
   }
 }
 
 fn widest_pair(groups: Groups) -> Width {
-  claim every pair in groups.pairs() { size(:test(pair)) + 2 <= result }
-  claim any pair in groups.pairs() { size(:test(pair)) + 2 == result }
+  claim every pair in groups.pairs() { size(:test(pair)) + brackets_length <= result }
+  claim any pair in groups.pairs() { size(:test(pair)) + brackets_length == result }
 
   pairs_of(groups).map(width_of).max() else panic("a group is never empty")
 }
@@ -312,7 +317,7 @@ fn refusal(demands: [Demand], limits: Limits) -> Reason? {
 }
 
 fn total_width(demands: [Demand], limits: Limits) -> Int {
-  limits.length - max(demands.size - 1, 0) * and_sign.size
+  limits.length - max(demands.size - 1, 0) * and_sign_length
 }
 
 // Either splits just the longest part, or shares the width evenly, whichever takes fewer searches.
@@ -378,7 +383,7 @@ fn piece_count(demand: Demand, width: Width) -> Int {
   for at, choice in demand.choices {
     invariant 0 <= count <= demand.choices[..at].sum(each => max(each.most_pieces, 1))
 
-    used += or_sign.size + choice.width
+    used += or_sign_length + choice.width
     if used > room {
       count += choice.piece_count(width)
       used = choice.width

@@ -5,7 +5,7 @@ import ./catalogs { Catalog, can_run }
 import ./combinations { product_in_two, product_is_bounded, product_of, ways }
 import ./dealing
 import ./logic { all_of, everything, is_everything, one_of, opposite }
-import ./printing { size, span_in_and, span_in_or }
+import ./printing { and_sign_length, or_sign_length, size, span_in_and, span_in_or }
 import ./query { Article, Groups, Query, holds }
 import ./sharing { Limits, Share, are_within, can_be_dealt }
 import ./stand_ins
@@ -179,13 +179,14 @@ fn pack(pieces: [Query], limits: Limits) -> List<Query> {
 fn count_that_fit(pieces: [Query], length: Int) -> Size {
   require pieces.size > 0
   claim 1 <= result <= pieces.size
-  claim result == 1 or pieces[..result].sum(span_in_or) - 4 <= length
+  claim result == 1 or pieces[..result].sum(span_in_or) - or_sign_length <= length
 
   var used = printing.choice_length(pieces[0])
   for count in 1..pieces.size {
-    invariant used == pieces[..count].sum(span_in_or) - 4 and (count == 1 or used <= length)
+    invariant used == pieces[..count].sum(span_in_or) - or_sign_length
+      and (count == 1 or used <= length)
 
-    used += printing.or_sign.size + printing.choice_length(pieces[count])
+    used += or_sign_length + printing.choice_length(pieces[count])
     if used > length { return count }
   }
 

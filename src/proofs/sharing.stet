@@ -19,7 +19,8 @@ spec fn ways_of(demands: [Demand], parts: [Query]) -> [Int] {
 spec fn stand_for(demands: [Demand], parts: [Query], end: Int) -> Bool {
   0 <= end <= parts.size
     and (every demand in demands { demand.is_for(parts) })
-    and demands.sum(demand => demand.least + 5) == parts[..end].sum(part => longest_way(part) + 5)
+    and demands.sum(demand => demand.least + and_sign_length)
+      == parts[..end].sum(part => longest_way(part) + and_sign_length)
     and product_of(ways_of(demands, parts)) == product_of(parts.map(part => ways(part))[..end])
     and every i in 0..end {
       is_everything(parts[i]) or any demand in demands { demand.index == i }
@@ -28,7 +29,7 @@ spec fn stand_for(demands: [Demand], parts: [Query], end: Int) -> Bool {
 
 // True if the parts fit together, however far each has to be split.
 spec fn can_all_be_kept(demands: [Demand], limits: Limits) -> Bool {
-  demands.sum(demand => demand.least + 5) - 5 <= limits.length
+  demands.sum(demand => demand.least + and_sign_length) - and_sign_length <= limits.length
     and product_of(demands.map(demand => max(demand.most_pieces(), 1))) <= limits.max_combinations
 }
 

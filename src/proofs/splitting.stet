@@ -22,7 +22,8 @@ spec fn has_one_part(covers: [Cover], limits: Limits) -> Bool {
 }
 
 spec fn fit_together(covers: [Cover], limits: Limits) -> Bool {
-  has_one_part(covers, limits) or covers.sum(cover => widest(cover.searches)) - 5 <= limits.length
+  has_one_part(covers, limits)
+    or covers.sum(cover => widest(cover.searches)) - and_sign_length <= limits.length
 }
 
 proof fn shares_add_up(covers: [Cover], shares: [Share], limits: Limits) {
