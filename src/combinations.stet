@@ -1,7 +1,7 @@
 // The combinations of a query, which are the ways to take one choice from each of its ORs.
 part proofs/combinations
 
-import ./printing { and_sign_length, operand_brackets, size }
+import ./printing { and_sign_length, operand_brackets, printed_length }
 import ./query { Article, Query, holds }
 
 // True if the query is just tests, joined by AND and OR.
@@ -33,7 +33,7 @@ pub spec fn longest_way(query: Query) -> Int {
   match query {
     :all_of(parts) => parts.sum(part => longest_way(part) + and_sign_length) - and_sign_length
     :one_of(choices) => largest(choices.map(choice => longest_way(choice)))
-    else => size(query) + operand_brackets(query)
+    else => printed_length(query) + operand_brackets(query)
   }
 }
 

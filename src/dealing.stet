@@ -35,7 +35,9 @@ pub fn deal(groups: Groups, length: Int) -> List<Query> {
 
   // The lefts get the room that all the rights leave, or half of it, or all that they can have.
   most = room - longest_right
-  ways = [room - rights_length, min(room / 2, most), most].map(width => tiles(groups, width, room))
+  ways = [room - rights_length, min(room / 2, most), most].map(
+    left_length => tiles(groups, left_length, room)
+  )
   fewest = ways.min_by(way => way.size) else panic("there are three ways")
   dealt = fewest.map(tile => tile.query())
   proof tiles_hold_the_pairs(groups, fewest, dealt)
@@ -44,10 +46,10 @@ pub fn deal(groups: Groups, length: Int) -> List<Query> {
 
 // Cuts the table of pairs into tiles. Each run of lefts goes with as many rights at a time as
 // there's room for beside it.
-fn tiles(groups: Groups, left_width: Int, room: Int) -> List<Groups> {
+fn tiles(groups: Groups, left_length: Int, room: Int) -> List<Groups> {
   claim is_tiled(groups, result)
 
-  runs(groups.lefts, left_width).flat_map(lefts => row(Groups { ..groups, lefts }, room))
+  runs(groups.lefts, left_length).flat_map(lefts => row(Groups { ..groups, lefts }, room))
 }
 
 fn row(groups: Groups, room: Int) -> List<Groups> {
@@ -56,8 +58,8 @@ fn row(groups: Groups, room: Int) -> List<Groups> {
   runs(groups.rights, room - group_length(groups.lefts)).map(rights => Groups { ..groups, rights })
 }
 
-// Cuts a group into runs of neighboring choices, each as long as fits in the width.
-fn runs(group: Group, width: Int) -> List<Group> {
+// Cuts a group into runs of neighboring choices, each as long as fits in the length.
+fn runs(group: Group, length: Int) -> List<Group> {
   claim every run in result {
     every choice in run { group.has(choice) }
   }
@@ -68,12 +70,12 @@ fn runs(group: Group, width: Int) -> List<Group> {
 
   var found = List<Group>(), start = 0, used = brackets_length - or_sign_length
   for at, choice in group {
-    length = group_length([choice])
-    used += or_sign_length + length
-    if used > width and at > start {
+    choice_length = group_length([choice])
+    used += or_sign_length + choice_length
+    if used > length and at > start {
       found.push(copy group[start..at])
       start = at
-      used = brackets_length + length
+      used = brackets_length + choice_length
     }
   }
 

@@ -2,7 +2,8 @@
 import ./catalogs { Catalog, can_run }
 import ./fallbacks { is_fetched }
 import ./printing {
-  and_sign_length, operand_brackets, or_sign_length, size, span_in_and, span_in_or,
+  and_sign_length, choice_length_with_sign, operand_brackets, or_sign_length, part_length_with_sign,
+  printed_length,
 }
 import ./query { Article, Groups, Query, Test, holds }
 import ./widening { asks_for, asks_no_more, is_made_of }
@@ -88,20 +89,20 @@ pub fn all_of(parts: [Query]) -> Query {
   }
 
   claim is_made_of(result, parts)
-  claim span_in_and(result) <= parts.sum(span_in_and)
+  claim part_length_with_sign(result) <= parts.sum(part_length_with_sign)
 
   claim if parts is [only] and only is not :all_of(_) { result == only }
 
   // Beside `*`, a part needs no brackets.
   claim if parts is [left, right] {
-    (not is_everything(left) or size(result) <= size(right))
-      and (not is_everything(right) or size(result) <= size(left))
+    (not is_everything(left) or printed_length(result) <= printed_length(right))
+      and (not is_everything(right) or printed_length(result) <= printed_length(left))
   }
 
   var flat = List<Query>()
   for at, part in parts {
-    invariant flat.sum(each => size(each) + operand_brackets(each) + and_sign_length)
-      == parts[..at].sum(span_in_and)
+    invariant flat.sum(each => printed_length(each) + operand_brackets(each) + and_sign_length)
+      == parts[..at].sum(part_length_with_sign)
     invariant if at == 1 { flat == parts_of(parts[0]) }
     invariant if at == 2 { flat == parts_of(parts[0]) + parts_of(parts[1]) }
     invariant every article: Article {
@@ -142,18 +143,23 @@ pub fn one_of(choices: [Query]) -> Query {
 
   claim is_made_of(result, choices)
   claim if choices.size > 0 {
-    is_everything(result) or size(result) <= choices.sum(span_in_or) - or_sign_length
+    is_everything(result)
+      or printed_length(result) <= choices.sum(choice_length_with_sign) - or_sign_length
   }
 
   // A choice that's alone needs no brackets.
   claim if choices is [only] {
-    size(result) <= size(only) and span_in_and(result) <= span_in_and(only)
+    printed_length(result) <= printed_length(only)
+      and part_length_with_sign(result) <= part_length_with_sign(only)
   }
 
   var flat = List<Query>()
   for at, choice in choices {
-    invariant flat.sum(span_in_or) <= choices[..at].sum(span_in_or)
-    invariant if at > 0 { choices[..at].sum(span_in_or) >= 9 or flat.size > 0 }
+    invariant flat.sum(choice_length_with_sign) <= choices[..at].sum(choice_length_with_sign)
+    invariant if at > 0 {
+      choices[..at].sum(choice_length_with_sign) >= 9 or flat.size > 0
+    }
+
     invariant if at == 1 {
       flat == choices_of(choices[0]) and not is_everything(choices[0])
     }
@@ -220,13 +226,13 @@ pub fn opposite(query: Query) -> Query {
 }
 
 // Taking an AND apart and joining it again makes it no longer.
-pub proof fn rejoined_size(query: Query) {
+pub proof fn rejoined_length(query: Query) {
   claim if parts_of(query) returns parts {
-    if all_of(parts) returns whole { size(whole) <= size(query) }
+    if all_of(parts) returns whole { printed_length(whole) <= printed_length(query) }
   }
 
   if query is :all_of(parts) {
-    prove parts.sum(span_in_and)
-      <= parts.sum(part => size(part) + operand_brackets(part) + and_sign_length)
+    prove parts.sum(part_length_with_sign)
+      <= parts.sum(part => printed_length(part) + operand_brackets(part) + and_sign_length)
   }
 }

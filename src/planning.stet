@@ -111,13 +111,14 @@ pub fn plan(original: Query, catalogs: [Catalog], max_combinations: Int) -> Plan
   // A catalog that can run the search gets it as one search, with no widening.
   claim every translation in result.translations {
     if can_run(translation.catalog, original)
-        and printing.size(original) <= (translation.catalog.max_length else Int.max_value()) {
+        and printing.printed_length(original)
+          <= (translation.catalog.max_length else Int.max_value()) {
       translation.searches.size == 1 and translation.widenings.is_empty()
     }
   }
 
   parts = logic.parts_of(original)
-  proof logic.rejoined_size(original)
+  proof logic.rejoined_length(original)
   translations = catalogs.map(catalog => translate(parts, catalog, max_combinations))
   Plan { translations, filter: local_filter(parts, translations) }
 }
@@ -202,7 +203,7 @@ spec fn enforces_the_rest(translation: Translation, parts: [Query]) -> Bool {
 fn translate(parts: [Query], catalog: Catalog, max_combinations: Int) -> Translation {
   claim result.catalog == catalog and can_run_all(catalog, result.searches)
   claim if catalog.max_length is some(most) {
-    every search in result.searches { printing.size(search) <= most }
+    every search in result.searches { printing.printed_length(search) <= most }
   }
 
   claim enforces_the_rest(result, parts)
@@ -226,7 +227,8 @@ fn translate(parts: [Query], catalog: Catalog, max_combinations: Int) -> Transla
   }
 
   claim if can_run_all(catalog, parts)
-      and printing.size(logic.all_of(parts)) <= (catalog.max_length else Int.max_value()) {
+      and printing.printed_length(logic.all_of(parts))
+        <= (catalog.max_length else Int.max_value()) {
     result.searches.size == 1 and result.widenings.is_empty()
   }
 

@@ -1,5 +1,11 @@
 // Writes a query in the query language. Catalogs disagree about precedence, so brackets set an OR
 // apart from any other operator. It relies only on `NOT a AND b` leaving b outside the NOT.
+//
+// A count of characters is always called a length, and its name says what it includes:
+// - A query's own length has no brackets around the whole.
+// - That of a part of an AND, a choice of an OR or any other operand includes the brackets that it
+//   needs there.
+// - Only a length `with_sign` includes the " AND " or " OR " that joins it to the next.
 part proofs/printing
 
 import ./query { Group, Phrase, Query, Term, Test }
@@ -14,25 +20,26 @@ pub const brackets_length = 2
 
 // How many characters a query is printed in. Sums of these stand for the text in the proofs that
 // a search fits.
-pub spec fn size(query: Query) -> Int {
+pub spec fn printed_length(query: Query) -> Int {
   claim result >= 0
 
   match query {
-    :test(test) => test_size(test)
-    :near_groups(groups) => group_size(groups.lefts)
+    :test(test) => printed_test_length(test)
+    :near_groups(groups) => printed_group_length(groups.lefts)
       + " NEAR/ ".size
       + signed_decimal(groups.gap).char_count()
-      + group_size(groups.rights)
-    :without(excluded) => "NOT ".size + size(excluded) + operand_brackets(excluded)
+      + printed_group_length(groups.rights)
+    :without(excluded) => "NOT ".size + printed_length(excluded) + operand_brackets(excluded)
     :all_of(parts) => if parts.size == 0 {
       1
     } else {
-      parts.sum(part => size(part) + operand_brackets(part) + and_sign_length) - and_sign_length
+      parts.sum(part => printed_length(part) + operand_brackets(part) + and_sign_length)
+        - and_sign_length
     }
     :one_of(choices) => if choices.size == 0 {
       "NOT *".size
     } else {
-      choices.sum(choice => size(choice) + choice_brackets(choice) + or_sign_length)
+      choices.sum(choice => printed_length(choice) + choice_brackets(choice) + or_sign_length)
         - or_sign_length
     }
   }
@@ -51,59 +58,63 @@ pub spec fn choice_brackets(query: Query) -> Int {
 }
 
 // The characters that a query adds to an AND, with a sign for each of its parts. `*` adds none.
-pub spec fn span_in_and(query: Query) -> Int {
+pub spec fn part_length_with_sign(query: Query) -> Int {
   claim result >= 0
 
   if query is :all_of(parts) {
-    parts.sum(part => size(part) + operand_brackets(part) + and_sign_length)
+    parts.sum(part => printed_length(part) + operand_brackets(part) + and_sign_length)
   } else {
-    size(query) + operand_brackets(query) + and_sign_length
+    printed_length(query) + operand_brackets(query) + and_sign_length
   }
 }
 
 // The most characters that a query adds to an OR, with its sign.
-pub spec fn span_in_or(query: Query) -> Int {
-  size(query) + choice_brackets(query) + or_sign_length
+pub spec fn choice_length_with_sign(query: Query) -> Int {
+  printed_length(query) + choice_brackets(query) + or_sign_length
 }
 
-spec fn test_size(test: Test) -> Int {
+spec fn printed_test_length(test: Test) -> Int {
   claim result >= 0
 
   match test {
-    :phrase(phrase) => phrase_size(phrase)
-    :near(left, right, gap) =>
-      phrase_size(left) + " NEAR/ ".size + signed_decimal(gap).char_count() + phrase_size(right)
+    :phrase(phrase) => printed_phrase_length(phrase)
+    :near(left, right, gap) => printed_phrase_length(left)
+      + " NEAR/ ".size
+      + signed_decimal(gap).char_count()
+      + printed_phrase_length(right)
     :subject(heading) => heading.char_count() + "[]".size
     :subject_tree(heading, _) => heading.char_count() + "[]+".size
   }
 }
 
-spec fn group_size(group: Group) -> Int {
+spec fn printed_group_length(group: Group) -> Int {
   claim result >= 0
 
   if group is [only] {
-    phrase_size(only)
+    printed_phrase_length(only)
   } else {
-    group.sum(phrase => phrase_size(phrase) + or_sign_length) - or_sign_length + brackets_length
+    group.sum(phrase => printed_phrase_length(phrase) + or_sign_length)
+      - or_sign_length
+      + brackets_length
   }
 }
 
-spec fn phrase_size(phrase: Phrase) -> Int {
+spec fn printed_phrase_length(phrase: Phrase) -> Int {
   claim result >= 0
 
   if phrase is [term] and (term.is_stem or term.word is not "and" | "or" | "not") {
-    term_size(term)
+    printed_term_length(term)
   } else {
-    phrase.sum(term => term_size(term) + 1) + 1
+    phrase.sum(term => printed_term_length(term) + 1) + 1
   }
 }
 
-spec fn term_size(term: Term) -> Int {
+spec fn printed_term_length(term: Term) -> Int {
   term.word.char_count() + if term.is_stem { 1 } else { 0 }
 }
 
 pub fn text(query: Query) -> Text {
-  claim result.char_count() == size(query)
+  claim result.char_count() == printed_length(query)
 
   match query {
     :test(test) => test_text(test)
@@ -121,21 +132,26 @@ pub fn text(query: Query) -> Text {
 
 // The characters that count toward a catalog's limit.
 pub fn length(query: Query) -> Int {
-  claim result == size(query)
+  claim result == printed_length(query)
 
   text(query).char_count()
 }
 
 // The same, for a query that stands beside an AND or after a NOT.
 pub fn operand_length(query: Query) -> Int {
-  claim result == size(query) + operand_brackets(query)
+  claim result == printed_length(query) + operand_brackets(query)
 
   operand_text(query).char_count()
 }
 
+// The same, for a query that's put into an AND. An AND inside an AND needs no brackets.
+pub fn part_length(query: Query) -> Int {
+  if query is :all_of(_) { length(query) } else { operand_length(query) }
+}
+
 // The same, for a query that stands beside an OR.
 pub fn choice_length(query: Query) -> Int {
-  claim result == size(query) + choice_brackets(query)
+  claim result == printed_length(query) + choice_brackets(query)
 
   choice_text(query).char_count()
 }
@@ -144,13 +160,13 @@ pub fn choice_length(query: Query) -> Int {
 pub fn group_length(group: Group) -> Int { group_text(group).char_count() }
 
 fn choice_text(query: Query) -> Text {
-  claim result.char_count() == size(query) + choice_brackets(query)
+  claim result.char_count() == printed_length(query) + choice_brackets(query)
 
   if query is :without(_) { "({text(query)})" } else { operand_text(query) }
 }
 
 fn operand_text(query: Query) -> Text {
-  claim result.char_count() == size(query) + operand_brackets(query)
+  claim result.char_count() == printed_length(query) + operand_brackets(query)
 
   match query {
     :test(:near(_, _, _)) | :near_groups(_) | :all_of(_) | :one_of(_) => "({text(query)})"
@@ -159,7 +175,7 @@ fn operand_text(query: Query) -> Text {
 }
 
 fn test_text(test: Test) -> Text {
-  claim result.char_count() == test_size(test)
+  claim result.char_count() == printed_test_length(test)
 
   match test {
     :phrase(phrase) => phrase_text(phrase)
@@ -170,13 +186,13 @@ fn test_text(test: Test) -> Text {
 }
 
 fn group_text(group: Group) -> Text {
-  claim result.char_count() == group_size(group)
+  claim result.char_count() == printed_group_length(group)
 
   if group is [only] { phrase_text(only) } else { "({joined(group.map(phrase_text), or_sign)})" }
 }
 
 fn phrase_text(phrase: Phrase) -> Text {
-  claim result.char_count() == phrase_size(phrase)
+  claim result.char_count() == printed_phrase_length(phrase)
 
   if phrase is [term] and (term.is_stem or term.word is not "and" | "or" | "not") {
     term_text(term)
@@ -186,7 +202,7 @@ fn phrase_text(phrase: Phrase) -> Text {
 }
 
 fn term_text(term: Term) -> Text {
-  claim result.char_count() == term_size(term)
+  claim result.char_count() == printed_term_length(term)
 
   if term.is_stem { "{term.word}*" } else { term.word }
 }

@@ -1,5 +1,6 @@
 // Shares one search's length among the parts of an AND. Each search has to hold a piece of every
 // part, so two parts that are split in 3 and in 4 take 12 searches.
+// src/printing.stet says what each kind of length includes.
 //
 // A poor choice here costs searches or widens them, but can't lose an article.
 part proofs/sharing
@@ -8,41 +9,42 @@ import ./combinations { is_plain, longest_way, product_of, ways }
 import ./dealing
 import ./logic { is_everything, pairs_of }
 import ./printing {
-  and_sign_length, brackets_length, operand_brackets, or_sign_length, size, span_in_and,
+  and_sign_length, brackets_length, operand_brackets, or_sign_length, part_length,
+  part_length_with_sign, printed_length,
 }
 import ./query { Groups, Query }
 import ./widening { Reason }
 
 pub data Limits {
-  length: Int,
+  length: Int,  // the most characters in a search, or in a piece of one
   max_combinations: Int,
   is_in_and: Bool = false,  // The pieces go into an AND, so any brackets around them count too.
 }
 
 pub type Share = room(Limits) | left_out(Reason)
 
-// A length inside an AND.
-type Width = Int where it >= 0
+// The length of a part, or of a piece of one. It includes any brackets, but no sign.
+type PartLength = Int where it >= 0
 
 // What a part needs.
 data Demand {
   index: Size,
-  whole: Width,           // its width if it isn't split
-  least: Width,           // the least width that it can be split into with nothing left out
+  whole: PartLength,      // its length if it isn't split
+  least: PartLength,      // the least length that it can be split into with nothing left out
   choices: List<Choice>,  // the things that it joins with OR
 } where least <= whole
 
 data Choice {
-  width: Width,      // with any brackets that it needs beside an OR
-  lone_width: Int,   // its width if it's a piece by itself
-  most_pieces: Int,  // how many it takes if it's multiplied out in full
-  groups: Groups?,   // if it's a NEAR between them
+  length: PartLength,  // with any brackets that it needs beside an OR
+  lone_length: Int,    // its length if it's a piece by itself
+  most_pieces: Int,    // how many it takes if it's multiplied out in full
+  groups: Groups?,     // if it's a NEAR between them
 } where most_pieces >= 0
 
-fn Choice.new(query: Query, width: Width) -> Choice {
+fn Choice.new(query: Query, length: PartLength) -> Choice {
   Choice {
-    width,
-    lone_width: width_of(query),
+    length,
+    lone_length: part_length(query),
     most_pieces: combinations.count(query) else Int.max_value(),
     groups: if query is :near_groups(groups) { groups } else { none },
   }
@@ -51,7 +53,11 @@ fn Choice.new(query: Query, width: Width) -> Choice {
 // True if the query is short enough. There's always room for `*`, as no search is shorter.
 pub spec fn Limits.has_room_for(self, query: Query) -> Bool {
   is_everything(query)
-    or (if @is_in_and { span_in_and(query) - and_sign_length } else { size(query) }) <= @length
+    or (if @is_in_and {
+      part_length_with_sign(query) - and_sign_length
+    } else {
+      printed_length(query)
+    }) <= @length
 }
 
 // True if the query is plain, and its combinations each fit and are few enough.
@@ -67,7 +73,7 @@ pub spec fn Limits.can_multiply_parts(self, parts: [Query]) -> Bool {
 }
 
 // The most characters that a part may add to the AND, with its sign.
-pub spec fn Share.span(self) -> Int {
+pub spec fn Share.length_with_sign(self) -> Int {
   if self is :room(room) { max(room.length + and_sign_length, 0) } else { 0 }
 }
 
@@ -77,7 +83,7 @@ pub spec fn are_within(shares: [Share], limits: Limits) -> Bool {
     if share is :room(room) { room == limits }
   }
 
-  is_divided = shares.sum(share => share.span()) - and_sign_length <= limits.length
+  is_divided = shares.sum(share => share.length_with_sign()) - and_sign_length <= limits.length
     and every share in shares {
       if share is :room(room) { room.is_in_and }
     }
@@ -85,28 +91,28 @@ pub spec fn are_within(shares: [Share], limits: Limits) -> Bool {
   is_alone or is_divided
 }
 
-// True for a single test, or an OR of them, if each test fits in the width, with any brackets.
+// True for a single test, or an OR of them, if each test fits in the length, with any brackets.
 // Groups count as the OR of their pairs.
-pub spec fn can_be_dealt(query: Query, width: Int) -> Bool {
+pub spec fn can_be_dealt(query: Query, length: Int) -> Bool {
   if query is :one_of(choices) {
-    choices.size > 0 and every choice in choices { is_test_within(choice, width) }
+    choices.size > 0 and every choice in choices { is_test_within(choice, length) }
   } else {
-    is_test_within(query, width)
+    is_test_within(query, length)
   }
 }
 
-spec fn is_test_within(query: Query, width: Int) -> Bool {
+spec fn is_test_within(query: Query, length: Int) -> Bool {
   if query is :near_groups(groups) {
-    return every pair in groups.pairs() { size(:test(pair)) + brackets_length <= width }
+    return every pair in groups.pairs() { printed_length(:test(pair)) + brackets_length <= length }
   }
 
-  query is :test(_) and size(query) + operand_brackets(query) <= width
+  query is :test(_) and printed_length(query) + operand_brackets(query) <= length
 }
 
 pub fn Limits.fits(self, query: Query) -> Bool {
   claim is_everything(query) or result == @has_room_for(query)
 
-  (if @is_in_and { width_of(query) } else { printing.length(query) }) <= @length
+  (if @is_in_and { part_length(query) } else { printing.length(query) }) <= @length
 }
 
 // The length that's left for an OR or a NEAR, inside any brackets that it needs.
@@ -155,7 +161,7 @@ pub fn shares(parts: [Query], limits: Limits) -> List<Share> {
         and every i in 1..kept.size { kept[i].index != 0 }
     }
 
-    invariant kept.is_empty() or kept.sum(each => each.least) <= total_width(kept, limits)
+    invariant kept.is_empty() or kept.sum(each => each.least) <= length_for_parts(kept, limits)
     invariant every share in result { share is :left_out(reason) and reason.is_length() }
     invariant if limits.can_multiply_parts(parts) {
       kept == demands[..at] and first_too_long is none
@@ -169,36 +175,36 @@ pub fn shares(parts: [Query], limits: Limits) -> List<Share> {
     if reason == :too_long and first_too_long is none { first_too_long = demand.index }
   }
 
-  var indexes = kept.map(demand => demand.index), widths = best_widths(kept, limits)
+  var indexes = kept.map(demand => demand.index), lengths = best_lengths(kept, limits)
 
   // If there's room to spare, some of a part that's too long is better than none of it.
-  spare = limits.length - widths.sum() - kept.size * and_sign_length
+  spare = limits.length - lengths.sum() - kept.size * and_sign_length
   if first_too_long is some(index) and spare > 0 {
     indexes.push(index)
-    widths.push(spare)
+    lengths.push(spare)
   }
 
-  give_room(edit result, indexes, widths, limits)
-  proof each_has_room(result, demands, indexes, widths, parts, limits)
+  give_room(edit result, indexes, lengths, limits)
+  proof each_has_room(result, demands, indexes, lengths, parts, limits)
   result
 }
 
-// Gives the part at each index its width.
-fn give_room(edit shares: List<Share>, indexes: [Size], widths: [Int], limits: Limits) {
+// Gives the part at each index its length.
+fn give_room(edit shares: List<Share>, indexes: [Size], lengths: [Int], limits: Limits) {
   proved require every share in shares { share is :left_out(_) }
-  proved require widths.size == indexes.size and every width in widths { width >= 0 }
-  proved require widths.is_empty()
-    or widths.sum() + and_sign_length * (widths.size - 1) <= limits.length
+  proved require lengths.size == indexes.size and every length in lengths { length >= 0 }
+  proved require lengths.is_empty()
+    or lengths.sum() + and_sign_length * (lengths.size - 1) <= limits.length
   claim shares.size == old shares.size and are_within(shares, limits)
   claim every i in 0..shares.size { shares[i] is :room(_) or shares[i] == (old shares)[i] }
 
   claim if indexes.size > 0 and every i in 1..indexes.size { indexes[i] != indexes[0] } {
     indexes[0] < shares.size
       and shares[indexes[0]] is :room(room)
-      and (room == limits or room.length == widths[0])
+      and (room == limits or room.length == lengths[0])
   }
 
-  claim every index in indexes { has_its_room(shares, index, indexes, widths, limits) }
+  claim every index in indexes { has_its_room(shares, index, indexes, lengths, limits) }
 
   // A part that's alone in its searches keeps the limits of the whole.
   if indexes is [only] {
@@ -207,32 +213,30 @@ fn give_room(edit shares: List<Share>, indexes: [Size], widths: [Int], limits: L
   }
 
   for at, index in indexes {
-    invariant shares.sum(share => share.span()) <= widths[..at].sum() + and_sign_length * at
+    invariant shares.sum(share => share.length_with_sign())
+      <= lengths[..at].sum() + and_sign_length * at
     invariant every share in shares {
       if share is :room(room) { room.is_in_and and at > 0 }
     }
 
     invariant if at > 0 and every i in 1..indexes.size { indexes[i] != indexes[0] } {
-      indexes[0] < shares.size and shares[indexes[0]] is :room(room) and room.length == widths[0]
+      indexes[0] < shares.size and shares[indexes[0]] is :room(room) and room.length == lengths[0]
     }
 
-    shares[index] = :room(limits.for_part(widths[at]))
+    shares[index] = :room(limits.for_part(lengths[at]))
   }
 }
 
-fn Limits.for_part(self, width: Int) -> Limits { Limits { ..self, length: width, is_in_and: true } }
-
-// An AND inside an AND needs no brackets.
-fn width_of(part: Query) -> Int {
-  if part is :all_of(_) { printing.length(part) } else { printing.operand_length(part) }
+fn Limits.for_part(self, length: Int) -> Limits {
+  Limits { ..self, length: length, is_in_and: true }
 }
 
 fn ranked_demands(parts: [Query]) -> List<Demand> {
-  claim every width: Int {
-    if parts.size > 0 and can_be_dealt(parts[0], width) {
+  claim every length: Int {
+    if parts.size > 0 and can_be_dealt(parts[0], length) {
       result.size > 0
         and result[0].index == 0
-        and result[0].least <= width
+        and result[0].least <= length
         and can_be_dealt(parts[0], result[0].least)
         and every i in 1..result.size { result[i].index != 0 }
     }
@@ -244,11 +248,11 @@ fn ranked_demands(parts: [Query]) -> List<Demand> {
   var demands = List<Demand>(), exclusions = List<Demand>()
   for index, part in parts {
     invariant if index == 0 { demands.is_empty() and exclusions.is_empty() }
-    invariant every width: Int {
-      if index > 0 and can_be_dealt(parts[0], width) {
+    invariant every length: Int {
+      if index > 0 and can_be_dealt(parts[0], length) {
         demands.size > 0
           and demands[0].index == 0
-          and demands[0].least <= width
+          and demands[0].least <= length
           and can_be_dealt(parts[0], demands[0].least)
           and (every i in 1..demands.size { demands[i].index != 0 })
           and every each in exclusions { each.index != 0 }
@@ -259,14 +263,14 @@ fn ranked_demands(parts: [Query]) -> List<Demand> {
 
     proof next_part(demands, parts, index)
     if is_everything(part) { continue }
-    whole = width_of(part)
+    whole = part_length(part)
     choices: List<Choice> = if part is :one_of(each) {
       each.map(choice => Choice(choice, printing.choice_length(choice)))
     } else {
       [Choice(part, whole)]
     }
 
-    demand = Demand { index, whole, least: least_width(part), choices }
+    demand = Demand { index, whole, least: least_length(part), choices }
     prove if is_plain(part) { demand.is_for(parts) }
     if part.only_excludes() { exclusions.push(demand) } else { demands.push(demand) }
   }
@@ -274,40 +278,40 @@ fn ranked_demands(parts: [Query]) -> List<Demand> {
   demands + exclusions
 }
 
-fn least_width(query: Query) -> Width {
+fn least_length(query: Query) -> PartLength {
   claim if is_plain(query) { result == longest_way(query) }
-  claim if query is :test(_) { result == size(query) + operand_brackets(query) }
-  claim every width: Int {
-    if can_be_dealt(query, width) { result <= width and can_be_dealt(query, result) }
+  claim if query is :test(_) { result == printed_length(query) + operand_brackets(query) }
+  claim every length: Int {
+    if can_be_dealt(query, length) { result <= length and can_be_dealt(query, result) }
   }
 
   match query {
-    :test(_) | :without(_) => width_of(query)
-    :near_groups(groups) => widest_pair(groups)
-    :all_of(_) if is_everything(query) => width_of(query)
-    :all_of(parts) => parts.sum(part => least_width(part) + and_sign_length) - and_sign_length
-    :one_of(choices) => choices.map(least_width).max() else width_of(query)
+    :test(_) | :without(_) => part_length(query)
+    :near_groups(groups) => longest_pair_length(groups)
+    :all_of(_) if is_everything(query) => part_length(query)
+    :all_of(parts) => parts.sum(part => least_length(part) + and_sign_length) - and_sign_length
+    :one_of(choices) => choices.map(least_length).max() else part_length(query)
   }
 }
 
-fn widest_pair(groups: Groups) -> Width {
-  claim every pair in groups.pairs() { size(:test(pair)) + brackets_length <= result }
-  claim any pair in groups.pairs() { size(:test(pair)) + brackets_length == result }
+fn longest_pair_length(groups: Groups) -> PartLength {
+  claim every pair in groups.pairs() { printed_length(:test(pair)) + brackets_length <= result }
+  claim any pair in groups.pairs() { printed_length(:test(pair)) + brackets_length == result }
 
-  pairs_of(groups).map(width_of).max() else panic("a group is never empty")
+  pairs_of(groups).map(part_length).max() else panic("a group is never empty")
 }
 
 // Says why these parts can't all be kept, if they can't.
 fn refusal(demands: [Demand], limits: Limits) -> Reason? {
   claim if demands is [only] and only.least <= limits.length { result is none }
   claim if result is none {
-    demands.sum(demand => demand.least) <= total_width(demands, limits)
+    demands.sum(demand => demand.least) <= length_for_parts(demands, limits)
   }
 
   claim if demands.size > 0 and can_all_be_kept(demands, limits) { result is none }
 
-  if demands.sum(demand => demand.least) > total_width(demands, limits) { return :too_long }
-  counts = piece_counts(demands, best_widths(demands, limits))
+  if demands.sum(demand => demand.least) > length_for_parts(demands, limits) { return :too_long }
+  counts = piece_counts(demands, best_lengths(demands, limits))
   spec bounds = demands.map(demand => max(demand.most_pieces(), 1))
   prove every n in 0..=counts.size { 0 <= product_of(counts[..n]) <= product_of(bounds) } by {
     combinations.product_is_bounded(counts[..n], bounds)
@@ -316,87 +320,88 @@ fn refusal(demands: [Demand], limits: Limits) -> Reason? {
   if limits.allows(counts) { none } else { :too_many_searches }
 }
 
-fn total_width(demands: [Demand], limits: Limits) -> Int {
+// The length that's left once the signs between the parts are taken out.
+fn length_for_parts(demands: [Demand], limits: Limits) -> Int {
   limits.length - max(demands.size - 1, 0) * and_sign_length
 }
 
-// Either splits just the longest part, or shares the width evenly, whichever takes fewer searches.
-fn best_widths(demands: [Demand], limits: Limits) -> List<Int> {
+// Either splits just the longest part, or shares the length evenly, whichever takes fewer searches.
+fn best_lengths(demands: [Demand], limits: Limits) -> List<Int> {
   claim result.size == demands.size and every i in 0..demands.size { result[i] >= demands[i].least }
-  claim if demands.sum(demand => demand.least) <= total_width(demands, limits) {
-    result.sum() <= total_width(demands, limits)
+  claim if demands.sum(demand => demand.least) <= length_for_parts(demands, limits) {
+    result.sum() <= length_for_parts(demands, limits)
   }
 
-  total = total_width(demands, limits)
-  var widths: List<Int> = demands.map(demand => demand.whole)
-  excess = widths.sum() - total
-  if excess <= 0 { return widths }
+  total = length_for_parts(demands, limits)
+  var lengths: List<Int> = demands.map(demand => demand.whole)
+  excess = lengths.sum() - total
+  if excess <= 0 { return lengths }
 
-  even = even_widths(demands, total)
+  even = even_lengths(demands, total)
   longest = demands.find_max_by(demand => demand.whole) else return even
-  widths[longest] -= excess
-  if widths[longest] < demands[longest].least { return even }
+  lengths[longest] -= excess
+  if lengths[longest] < demands[longest].least { return even }
 
   even_counts = piece_counts(demands, even)
   is_even_better = limits.allows(even_counts)
     and product(even_counts) is some(searches)
-    and searches < piece_count(demands[longest], widths[longest])
-  if is_even_better { even } else { widths }
+    and searches < piece_count(demands[longest], lengths[longest])
+  if is_even_better { even } else { lengths }
 }
 
-// Gives every part the same width, except that none gets less than it needs or more than it can
+// Gives every part the same length, except that none gets less than it needs or more than it can
 // use.
-fn even_widths(demands: [Demand], total: Int) -> List<Int> {
+fn even_lengths(demands: [Demand], total: Int) -> List<Int> {
   claim result.size == demands.size and every i in 0..demands.size { result[i] >= demands[i].least }
   claim if demands.sum(demand => demand.least) <= total { result.sum() <= total }
 
   var low = 0, high = total
   while low < high {
-    // `low` only rises to a level whose widths fit.
+    // `low` only rises to a level whose lengths fit.
     invariant low == 0 or demands.sum(demand => min(max(low, demand.least), demand.whole)) <= total
 
     middle = high - (high - low) / 2
-    if widths_at(demands, middle).sum() <= total { low = middle } else { high = middle - 1 }
+    if lengths_at(demands, middle).sum() <= total { low = middle } else { high = middle - 1 }
   }
 
-  widths_at(demands, low)
+  lengths_at(demands, low)
 }
 
-fn widths_at(demands: [Demand], level: Int) -> List<Int> {
+fn lengths_at(demands: [Demand], level: Int) -> List<Int> {
   claim result.size == demands.size and every i in 0..demands.size { result[i] >= demands[i].least }
   claim result.sum() == demands.sum(demand => min(max(level, demand.least), demand.whole))
 
   demands.map(demand => level.clamp(demand.least, demand.whole))
 }
 
-fn piece_counts(demands: [Demand], widths: [Int]) -> List<Int> {
-  List.filled_by(demands.size, at => piece_count(demands[at], widths[at]))
+fn piece_counts(demands: [Demand], lengths: [Int]) -> List<Int> {
+  List.filled_by(demands.size, at => piece_count(demands[at], lengths[at]))
 }
 
 // This is exact for an OR whose choices each fit, and otherwise an estimate.
-fn piece_count(demand: Demand, width: Width) -> Int {
+fn piece_count(demand: Demand, length: PartLength) -> Int {
   claim 0 <= result <= max(demand.most_pieces(), 1)
 
-  if width >= demand.whole { return 1 }
-  room = width - brackets_length
+  if length >= demand.whole { return 1 }
+  room = length - brackets_length
   var count = 0, used = room
   for at, choice in demand.choices {
     invariant 0 <= count <= demand.choices[..at].sum(each => max(each.most_pieces, 1))
 
-    used += or_sign_length + choice.width
+    used += or_sign_length + choice.length
     if used > room {
-      count += choice.piece_count(width)
-      used = choice.width
+      count += choice.piece_count(length)
+      used = choice.length
     }
   }
 
   count
 }
 
-fn Choice.piece_count(self, width: Int) -> Int {
-  if @lone_width <= width { return 1 }
-  estimate = @groups.map(groups => dealing.deal(groups, width - brackets_length).size)
-    else @width.ceil_div(width)
+fn Choice.piece_count(self, length: Int) -> Int {
+  if @lone_length <= length { return 1 }
+  estimate = @groups.map(groups => dealing.deal(groups, length - brackets_length).size)
+    else @length.ceil_div(length)
   min(estimate, @most_pieces)
 }
 

@@ -5,7 +5,9 @@ import ./catalogs { Catalog, can_run }
 import ./combinations { product_in_two, product_is_bounded, product_of, ways }
 import ./dealing
 import ./logic { all_of, everything, is_everything, one_of, opposite }
-import ./printing { and_sign_length, or_sign_length, size, span_in_and, span_in_or }
+import ./printing {
+  and_sign_length, choice_length_with_sign, or_sign_length, part_length_with_sign, printed_length,
+}
 import ./query { Article, Groups, Query, holds }
 import ./sharing { Limits, Share, are_within, can_be_dealt }
 import ./stand_ins
@@ -179,11 +181,11 @@ fn pack(pieces: [Query], limits: Limits) -> List<Query> {
 fn count_that_fit(pieces: [Query], length: Int) -> Size {
   require pieces.size > 0
   claim 1 <= result <= pieces.size
-  claim result == 1 or pieces[..result].sum(span_in_or) - or_sign_length <= length
+  claim result == 1 or pieces[..result].sum(choice_length_with_sign) - or_sign_length <= length
 
   var used = printing.choice_length(pieces[0])
   for count in 1..pieces.size {
-    invariant used == pieces[..count].sum(span_in_or) - or_sign_length
+    invariant used == pieces[..count].sum(choice_length_with_sign) - or_sign_length
       and (count == 1 or used <= length)
 
     used += or_sign_length + printing.choice_length(pieces[count])
@@ -316,8 +318,11 @@ fn multiply(covers: [Cover]) -> List<Query> {
     }
   }
 
-  claim widest(result) <= covers.sum(cover => widest(cover.searches))
-  claim if covers.count(cover => widest(cover.searches) > 0) == 0 { widest(result) == 0 }
+  claim max_length_with_sign(result) <= covers.sum(cover => max_length_with_sign(cover.searches))
+  claim if covers.count(cover => max_length_with_sign(cover.searches) > 0) == 0 {
+    max_length_with_sign(result) == 0
+  }
+
   claim every limits: Limits {
     if has_one_part(covers, limits) { all_fit(result, limits) }
   }
@@ -342,10 +347,10 @@ fn pair_up(lefts: [Query], rights: [Query]) -> List<Query> {
   }
 
   claim result.size == lefts.size * rights.size
-  claim widest(result) <= widest(lefts) + widest(rights)
+  claim max_length_with_sign(result) <= max_length_with_sign(lefts) + max_length_with_sign(rights)
   claim every limits: Limits {
-    if (widest(lefts) == 0 and all_fit(rights, limits))
-        or (widest(rights) == 0 and all_fit(lefts, limits)) {
+    if (max_length_with_sign(lefts) == 0 and all_fit(rights, limits))
+        or (max_length_with_sign(rights) == 0 and all_fit(lefts, limits)) {
       all_fit(result, limits)
     }
   }

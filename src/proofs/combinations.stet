@@ -8,12 +8,12 @@ pub spec fn product_of(counts: [Int]) -> Int {
   product_of(counts[..counts.size - 1]) * last
 }
 
-spec fn largest(widths: [Int]) -> Int {
-  claim result >= 0 and every width in widths { width <= result }
-  claim result == 0 or widths.has(result)
+spec fn largest(lengths: [Int]) -> Int {
+  claim result >= 0 and every length in lengths { length <= result }
+  claim result == 0 or lengths.has(result)
 
-  last = widths.last() else return 0
-  max(largest(widths[..widths.size - 1]), last)
+  last = lengths.last() else return 0
+  max(largest(lengths[..lengths.size - 1]), last)
 }
 
 // True if each count has a bound, and is within it.

@@ -45,17 +45,17 @@ proof fn first_ones_can_be_kept(demands: [Demand], end: Int, parts: [Query], lim
   )
 }
 
-// True if the part at the index has at least a width that's listed for it.
+// True if the part at the index has at least a length that's listed for it.
 spec fn has_its_room(
   shares: [Share],
   index: Size,
   indexes: [Size],
-  widths: [Int],
+  lengths: [Int],
   limits: Limits,
 ) -> Bool {
   shares.get(index) is some(:room(room))
     and room.max_combinations == limits.max_combinations
-    and any at, width in widths { indexes.get(at) == index and width <= room.length }
+    and any at, length in lengths { indexes.get(at) == index and length <= room.length }
 }
 
 proof fn next_part(demands: [Demand], parts: [Query], at: Int) {
@@ -79,7 +79,7 @@ proof fn each_has_room(
   shares: [Share],
   demands: [Demand],
   indexes: [Size],
-  widths: [Int],
+  lengths: [Int],
   parts: [Query],
   limits: Limits,
 ) {
@@ -87,15 +87,15 @@ proof fn each_has_room(
     if limits.can_multiply_parts(parts)
         and stand_for(demands, parts, parts.size)
         and indexes == demands.map(demand => demand.index)
-        and widths.size == demands.size
-        and (every at, demand in demands { demand.least <= widths[at] })
-        and (every index in indexes { has_its_room(shares, index, indexes, widths, limits) })
+        and lengths.size == demands.size
+        and (every at, demand in demands { demand.least <= lengths[at] })
+        and (every index in indexes { has_its_room(shares, index, indexes, lengths, limits) })
         and not is_everything(parts[i]) {
       shares.get(i) is some(:room(room)) and room.can_multiply_out(parts[i])
     }
   } by {
     prove every each in parts.map(part => ways(part)) { each >= 1 }
     combinations.next_factor(parts.map(part => ways(part)), i)
-    prove has_its_room(shares, i, indexes, widths, limits)
+    prove has_its_room(shares, i, indexes, lengths, limits)
   }
 }

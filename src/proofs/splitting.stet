@@ -3,27 +3,31 @@
 part of splitting
 
 // The most that any of the searches adds to an AND. That's 0 if they're all `*`.
-spec fn widest(searches: [Query]) -> Int {
-  claim result >= 0 and every search in searches { span_in_and(search) <= result }
-  claim result == 0 or any search in searches { span_in_and(search) == result }
+spec fn max_length_with_sign(searches: [Query]) -> Int {
+  claim result >= 0 and every search in searches { part_length_with_sign(search) <= result }
+  claim result == 0 or any search in searches { part_length_with_sign(search) == result }
 
   last = searches.last() else return 0
-  max(widest(searches[..searches.size - 1]), span_in_and(last))
+  max(max_length_with_sign(searches[..searches.size - 1]), part_length_with_sign(last))
 }
 
 spec fn keeps_to(cover: Cover, share: Share) -> Bool {
-  if share is :room(room) { all_fit(cover.searches, room) } else { widest(cover.searches) == 0 }
+  if share is :room(room) {
+    all_fit(cover.searches, room)
+  } else {
+    max_length_with_sign(cover.searches) == 0
+  }
 }
 
 // True if all the covers but one are just `*`, and that one's searches fit.
 spec fn has_one_part(covers: [Cover], limits: Limits) -> Bool {
-  covers.count(cover => widest(cover.searches) > 0) <= 1
+  covers.count(cover => max_length_with_sign(cover.searches) > 0) <= 1
     and every cover in covers { all_fit(cover.searches, limits) }
 }
 
 spec fn fit_together(covers: [Cover], limits: Limits) -> Bool {
   has_one_part(covers, limits)
-    or covers.sum(cover => widest(cover.searches)) - and_sign_length <= limits.length
+    or covers.sum(cover => max_length_with_sign(cover.searches)) - and_sign_length <= limits.length
 }
 
 proof fn shares_add_up(covers: [Cover], shares: [Share], limits: Limits) {
@@ -32,19 +36,23 @@ proof fn shares_add_up(covers: [Cover], shares: [Share], limits: Limits) {
   claim fit_together(covers, limits)
 
   prove every n in 0..=covers.size {
-    covers[..n].count(cover => widest(cover.searches) > 0)
+    covers[..n].count(cover => max_length_with_sign(cover.searches) > 0)
       <= shares[..n].count(share => share is :room(_))
   }
 
   if every share in shares {
     if share is :room(room) { room.is_in_and }
   } {
-    prove every i in 0..covers.size { widest(covers[i].searches) <= shares[i].span() }
-    prove covers.sum(cover => widest(cover.searches)) <= shares.sum(share => share.span())
+    prove every i in 0..covers.size {
+      max_length_with_sign(covers[i].searches) <= shares[i].length_with_sign()
+    }
+
+    prove covers.sum(cover => max_length_with_sign(cover.searches))
+      <= shares.sum(share => share.length_with_sign())
   }
 }
 
-proof fn pieces_stand_for_groups(groups: Groups, pieces: List<Query>, width: Int) {
+proof fn pieces_stand_for_groups(groups: Groups, pieces: List<Query>, length: Int) {
   require dealing.is_dealt(groups, pieces)
   claim every article: Article {
     holds(:one_of(pieces), article) == holds(:near_groups(groups), article)
@@ -55,7 +63,7 @@ proof fn pieces_stand_for_groups(groups: Groups, pieces: List<Query>, width: Int
   }
 
   claim every catalog: Catalog { asks_no_more(:one_of(pieces), :near_groups(groups), catalog) }
-  claim if can_be_dealt(:near_groups(groups), width) { can_be_dealt(:one_of(pieces), width) }
+  claim if can_be_dealt(:near_groups(groups), length) { can_be_dealt(:one_of(pieces), length) }
 
   prove every article: Article {
     holds(:one_of(pieces), article) == holds(:near_groups(groups), article)
