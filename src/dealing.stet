@@ -35,10 +35,10 @@ pub fn deal(groups: Groups, length: Int) -> List<Query> {
 
   // The lefts get the room that all the rights leave, or half of it, or all that they can have.
   most = room - longest_right
-  ways = [room - rights_length, min(room / 2, most), most].map(
+  tilings = [room - rights_length, min(room / 2, most), most].map(
     left_length => tiles(groups, left_length, room)
   )
-  fewest = ways.min_by(way => way.size) else panic("there are three ways")
+  fewest = tilings.min_by(tiling => tiling.size) else panic("there are three tilings")
   dealt = fewest.map(tile => tile.query())
   proof tiles_hold_the_pairs(groups, fewest, dealt)
   dealt

@@ -243,27 +243,27 @@ fn translate(parts: [Query], catalog: Catalog, max_combinations: Int) -> Transla
   limits = Limits { length: catalog.max_length else Int.max_value(), max_combinations }
   adapted = parts.map(part => adapting.adapt(part, catalog))
   queries = adapted.map(part => part.query)
-  product = splitting.split_and(queries, limits)
+  cover = splitting.split_and(queries, limits)
   prove every i in 0..parts.size { adapting.is_forced(adapted[i], parts[i], catalog) }
   prove every i in 0..parts.size {
-    every widening in product.widenings_by_part[i] {
+    every widening in cover.widenings_by_part[i] {
       widening.reason.is_length() and catalog.max_length is not none
     }
   }
 
   widenings_by_part =
-    List.filled_by(parts.size, i => adapted[i].widenings + product.widenings_by_part[i])
+    List.filled_by(parts.size, i => adapted[i].widenings + cover.widenings_by_part[i])
   widenings = widenings_by_part.flat_map(each => each)
   prove every i in 0..parts.size { all_loosen(widenings_by_part[i], parts[i], catalog) }
   prove every i in 0..parts.size {
-    every widening in product.widenings_by_part[i] { widenings.has(widening) }
+    every widening in cover.widenings_by_part[i] { widenings.has(widening) }
   }
 
-  prove is_cut_short(widenings) == any each in product.widenings_by_part { not each.is_empty() }
+  prove is_cut_short(widenings) == any each in cover.widenings_by_part { not each.is_empty() }
 
   Translation {
     catalog,
-    searches: product.searches,
+    searches: cover.searches,
     widenings,
     is_part_widened: widenings_by_part.map(each => not each.is_empty()),
   }

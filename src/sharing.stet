@@ -5,7 +5,9 @@
 // A poor choice here costs searches or widens them, but can't lose an article.
 part proofs/sharing
 
-import ./combinations { is_plain, longest_way, product_of, ways }
+import ./combinations {
+  checked_product, combination_count, is_plain, max_combination_length, product_of,
+}
 import ./dealing
 import ./logic { is_everything, pairs_of }
 import ./printing {
@@ -62,14 +64,17 @@ pub spec fn Limits.has_room_for(self, query: Query) -> Bool {
 
 // True if the query is plain, and its combinations each fit and are few enough.
 pub spec fn Limits.can_multiply_out(self, query: Query) -> Bool {
-  is_plain(query) and longest_way(query) <= @length and ways(query) <= @max_combinations
+  is_plain(query)
+    and max_combination_length(query) <= @length
+    and combination_count(query) <= @max_combinations
 }
 
 // The same for the parts of an AND, of which some may be `*`.
 pub spec fn Limits.can_multiply_parts(self, parts: [Query]) -> Bool {
   (every part in parts { is_everything(part) or is_plain(part) })
-    and parts.sum(part => longest_way(part) + and_sign_length) - and_sign_length <= @length
-    and product_of(parts.map(part => ways(part))) <= @max_combinations
+    and parts.sum(part => max_combination_length(part) + and_sign_length) - and_sign_length
+      <= @length
+    and product_of(parts.map(part => combination_count(part))) <= @max_combinations
 }
 
 // The most characters that a part may add to the AND, with its sign.
@@ -127,7 +132,8 @@ pub fn Limits.allows(self, counts: [Int]) -> Bool {
     result
   }
 
-  counts.count(count => count > 1) <= 1 or (product(counts) is some(n) and n <= @max_combinations)
+  counts.count(count => count > 1) <= 1
+    or (checked_product(counts) is some(n) and n <= @max_combinations)
 }
 
 // Parts are kept in the order that they were written. Exclusions come last, as they seldom remove
@@ -279,7 +285,7 @@ fn ranked_demands(parts: [Query]) -> List<Demand> {
 }
 
 fn least_length(query: Query) -> PartLength {
-  claim if is_plain(query) { result == longest_way(query) }
+  claim if is_plain(query) { result == max_combination_length(query) }
   claim if query is :test(_) { result == printed_length(query) + operand_brackets(query) }
   claim every length: Int {
     if can_be_dealt(query, length) { result <= length and can_be_dealt(query, result) }
@@ -344,7 +350,7 @@ fn best_lengths(demands: [Demand], limits: Limits) -> List<Int> {
 
   even_counts = piece_counts(demands, even)
   is_even_better = limits.allows(even_counts)
-    and product(even_counts) is some(searches)
+    and checked_product(even_counts) is some(searches)
     and searches < piece_count(demands[longest], lengths[longest])
   if is_even_better { even } else { lengths }
 }
@@ -403,21 +409,4 @@ fn Choice.piece_count(self, length: Int) -> Int {
   estimate = @groups.map(groups => dealing.deal(groups, length - brackets_length).size)
     else @length.ceil_div(length)
   min(estimate, @most_pieces)
-}
-
-// Returns none if the product is too large for an Int.
-fn product(counts: [Int]) -> Int? {
-  claim if every n in 0..=counts.size { 0 <= product_of(counts[..n]) <= Int.max_value() } {
-    result is some(n) and n == product_of(counts)
-  }
-
-  var total = 1
-  for at, count in counts {
-    invariant total == product_of(counts[..at])
-
-    proof combinations.next_factor(counts, at)
-    total = try total.checked_mul(count)
-  }
-
-  total
 }

@@ -2,7 +2,7 @@
 part proofs/splitting
 
 import ./catalogs { Catalog, can_run }
-import ./combinations { product_in_two, product_is_bounded, product_of, ways }
+import ./combinations { combination_count, product_in_two, product_is_bounded, product_of }
 import ./dealing
 import ./logic { all_of, everything, is_everything, one_of, opposite }
 import ./printing {
@@ -13,10 +13,11 @@ import ./sharing { Limits, Share, are_within, can_be_dealt }
 import ./stand_ins
 import ./widening { Reason, Widening, accounts_for, all_loosen, asks_no_more, implies }
 
+// Searches that together find all that a query does, and the widenings that let them find more.
 pub data Cover { searches: List<Query>, widenings: List<Widening> = [] }
 
-// The searches for an AND, and the widenings of each of its parts.
-pub data Product { searches: List<Query>, widenings_by_part: List<List<Widening>> }
+// The same for an AND, with each part's widenings kept apart.
+pub data AndCover { searches: List<Query>, widenings_by_part: List<List<Widening>> }
 
 pub spec fn finds(searches: [Query], article: Article) -> Bool {
   any search in searches { holds(search, article) }
@@ -56,7 +57,7 @@ spec fn stays_on_topic(widenings: [Widening], original: Query) -> Bool {
 
 // True if nothing is widened, and there's at most a search for each combination.
 spec fn is_multiplied_out(cover: Cover, original: Query) -> Bool {
-  cover.widenings.is_empty() and cover.searches.size <= ways(original)
+  cover.widenings.is_empty() and cover.searches.size <= combination_count(original)
 }
 
 fn split(query: Query, limits: Limits) -> Cover {
@@ -201,11 +202,11 @@ fn split_all(parts: List<Query>, limits: Limits) -> Cover {
   claim stays_on_topic(result.widenings, :all_of(parts))
   claim if limits.can_multiply_out(:all_of(parts)) { is_multiplied_out(result, :all_of(parts)) }
 
-  product = split_and(parts, limits)
-  Cover { searches: product.searches, widenings: product.widenings_by_part.flat_map(each => each) }
+  cover = split_and(parts, limits)
+  Cover { searches: cover.searches, widenings: cover.widenings_by_part.flat_map(each => each) }
 }
 
-pub fn split_and(parts: [Query], limits: Limits) -> Product {
+pub fn split_and(parts: [Query], limits: Limits) -> AndCover {
   claim result.widenings_by_part.size == parts.size and all_fit(result.searches, limits)
   claim every catalog: Catalog {
     if can_run_all(catalog, parts) { can_run_all(catalog, result.searches) }
@@ -238,18 +239,18 @@ pub fn split_and(parts: [Query], limits: Limits) -> Product {
   }
 
   claim if limits.can_multiply_parts(parts) {
-    result.searches.size <= product_of(parts.map(part => ways(part)))
+    result.searches.size <= product_of(parts.map(part => combination_count(part)))
       and every each in result.widenings_by_part { each.is_empty() }
   }
 
   whole = all_of(parts)
   if limits.fits(whole) {
-    return Product { searches: [whole], widenings_by_part: parts.map(_ => List<Widening>()) }
+    return AndCover { searches: [whole], widenings_by_part: parts.map(_ => List<Widening>()) }
   }
 
   covers = split_parts(parts, limits)
-  proof product_is_bounded(counts_of(covers), parts.map(part => ways(part)))
-  Product { searches: multiply(covers), widenings_by_part: covers.map(cover => cover.widenings) }
+  proof product_is_bounded(counts_of(covers), parts.map(part => combination_count(part)))
+  AndCover { searches: multiply(covers), widenings_by_part: covers.map(cover => cover.widenings) }
 }
 
 // Splits each part of an AND, so that a search with a piece of every part is short enough.

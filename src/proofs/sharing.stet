@@ -7,12 +7,16 @@ spec fn Demand.most_pieces(self) -> Int { @choices.sum(choice => max(choice.most
 spec fn Demand.is_for(self, parts: [Query]) -> Bool {
   @index < parts.size
     and is_plain(parts[@index])
-    and @least == longest_way(parts[@index])
-    and @most_pieces() <= ways(parts[@index])
+    and @least == max_combination_length(parts[@index])
+    and @most_pieces() <= combination_count(parts[@index])
 }
 
-spec fn ways_of(demands: [Demand], parts: [Query]) -> [Int] {
-  demands.map(demand => if parts.get(demand.index) is some(part) { ways(part) } else { 1 })
+spec fn combination_counts(demands: [Demand], parts: [Query]) -> [Int] {
+  demands.map(demand => if parts.get(demand.index) is some(part) {
+    combination_count(part)
+  } else {
+    1
+  })
 }
 
 // True if the demands are those of the parts before `end`, other than `*`.
@@ -20,8 +24,9 @@ spec fn stand_for(demands: [Demand], parts: [Query], end: Int) -> Bool {
   0 <= end <= parts.size
     and (every demand in demands { demand.is_for(parts) })
     and demands.sum(demand => demand.least + and_sign_length)
-      == parts[..end].sum(part => longest_way(part) + and_sign_length)
-    and product_of(ways_of(demands, parts)) == product_of(parts.map(part => ways(part))[..end])
+      == parts[..end].sum(part => max_combination_length(part) + and_sign_length)
+    and product_of(combination_counts(demands, parts))
+      == product_of(parts.map(part => combination_count(part))[..end])
     and every i in 0..end {
       is_everything(parts[i]) or any demand in demands { demand.index == i }
     }
@@ -41,7 +46,7 @@ proof fn first_ones_can_be_kept(demands: [Demand], end: Int, parts: [Query], lim
 
   combinations.product_is_bounded(
     demands[..end].map(demand => max(demand.most_pieces(), 1)),
-    ways_of(demands, parts),
+    combination_counts(demands, parts),
   )
 }
 
@@ -69,10 +74,11 @@ proof fn next_part(demands: [Demand], parts: [Query], at: Int) {
       stand_for(demands + [demand], parts, at + 1)
     }
   } by {
-    prove ways_of(demands + [demand], parts) == ways_of(demands, parts) + [ways(parts[at])]
+    prove combination_counts(demands + [demand], parts)
+      == combination_counts(demands, parts) + [combination_count(parts[at])]
   }
 
-  combinations.next_factor(parts.map(part => ways(part)), at)
+  combinations.next_factor(parts.map(part => combination_count(part)), at)
 }
 
 proof fn each_has_room(
@@ -94,8 +100,8 @@ proof fn each_has_room(
       shares.get(i) is some(:room(room)) and room.can_multiply_out(parts[i])
     }
   } by {
-    prove every each in parts.map(part => ways(part)) { each >= 1 }
-    combinations.next_factor(parts.map(part => ways(part)), i)
+    prove every each in parts.map(part => combination_count(part)) { each >= 1 }
+    combinations.next_factor(parts.map(part => combination_count(part)), i)
     prove has_its_room(shares, i, indexes, lengths, limits)
   }
 }

@@ -93,6 +93,6 @@ proof fn stays_few_enough(covers: [Cover], next: Cover, parts: [Query], limits: 
 
   prove counts_of(covers + [next]) == counts_of(covers) + [next.searches.size]
 
-  product_is_bounded(counts_of(covers), parts.map(part => ways(part)))
-  product_is_bounded(counts_of(covers + [next]), parts.map(part => ways(part)))
+  product_is_bounded(counts_of(covers), parts.map(part => combination_count(part)))
+  product_is_bounded(counts_of(covers + [next]), parts.map(part => combination_count(part)))
 }
