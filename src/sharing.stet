@@ -404,9 +404,21 @@ fn piece_count(demand: Demand, length: PartLength) -> Int {
   count
 }
 
-fn Choice.piece_count(self, length: Int) -> Int {
-  if @lone_length <= length { return 1 }
-  estimate = @groups.map(groups => dealing.deal(groups, length - brackets_length).size)
-    else @length.ceil_div(length)
-  min(estimate, @most_pieces)
+// How many pieces of this length a choice takes. To count too many would leave out a part whose
+// combinations are within --max-combinations.
+fn Choice.piece_count(self, piece_length: Int) -> Int {
+  // In a piece by itself, an AND or a NOT loses the brackets that it needs beside an OR. The
+  // estimate includes those, so it would make two pieces of a choice that just fits.
+  if @lone_length <= piece_length { return 1 }
+
+  // The estimate also includes the brackets and signs of inner ORs, which splitting takes away. But
+  // no split has more pieces than the choice has combinations.
+  min(@estimated_pieces(piece_length), @most_pieces)
+}
+
+fn Choice.estimated_pieces(self, piece_length: Int) -> Int {
+  match @groups {
+    some(groups) => dealing.deal(groups, piece_length - brackets_length).size
+    none => @length.ceil_div(piece_length)
+  }
 }
