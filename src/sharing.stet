@@ -52,14 +52,21 @@ fn Choice.new(query: Query, length: PartLength) -> Choice {
   }
 }
 
+// The parts that are to be split with nothing left out, and the others, each in order of rank.
+data Selection { kept: List<Demand>, refused: List<RefusedPart> }
+data RefusedPart { index: Size, reason: Reason }
+
+// The length that the part at this index may have in each search.
+data Allotment { index: Size, length: PartLength }
+
 // True if the query is short enough. There's always room for `*`, as no search is shorter.
 pub spec fn Limits.has_room_for(self, query: Query) -> Bool {
-  is_everything(query)
-    or (if @is_in_and {
-      part_length_with_sign(query) - and_sign_length
-    } else {
-      printed_length(query)
-    }) <= @length
+  if is_everything(query) { return true }
+  if @is_in_and {
+    part_length_with_sign(query) - and_sign_length <= @length
+  } else {
+    printed_length(query) <= @length
+  }
 }
 
 // True if the query is plain, and its combinations each fit and are few enough.
@@ -136,8 +143,7 @@ pub fn Limits.allows(self, counts: [Int]) -> Bool {
     or (checked_product(counts) is some(n) and n <= @max_combinations)
 }
 
-// Parts are kept in the order that they were written. Exclusions come last, as they seldom remove
-// much. `*` gets no room, as it needs none.
+// Returns each part's room, or else the reason that it has none.
 pub fn shares(parts: [Query], limits: Limits) -> List<Share> {
   claim result.size == parts.size and are_within(result, limits)
   claim every share in result {
@@ -156,87 +162,145 @@ pub fn shares(parts: [Query], limits: Limits) -> List<Share> {
     }
   }
 
-  var result = List.filled(parts.size, Share.left_out(:too_long))
-  var kept = List<Demand>(), first_too_long: Size? = none
   demands = ranked_demands(parts)
-  spec leads = parts.size > 0 and can_be_dealt(parts[0], limits.length)
-  for at, demand in demands {
-    invariant if leads {
-      first_too_long != 0
-        and (if at == 0 { kept.size == 0 } else { kept.size > 0 and kept[0] == demands[0] })
-        and every i in 1..kept.size { kept[i].index != 0 }
-    }
+  selection = select_parts(demands, limits)
+  allotments = allot_lengths(selection, limits)
+  proof first_ones_can_be_kept(demands, parts, limits)
 
-    invariant kept.is_empty() or kept.sum(each => each.least) <= length_for_parts(kept, limits)
+  var result = List.filled(parts.size, Share.left_out(:too_long))
+  for part in selection.refused {
     invariant every share in result { share is :left_out(reason) and reason.is_length() }
-    invariant if limits.can_multiply_parts(parts) {
-      kept == demands[..at] and first_too_long is none
-    }
 
-    kept.push(demand)
-    proof first_ones_can_be_kept(demands, at + 1, parts, limits)
-    reason = refusal(kept, limits) else continue
-    _ = kept.pop()
-    result[demand.index] = :left_out(reason)
-    if reason == :too_long and first_too_long is none { first_too_long = demand.index }
+    result[part.index] = :left_out(part.reason)
   }
 
-  var indexes = kept.map(demand => demand.index), lengths = best_lengths(kept, limits)
-
-  // If there's room to spare, some of a part that's too long is better than none of it.
-  spare = limits.length - lengths.sum() - kept.size * and_sign_length
-  if first_too_long is some(index) and spare > 0 {
-    indexes.push(index)
-    lengths.push(spare)
-  }
-
-  give_room(edit result, indexes, lengths, limits)
-  proof each_has_room(result, demands, indexes, lengths, parts, limits)
+  give_room(edit result, allotments, limits)
+  proof each_has_room(result, demands, allotments, parts, limits)
   result
 }
 
-// Gives the part at each index its length.
-fn give_room(edit shares: List<Share>, indexes: [Size], lengths: [Int], limits: Limits) {
+// Keeps each part in turn, if it can go with those that are kept already.
+fn select_parts(demands: [Demand], limits: Limits) -> Selection {
+  claim result.kept.is_empty()
+    or result.kept.sum(demand => demand.least) <= length_for_parts(result.kept, limits)
+  claim every part in result.refused { part.reason.is_length() }
+
+  spec first_fits = has_first_part_first(demands) and demands[0].least <= limits.length
+  claim if first_fits {
+    has_first_part_first(result.kept)
+      and result.kept[0] == demands[0]
+      and every part in result.refused { part.index != 0 }
+  }
+
+  spec all_fit = every end in 1..=demands.size { can_all_be_kept(demands[..end], limits) }
+  claim if all_fit { result.kept == demands and result.refused.is_empty() }
+
+  var kept = List<Demand>(), refused = List<RefusedPart>()
+  for at, demand in demands {
+    invariant kept.is_empty() or kept.sum(each => each.least) <= length_for_parts(kept, limits)
+    invariant every part in refused { part.reason.is_length() }
+    invariant if first_fits {
+      (if at == 0 { kept.is_empty() } else { has_first_part_first(kept) and kept[0] == demands[0] })
+        and every part in refused { part.index != 0 }
+    }
+
+    invariant if all_fit { kept == demands[..at] and refused.is_empty() }
+
+    kept.push(demand)
+    prove if all_fit { can_all_be_kept(demands[..at + 1], limits) }
+    reason = refusal(kept, limits) else continue
+    _ = kept.pop()
+    refused.push(RefusedPart { index: demand.index, reason })
+  }
+
+  Selection { kept, refused }
+}
+
+// Says why these parts can't all be kept, if they can't.
+fn refusal(demands: [Demand], limits: Limits) -> Reason? {
+  claim if demands is [only] and only.least <= limits.length { result is none }
+  claim if result is none {
+    demands.sum(demand => demand.least) <= length_for_parts(demands, limits)
+  }
+
+  claim if demands.size > 0 and can_all_be_kept(demands, limits) { result is none }
+
+  if demands.sum(demand => demand.least) > length_for_parts(demands, limits) { return :too_long }
+  counts = piece_counts(demands, best_lengths(demands, limits))
+  spec bounds = demands.map(demand => max(demand.most_pieces(), 1))
+  prove every n in 0..=counts.size { 0 <= product_of(counts[..n]) <= product_of(bounds) } by {
+    combinations.product_is_bounded(counts[..n], bounds)
+  }
+
+  if limits.allows(counts) { none } else { :too_many_searches }
+}
+
+fn allot_lengths(selection: Selection, limits: Limits) -> List<Allotment> {
+  claim meets_demands(result, selection.kept)
+  claim if selection.refused.is_empty() { result.size == selection.kept.size }
+  claim every i in selection.kept.size..result.size {
+    any part in selection.refused { part.index == result[i].index }
+  }
+
+  claim if selection.kept.is_empty()
+      or selection.kept.sum(demand => demand.least) <= length_for_parts(selection.kept, limits) {
+    fit_in_one_search(result, limits)
+  }
+
+  kept = selection.kept
+  lengths = best_lengths(kept, limits)
+  var allotments =
+    List.filled_by(kept.size, at => Allotment { index: kept[at].index, length: lengths[at] })
+  prove allotments.sum(each => each.length) == lengths.sum()
+
+  // If there's room to spare, some of a part that's too long is better than none of it.
+  spare = limits.length - lengths.sum() - kept.size * and_sign_length
+  if spare > 0 and selection.refused.first_where(part => part.reason == :too_long) is some(part) {
+    allotments.push(Allotment { index: part.index, length: spare })
+  }
+
+  allotments
+}
+
+// Turns each allotment into the limits that its part is split by.
+fn give_room(edit shares: List<Share>, allotments: [Allotment], limits: Limits) {
   proved require every share in shares { share is :left_out(_) }
-  proved require lengths.size == indexes.size and every length in lengths { length >= 0 }
-  proved require lengths.is_empty()
-    or lengths.sum() + and_sign_length * (lengths.size - 1) <= limits.length
+  proved require fit_in_one_search(allotments, limits)
   claim shares.size == old shares.size and are_within(shares, limits)
   claim every i in 0..shares.size { shares[i] is :room(_) or shares[i] == (old shares)[i] }
 
-  claim if indexes.size > 0 and every i in 1..indexes.size { indexes[i] != indexes[0] } {
-    indexes[0] < shares.size
-      and shares[indexes[0]] is :room(room)
-      and (room == limits or room.length == lengths[0])
+  spec has_first_once = allotments.size > 0
+    and every i in 1..allotments.size { allotments[i].index != allotments[0].index }
+  claim if has_first_once {
+    shares.get(allotments[0].index) is some(:room(room))
+      and (room == limits or room.length == allotments[0].length)
   }
 
-  claim every index in indexes { has_its_room(shares, index, indexes, lengths, limits) }
+  claim every each in allotments { has_its_room(shares, each.index, allotments, limits) }
 
   // A part that's alone in its searches keeps the limits of the whole.
-  if indexes is [only] {
-    shares[only] = :room(limits)
+  if allotments is [only] {
+    shares[only.index] = :room(limits)
     return
   }
 
-  for at, index in indexes {
+  for at, allotment in allotments {
     invariant shares.sum(share => share.length_with_sign())
-      <= lengths[..at].sum() + and_sign_length * at
+      <= allotments[..at].sum(each => each.length) + and_sign_length * at
     invariant every share in shares {
       if share is :room(room) { room.is_in_and and at > 0 }
     }
 
-    invariant if at > 0 and every i in 1..indexes.size { indexes[i] != indexes[0] } {
-      indexes[0] < shares.size and shares[indexes[0]] is :room(room) and room.length == lengths[0]
+    invariant if at > 0 and has_first_once {
+      shares.get(allotments[0].index) is some(:room(room)) and room.length == allotments[0].length
     }
 
-    shares[index] = :room(limits.for_part(lengths[at]))
+    shares[allotment.index] = :room(Limits { ..limits, length: allotment.length, is_in_and: true })
   }
 }
 
-fn Limits.for_part(self, length: Int) -> Limits {
-  Limits { ..self, length: length, is_in_and: true }
-}
-
+// Parts rank in the order that they were written, but exclusions come last, as they seldom remove
+// much. `*` has no demand, as it needs no room.
 fn ranked_demands(parts: [Query]) -> List<Demand> {
   claim every length: Int {
     if parts.size > 0 and can_be_dealt(parts[0], length) {
@@ -305,25 +369,6 @@ fn longest_pair_length(groups: Groups) -> PartLength {
   claim any pair in groups.pairs() { printed_length(:test(pair)) + brackets_length == result }
 
   pairs_of(groups).map(part_length).max() else panic("a group is never empty")
-}
-
-// Says why these parts can't all be kept, if they can't.
-fn refusal(demands: [Demand], limits: Limits) -> Reason? {
-  claim if demands is [only] and only.least <= limits.length { result is none }
-  claim if result is none {
-    demands.sum(demand => demand.least) <= length_for_parts(demands, limits)
-  }
-
-  claim if demands.size > 0 and can_all_be_kept(demands, limits) { result is none }
-
-  if demands.sum(demand => demand.least) > length_for_parts(demands, limits) { return :too_long }
-  counts = piece_counts(demands, best_lengths(demands, limits))
-  spec bounds = demands.map(demand => max(demand.most_pieces(), 1))
-  prove every n in 0..=counts.size { 0 <= product_of(counts[..n]) <= product_of(bounds) } by {
-    combinations.product_is_bounded(counts[..n], bounds)
-  }
-
-  if limits.allows(counts) { none } else { :too_many_searches }
 }
 
 // The length that's left once the signs between the parts are taken out.

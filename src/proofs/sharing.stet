@@ -1,4 +1,5 @@
-// Why no part is refused if the combinations each fit, and are few enough.
+// Why the shares fit, why the first part has room, and why no part is refused if the combinations
+// each fit, and are few enough.
 part of sharing
 
 spec fn Demand.most_pieces(self) -> Int { @choices.sum(choice => max(choice.most_pieces, 1)) }
@@ -38,29 +39,49 @@ spec fn can_all_be_kept(demands: [Demand], limits: Limits) -> Bool {
     and product_of(demands.map(demand => max(demand.most_pieces(), 1))) <= limits.max_combinations
 }
 
-proof fn first_ones_can_be_kept(demands: [Demand], end: Int, parts: [Query], limits: Limits) {
-  require 0 <= end <= demands.size
-  claim if limits.can_multiply_parts(parts) and stand_for(demands, parts, parts.size) {
-    can_all_be_kept(demands[..end], limits)
+proof fn first_ones_can_be_kept(demands: [Demand], parts: [Query], limits: Limits) {
+  claim every end in 1..=demands.size {
+    if limits.can_multiply_parts(parts) and stand_for(demands, parts, parts.size) {
+      can_all_be_kept(demands[..end], limits)
+    }
+  } by {
+    combinations.product_is_bounded(
+      demands[..end].map(demand => max(demand.most_pieces(), 1)),
+      combination_counts(demands, parts),
+    )
   }
-
-  combinations.product_is_bounded(
-    demands[..end].map(demand => max(demand.most_pieces(), 1)),
-    combination_counts(demands, parts),
-  )
 }
 
-// True if the part at the index has at least a length that's listed for it.
+// True if the first part's demand comes first, and nowhere else.
+spec fn has_first_part_first(demands: [Demand]) -> Bool {
+  demands.size > 0
+    and demands[0].index == 0
+    and every i in 1..demands.size { demands[i].index != 0 }
+}
+
+// True if the allotments begin with one for each demand, of at least the length that it needs.
+spec fn meets_demands(allotments: [Allotment], demands: [Demand]) -> Bool {
+  allotments.size >= demands.size and every at, demand in demands {
+    allotments[at].index == demand.index and allotments[at].length >= demand.least
+  }
+}
+
+spec fn fit_in_one_search(allotments: [Allotment], limits: Limits) -> Bool {
+  allotments.is_empty()
+    or allotments.sum(each => each.length) + and_sign_length * (allotments.size - 1)
+      <= limits.length
+}
+
+// True if the part at the index has at least a length that's allotted to it.
 spec fn has_its_room(
   shares: [Share],
   index: Size,
-  indexes: [Size],
-  lengths: [Int],
+  allotments: [Allotment],
   limits: Limits,
 ) -> Bool {
   shares.get(index) is some(:room(room))
     and room.max_combinations == limits.max_combinations
-    and any at, length in lengths { indexes.get(at) == index and length <= room.length }
+    and any each in allotments { each.index == index and each.length <= room.length }
 }
 
 proof fn next_part(demands: [Demand], parts: [Query], at: Int) {
@@ -84,24 +105,22 @@ proof fn next_part(demands: [Demand], parts: [Query], at: Int) {
 proof fn each_has_room(
   shares: [Share],
   demands: [Demand],
-  indexes: [Size],
-  lengths: [Int],
+  allotments: [Allotment],
   parts: [Query],
   limits: Limits,
 ) {
   claim every i in 0..parts.size {
     if limits.can_multiply_parts(parts)
         and stand_for(demands, parts, parts.size)
-        and indexes == demands.map(demand => demand.index)
-        and lengths.size == demands.size
-        and (every at, demand in demands { demand.least <= lengths[at] })
-        and (every index in indexes { has_its_room(shares, index, indexes, lengths, limits) })
+        and allotments.size == demands.size
+        and meets_demands(allotments, demands)
+        and (every each in allotments { has_its_room(shares, each.index, allotments, limits) })
         and not is_everything(parts[i]) {
       shares.get(i) is some(:room(room)) and room.can_multiply_out(parts[i])
     }
   } by {
     prove every each in parts.map(part => combination_count(part)) { each >= 1 }
     combinations.next_factor(parts.map(part => combination_count(part)), i)
-    prove has_its_room(shares, i, indexes, lengths, limits)
+    prove has_its_room(shares, i, allotments, limits)
   }
 }
