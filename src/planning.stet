@@ -82,29 +82,18 @@ pub fn plan(original: Query, catalogs: [Catalog], max_combinations: Int) -> Plan
     is_no_wider_than_needed(translation, logic.parts_of(original))
   }
 
-  // Length is given as a reason only if the search is too long once its stand-ins are in place.
-  claim every translation in result.translations {
-    if fits_whole(logic.parts_of(original), translation.catalog) returns true {
-      translation.searches.size == 1 and not is_cut_short(translation.widenings)
-    }
-  }
-
-  // Nor is it given if the rewritten search has combinations that each fit, and are few enough.
-  claim every translation in result.translations {
-    if rewritten(logic.parts_of(original), translation.catalog) returns stand_ins {
-      keeps_if_multiplied(translation, stand_ins, max_combinations)
-    }
-  }
-
   // However long the search is, it doesn't shrink to `*` while its first part can be dealt out.
   claim every translation in result.translations {
     keeps_first_part(translation, logic.parts_of(original))
   }
 
-  // The same goes for a first part's stand-in, such as the headings of an expanded subject.
+  // Nothing is widened for length if the rewritten search fits whole, or can be multiplied out.
+  // However long it is, it doesn't shrink to `*` while its first part can be dealt out.
   claim every translation in result.translations {
-    if first_stand_in(logic.parts_of(original), translation.catalog) returns some(stand_in) {
-      keeps_if_dealt(translation, stand_in)
+    if rewritten(logic.parts_of(original), translation.catalog) returns stand_ins {
+      keeps_if_whole(translation, logic.all_of(stand_ins))
+        and keeps_if_multiplied(translation, stand_ins, max_combinations)
+        and (stand_ins.is_empty() or keeps_if_dealt(translation, stand_ins[0]))
     }
   }
 
@@ -127,18 +116,14 @@ spec fn is_cut_short(widenings: [Widening]) -> Bool {
   any widening in widenings { widening.reason.is_length() }
 }
 
-// Only claims call this and the next two. The claims of `adapt` say what a stand-in finds.
-fn fits_whole(parts: [Query], catalog: Catalog) -> Bool {
-  adapted = parts.map(part => adapting.adapt(part, catalog))
-  printing.length(logic.all_of(adapted.map(part => part.query)))
-    <= (catalog.max_length else Int.max_value())
-}
-
-fn first_stand_in(parts: [Query], catalog: Catalog) -> Query? {
-  adapting.adapt(try parts.first(), catalog).query
-}
-
+// Returns each part's stand-in. Only claims call this, and those of `adapt` say what a stand-in
+// finds.
 fn rewritten(parts: [Query], catalog: Catalog) -> List<Query> {
+  // A part that the catalog can run stands for itself, so what's claimed of stand-ins covers it.
+  claim result.size == parts.size and every at, part in parts {
+    if can_run(catalog, part) { result[at] == part }
+  }
+
   parts.map(part => adapting.adapt(part, catalog)).map(part => part.query)
 }
 
@@ -156,6 +141,12 @@ spec fn is_no_wider_than_needed(translation: Translation, parts: [Query]) -> Boo
 spec fn keeps_first_part(translation: Translation, parts: [Query]) -> Bool {
   first = parts.first() else return true
   not can_run(translation.catalog, first) or keeps_if_dealt(translation, first)
+}
+
+// True if there's one search and nothing is widened for length, or else the whole doesn't fit.
+spec fn keeps_if_whole(translation: Translation, whole: Query) -> Bool {
+  printing.printed_length(whole) > (translation.catalog.max_length else Int.max_value())
+    or (translation.searches.size == 1 and not is_cut_short(translation.widenings))
 }
 
 // True if the searches find only what meets the part, or else it can't be dealt out to fit.
@@ -222,9 +213,6 @@ fn translate(parts: [Query], catalog: Catalog, max_combinations: Int) -> Transla
 
   claim is_no_wider_than_needed(result, parts)
   claim keeps_first_part(result, parts)
-  claim if first_stand_in(parts, catalog) returns some(stand_in) {
-    keeps_if_dealt(result, stand_in)
-  }
 
   claim if can_run_all(catalog, parts)
       and printing.printed_length(logic.all_of(parts))
@@ -232,12 +220,10 @@ fn translate(parts: [Query], catalog: Catalog, max_combinations: Int) -> Transla
     result.searches.size == 1 and result.widenings.is_empty()
   }
 
-  claim if fits_whole(parts, catalog) returns true {
-    result.searches.size == 1 and not is_cut_short(result.widenings)
-  }
-
   claim if rewritten(parts, catalog) returns stand_ins {
-    keeps_if_multiplied(result, stand_ins, max_combinations)
+    keeps_if_whole(result, logic.all_of(stand_ins))
+      and keeps_if_multiplied(result, stand_ins, max_combinations)
+      and (stand_ins.is_empty() or keeps_if_dealt(result, stand_ins[0]))
   }
 
   limits = Limits { length: catalog.max_length else Int.max_value(), max_combinations }
