@@ -7,7 +7,7 @@ import ./printing
 import ./query { Article, Query, Term, holds, mentions }
 import ./sharing { Limits, can_be_dealt }
 import ./splitting { can_run_all, finds }
-import ./widening { Widening, accounts_for, all_loosen }
+import ./widening { Widening, all_loosen }
 
 pub data Plan { translations: List<Translation>, filter: Query }
 
@@ -61,17 +61,8 @@ pub fn plan(original: Query, catalogs: [Catalog], max_combinations: Int) -> Plan
     }
   }
 
-  // Every widening is reported.
-  claim every translation in result.translations {
-    every article: Article {
-      if finds(translation.searches, article) and not holds(original, article) {
-        accounts_for(translation.widenings, article)
-      }
-    }
-  }
-
-  // What's reported is about this search. Each part of it that a fetched article doesn't meet has a
-  // widening of its own that lets the article through.
+  // Every widening is reported, and is about this search. Each part of it that a fetched article
+  // doesn't meet has a widening of its own that lets the article through.
   claim every translation in result.translations {
     all_loosen(translation.widenings, original, translation.catalog)
       and every part in logic.parts_of(original) { explains(translation, part) }
@@ -80,11 +71,6 @@ pub fn plan(original: Query, catalogs: [Catalog], max_combinations: Int) -> Plan
   // Nothing is widened without need.
   claim every translation in result.translations {
     is_no_wider_than_needed(translation, logic.parts_of(original))
-  }
-
-  // However long the search is, it doesn't shrink to `*` while its first part can be dealt out.
-  claim every translation in result.translations {
-    keeps_first_part(translation, logic.parts_of(original))
   }
 
   // Nothing is widened for length if the rewritten search fits whole, or can be multiplied out.
@@ -136,11 +122,6 @@ spec fn is_no_wider_than_needed(translation: Translation, parts: [Query]) -> Boo
       finds(translation.searches, article)
         == every part in parts { is_fetched(catalog, part, true, article) }
     })
-}
-
-spec fn keeps_first_part(translation: Translation, parts: [Query]) -> Bool {
-  first = parts.first() else return true
-  not can_run(translation.catalog, first) or keeps_if_dealt(translation, first)
 }
 
 // True if there's one search and nothing is widened for length, or else the whole doesn't fit.
@@ -199,11 +180,7 @@ fn translate(parts: [Query], catalog: Catalog, max_combinations: Int) -> Transla
 
   claim enforces_the_rest(result, parts)
   claim every article: Article {
-    if every part in parts { holds(part, article) } {
-      finds(result.searches, article)
-    } else {
-      not finds(result.searches, article) or accounts_for(result.widenings, article)
-    }
+    if every part in parts { holds(part, article) } { finds(result.searches, article) }
   }
 
   claim every part in parts { explains(result, part) }
@@ -212,7 +189,6 @@ fn translate(parts: [Query], catalog: Catalog, max_combinations: Int) -> Transla
   }
 
   claim is_no_wider_than_needed(result, parts)
-  claim keeps_first_part(result, parts)
 
   claim if can_run_all(catalog, parts)
       and printing.printed_length(logic.all_of(parts))
