@@ -158,6 +158,9 @@ pub spec fn can_run(catalog: Catalog, query: Query) -> Bool {
   }
 }
 
+// The most characters in a search. A catalog with no limit allows as many as can be counted.
+pub spec fn allowed_length(catalog: Catalog) -> Int { catalog.max_length else Int.max_value() }
+
 pub proof fn runs_no_stop_word(catalog: Catalog, query: Query, term: Term) {
   require can_run(catalog, query), is_stop_word(catalog, term)
   claim not mentions(query, term)
@@ -181,6 +184,12 @@ pub proof fn runs_no_stop_word(catalog: Catalog, query: Query, term: Term) {
       runs_no_stop_word(catalog, operand, term)
     }
   }
+}
+
+pub fn Catalog.length_limit(self) -> Int {
+  claim result == allowed_length(self)
+
+  @max_length else Int.max_value()
 }
 
 pub fn Catalog.supports(self, query: Query) -> Bool {

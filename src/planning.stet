@@ -1,9 +1,9 @@
 // Works out each catalog's searches, and the one local filter for all of their results.
 import ./adapting
-import ./catalogs { Catalog, can_run, runs_no_stop_word }
+import ./catalogs { Catalog, allowed_length, can_run, runs_no_stop_word }
 import ./fallbacks { is_fetched }
 import ./logic
-import ./printing
+import ./printing { printed_length }
 import ./query { Article, Query, Term, holds, mentions }
 import ./sharing { Limits, can_be_dealt }
 import ./splitting { can_run_all, finds }
@@ -40,8 +40,8 @@ pub fn plan(original: Query, catalogs: [Catalog], max_combinations: Int) -> Plan
 
   // Each search is short enough, as it's printed.
   claim every translation in result.translations {
-    if translation.catalog.max_length is some(most) {
-      every search in translation.searches { printing.text(search).char_count() <= most }
+    every search in translation.searches {
+      printing.text(search).char_count() <= allowed_length(translation.catalog)
     }
   }
 
@@ -86,8 +86,7 @@ pub fn plan(original: Query, catalogs: [Catalog], max_combinations: Int) -> Plan
   // A catalog that can run the search gets it as one search, with no widening.
   claim every translation in result.translations {
     if can_run(translation.catalog, original)
-        and printing.printed_length(original)
-          <= (translation.catalog.max_length else Int.max_value()) {
+        and printed_length(original) <= allowed_length(translation.catalog) {
       translation.searches.size == 1 and translation.widenings.is_empty()
     }
   }
@@ -126,14 +125,13 @@ spec fn is_no_wider_than_needed(translation: Translation, parts: [Query]) -> Boo
 
 // True if there's one search and nothing is widened for length, or else the whole doesn't fit.
 spec fn keeps_if_whole(translation: Translation, whole: Query) -> Bool {
-  printing.printed_length(whole) > (translation.catalog.max_length else Int.max_value())
+  printed_length(whole) > allowed_length(translation.catalog)
     or (translation.searches.size == 1 and not is_cut_short(translation.widenings))
 }
 
 // True if the searches find only what meets the part, or else it can't be dealt out to fit.
 spec fn keeps_if_dealt(translation: Translation, part: Query) -> Bool {
-  most = translation.catalog.max_length else return true
-  not can_be_dealt(part, most) or every article: Article {
+  not can_be_dealt(part, allowed_length(translation.catalog)) or every article: Article {
     if finds(translation.searches, article) { holds(part, article) }
   }
 }
@@ -145,7 +143,7 @@ spec fn keeps_if_multiplied(
   parts: [Query],
   max_combinations: Int,
 ) -> Bool {
-  length = translation.catalog.max_length else return true
+  length = allowed_length(translation.catalog)
   not Limits { length, max_combinations }.can_multiply_parts(parts)
     or not is_cut_short(translation.widenings)
 }
@@ -174,9 +172,7 @@ spec fn enforces_the_rest(translation: Translation, parts: [Query]) -> Bool {
 
 fn translate(parts: [Query], catalog: Catalog, max_combinations: Int) -> Translation {
   claim result.catalog == catalog and can_run_all(catalog, result.searches)
-  claim if catalog.max_length is some(most) {
-    every search in result.searches { printing.printed_length(search) <= most }
-  }
+  claim every search in result.searches { printed_length(search) <= allowed_length(catalog) }
 
   claim enforces_the_rest(result, parts)
   claim every article: Article {
@@ -191,8 +187,7 @@ fn translate(parts: [Query], catalog: Catalog, max_combinations: Int) -> Transla
   claim is_no_wider_than_needed(result, parts)
 
   claim if can_run_all(catalog, parts)
-      and printing.printed_length(logic.all_of(parts))
-        <= (catalog.max_length else Int.max_value()) {
+      and printed_length(logic.all_of(parts)) <= allowed_length(catalog) {
     result.searches.size == 1 and result.widenings.is_empty()
   }
 
@@ -202,7 +197,7 @@ fn translate(parts: [Query], catalog: Catalog, max_combinations: Int) -> Transla
       and (stand_ins.is_empty() or keeps_if_dealt(result, stand_ins[0]))
   }
 
-  limits = Limits { length: catalog.max_length else Int.max_value(), max_combinations }
+  limits = Limits { length: catalog.length_limit(), max_combinations }
   adapted = parts.map(part => adapting.adapt(part, catalog))
   queries = adapted.map(part => part.query)
   cover = splitting.split_and(queries, limits)
