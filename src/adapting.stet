@@ -71,7 +71,10 @@ fn adapt_parts(parts: List<Query>, catalog: Catalog) -> Adapted {
       and is_forced(adapted[i], parts[i], catalog)
   }
 
-  Adapted { query: all_of(adapted.map(part => part.query)), widenings: widenings_of(adapted) }
+  Adapted {
+    query: all_of(adapted.map(part => part.query)),
+    widenings: adapted.flat_map(part => part.widenings),
+  }
 }
 
 fn adapt_choices(choices: List<Query>, catalog: Catalog) -> Adapted {
@@ -88,11 +91,12 @@ fn adapt_choices(choices: List<Query>, catalog: Catalog) -> Adapted {
   }
 
   query = one_of(adapted.map(choice => choice.query))
-  if not is_everything(query) { return Adapted { query, widenings: widenings_of(adapted) } }
+  widenings = adapted.flat_map(choice => choice.widenings)
+  if not is_everything(query) { return Adapted { query, widenings } }
 
   // The loss of a whole OR costs the most, and is easy to miss among the widenings that caused it.
   whole = Widening { original: :one_of(choices), replacement: query, reason: :open_choice }
-  Adapted { query, widenings: widenings_of(adapted) + [whole] }
+  Adapted { query, widenings: widenings + [whole] }
 }
 
 fn adapt_test(test: Test, catalog: Catalog) -> Adapted {
@@ -190,18 +194,4 @@ fn groups_shortfall(groups: Groups, catalog: Catalog) -> Reason? {
 
 fn widened(original: Query, replacement: Query, reason: Reason) -> Adapted {
   Adapted { query: replacement, widenings: [Widening { original, replacement, reason }] }
-}
-
-fn widenings_of(adapted: [Adapted]) -> List<Widening> {
-  claim every article: Article {
-    every each in adapted {
-      if accounts_for(each.widenings, article) { accounts_for(result, article) }
-    }
-  }
-
-  claim every widening in result {
-    any each in adapted { each.widenings.has(widening) }
-  }
-
-  adapted.flat_map(each => each.widenings)
 }

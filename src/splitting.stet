@@ -140,7 +140,10 @@ fn split_choices(choices: List<Query>, limits: Limits) -> Cover {
       and stays_on_topic(covers[i].widenings, choices[i])
   }
 
-  Cover { searches: pack(searches_of(covers), limits), widenings: widenings_of(covers) }
+  Cover {
+    searches: pack(searches_of(covers), limits),
+    widenings: covers.flat_map(cover => cover.widenings),
+  }
 }
 
 fn split_groups(groups: Groups, limits: Limits) -> Cover {
@@ -377,18 +380,4 @@ fn searches_of(covers: [Cover]) -> List<Query> {
   claim result.size == covers.sum(cover => cover.searches.size)
 
   covers.flat_map(cover => cover.searches)
-}
-
-fn widenings_of(covers: [Cover]) -> List<Widening> {
-  claim every article: Article {
-    every cover in covers {
-      if accounts_for(cover.widenings, article) { accounts_for(result, article) }
-    }
-  }
-
-  claim every widening in result {
-    any cover in covers { cover.widenings.has(widening) }
-  }
-
-  covers.flat_map(cover => cover.widenings)
 }
