@@ -7,7 +7,7 @@ import ./printing { printed_length }
 import ./query { Article, Query, Term, holds, mentions }
 import ./sharing { Limits, can_be_dealt }
 import ./splitting { can_run_all, finds }
-import ./widening { Widening, all_loosen }
+import ./widening { Widening, accounts_for, all_loosen }
 
 pub data Plan { translations: List<Translation>, filter: Query }
 
@@ -216,7 +216,42 @@ fn translate(parts: [Query], catalog: Catalog, max_combinations: Int) -> Transla
     every widening in cover.widenings_by_part[i] { widenings.has(widening) }
   }
 
-  prove is_cut_short(widenings) == any each in cover.widenings_by_part { not each.is_empty() }
+  prove every widening in widenings {
+    any i in 0..parts.size {
+      adapted[i].widenings.has(widening) or cover.widenings_by_part[i].has(widening)
+    }
+  }
+
+  prove every i in 0..parts.size {
+    cover.widenings_by_part[i].is_empty() or is_cut_short(widenings)
+  }
+
+  prove if every each in cover.widenings_by_part { each.is_empty() } { not is_cut_short(widenings) }
+  prove every widening in widenings { widening.reason.applies_to(catalog) }
+  prove every i in 0..parts.size {
+    every widening in widenings_by_part[i] { widenings.has(widening) }
+  }
+
+  prove every article: Article {
+    every i in 0..parts.size {
+      if finds(cover.searches, article) and not holds(parts[i], article) {
+        accounts_for(widenings_by_part[i], article)
+      }
+    }
+  }
+
+  prove every article: Article {
+    every i in 0..parts.size {
+      holds(queries[i], article) == is_fetched(catalog, parts[i], true, article)
+    }
+  }
+
+  prove every article: Article {
+    is_cut_short(widenings)
+      or finds(cover.searches, article) == every query in queries { holds(query, article) }
+  }
+
+  prove if can_run_all(catalog, parts) { queries == parts }
 
   Translation {
     catalog,
