@@ -142,7 +142,7 @@ fn adapt_exclusion(test: Test, catalog: Catalog) -> Adapted {
 
   original = Query.without(:test(test))
   if not catalog.exclusions { return widened(original, everything(), :no_exclusions) }
-  if not catalog.takes_stars(test) {
+  if not catalog.allows_every_star(test) {
     plainer = adapt(:without(:test(stand_ins.drop_stars(test, catalog))), catalog)
     return widened(original, plainer.query, shortfall(test, catalog))
   }
@@ -154,8 +154,8 @@ fn adapt_exclusion(test: Test, catalog: Catalog) -> Adapted {
 
 // Says why a catalog lacks a test.
 fn shortfall(test: Test, catalog: Catalog) -> Reason {
-  if not catalog.takes_words(test) { return :stop_word }
-  if not catalog.takes_stars(test) { return star_shortfall(test, catalog) }
+  if catalog.finds_stop_word_in_test(test) { return :stop_word }
+  if not catalog.allows_every_star(test) { return star_shortfall(test, catalog) }
   match test {
     :phrase(_) => :no_phrases
     :near(_, _, _) if catalog.max_near is none => :no_proximity
@@ -175,7 +175,8 @@ fn star_shortfall(test: Test, catalog: Catalog) -> Reason {
   }
 }
 
-// Says why groups should become an AND. Any other lack is left to their pairs.
+// Returns the reason to give if the groups become an AND: a stop word, or else a lack of reach.
+// They become one only if `keeps_no_pair` agrees. Any other lack is left to their pairs.
 fn groups_shortfall(groups: Groups, catalog: Catalog) -> Reason? {
   claim if result is some(:stop_word) {
     any choice in groups.lefts + groups.rights { refuses_a_word(catalog, :phrase(choice)) }
@@ -183,8 +184,8 @@ fn groups_shortfall(groups: Groups, catalog: Catalog) -> Reason? {
     (result is none) == catalog.reaches(groups.gap)
   }
 
-  if groups.lefts.any(left => catalog.stops_any(left))
-      or groups.rights.any(right => catalog.stops_any(right)) {
+  if groups.lefts.any(left => catalog.finds_stop_word_in_phrase(left))
+      or groups.rights.any(right => catalog.finds_stop_word_in_phrase(right)) {
     return :stop_word
   }
 

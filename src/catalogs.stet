@@ -210,7 +210,7 @@ pub fn Catalog.supports(self, query: Query) -> Bool {
 pub fn Catalog.has_test(self, test: Test) -> Bool {
   claim result == not lacks(self, test)
 
-  @takes_terms(test) and match test {
+  @accepts_every_term(test) and match test {
     :phrase(phrase) => @has_phrase(phrase)
     :near(left, right, gap) => @reaches(gap) and @has_phrase(left) and @has_phrase(right)
     :subject(_) => @subjects != :unindexed
@@ -222,57 +222,61 @@ pub fn Catalog.reaches(self, gap: Gap) -> Bool { @max_near is some(most) and gap
 
 pub fn Catalog.has_phrase(self, phrase: Phrase) -> Bool { @phrases or phrase.size == 1 }
 
-pub fn Catalog.takes_in_near(self, side: Phrase) -> Bool {
-  @has_phrase(side) and side.all(term => @takes(term, is_alone: false))
+// True if the catalog accepts these terms beside a NEAR, and has phrases if there are several.
+pub fn Catalog.supports_near_side(self, side: Phrase) -> Bool {
+  @has_phrase(side) and side.all(term => @accepts_term(term, is_alone: false))
 }
 
-pub fn Catalog.takes_terms(self, test: Test) -> Bool {
-  claim result == not refuses_a_term(self, test)
-
-  @takes_words(test) and @takes_stars(test)
-}
-
-pub fn Catalog.takes(self, term: Term, is_alone: Bool) -> Bool {
+// A catalog may refuse a term for either of two things: for being a stop word, or for its star.
+pub fn Catalog.accepts_term(self, term: Term, is_alone: Bool) -> Bool {
   claim result == not refuses(self, term, is_alone)
 
-  not @stops(term) and @takes_star(term, is_alone)
+  not @lists_as_stop_word(term) and @allows_star(term, is_alone)
 }
 
-pub fn Catalog.takes_words(self, test: Test) -> Bool {
-  claim result == not refuses_a_word(self, test)
+pub fn Catalog.accepts_every_term(self, test: Test) -> Bool {
+  claim result == not refuses_a_term(self, test)
 
-  if @stop_words.words.is_empty() { return true }  // Most catalogs have none to look up.
+  not @finds_stop_word_in_test(test) and @allows_every_star(test)
+}
+
+fn Catalog.lists_as_stop_word(self, term: Term) -> Bool {
+  not term.is_stem and @stop_words.words.has(term.word)
+}
+
+pub fn Catalog.finds_stop_word_in_phrase(self, phrase: Phrase) -> Bool {
+  phrase.any(term => @lists_as_stop_word(term))
+}
+
+pub fn Catalog.finds_stop_word_in_test(self, test: Test) -> Bool {
+  claim result == refuses_a_word(self, test)
+
+  if @stop_words.words.is_empty() { return false }  // Most catalogs have none to look up.
   match test {
-    :phrase(phrase) => not @stops_any(phrase)
-    :near(left, right, _) => not @stops_any(left) and not @stops_any(right)
-    :subject(_) | :subject_tree(_, _) => true
+    :phrase(phrase) => @finds_stop_word_in_phrase(phrase)
+    :near(left, right, _) => @finds_stop_word_in_phrase(left) or @finds_stop_word_in_phrase(right)
+    :subject(_) | :subject_tree(_, _) => false
   }
 }
 
-pub fn Catalog.stops_any(self, phrase: Phrase) -> Bool { phrase.any(term => @stops(term)) }
-
-fn Catalog.stops(self, term: Term) -> Bool { not term.is_stem and @stop_words.words.has(term.word) }
-
-pub fn Catalog.takes_stars(self, test: Test) -> Bool {
-  claim result == not refuses_a_star(self, test)
-
-  match test {
-    :phrase(phrase) => phrase.all(term => @takes_star(term, is_alone: phrase.size == 1))
-    :near(left, right, _) => @takes_stars_in_near(left) and @takes_stars_in_near(right)
-    :subject(_) | :subject_tree(_, _) => true
-  }
-}
-
-fn Catalog.takes_stars_in_near(self, side: Phrase) -> Bool {
-  side.all(term => @takes_star(term, is_alone: false))
-}
-
-pub fn Catalog.takes_star(self, term: Term, is_alone: Bool) -> Bool {
+// This is also true for a term that has no star.
+pub fn Catalog.allows_star(self, term: Term, is_alone: Bool) -> Bool {
   claim result == not refuses_star(self, term, is_alone)
 
   if not term.is_stem { return true }
   truncation = @truncation else return false
   not @is_too_short(term) and (is_alone or truncation == :anywhere)
+}
+
+pub fn Catalog.allows_every_star(self, test: Test) -> Bool {
+  claim result == not refuses_a_star(self, test)
+
+  match test {
+    :phrase(phrase) => phrase.all(term => @allows_star(term, is_alone: phrase.size == 1))
+    :near(left, right, _) => left.all(term => @allows_star(term, is_alone: false))
+      and right.all(term => @allows_star(term, is_alone: false))
+    :subject(_) | :subject_tree(_, _) => true
+  }
 }
 
 pub fn Catalog.is_too_short(self, term: Term) -> Bool {

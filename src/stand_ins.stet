@@ -30,7 +30,7 @@ pub fn equivalent(test: Test, catalog: Catalog) -> Query? {
   match test {
     :subject_tree(_, family) if catalog.subjects != :unindexed =>
       one_of(family.map(heading => :test(:subject(heading))))
-    :near(left, right, 0) if catalog.phrases and catalog.takes_terms(test) =>
+    :near(left, right, 0) if catalog.phrases and catalog.accepts_every_term(test) =>
       side_by_side(left, right)
     else => none
   }
@@ -66,8 +66,8 @@ pub fn keeps_no_pair(groups: Groups, catalog: Catalog) -> Bool {
 
   has_reach = catalog.reaches(groups.gap) or (groups.gap == 0 and catalog.phrases)
   not (has_reach
-    and groups.lefts.any(left => catalog.takes_in_near(left))
-    and groups.rights.any(right => catalog.takes_in_near(right)))
+    and groups.lefts.any(left => catalog.supports_near_side(left))
+    and groups.rights.any(right => catalog.supports_near_side(right)))
 }
 
 // Turns (a OR b) NEAR/2 (c OR d) into (a OR b) AND (c OR d).
@@ -130,7 +130,7 @@ pub fn narrower(test: Test, catalog: Catalog) -> Query? {
   :near(left, right, gap) = test else return none
 
   // Without its stop words, the test would find more.
-  if not catalog.takes_words(test) { return none }
+  if catalog.finds_stop_word_in_test(test) { return none }
   if not (catalog.has_phrase(left) and catalog.has_phrase(right)) { return none }
   if catalog.max_near is some(most) { return :test(:near(left, right, min(gap, most))) }
   if catalog.phrases { side_by_side(left, right) } else { none }
@@ -158,7 +158,7 @@ pub fn drop_stars(test: Test, catalog: Catalog) -> Test {
 fn drop_stars_in(phrase: Phrase, catalog: Catalog, is_alone: Bool) -> Phrase {
   claim result == unstarred_terms(catalog, phrase, is_alone)
 
-  phrase.map(term => if catalog.takes_star(term, is_alone) {
+  phrase.map(term => if catalog.allows_star(term, is_alone) {
     term
   } else {
     Term { word: term.word }
@@ -179,7 +179,7 @@ fn wider_phrase(phrase: Phrase, catalog: Catalog) -> Query {
   }
 
   var pieces = List<Query>(), start = 0
-  while phrase[start..].find_where(term => not catalog.takes(term, is_alone: false))
+  while phrase[start..].find_where(term => not catalog.accepts_term(term, is_alone: false))
       is some(offset) {
     invariant every piece in pieces {
       can_run(catalog, piece) and follows_from(piece, phrase, catalog)
@@ -196,7 +196,10 @@ fn wider_phrase(phrase: Phrase, catalog: Catalog) -> Query {
     proof run_occurs(phrase, at, at + 1)
     proof first_cut(catalog, phrase, start, at)
     pieces.push(wider_piece(copy phrase[start..at], catalog))
-    if catalog.takes(phrase[at], is_alone: true) { pieces.push(:test(:phrase([phrase[at]]))) }
+    if catalog.accepts_term(phrase[at], is_alone: true) {
+      pieces.push(:test(:phrase([phrase[at]])))
+    }
+
     start = at + 1
   }
 
