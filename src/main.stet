@@ -9,6 +9,7 @@ import ./planning
 import ./report
 import ./subjects { Hierarchy }
 import ./trial
+import ./inventing
 
 type Positive = Int where it >= 1
 
@@ -18,7 +19,7 @@ data Options {
   catalogs: cli.File,               // what each catalog supports, in JSON
   subjects: cli.File?,              // the outline of subject headings
   max_combinations: Positive = 50,  // the most searches for an AND with several split parts
-  count: abstracts.Count = 200,     // how many abstracts to make up
+  count: inventing.Count = 200,     // how many abstracts to make up
   seed: Int = 1,                    // another seed makes up other abstracts
   abstracts: List<cli.File>,        // try these abstracts, in JSON, and make none up
   list: Bool,                       // print each abstract, and what became of it
@@ -56,7 +57,7 @@ fn run(options: Options) -> Outcome {
   original =
     load(options.search.text(), options.search.path(), text => parsing.parse(text, hierarchy))
   samples = if options.abstracts.is_empty() {
-    abstracts.invent(original, hierarchy, options.count, options.seed)
+    inventing.invent(original, hierarchy, options.count, options.seed)
   } else {
     load_abstracts(options.abstracts, hierarchy)
   }

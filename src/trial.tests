@@ -1,5 +1,6 @@
 import ./report
 import ./samples { hierarchy, search }
+import ./inventing
 
 const weak = Catalog { name: "Weak", exclusions: true, max_length: 30 }
 const wish = `x NOT "a b"`
@@ -9,7 +10,7 @@ fn good_plan() -> Plan {
 }
 
 fn tried(plan: Plan) -> Trial {
-  run(search(wish), plan, hierarchy(), abstracts.invent(search(wish), hierarchy(), 100, 1))
+  run(search(wish), plan, hierarchy(), inventing.invent(search(wish), hierarchy(), 100, 1))
 }
 
 test "a good plan passes" {
