@@ -9,6 +9,9 @@ pub data Abstract { id: Text, text: Text, subjects: List<Text> = [] }
 
 Abstract is Json
 
+// Where a trial's abstracts came from.
+pub type Origin = own | made_up
+
 pub fn Abstract.article(self) -> Article { Article { words: @words(), subjects: @subjects } }
 
 fn Abstract.words(self) -> List<Text> { words.of(markup.without_tags(@text)) }

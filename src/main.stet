@@ -56,17 +56,16 @@ fn run(options: Options) -> Outcome {
   profiles = load(options.catalogs.text(), options.catalogs.path(), text => catalogs.parse(text))
   original =
     load(options.search.text(), options.search.path(), text => parsing.parse(text, hierarchy))
-  samples = if options.abstracts.is_empty() {
-    inventing.invent(original, hierarchy, options.count, options.seed)
-  } else {
-    load_abstracts(options.abstracts, hierarchy)
+  origin: abstracts.Origin = if options.abstracts.is_empty() { :made_up } else { :own }
+  samples = match origin {
+    :made_up => inventing.invent(original, hierarchy, options.count, options.seed)
+    :own => load_abstracts(options.abstracts, hierarchy)
   }
 
   plan = planning.plan(original, profiles, options.max_combinations)
   results = trial.run(original, plan, hierarchy, samples)
   var output = report.plan_text(original, plan) + report.trial_text(results)
-  own: [abstracts.Abstract] = if options.abstracts.is_empty() { [] } else { samples }
-  output.add(report.trial_warnings(original, own, results))
+  output.add(report.trial_warnings(original, samples, origin, results))
   if options.list { output.add(report.listing(samples, results)) }
   Outcome { output, has_passed: results.has_passed() }
 }

@@ -1,7 +1,7 @@
 // What the librarian reads.
 import printf
 import unicode
-import ./abstracts { Abstract }
+import ./abstracts { Abstract, Origin }
 import ./logic { is_everything }
 import ./planning { Plan, Translation }
 import ./printing
@@ -65,12 +65,18 @@ pub fn trial_text(trial: Trial) -> Text {
   }
 }
 
-// These follow the verdict, and say why a trial may show less than it seems to. `own` is empty if
-// the abstracts were made up, since some of those lack headings on purpose.
-pub fn trial_warnings(original: Query, own: [Abstract], trial: Trial) -> Text {
+// These follow the verdict, and say why a trial may show less than it seems to.
+pub fn trial_warnings(
+  original: Query,
+  abstracts: [Abstract],
+  origin: Origin,
+  trial: Trial,
+) -> Text {
   var text = ""
-  unindexed = own.count(each => each.subjects.is_empty())
-  if unindexed > 0 and original.names_subject() {
+
+  // Some made-up abstracts lack headings on purpose.
+  unindexed = abstracts.count(each => each.subjects.is_empty())
+  if origin == :own and unindexed > 0 and original.names_subject() {
     text.add("  Warning: no subject headings on {unindexed} of these abstracts.\n")
   }
 
