@@ -5,6 +5,14 @@ pub fn is_word_char(c: Char) -> Bool {
   unicode.category(c).label[0] is 'L' | 'M' | 'N'  // These are letters, their accents, and numbers.
 }
 
+pub fn begins_with_word(text: Str) -> Bool {
+  for c in text.chars {
+    if not unicode.is_default_ignorable(c) { return is_word_char(c) }
+  }
+
+  false
+}
+
 // A soft hyphen and the like can't be seen, so they mustn't change a word. But the zero-width space
 // and non-joiner are how some scripts end one.
 fn is_skipped(c: Char) -> Bool {
