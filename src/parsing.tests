@@ -1,5 +1,5 @@
 import ./printing
-import ./samples { LineEnd, Sample, search, with_anywhere }
+import ./samples { LineEnd, Sample, plain, search, with_anywhere }
 
 pub fn reprinted(text: Str) -> Text { printing.text(search(text)) }
 
@@ -11,8 +11,6 @@ pub fn refusal(text: Str) -> Text {
 fn near_refusal(column: Int) -> Text {
   "{column}: NEAR joins just two words or phrases, or bracketed ORs of them"
 }
-
-fn plain(spellings: [Text]) -> Phrase { spellings.map(word => Term { word }) }
 
 test "each kind of test is read" {
   expect search("Vaccin*") == :test(:phrase([Term { word: "vaccin", is_stem: true }]))

@@ -1,6 +1,5 @@
 import ./logic { all_of, everything, one_of, opposite, without }
-
-fn plain(words: [Text]) -> Phrase { words.map(each => Term { word: each }) }
+import ./samples { plain }
 
 fn word(spelling: Str) -> Query { :test(:phrase(plain([spelling]))) }
 

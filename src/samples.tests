@@ -3,7 +3,7 @@
 import unicode
 import ./abstracts { Abstract }
 import ./parsing
-import ./query { Query }
+import ./query { Phrase, Query, Term }
 import ./subjects { Hierarchy }
 
 pub const outline = "Heart\n Valve\n  Mitral\n Rhythm\nLung"
@@ -13,6 +13,9 @@ pub fn hierarchy() -> Hierarchy {
 }
 
 pub fn search(text: Str) -> Query { parsing.parse(text, hierarchy()) }
+
+// Returns a phrase that has no stars.
+pub fn plain(spellings: [Text]) -> Phrase { spellings.map(word => Term { word }) }
 
 pub table Words | text: Str {
   a             | "a"
