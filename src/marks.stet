@@ -4,8 +4,7 @@ import scan
 import unicode
 import ./words
 
-// Fails if there's such a mark in the phrase that has been read since `start`, or straight after
-// it.
+// Fails if there's such a mark in the phrase that's been read since `start`, or just after it.
 pub fn check_phrase(input: scan.Scanner, start: Size, spelling: Str) {
   // To read `wom?n` as "wom n" would lose articles with no warning.
   if spelling.chars.any(c => c != '*' and is_wildcard(c))

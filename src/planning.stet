@@ -77,7 +77,7 @@ pub fn plan(original: Query, catalogs: [Catalog], max_combinations: Int) -> Plan
   // However long it is, it doesn't shrink to `*` while its first part can be dealt out.
   claim every translation in result.translations {
     if rewritten(logic.parts_of(original), translation.catalog) returns stand_ins {
-      keeps_if_whole(translation, logic.all_of(stand_ins))
+      (if logic.all_of(stand_ins) returns whole { keeps_if_whole(translation, whole) })
         and keeps_if_multiplied(translation, stand_ins, max_combinations)
         and (stand_ins.is_empty() or keeps_if_dealt(translation, stand_ins[0]))
     }
@@ -192,7 +192,7 @@ fn translate(parts: [Query], catalog: Catalog, max_combinations: Int) -> Transla
   }
 
   claim if rewritten(parts, catalog) returns stand_ins {
-    keeps_if_whole(result, logic.all_of(stand_ins))
+    (if logic.all_of(stand_ins) returns whole { keeps_if_whole(result, whole) })
       and keeps_if_multiplied(result, stand_ins, max_combinations)
       and (stand_ins.is_empty() or keeps_if_dealt(result, stand_ins[0]))
   }
