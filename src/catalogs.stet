@@ -168,11 +168,12 @@ pub proof fn runs_no_stop_word(catalog: Catalog, query: Query, term: Term) {
   match query {
     :test(_) => {}
     :near_groups(groups) => {
-      // Each choice is in some pair, and the catalog can run every pair.
+      // Each left choice is in some pair, and the catalog can run every pair.
       prove every left in groups.lefts {
         not lacks(catalog, :near(left, groups.rights[0], groups.gap))
       }
 
+      // So is each right choice.
       prove every right in groups.rights {
         not lacks(catalog, :near(groups.lefts[0], right, groups.gap))
       }

@@ -212,6 +212,8 @@ fn translate(parts: [Query], catalog: Catalog, max_combinations: Int) -> Transla
     List.filled_by(parts.size, i => adapted[i].widenings + cover.widenings_by_part[i])
   widenings = widenings_by_part.flat_map(each => each)
   prove every i in 0..parts.size { all_loosen(widenings_by_part[i], parts[i], catalog) }
+
+  // A widening gives the length as its reason just if it came of splitting.
   prove every i in 0..parts.size {
     every widening in cover.widenings_by_part[i] { widenings.has(widening) }
   }
@@ -228,6 +230,8 @@ fn translate(parts: [Query], catalog: Catalog, max_combinations: Int) -> Transla
 
   prove if every each in cover.widenings_by_part { each.is_empty() } { not is_cut_short(widenings) }
   prove every widening in widenings { widening.reason.applies_to(catalog) }
+
+  // A fetched article that misses a part is let through by one of that part's own widenings.
   prove every i in 0..parts.size {
     every widening in widenings_by_part[i] { widenings.has(widening) }
   }
@@ -240,6 +244,7 @@ fn translate(parts: [Query], catalog: Catalog, max_combinations: Int) -> Transla
     }
   }
 
+  // Length aside, the searches find just what the stand-ins do.
   prove every article: Article {
     every i in 0..parts.size {
       holds(queries[i], article) == is_fetched(catalog, parts[i], true, article)

@@ -168,11 +168,7 @@ pub fn shares(parts: [Query], limits: Limits) -> List<Share> {
   proof first_ones_can_be_kept(demands, parts, limits)
 
   var result = List.filled(parts.size, Share.left_out(:too_long))
-  for part in selection.refused {
-    invariant every share in result { share is :left_out(reason) and reason.is_length() }
-
-    result[part.index] = :left_out(part.reason)
-  }
+  for part in selection.refused { result[part.index] = :left_out(part.reason) }
 
   give_room(edit result, allotments, limits)
   proof each_has_room(result, demands, allotments, parts, limits)
@@ -198,16 +194,9 @@ fn select_parts(demands: [Demand], limits: Limits) -> Selection {
   var kept = List<Demand>(), refused = List<RefusedPart>()
   for at, demand in demands {
     invariant kept.is_empty() or kept.sum(each => each.least) <= length_for_parts(kept, limits)
-    invariant every part in refused { part.reason.is_length() }
-    invariant if first_fits {
-      (if at == 0 { kept.is_empty() } else { has_first_part_first(kept) and kept[0] == demands[0] })
-        and every part in refused { part.index != 0 }
-    }
-
     invariant if all_fit { kept == demands[..at] and refused.is_empty() }
 
     kept.push(demand)
-    prove if all_fit { can_all_be_kept(demands[..at + 1], limits) }
     reason = refusal(kept, limits) else continue
     _ = kept.pop()
     refused.push(RefusedPart { index: demand.index, reason })
@@ -251,7 +240,6 @@ fn allot_lengths(selection: Selection, limits: Limits) -> List<Allotment> {
   lengths = best_lengths(kept, limits)
   var allotments =
     List.filled_by(kept.size, at => Allotment { index: kept[at].index, length: lengths[at] })
-  prove allotments.sum(each => each.length) == lengths.sum()
 
   // If there's room to spare, some of a part that's too long is better than none of it.
   spare = limits.length - lengths.sum() - kept.size * and_sign_length

@@ -81,7 +81,7 @@ fn split(query: Query, limits: Limits) -> Cover {
     :one_of(choices) => split_choices(choices, limits)
   }
 
-  prove stays_on_topic(cover.widenings, query) by { cases query }
+  prove stays_on_topic(cover.widenings, query)
   prove if can_be_dealt(query, limits.length) or limits.can_multiply_out(query) {
     not holds(query, Article { words: [], subjects: [] })
       and not finds(cover.searches, Article { words: [], subjects: [] })
