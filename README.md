@@ -1,21 +1,66 @@
 # widen
 
-Rewrites one literature search for catalogs with different abilities. It expands subjects, replaces
-what a catalog lacks with something that finds at least as much, and splits a search that's too
-long. It prints each catalog's searches, every widening, and one local filter that takes the extra
-articles out again. Then it tries all that on made-up abstracts.
+widen is for a librarian who has to run one literature search in several catalogs. The catalogs differ
+in what they can do: one has no phrases, another has no subject headings, and a third takes only short
+searches. You write your search once, and widen rewrites it for each of them without losing an article.
 
-Build it with `stet release`, and run:
+Where a catalog can't run a part of your search, widen replaces that part with something that finds at
+least as much, or leaves it out. That's called a *widening*, and each one is reported. A widened search
+may fetch articles that you didn't ask for, so widen also prints a *local filter*, which is a search that
+takes those out again.
 
+## A first run
+
+Your search goes in a text file. This is example/search.txt:
+
+    // Does low-dose aspirin prevent heart attacks? Animal studies aren't wanted.
+    ([Myocardial Ischemia]+ OR [Heart Arrest])
+    AND (aspirin OR "acetylsalicylic acid")
+    AND low NEAR/3 dose
+    NOT ("animal model" OR knockout NEAR/8 mice)
+
+Each catalog has a *profile*, which lists what it can do. This is example/catalogs.json:
+
+    [
+      {"name": "Atlas", "phrases": true, "max_near": 10, "subjects": "hierarchy", "exclusions": true},
+      {"name": "Beacon", "max_near": 5, "subjects": "headings", "exclusions": true, "max_length": 170},
+      {"name": "Cairn", "phrases": true, "max_length": 40}
+    ]
+
+A search that names subjects, in square brackets, also needs an outline of their headings. This is
+example/subjects.txt:
+
+    Heart Diseases
+      Heart Arrest
+      Myocardial Ischemia
+        Angina Pectoris
+          Unstable Angina
+        Coronary Disease
+        Myocardial Infarction
+    Necrosis
+      Myocardial Infarction
+        Cardiogenic Shock
+
+Build the program and run it, from the project's top folder:
+
+    stet release
     out/main example/search.txt --catalogs example/catalogs.json --subjects example/subjects.txt
 
-Part of what that prints:
+It prints a section for each catalog, and then the local filter. Cairn has no NEAR, subjects or NOT, and
+takes only 40 characters, so its section begins like this:
 
     Cairn: 2 searches
       1. aspirin AND low AND dose
       2. "acetylsalicylic acid" AND low AND dose
       Widened, because the catalog has no NEAR:
         low NEAR/3 dose  ->  low AND dose
+      Widened, because the catalog has no subjects:
+        [Myocardial Ischemia]+  ->  (left out)
+        [Heart Arrest]  ->  (left out)
+
+Last comes a *trial*, in which widen runs those searches and the filter on abstracts that it makes up.
+It counts the abstracts that each catalog fetched, and those that the filter then kept. The trial passes
+if no wanted abstract was lost, and no extra one was kept.
 
     Trial on 200 abstracts, of which the original search finds 100
                     fetched  kept  lost  extra
@@ -25,10 +70,22 @@ Part of what that prints:
       All together      170   100     0      0
       Passed: the filter keeps exactly what the original search finds.
 
-Run every search in its catalog, put all the results together, and keep those that meet the filter.
-To filter abstracts of your own, add `--abstracts example/abstracts.json --list`. `--help` has the
-other options, such as `--count`, which makes up as many as 1,000,000 abstracts. The exit code is 0 if
-the trial passes, 1 if it fails, 2 for bad input, and 3 if the output couldn't be written.
+Now run every search in its catalog, put all the results together, and keep those that meet the filter.
+widen can do the filtering, if you give it the results as a file of abstracts:
+
+    out/main example/search.txt --catalogs example/catalogs.json --subjects example/subjects.txt \
+      --abstracts example/abstracts.json --list
+
+The output then ends with what became of each one:
+
+    Abstracts
+      kept          1: Low-dose aspirin halved second attacks. [Myocardial Infarction]
+      filtered out  2: Low-dose aspirin in an animal model. [Unstable Angina]
+      not fetched   3: Statins at a high dose. [Coronary Disease]
+
+`--help` has the other options, such as `--count`, which makes up as many as 1,000,000 abstracts. The
+exit code is 0 if the trial passes, 1 if it fails, 2 for bad input, and 3 if the output couldn't be
+written.
 
 Two warnings may follow the trial's verdict. Neither changes the exit code.
 - `no subject headings on N of these abstracts`: the search names a subject, and N of your own
@@ -102,9 +159,11 @@ phrases. Without the reach, or with a stop word, they become `(heart OR cardi*) 
 unless they're under NOT, or the catalog can run one of their pairs or spell it as two phrases. In all
 other cases, each pair is treated as a single NEAR.
 
-What's left out of a catalog's searches is left to the filter. A long OR is dealt out over as many
-searches as it takes, and so are long groups. Splitting several parts of one AND multiplies their
-searches, so that stops at `--max-combinations`, 50 by default, and the other parts are left out.
+What's left out of a catalog's searches is left to the filter. An OR that's too long is *dealt out*:
+its choices are spread over as many searches as it takes. So are those of long groups. Splitting several
+parts of one AND multiplies their searches, so that stops at `--max-combinations`, 50 by default, and
+the other parts are left out.
+
 If the rewritten search is an AND of ORs, whose choices are words or ANDs of words, nothing is left out
 so long as each combination of choices fits, and they number no more than `--max-combinations`.
 
@@ -146,10 +205,20 @@ merge, as when both say "[No abstract available]", so different articles need di
 - A record's heading such as HIV/AIDS is taken for HIV if only HIV is in the outline.
 - Copies whose words differ, even by a title or a copyright line, stay separate. So a NOT may shut
   out one of them, while another that lacks its headings is kept.
+- Several headings in one string, such as "Heart; Mice", are read as one. A footnote's digit, as in
+  aspirin¹, is part of its word, and text with no spaces, such as Chinese, isn't cut into words.
+- The searches aren't always the fewest or the narrowest possible. A better split might keep an OR
+  that's left out, and a search may be listed twice.
+- An exclusion that just fits is kept, even if that costs thousands of searches.
+- The trial can take minutes for a broad heading with no plus at `--count 1000000`, or for 2,500 pairs
+  on 100,000 records. Thousands of NOTs are slow too.
+- A large `--count` can take gigabytes of memory.
 
 ## What's proved, and what's tested
 
-Proved, for every search, profile and article, once they've been read (src/planning.stet):
+### Proved
+
+These are proved for every search, profile and article, once they've been read (src/planning.stet):
 - Each catalog's searches find every article that the original does, whatever is under a NOT.
 - An article is found by a catalog's searches and passes the filter exactly when the original finds
   it. So the combined results are exact, whichever catalogs hold which articles.
@@ -173,27 +242,30 @@ Proved, for every search, profile and article, once they've been read (src/plann
   phrase, a NEAR, a subject or an OR of those, and each would fit alone. A NEAR's brackets count here,
   and groups count as the OR of their pairs. A phrase that's been cut into an AND isn't covered.
 
-Proved, once each line of the outline has been read as an indent and a heading (src/subjects.stet):
-`[Heading]+` stands for that heading and all that are below it, at any depth, and no others. A heading
-that's in several places brings along what's below it in all of them. So in example/subjects.txt,
+Once each line of the outline has been read as an indent and a heading, it's proved that `[Heading]+`
+stands for that heading and all that are below it, at any depth, and no others (src/subjects.stet). A
+heading that's in several places brings along what's below it in all of them. So in example/subjects.txt,
 `[Myocardial Ischemia]+` includes Cardiogenic Shock, which is written only under Necrosis.
 
-What the proofs leave out:
-- The reason that's given for a widening. It's proved only that the catalog has such a lack or limit,
-  and not that it was the cause. If a search has more combinations than `--max-combinations`, a part
-  may be left out where a better split would have kept it (REVIEWS.md).
-- That the rewritten search is as short as it could be.
-- Reading the input, which is where the case of words and stop words is folded.
-- That the printed text means what was worked out, or that the program always finishes.
+The proofs leave some things out:
+- They don't show that a widening's reason was its cause, but only that the catalog has such a lack or
+  limit.
+- They don't show that the rewritten search is as short as it could be, that the printed text means
+  what was worked out, or that the program always finishes.
+- They don't cover reading the input, which is where the case of words and stop words is folded.
 
-Checked on every run, on that run's abstracts: the printed searches and filter, read back, keep just
-the right ones. That trial shares the program's parser, and takes each subject's headings as given.
-It tries a part that several searches repeat just once, which is proved to give the same answer.
+### Checked on every run
 
-Tested on generated input, but not proved:
+The trial reads the printed searches and filter back, and checks that they keep just the right ones of
+that run's abstracts. It shares the program's parser, and takes each subject's headings as given. It
+tries a part that several searches repeat just once, which is proved to give the same answer.
+
+### Only tested
+
+These are tested on generated input:
 - The printed searches, widenings and filter mean what was worked out, and have brackets wherever
   OR meets another operator. A separate reader and model check that (src/report.tests).
-- Reading a search and an outline's lines, and telling which spellings are the same heading.
+- A search and an outline's lines are read rightly, and different spellings of a heading are matched.
 - Text with odd line endings, invisible characters, ligatures or curly quotes is read as it looks,
   or is refused. NOTES.md has the exact rules.
 - A plus or minus that ends a word is refused, at its place. The typeset forms are Unicode's dashes
@@ -208,10 +280,14 @@ Tested on generated input, but not proved:
 - Each of the trial's two warnings is given just when it's true.
 - Multiplying stops at `--max-combinations`.
 
-Only tested on examples: reading the options, profiles and abstracts, refusing a search that could
-be read two ways, refusing a misplaced star, a bad group or a sign in brackets, cutting text into
-words, that a widening names the lack or limit that caused it and shows just what was sent in its
-place, whether groups are sent as pairs or as an AND, the order of pieces and pairs, which other
-parts of a long search are left out, packing several choices into one search, keeping the filter
-short, what the made-up abstracts try, how long the trial takes, and the exit codes 0, 2 and 3. The
-searches aren't always the fewest or the narrowest possible.
+These are tested only on examples:
+- The options, profiles and abstracts are read rightly, and text is cut into the right words.
+- A search is refused if it could be read two ways, or has a misplaced star, a bad group or a sign in
+  brackets.
+- A widening names the lack or limit that caused it, and shows just what was sent in its place.
+- Groups are sent as pairs or as an AND, as described above, and pieces and pairs come in order.
+- Of a long search's later parts, the right ones are left out. Several choices are packed into one
+  search, and the filter is kept short.
+- The made-up abstracts try both meeting the search and just missing it.
+- The trial stays quick when a search is dealt out.
+- The exit codes 0, 2 and 3 are given when they should be.
